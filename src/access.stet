@@ -1,0 +1,50 @@
+// Who is calling, and which rows they may reach. The whole circle reads everything but tokens, so
+// what matters here is who may write. A statement takes each table from one of these functions.
+
+import json { Json }
+import keys
+import sql { Row }
+import server/auth
+import server/http { SignedIn, Staff }
+import server/row_ids { Id }
+import server/tables
+
+// ## Callers
+
+// In order of rank, since the library knows a role by its number.
+pub type Role = member | leader
+
+// Any member of the circle, including the leader.
+pub type Poet = SignedIn<Text>
+pub type Leader = Staff<Text>
+
+// The first migration adds this member.
+pub const leader_id = 1
+
+// The leader's token is a setting.
+pub fn sign_in(request: http.SignInRequest, leader_token: keys.Key) -> auth.SignIn<Text> {
+  proof = auth.verify_key("LEADER_TOKEN", request.bearer(), leader_token) catch e {
+    return auth.key_unavailable(e)
+  }
+
+  auth.by_proof_lookup(proof, _ => :found("{leader_id}", Int(Role.leader)))
+}
+
+// ## Members
+
+pub type Members {}
+pub data Member is Json, Row { id: Id<Members>, name: Text }
+
+Members is tables.Unowned {
+  name = "member"
+  Public = Member
+}
+
+pub Members is row_ids.Table {
+  Key = Int
+  fn column() -> row_ids.Column { Members.whole().ids_in("id") }
+}
+
+pub fn members_to_change(leader: Leader) -> sql.Writable<Members, sql.Everyone> {
+  Members.whole().for_staff(leader)
+}
