@@ -21,13 +21,20 @@ pub type Leader = Staff<Text>
 // The first migration adds this member.
 pub const leader_id = 1
 
-// The leader's token is a setting.
+// The leader's token is a setting. Every other is stored as its hash, and is never the leader's.
 pub fn sign_in(request: http.SignInRequest, leader_token: keys.Key) -> auth.SignIn<Text> {
   proof = auth.verify_key("LEADER_TOKEN", request.bearer(), leader_token) catch e {
     return auth.key_unavailable(e)
   }
 
-  auth.by_proof_lookup(proof, _ => :found("{leader_id}", Int(Role.leader)))
+  if proof is not none {
+    return auth.by_proof_lookup(proof, _ => :found("{leader_id}", Int(Role.leader)))
+  }
+
+  auth.by_hash(request.bearer(), hash => {
+    member = Members.whole().find_by_token<Member>("token_hash", hash) else return :unknown
+    :found("{member.id}", Int(Role.member))
+  })
 }
 
 // ## Members
@@ -44,6 +51,8 @@ pub Members is row_ids.Table {
   Key = Int
   fn column() -> row_ids.Column { Members.whole().ids_in("id") }
 }
+
+pub fn members() -> sql.Rows<Member> { Members.readable() }
 
 pub fn members_to_change(leader: Leader) -> sql.Writable<Members, sql.Everyone> {
   Members.whole().for_staff(leader)
