@@ -1,0 +1,97 @@
+// Topics, and the circle's rules for how far apart they have to be.
+import json { Json }
+import sql { Row }
+import unicode
+
+pub const max_topic_chars = 40
+
+// A topic's name, in one spelling: "Moon" and " ＭＯＯＮ" are the same topic, as are "ｾﾐ" and
+// "セミ".
+pub type Topic { name: Text }
+
+pub Topic is Shown {
+  fn text(self) -> Text { @name }
+}
+
+pub Topic is FromText {
+  misfit = "must have 1 to 40 characters"
+
+  fn read(text: Str) -> Topic? {
+    name = unicode.name_key(unicode.nfkc(text))
+    if 1 <= name.char_count() <= max_topic_chars { Topic { name } } else { none }
+  }
+
+  // A later Unicode mustn't change a name that's stored.
+  fn read_saved(text: Str) -> Topic? { Topic { name: text } }
+}
+
+// A number of intervening verses. Neighbors have 0 between them.
+pub type Gap = Int where 0 <= it <= 200
+
+pub type Similar = List<Topic> where 1 <= it.size <= 50
+
+// Two verses that each have one of these topics need at least `gap` verses between them. So a rule
+// with one topic says when it may return, and one with several also keeps similar images apart.
+pub data Spacing is Json, Row { topics: Similar, gap: Gap }
+
+pub spec fn covers(rule: Spacing, topics: [Topic]) -> Bool {
+  any topic in topics { rule.topics.has(topic) }
+}
+
+// Whether every rule allows two verses with these topics to have `between` verses between them.
+pub spec fn are_spaced(rules: [Spacing], one: [Topic], other: [Topic], between: Int) -> Bool {
+  every rule in rules {
+    if covers(rule, one) and covers(rule, other) { between >= rule.gap }
+  }
+}
+
+// A verse's `topic` has to be `gap` verses away from another verse's `other_topic`.
+pub data Clash { topic: Topic, other_topic: Topic, gap: Gap }
+
+// Whether one of the rules really says so.
+pub spec fn is_ruled(rules: [Spacing], clash: Clash) -> Bool {
+  any rule in rules {
+    rule.gap == clash.gap and rule.topics.has(clash.topic) and rule.topics.has(clash.other_topic)
+  }
+}
+
+// How far one verse has to keep from each topic. It's worked out once for a verse, so that
+// comparing that with each position takes a few lookups, however many rules there are.
+pub type Distances { widest: Map<Topic, Clash> }
+
+// Whether these are the distances for a verse that has `topics`.
+pub spec fn Distances.are_for(self, rules: [Spacing], topics: [Topic]) -> Bool {
+  are_all_ruled(@widest, rules, topics) and every rule in rules {
+    if covers(rule, topics) { keeps(@widest, rule.topics, rule.gap) }
+  }
+}
+
+spec fn are_all_ruled(widest: Map<Topic, Clash>, rules: [Spacing], topics: [Topic]) -> Bool {
+  every other, clash in widest {
+    clash.other_topic == other and topics.has(clash.topic) and is_ruled(rules, clash)
+  }
+}
+
+spec fn keeps(widest: Map<Topic, Clash>, others: [Topic], gap: Int) -> Bool {
+  every other in others { widest.get(other) is some(clash) and clash.gap >= gap }
+}
+
+pub fn Distances.new(rules: [Spacing], topics: [Topic]) -> Distances {
+  claim result.are_for(rules, topics)
+
+  var widest = Map<Topic, Clash>()
+  for rule in rules {
+    topic = topics.first_where(each => rule.topics.has(each)) else continue
+    for other_topic in rule.topics {
+      if widest.get(other_topic) is some(known) and known.gap >= rule.gap { continue }
+      widest[other_topic] = Clash { topic, other_topic, gap: rule.gap }
+    }
+  }
+
+  Distances { widest }
+}
+
+// Returns the clash that needs the widest gap from a verse that has `others`.
+pub fn Distances.widest_clash(self, others: [Topic]) -> Clash? {
+  others.filter_map(other => @widest.get(other)).max_by(clash => clash.gap)
+}

@@ -1,0 +1,29 @@
+import ./samples { rule, topic, topic_list }
+
+test "a topic is the same however it's typed" {
+  expect topic(each("Moon", " moon\n", "ＭＯＯＮ", "\u{3000}moon")) == topic("moon")
+  expect topic("ｾﾐ") == topic("セミ")
+  expect topic("か\u{3099}ん") == topic("がん")
+  expect topic("かん") != topic("がん")
+}
+
+expect Topic.read(each("", " ", "\u{3000}")) is none
+expect Topic.read("月".repeat(40)) is not none
+expect Topic.read("月".repeat(41)) is none
+
+fn gap_between(one: Str, other: Str) -> Int? {
+  rules = [rule("moon sun star", 2), rule("moon", 5), rule("sun fire", 1), rule("star", 1)]
+  Distances(rules, topic_list(one)).widest_clash(topic_list(other))?.gap
+}
+
+test "the strictest rule that covers both verses decides" {
+  expect gap_between("moon", "moon") == 5
+  expect gap_between("star", "star") == 2
+  expect gap_between("moon", "sun") == 2
+  expect gap_between("fire moon", "sun moon") == 5
+}
+
+test "being similar to a third image doesn't make two similar" {
+  expect gap_between("moon", "fire") is none
+  expect gap_between("", "moon") is none
+}
