@@ -1,4 +1,5 @@
-// Short ways for tests to write topics and rules.
+// Short ways for tests to write topics, rules and plans.
+import ./plans { Position }
 import ./topics { Gap, Spacing, Topic }
 
 pub fn topic(name: Str) -> Topic { Topic.read(name) else panic("not a topic's name") }
@@ -6,3 +7,12 @@ pub fn topic(name: Str) -> Topic { Topic.read(name) else panic("not a topic's na
 pub fn topic_list(names: Str) -> List<Topic> { names.words().map(name => topic(name)) }
 
 pub fn rule(names: Str, gap: Gap) -> Spacing { Spacing { topics: topic_list(names), gap } }
+
+// Alternates long and short, in any season. Each word is a reserved topic, or "-" for none.
+pub fn positions(places: Str) -> List<Position> {
+  words = places.words().list()
+  List.filled_by(words.size, at => Position {
+    length: if at % 2 == 0 { :long } else { :short },
+    reserved_for: if words[at] == "-" { none } else { topic(words[at]) },
+  })
+}

@@ -1,0 +1,73 @@
+// The leader's plan for a sequence. Here and in chains.stet, positions are counted from 0.
+import json { Json }
+import sql { Row }
+import ./topics { Distances, Spacing, Topic, are_spaced }
+
+// A long verse has 5-7-5 sounds, and a short one 7-7.
+pub type Length = long | short
+pub Length is Json
+pub Length is Row
+
+pub type Season = new_year | spring | summer | autumn | winter | seasonless
+pub Season is Json
+pub Season is Row
+
+pub type Seasons = List<Season> where 1 <= it.size <= 6
+
+// What a position asks of its verse. A place for the moon or blossoms is reserved for that topic.
+pub data Position is Json, Row {
+  length: Length,
+  seasons: Seasons = Season.all,
+  reserved_for: Topic? = none,
+}
+
+// The longest classical form has 100 verses.
+pub type Positions = List<Position> where 1 <= it.size <= 200
+pub type Rules = List<Spacing> where it.size <= 200
+
+pub type Plan { pub readonly positions: Positions, pub readonly rules: Rules }
+  // No reserved place blocks another.
+  claim every later in 0..@positions.size {
+    every earlier in 0..later { are_places_spaced(@positions, @rules, earlier, later) }
+  }
+
+pub spec fn are_places_spaced(
+  positions: [Position],
+  rules: [Spacing],
+  earlier: Int,
+  later: Int,
+) -> Bool {
+  if positions.get(earlier)?.reserved_for is some(one)
+      and positions.get(later)?.reserved_for is some(other) {
+    are_spaced(rules, [other], [one], later - earlier - 1)
+  }
+}
+
+// Why a plan can't be used.
+pub type Flaw = unlisted_topic(at: Size, topic: Topic) | crowded(earlier: Size, later: Size)
+
+pub fn Plan.new(positions: Positions, rules: Rules) -> Plan {
+  claim if succeeds { result.positions == positions and result.rules == rules }
+  claim if fails Flaw.crowded(earlier, later) {
+    not are_places_spaced(positions, rules, earlier, later)
+  }
+
+  for later, position in positions {
+    topic = position.reserved_for else continue
+    if not lists(rules, topic) { fail Flaw.unlisted_topic(later, topic) }
+
+    distances = Distances(rules, [topic])
+    for earlier in 0..later {
+      other = positions[earlier].reserved_for else continue
+      if distances.widest_clash([other]) is some(clash) and later - earlier - 1 < clash.gap {
+        fail Flaw.crowded(earlier, later)
+      }
+    }
+  }
+
+  Plan { positions, rules }
+}
+
+// The rules are also the circle's list of topics. Any other is refused, since a misspelled topic
+// would slip past them.
+pub fn lists(rules: [Spacing], topic: Topic) -> Bool { rules.any(rule => rule.topics.has(topic)) }

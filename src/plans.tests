@@ -1,0 +1,18 @@
+import ./samples { positions, rule }
+
+fn plan_with(places: Str) -> Plan {
+  Plan(positions(places), [rule("moon", 3), rule("blossom", 0), rule("moon blossom", 1)])
+}
+
+test "reserved places may be exactly as far apart as the rules ask" {
+  expect plan_with("moon - - - moon - blossom").positions.size == 7
+}
+
+test "a plan whose reserved places block each other is refused" {
+  expect plan_with("moon - - moon") fails :crowded(0, 3)
+  expect plan_with("- blossom moon") fails :crowded(1, 2)
+}
+
+test "a place can't be reserved for a topic that no rule lists" {
+  expect plan_with("- blossoms") fails :unlisted_topic(1, _)
+}
