@@ -1,5 +1,6 @@
-// Short ways for tests to write topics, rules and plans.
-import ./plans { Position }
+// Short ways for tests to write topics, rules, plans and verses.
+import ./chains { Tags }
+import ./plans { Position, Season }
 import ./topics { Gap, Spacing, Topic }
 
 pub fn topic(name: Str) -> Topic { Topic.read(name) else panic("not a topic's name") }
@@ -15,4 +16,12 @@ pub fn positions(places: Str) -> List<Position> {
     length: if at % 2 == 0 { :long } else { :short },
     reserved_for: if words[at] == "-" { none } else { topic(words[at]) },
   })
+}
+
+pub fn long(names: Str, season: Season = :seasonless) -> Tags {
+  Tags { length: :long, season, topics: topic_list(names) }
+}
+
+pub fn short(names: Str, season: Season = :seasonless) -> Tags {
+  Tags { length: :short, season, topics: topic_list(names) }
 }

@@ -1,0 +1,116 @@
+// A sequence's linked verses, and the rules for what may come next. It knows verses only by their
+// tags, and never sees their text.
+import sql { Row }
+import ./plans { Length, Plan, Position, Season, Seasons }
+import ./topics { Clash, Distances, Spacing, Topic, are_spaced, is_ruled }
+
+pub type Topics = List<Topic> where it.size <= 20
+pub data Tags is Row { length: Length, season: Season, topics: Topics }
+
+pub type Chain { pub readonly plan: Plan, pub readonly links: List<Tags> }
+  // Each verse is what its position asks for.
+  claim @links.size <= @plan.positions.size
+  claim every at, verse in @links { suits(@plan.positions[at], verse) }
+
+  // No topic or similar image returns too soon.
+  claim every at, verse in @links { follows(@plan.rules, @links[..at], verse, at) }
+
+  // No verse blocks a place that's still to be filled.
+  claim every at, verse in @links { leaves_open(@plan, @links.size, verse, at) }
+
+// ## The rules
+
+pub spec fn suits(position: Position, verse: Tags) -> Bool {
+  verse.length == position.length
+    and position.seasons.has(verse.season)
+    and if position.reserved_for is some(topic) { verse.topics.has(topic) }
+}
+
+// Whether a verse at `at` is far enough from each of `links`.
+pub spec fn follows(rules: [Spacing], links: [Tags], verse: Tags, at: Int) -> Bool {
+  every earlier, link in links {
+    are_spaced(rules, verse.topics, link.topics, at - earlier - 1)
+  }
+}
+
+// Whether a verse at `at` is far enough from each other reserved place, from `first` on.
+pub spec fn leaves_open(plan: Plan, first: Int, verse: Tags, at: Int) -> Bool {
+  every place, position in plan.positions {
+    if place >= first and place != at and position.reserved_for is some(topic) {
+      are_spaced(plan.rules, verse.topics, [topic], max(place - at, at - place) - 1)
+    }
+  }
+}
+
+pub spec fn Chain.allows(self, verse: Tags, at: Int) -> Bool {
+  @links.size <= at < @plan.positions.size
+    and suits(@plan.positions[at], verse)
+    and follows(@plan.rules, @links, verse, at)
+    and leaves_open(@plan, @links.size, verse, at)
+}
+
+// ## Linking
+
+pub fn Chain.new(take plan: Plan) -> Chain {
+  claim result.plan == plan and result.links.is_empty()
+
+  Chain { plan, links: [] }
+}
+
+// Adds the verse at the next position, or returns false if it isn't eligible.
+pub fn Chain.link(edit self, verse: Tags) -> Bool {
+  claim result == (old self).allows(verse, old @links.size)
+  claim @links == if result { old @links + [verse] } else { old @links }
+  claim @plan == old @plan
+
+  if not @is_eligible(verse) { return false }
+  @links.push(verse)
+  true
+}
+
+pub fn Chain.is_eligible(self, verse: Tags) -> Bool {
+  claim result == @allows(verse, @links.size)
+
+  not @is_finished() and @fits_at(verse, @clashes(verse), @links.size)
+}
+
+pub fn Chain.is_finished(self) -> Bool { @links.size == @plan.positions.size }
+
+// Returns the topics that a position is sure to have.
+fn Chain.topics_at(self, at: Size) -> List<Topic> {
+  require at < @plan.positions.size
+
+  if @links.get(at) is some(link) { return link.topics }
+  if @plan.positions[at].reserved_for is some(topic) { [topic] } else { [] }
+}
+
+// Returns the verse's widest clash with each position.
+fn Chain.clashes(self, verse: Tags) -> List<Clash?> {
+  claim @are_clashes_of(verse, result)
+
+  distances = Distances(@plan.rules, verse.topics)
+  List.filled_by(@plan.positions.size, at => distances.widest_clash(@topics_at(at)))
+}
+
+spec fn Chain.are_clashes_of(self, verse: Tags, clashes: [Clash?]) -> Bool {
+  clashes.size == @plan.positions.size and every at, clash in clashes {
+    topics.is_widest(@plan.rules, verse.topics, @topics_at(at), clash)
+  }
+}
+
+fn Chain.fits_at(self, verse: Tags, clashes: [Clash?], at: Size) -> Bool {
+  proved require @are_clashes_of(verse, clashes) and @links.size <= at < @plan.positions.size
+  claim result == @allows(verse, at)
+
+  position = @plan.positions[at]
+  if verse.length != position.length or not position.seasons.has(verse.season) { return false }
+  if position.reserved_for is some(topic) and not verse.topics.has(topic) { return false }
+  for other, found in clashes {
+    if other != at and found is some(clash) and between(at, other) < clash.gap { return false }
+  }
+
+  true
+}
+
+// Returns how many verses come between two positions.
+pub fn between(one: Size, other: Size) -> Int { (one - other).abs() - 1 }

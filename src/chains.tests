@@ -1,0 +1,44 @@
+import ./samples { long, positions, rule, short, topic }
+
+fn chain_of(places: Str, links: [Tags] = []) -> Chain {
+  rules = [rule("moon", 3), rule("moon sun", 1), rule("rain", 2), rule("rain snow", 1)]
+  var chain = Chain(Plan(positions(places), rules))
+  for verse in links { expect chain.link(verse) }
+  chain
+}
+
+test "a topic may return after exactly the required number of verses" {
+  expect not chain_of("- - - -", [long("rain")]).is_eligible(short("rain"))
+  expect not chain_of("- - - -", [long("rain"), short("")]).is_eligible(long("rain"))
+  expect chain_of("- - - -", [long("rain"), short(""), long("")]).is_eligible(short("rain"))
+}
+
+test "similar images keep their own distance" {
+  expect not chain_of("- - -", [long("rain")]).is_eligible(short("snow"))
+  expect chain_of("- - -", [long("rain"), short("")]).is_eligible(long("snow"))
+}
+
+test "a verse that would block a reserved place isn't eligible" {
+  expect not chain_of("- - - moon").is_eligible(long("moon"))
+  expect chain_of("- - - - moon").is_eligible(long("moon"))
+  expect not chain_of("- moon").is_eligible(long("sun"))
+  expect chain_of("- - moon").is_eligible(long("sun"))
+}
+
+test "a reserved place takes only its topic, and doesn't block itself" {
+  expect not chain_of("moon").is_eligible(long("sun"))
+  expect chain_of("moon").is_eligible(long("sun moon moon"))
+}
+
+test "a verse needs its position's length and one of its seasons" {
+  chain = Chain(Plan([Position { length: :long, seasons: [:spring, :seasonless] }], []))
+  expect chain.is_eligible(long("", each(:spring, :seasonless)))
+  expect not chain.is_eligible(long("", :autumn))
+  expect not chain.is_eligible(short("", :spring))
+}
+
+test "a finished sequence takes no more verses" {
+  var chain = chain_of("-", [long("")])
+  expect not chain.link(each(long(""), short("")))
+  expect chain.links.size == 1
+}
