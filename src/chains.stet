@@ -105,12 +105,77 @@ fn Chain.fits_at(self, verse: Tags, clashes: [Clash?], at: Size) -> Bool {
   position = @plan.positions[at]
   if verse.length != position.length or not position.seasons.has(verse.season) { return false }
   if position.reserved_for is some(topic) and not verse.topics.has(topic) { return false }
-  for other, found in clashes {
-    if other != at and found is some(clash) and between(at, other) < clash.gap { return false }
-  }
+  every other, widest in clashes { not is_too_near(widest, at, other) }
+}
 
-  true
+// Whether a verse at `at` would be too near another position, given its widest clash with that one.
+fn is_too_near(widest: Clash?, at: Size, other: Size) -> Bool {
+  other != at and widest is some(clash) and between(at, other) < clash.gap
 }
 
 // Returns how many verses come between two positions.
 pub fn between(one: Size, other: Size) -> Int { (one - other).abs() - 1 }
+
+// ## Explaining
+
+// Why a verse can't come next.
+pub type Objection =
+  | finished
+  | wrong_length(wanted: Length)
+  | wrong_season(wanted: Seasons)
+  | lacks_reserved_topic(Topic)
+  | too_soon(after: Size, clash: Clash)
+  | blocks_place(place: Size, clash: Clash)
+
+// Returns each reason that the verse can't come next. Of its clashes with one position, only the
+// widest is given.
+pub fn Chain.objections(self, verse: Tags) -> List<Objection> {
+  claim result.is_empty() == @allows(verse, @links.size)
+  claim every objection in result { @is_fair(verse, objection) }
+
+  if @is_finished() { return [:finished] }
+
+  next = @links.size
+  position = @plan.positions[next]
+  var found = List<Objection>()
+  if verse.length != position.length { found.push(:wrong_length(position.length)) }
+  if not position.seasons.has(verse.season) { found.push(:wrong_season(position.seasons)) }
+  if position.reserved_for is some(topic) and not verse.topics.has(topic) {
+    found.push(:lacks_reserved_topic(topic))
+  }
+
+  clashes = @clashes(verse)
+  for other, widest in clashes {
+    invariant found.is_empty()
+      == (suits(position, verse)
+        and every done in 0..other { not is_too_near(clashes[done], next, done) })
+
+    if widest is some(clash) and is_too_near(widest, next, other) {
+      found.push(if other < next { :too_soon(other, clash) } else { :blocks_place(other, clash) })
+    }
+  }
+
+  found
+}
+
+// Whether all that an objection says is true.
+pub spec fn Chain.is_fair(self, verse: Tags, objection: Objection) -> Bool {
+  next = @links.size
+  position = @plan.positions.get(next) else return objection is :finished
+  match objection {
+    :finished => false
+    :wrong_length(wanted) => wanted == position.length and verse.length != wanted
+    :wrong_season(wanted) => wanted == position.seasons and not wanted.has(verse.season)
+    :lacks_reserved_topic(topic) => position.reserved_for == topic and not verse.topics.has(topic)
+    :too_soon(after, clash) => after < next
+      and @links[after].topics.has(clash.other_topic)
+      and is_broken(@plan.rules, verse, clash, next - after - 1)
+    :blocks_place(place, clash) => next < place < @plan.positions.size
+      and @plan.positions[place].reserved_for == clash.other_topic
+      and is_broken(@plan.rules, verse, clash, place - next - 1)
+  }
+}
+
+spec fn is_broken(rules: [Spacing], verse: Tags, clash: Clash, intervening: Int) -> Bool {
+  verse.topics.has(clash.topic) and is_ruled(rules, clash) and intervening < clash.gap
+}

@@ -42,3 +42,23 @@ test "a finished sequence takes no more verses" {
   expect not chain.link(each(long(""), short("")))
   expect chain.links.size == 1
 }
+
+fn clash(mine: Str, other: Str, gap: topics.Gap) -> Clash {
+  Clash { topic: topic(mine), other_topic: topic(other), gap }
+}
+
+test "every reason is given, and not just the first" {
+  chain = chain_of("- - sun - - moon", [long("rain"), short("")])
+  expect chain.objections(short("rain moon")) == [
+    :wrong_length(:long),
+    :lacks_reserved_topic(topic("sun")),
+    :too_soon(0, clash("rain", "rain", 2)),
+    :blocks_place(5, clash("moon", "moon", 3)),
+  ]
+}
+
+expect chain_of("- -", [long("rain")]).objections(short("snow"))
+  == [:too_soon(0, clash("snow", "rain", 1))]
+
+expect chain_of("-", [long("")]).objections(short("")) == [:finished]
+expect chain_of("-").objections(long("")) == []
