@@ -179,3 +179,57 @@ pub spec fn Chain.is_fair(self, verse: Tags, objection: Objection) -> Bool {
 spec fn is_broken(rules: [Spacing], verse: Tags, clash: Clash, intervening: Int) -> Bool {
   verse.topics.has(clash.topic) and is_ruled(rules, clash) and intervening < clash.gap
 }
+
+// ## Looking ahead
+
+// Returns the positions after the next one that nothing yet rules out for this verse, in order.
+pub fn Chain.later_positions(self, verse: Tags) -> List<Size> {
+  claim every at in result { at > @links.size and @allows(verse, at) }
+  claim every at in @links.size + 1..@plan.positions.size {
+    if @allows(verse, at) { result.has(at) }
+  }
+
+  clashes = @clashes(verse)
+  var found = List<Size>()
+  for at in @links.size + 1..@plan.positions.size {
+    if @fits_at(verse, clashes, at) { found.push(at) }
+  }
+
+  found
+}
+
+// A verse that has only what its position asks for.
+fn plain_verse(position: Position) -> Tags {
+  Tags {
+    length: position.length,
+    season: position.seasons[0],
+    topics: if position.reserved_for is some(topic) { [topic] } else { [] },
+  }
+}
+
+// Whatever the leader has chosen so far, there's a verse that can come next.
+pub proof fn is_never_stuck(chain: Chain) {
+  require chain.links.size < chain.plan.positions.size
+  claim chain.is_eligible(plain_verse(chain.plan.positions[chain.links.size]))
+}
+
+// No poet gives up on a verse needlessly: one that becomes eligible was shown that position at
+// every earlier stage.
+pub proof fn misses_no_position(now: Chain, then: Chain, verse: Tags) {
+  require then.plan == now.plan, now.links.size < then.links.size
+  require then.links[..now.links.size] == now.links
+  claim if then.is_eligible(verse) { now.later_positions(verse).has(then.links.size) }
+}
+
+// No poet waits in vain: a position that's shown stays open for as long as plain verses are linked.
+pub proof fn shows_no_false_hope(now: Chain, then: Chain, verse: Tags, at: Size) {
+  require then.plan == now.plan, now.links.size < now.plan.positions.size
+  require then.links == now.links + [plain_verse(now.plan.positions[now.links.size])]
+  claim if now.later_positions(verse).has(at) {
+    if at == then.links.size {
+      then.is_eligible(verse)
+    } else {
+      then.later_positions(verse).has(at)
+    }
+  }
+}

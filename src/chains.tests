@@ -62,3 +62,18 @@ expect chain_of("- -", [long("rain")]).objections(short("snow"))
 
 expect chain_of("-", [long("")]).objections(short("")) == [:finished]
 expect chain_of("-").objections(long("")) == []
+
+test "a held verse might fit once its topic may return" {
+  chain = chain_of("- - - - - - - -", [long("rain")])
+  expect chain.later_positions(long("rain")) == [4, 6]
+  expect chain.later_positions(short("rain")) == [3, 5, 7]
+}
+
+test "a reserved place that isn't filled yet rules out the positions on both sides of it" {
+  chain = chain_of("- - - - moon - - - - - -")
+  expect chain.later_positions(long("moon")) == [4, 8, 10]
+  expect chain.later_positions(short("sun")) == [1, 7, 9]
+}
+
+expect chain_of("-").later_positions(long("")) == []
+expect chain_of("-", [long("")]).later_positions(long("")) == []
