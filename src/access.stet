@@ -57,3 +57,44 @@ pub fn members() -> sql.Rows<Member> { Members.readable() }
 pub fn members_to_change(leader: Leader) -> sql.Writable<Members, sql.Everyone> {
   Members.whole().for_staff(leader)
 }
+
+// ## Sequences and their plans
+
+pub type Sequences {}
+pub data Sequence is Json, Row { id: Id<Sequences>, title: Text }
+
+Sequences is tables.Unowned {
+  name = "sequence"
+  Public = Sequence
+}
+
+pub Sequences is row_ids.Table {
+  Key = Int
+  fn column() -> row_ids.Column { Sequences.whole().ids_in("id") }
+}
+
+pub fn sequences() -> sql.Rows<Sequence> { Sequences.readable() }
+
+pub fn sequences_to_change(leader: Leader) -> sql.Writable<Sequences, sql.Everyone> {
+  Sequences.whole().for_staff(leader)
+}
+
+pub type PlanPositions {}
+PlanPositions is tables.Shared { name = "plan_position" }
+
+pub fn positions(sequence_id: Int) -> sql.Rows<PlanPositions> {
+  PlanPositions.rows().where("sequence_id = {sequence_id}").read_only()
+}
+
+pub fn positions_to_change(_: Leader) -> sql.Writable<PlanPositions, sql.Everyone> {
+  PlanPositions.rows()
+}
+
+pub type Spacings {}
+Spacings is tables.Shared { name = "spacing" }
+
+pub fn rules(sequence_id: Int) -> sql.Rows<Spacings> {
+  Spacings.rows().where("sequence_id = {sequence_id}").read_only()
+}
+
+pub fn rules_to_change(_: Leader) -> sql.Writable<Spacings, sql.Everyone> { Spacings.rows() }

@@ -21,5 +21,24 @@ pub Migrations is db.Schema {
         insert into member (name) values ('leader')
         """,
     ),
+    db.step(
+      "create_sequence",
+      """
+        create table sequence (id bigserial primary key, title text not null);
+        create table plan_position (
+          sequence_id bigint not null references sequence,
+          number bigint not null check (number >= 1),
+          length text not null,
+          seasons text[] not null,
+          reserved_for text,
+          primary key (sequence_id, number));
+        create table spacing (
+          sequence_id bigint not null references sequence,
+          number bigint not null,
+          topics text[] not null,
+          gap bigint not null,
+          primary key (sequence_id, number))
+        """,
+    ),
   ]
 }

@@ -2,7 +2,7 @@
 import json
 import keys { FakeKeys }
 import server/db { Schema }
-import server/scenarios { TestClient, anonymous, as_user }
+import server/scenarios { Reply, TestClient, anonymous, as_user }
 import server/test_db
 
 with scenarios
@@ -57,5 +57,67 @@ test "the leader takes a pen name" {
     expect leader().put("/members/1", `{"name":"芭蕉"}`).status() == 204
     expect sora.get("/members").json_at("items")
       == `[{"id":1,"name":"芭蕉"},{"id":2,"name":"sora"}]`
+  })
+}
+
+// ## Sequences
+
+const autumn_plan: Str = `{"positions":[`
+  + `{"length":"long","seasons":["autumn"]},`
+  + `{"length":"short","seasons":["autumn","seasonless"]},`
+  + `{"length":"long","seasons":["autumn"],"reserved_for":"moon"},`
+  + `{"length":"short","seasons":["seasonless"]},`
+  + `{"length":"long","seasons":["spring"],"reserved_for":"blossom"},`
+  + `{"length":"short","seasons":["spring","seasonless"]}],"spacing":[`
+  + `{"topics":["moon"],"gap":3},`
+  + `{"topics":["moon","star"],"gap":1},`
+  + `{"topics":["blossom"],"gap":3},`
+  + `{"topics":["rain"],"gap":2},`
+  + `{"topics":["rain","snow"],"gap":1}]}`
+
+fn post_sequence(client: TestClient, plan: Str, title: Str = "Autumn") -> Reply {
+  client.post("/sequences", "\{\"title\":{json.quote(title)},\"plan\":{plan}}")
+}
+
+// Returns the new sequence's path.
+fn start_sequence(plan: Str = autumn_plan) -> Text {
+  "/sequences/{post_sequence(leader(), plan).int_at("id")}"
+}
+
+test "only the leader starts a sequence, and the circle reads its plan" {
+  with_server(() => {
+    sora = add_member("sora")
+    expect post_sequence(sora, autumn_plan).status() == 403
+    sequence = start_sequence()
+    expect sora.get("/sequences").json_at("items") == `[{"id":1,"title":"Autumn"}]`
+    expect sora.get("{sequence}/plan").body == autumn_plan
+    expect sora.get("/sequences/2/plan").status() == 404
+    expect anonymous().get("{sequence}/plan").status() == 401
+  })
+}
+
+test "a position with no seasons takes any, and a plan needs no rules" {
+  with_server(() => {
+    sequence = start_sequence(`{"positions":[{"length":"long"}],"spacing":[]}`)
+    expect leader().get("{sequence}/plan").int_at("positions.0.seasons.size") == 6
+  })
+}
+
+test "a plan that can't be followed is refused" {
+  with_server(() => {
+    crowded = post_sequence(leader(), autumn_plan.replace(`for":"blossom`, `for":"moon`))
+    expect crowded.status() == 400
+    expect crowded.text_at("error")
+      == "The reserved positions 3 and 5 are closer than the spacing allows."
+
+    misspelled = post_sequence(leader(), autumn_plan.replace(`for":"moon`, `for":"mon`))
+    expect misspelled.text_at("code") == "unlisted_topic"
+
+    for (good, bad) in [(`["spring"]`, "[]"), (`"gap":3`, `"gap":-1`), (`["rain"]`, `[" "]`)] {
+      expect post_sequence(leader(), autumn_plan.replace(good, bad)).status() == 400
+    }
+
+    expect post_sequence(leader(), `{"positions":[],"spacing":[]}`).status() == 400
+    expect leader().get("/sequences").int_at("items.size") == 0
   })
 }

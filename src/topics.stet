@@ -99,6 +99,8 @@ pub fn Distances.widest_clash(self, others: [Topic]) -> Clash? {
 // Whether `found` is the clash that needs the widest gap between two verses, or none if none does.
 pub spec fn is_widest(rules: [Spacing], one: [Topic], other: [Topic], found: Clash?) -> Bool {
   clash = found else return are_spaced(rules, one, other, -1)
-  one.has(clash.topic) and other.has(clash.other_topic) and is_ruled(rules, clash)
+  one.has(clash.topic)
+    and other.has(clash.other_topic)
+    and is_ruled(rules, clash)
     and are_spaced(rules, one, other, clash.gap)
 }

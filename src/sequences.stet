@@ -1,0 +1,60 @@
+// The leader starts a sequence with its plan, and the circle reads it.
+import error
+import json { Json }
+import server/db { Page, Tx }
+import server/http { Created }
+import server/owned
+import server/row
+import server/verbs { Verbs }
+import ./access { Leader, Poet, Sequence }
+import ./plans { Flaw, Plan, Positions, Rules }
+import ./stored
+
+pub fn add_routes(edit router: http.Router<Text>) {
+  router.read("GET /sequences", list_sequences)
+  router.change("POST /sequences", add_sequence)
+  router.query("GET /sequences/:id/plan", show_plan)
+}
+
+fn list_sequences(_: Poet, paging: owned.Wanted<100>) -> Page<Sequence> {
+  db.page<Sequence>(access.sequences(), "id", paging.page())
+}
+
+// A plan as it's sent and shown.
+data WrittenPlan is Json { positions: Positions, spacing: Rules }
+
+// Fails with 400 if no sequence could follow the plan.
+fn WrittenPlan.checked(self) -> Plan {
+  Plan(@positions, @spacing) catch flaw {
+    fail match flaw {
+      :unlisted_topic(at, _) => error.bad_request(
+        "Position {at + 1} is reserved for a topic that no spacing rule lists.",
+        code: "unlisted_topic",
+      )
+      :crowded(earlier, later) => error.bad_request(
+        "The reserved positions {earlier + 1} and {later + 1} are closer than the spacing allows.",
+        code: "crowded_plan",
+      )
+    }
+  }
+}
+
+type Title = Text where 1 <= it.char_count() <= 200
+data NewSequence is Json { title: Title, plan: WrittenPlan }
+
+fn add_sequence(leader: Leader, edit tx: Tx, new: NewSequence) -> Created<Sequence> {
+  plan = new.plan.checked()
+  sequence = row.required(
+    tx.execute_one<Sequence>(
+      "insert into {access.sequences_to_change(leader)} (title) values ({new.title}) returning *"
+    )
+  )
+
+  stored.add_plan(edit tx, leader, sequence.id.value, plan)
+  Created(sequence)
+}
+
+fn show_plan(_: Poet, edit tx: Tx, id: Int) -> WrittenPlan {
+  plan = stored.plan(edit tx, id)
+  WrittenPlan { positions: plan.positions, spacing: plan.rules }
+}
