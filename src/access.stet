@@ -8,6 +8,7 @@ import server/auth
 import server/http { SignedIn, Staff }
 import server/row_ids { Id }
 import server/tables
+import ./chains { Tags }
 
 // ## Callers
 
@@ -98,3 +99,24 @@ pub fn rules(sequence_id: Int) -> sql.Rows<Spacings> {
 }
 
 pub fn rules_to_change(_: Leader) -> sql.Writable<Spacings, sql.Everyone> { Spacings.rows() }
+
+// ## Verses
+
+pub type Verses {}
+
+Verses is tables.OfMember {
+  name = "verse"
+  member_column = "poet_id"
+}
+
+pub Verses is row_ids.Table {
+  Key = Int
+  fn column() -> row_ids.Column { Verses.whole().ids_in("id") }
+}
+
+pub data VerseRow is Row { id: Int, sequence_id: Int, poet_id: Int, text: Text, tags: Tags }
+
+// Every poet's.
+pub fn verses() -> sql.Rows<VerseRow> { Verses.whole().any_owner_read<VerseRow>("true") }
+
+pub fn own_verses(poet: Poet) -> sql.Writable<Verses> { Verses.writable(poet.owner()) }

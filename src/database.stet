@@ -1,5 +1,6 @@
 // The tables.
 import server/db
+import server/db_rules
 import server/idempotency_sql
 
 pub type Migrations {}
@@ -40,5 +41,23 @@ pub Migrations is db.Schema {
           primary key (sequence_id, number))
         """,
     ),
+    db.step(
+      "create_verse",
+      """
+        create table verse (
+          id bigserial primary key,
+          sequence_id bigint not null references sequence,
+          poet_id bigint not null references member,
+          text text not null,
+          length text not null,
+          season text not null,
+          topics text[] not null,
+          unique (sequence_id, id));
+        create index verse_by_poet on verse (poet_id, sequence_id)
+        """,
+    ),
+
+    // Neither a verse's text nor the tags that it was judged by can change.
+    db_rules.on_update("verse_is_final", "verse", "false"),
   ]
 }

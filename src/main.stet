@@ -12,10 +12,12 @@ import ./access { Role }
 import ./database
 import ./members
 import ./sequences
+import ./verses
 
 fn add_routes(edit router: http.Router<Text>) {
   members.add_routes(edit router)
   sequences.add_routes(edit router)
+  verses.add_routes(edit router)
   router.health("/healthz", () => true)
 }
 

@@ -1,8 +1,9 @@
 // These tests run the real server beside an empty database, on a simulated network and clock.
+import error
 import json
 import keys { FakeKeys }
 import server/db { Schema }
-import server/scenarios { Reply, TestClient, anonymous, as_user }
+import server/scenarios { Reply, TestClient, anonymous, as_user, kill, start }
 import server/test_db
 
 with scenarios
@@ -119,5 +120,99 @@ test "a plan that can't be followed is refused" {
 
     expect post_sequence(leader(), `{"positions":[],"spacing":[]}`).status() == 400
     expect leader().get("/sequences").int_at("items.size") == 0
+  })
+}
+
+// ## Verses
+
+// `tags` is the length, the season, and then the topics.
+fn post_verse(poet: TestClient, sequence: Str, tags: Str, text: Str = "a verse") -> Reply {
+  words = tags.words().map(word => copy word)
+  body = json.object().put("text", text).put("length", words[0]).put("season", words[1])
+  poet.post("{sequence}/verses", body.put("topics", copy words[2..]).finish())
+}
+
+fn submit(poet: TestClient, sequence: Str, tags: Str, text: Str = "a verse") -> Int {
+  post_verse(poet, sequence, tags, text).int_at("id")
+}
+
+// Each has something that trimming, normalizing or careless quoting would change.
+const awkward_texts: List<Text> = [
+  "古池や　蛙飛び込む　水の音",
+  "\u{3000} leading and trailing \t\r\n\n",
+  "か\u{3099}ん がん ｶﾞﾝ Ｍｏｏｎ 神\u{FA19} 葛\u{E0100} 𠮷 〜～ ¥\\",
+  "\u{FEFF}\u{200B}\u{202E}\u{2028}\u{1}\u{7F}\u{FFFD}\u{FFFF} 👩‍👩‍👧",
+  `'); drop table verse; -- "<b>&amp;" {a,b} $1 %s \u0041`,
+  "NULL",
+  "𠮷".repeat(1000),
+]
+
+test "a verse's text is kept character for character, through a restart" {
+  with_server(() => {
+    (sora, sequence) = (add_member("sora"), start_sequence())
+    ids = awkward_texts.map(text => submit(sora, sequence, "long autumn", text))
+    kill()
+    start([])
+    for at, id in ids {
+      expect leader().get("/verses/{id}").text_at("text") == awkward_texts[at]
+    }
+  })
+}
+
+test "text that can't be kept exactly is refused, and not altered" {
+  with_server(() => {
+    sequence = start_sequence()
+    for text in [`a\u0000b`, `a\ud800b`, "", " \u{3000}", "a".repeat(1001)] {
+      body = `{"text":"TEXT","length":"long","season":"autumn","topics":[]}`.replace("TEXT", text)
+      expect leader().post("{sequence}/verses", body).status() == 400
+    }
+
+    expect test_db.rows("select * from verse").is_empty()
+  })
+}
+
+test "the database refuses to change a verse" {
+  with_server(() => {
+    id = submit(leader(), start_sequence(), "long autumn", "as written")
+    with db.Pool = db.new_pool(), db.Db = test_db.of_scene() {
+      expect db.execute(db.unchecked("update verse set text = 'improved'")) fails error.Error { .. }
+    }
+
+    expect leader().get("/verses/{id}").text_at("text") == "as written"
+  })
+}
+
+test "a verse has to be tagged, with the plan's topics" {
+  with_server(() => {
+    (sora, sequence) = (add_member("sora"), start_sequence())
+    misspelled = post_verse(sora, sequence, "long autumn rain mooon")
+    expect misspelled.status() == 400 and misspelled.text_at("field") == "topics[1]"
+
+    untagged = `{"text":"a verse","length":"long","season":"autumn"}`
+    expect sora.post("{sequence}/verses", untagged).status() == 400
+    expect post_verse(sora, "/sequences/9", "long autumn").status() == 404
+
+    id = submit(sora, sequence, "long autumn ＭＯＯＮ Rain")
+    expect sora.get("/verses/{id}").json_at("topics") == `["moon","rain"]`
+  })
+}
+
+test "only its poet withdraws a verse" {
+  with_server(() => {
+    (sora, kyorai) = (add_member("sora"), add_member("kyorai"))
+    verse = "/verses/{submit(sora, start_sequence(), "long autumn")}"
+    expect kyorai.get(verse).text_at("poet") == "sora"
+    expect kyorai.delete(verse).status() == 403 and leader().delete(verse).status() == 403
+    expect sora.delete(verse).status() == 204
+    expect sora.get(verse).status() == 404 and sora.delete(verse).status() == 404
+  })
+}
+
+test "a retry doesn't submit twice, even if a reply is lost" {
+  with_server(() => {
+    (sora, sequence) = (add_member("sora").with_header("idempotency-key", "k"), start_sequence())
+    _ = simulate(only: [:lost_reply], () => post_verse(sora, sequence, "long autumn"))
+    expect post_verse(sora, sequence, "long autumn").status() == 201
+    expect test_db.rows("select * from verse").size == 1
   })
 }

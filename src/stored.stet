@@ -1,9 +1,11 @@
 // Reads and writes a sequence's rows. As in the API, positions are numbered from 1.
 import error
+import json { Json }
 import sql { Row }
 import server/db { Tx }
 import ./access { Leader }
-import ./plans { Plan, Position, Positions, Rules }
+import ./chains { Tags, Topics }
+import ./plans { Length, Plan, Position, Season }
 import ./topics { Spacing }
 
 // Fails with 404 if there's no such sequence, since every plan has a position.
@@ -34,4 +36,23 @@ pub fn add_plan(edit tx: Tx, leader: Leader, sequence_id: Int, plan: Plan) {
       rule: plan.rules[at],
     }),
   )
+}
+
+// A verse as the circle sees it.
+pub data Verse is Json, Row {
+  id: Int,
+  sequence_id: Int,
+  poet_id: Int,
+  poet: Text,
+  text: Text,
+  length: Length,
+  season: Season,
+  topics: Topics,
+}
+
+pub fn verses() -> sql.Rows<Verse> {
+  """
+    select verse.*, member.name as poet
+    from {access.verses()} join {access.members()} on member.id = verse.poet_id
+    """
 }

@@ -1,0 +1,68 @@
+// Poets submit verses, which are held until they're linked or withdrawn.
+import error
+import json { Json }
+import sql { Row }
+import unicode
+import server/db { Tx }
+import server/http { Created }
+import server/row
+import server/row_ids { Id }
+import server/verbs { Verbs }
+import ./access { Poet, Verses }
+import ./chains { Topics }
+import ./plans { Length, Season }
+import ./stored { Verse }
+
+pub fn add_routes(edit router: http.Router<Text>) {
+  router.change("POST /sequences/:id/verses", submit)
+  router.query("GET /verses/:id", show_verse)
+  router.change("DELETE /verses/:id", withdraw)
+}
+
+// For each poet in each sequence.
+const max_verses = 500
+
+// This is only ever measured. It's never trimmed or normalized, as a topic is.
+type VerseText = Text
+  where it.char_count() <= 1000 and not unicode.trim(it).is_empty(),
+    "must have 1 to 1000 characters, and not be blank"
+
+// No field has a default, since a verse whose topics were forgotten would pass every rule.
+data NewVerse is Json { text: VerseText, length: Length, season: Season, topics: Topics }
+data Submitted is Json, Row { id: Id<Verses> }
+
+fn submit(poet: Poet, edit tx: Tx, id: Int, new: NewVerse) -> Created<Submitted> {
+  plan = stored.plan(edit tx, id)
+  if new.topics.find_where(topic => not plans.lists(plan.rules, topic)) is some(at) {
+    fail error.with_field(
+      error.bad_request("That topic isn't in the plan's spacing rules.", code: "unlisted_topic"),
+      "topics[{at}]",
+    )
+  }
+
+  own = access.own_verses(poet)
+  count = row.required(tx.one<Int>("select count(*) from {own} where sequence_id = {id}"))
+  if count >= max_verses {
+    fail error.conflict(
+      "You have {max_verses} verses in this sequence. Withdraw one first.",
+      code: "too_many_verses",
+    )
+  }
+
+  Created(row.required(tx.execute_one<Submitted>("""
+    insert into {own} (sequence_id, text, length, season, topics)
+    values ({id}, {new.text}, {new.length}, {new.season}, {new.topics}::text[])
+    returning id
+    """)))
+}
+
+fn show_verse(_: Poet, edit tx: Tx, id: Int) -> Verse {
+  error.found(tx.find<Verse>(stored.verses(), id))
+}
+
+fn withdraw(poet: Poet, edit tx: Tx, id: Int) {
+  _ = error.found(tx.find<Verse>(stored.verses(), id))
+  if tx.execute_and_count("delete from {access.own_verses(poet)} where id = {id}") == 0 {
+    fail error.forbidden("Only its poet can withdraw a verse.")
+  }
+}
