@@ -120,3 +120,13 @@ pub data VerseRow is Row { id: Int, sequence_id: Int, poet_id: Int, text: Text, 
 pub fn verses() -> sql.Rows<VerseRow> { Verses.whole().any_owner_read<VerseRow>("true") }
 
 pub fn own_verses(poet: Poet) -> sql.Writable<Verses> { Verses.writable(poet.owner()) }
+
+// ## Links
+
+pub type Links {}
+Links is tables.Shared { name = "link" }
+
+pub fn links() -> sql.Rows<Links> { Links.rows().read_only() }
+
+// Only the leader chooses.
+pub fn links_to_change(_: Leader) -> sql.Writable<Links, sql.Everyone> { Links.rows() }

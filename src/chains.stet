@@ -1,12 +1,11 @@
 // A sequence's linked verses, and the rules for what may come next. It knows verses only by their
 // tags, and never sees their text.
-import json { Json }
 import sql { Row }
 import ./plans { Length, Plan, Position, Season, Seasons }
 import ./topics { Clash, Distances, Spacing, Topic, are_spaced, is_ruled }
 
 pub type Topics = List<Topic> where it.size <= 20
-pub data Tags is Json, Row { length: Length, season: Season, topics: Topics }
+pub data Tags is Row { length: Length, season: Season, topics: Topics }
 
 pub type Chain { pub readonly plan: Plan, pub readonly links: List<Tags> }
   // Each verse is what its position asks for.

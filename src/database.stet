@@ -59,5 +59,18 @@ pub Migrations is db.Schema {
 
     // Neither a verse's text nor the tags that it was judged by can change.
     db_rules.on_update("verse_is_final", "verse", "false"),
+
+    // A position gets one verse, and a verse one position.
+    db.step(
+      "create_link",
+      """
+        create table link (
+          sequence_id bigint not null,
+          position bigint not null check (position >= 1),
+          verse_id bigint not null unique,
+          primary key (sequence_id, position),
+          foreign key (sequence_id, verse_id) references verse (sequence_id, id))
+        """,
+    ),
   ]
 }

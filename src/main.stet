@@ -10,6 +10,7 @@ import server/db { Db }
 import server/http
 import ./access { Role }
 import ./database
+import ./links
 import ./members
 import ./sequences
 import ./verses
@@ -18,6 +19,7 @@ fn add_routes(edit router: http.Router<Text>) {
   members.add_routes(edit router)
   sequences.add_routes(edit router)
   verses.add_routes(edit router)
+  links.add_routes(edit router)
   router.health("/healthz", () => true)
 }
 

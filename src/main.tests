@@ -2,6 +2,7 @@
 import error
 import json
 import keys { FakeKeys }
+import tasks
 import server/db { Schema }
 import server/scenarios { Reply, TestClient, anonymous, as_user, kill, start }
 import server/test_db
@@ -214,5 +215,118 @@ test "a retry doesn't submit twice, even if a reply is lost" {
     _ = simulate(only: [:lost_reply], () => post_verse(sora, sequence, "long autumn"))
     expect post_verse(sora, sequence, "long autumn").status() == 201
     expect test_db.rows("select * from verse").size == 1
+  })
+}
+
+// ## Choosing
+
+fn choose(client: TestClient, sequence: Str, position: Int, verse_id: Int) -> Reply {
+  body = json.object().put("position", position).put("verse_id", verse_id).finish()
+  client.post("{sequence}/links", body)
+}
+
+// Has the leader write and link a verse for each of `verses`, and returns their ids.
+fn link_all(sequence: Str, verses: [Str]) -> List<Int> {
+  verses.map(tags => {
+    id = submit(leader(), sequence, tags, tags)
+    position = leader().get(sequence).int_at("next_position")
+    expect choose(leader(), sequence, position, id).status() == 201
+    id
+  })
+}
+
+test "only the leader chooses, and a linked verse stays" {
+  with_server(() => {
+    (sora, sequence) = (add_member("sora"), start_sequence())
+    id = submit(sora, sequence, "long autumn rain", " 秋の雨\n")
+    expect choose(sora, sequence, 1, id).status() == 403
+    expect choose(anonymous(), sequence, 1, id).status() == 401
+    expect choose(leader(), sequence, 1, id).status() == 201
+    expect sora.delete("/verses/{id}").text_at("code") == "already_linked"
+
+    poem = sora.get(sequence)
+    expect poem.int_at("next_position") == 2 and poem.int_at("verses.size") == 1
+    expect poem.text_at("verses.0.text") == " 秋の雨\n" and poem.text_at("verses.0.poet") == "sora"
+  })
+}
+
+test "not even the leader can link a verse that isn't eligible" {
+  with_server(() => {
+    sequence = start_sequence()
+    _ = link_all(sequence, ["long autumn rain"])
+    refusal = choose(leader(), sequence, 2, submit(leader(), sequence, "short autumn snow star"))
+    expect refusal.status() == 409 and refusal.text_at("code") == "ineligible"
+    expect refusal.text_at("reasons.0.code") == "too_soon"
+    expect refusal.text_at("reasons.1.code") == "blocks_reserved_position"
+    expect refusal.json_at("reasons.1.conflict")
+      == `{"topic":"star","other_topic":"moon","position":3,"required_gap":1,"gap":0}`
+    expect leader().get(sequence).int_at("next_position") == 2
+  })
+}
+
+test "a choice names the next position, and a held verse of the same sequence" {
+  with_server(() => {
+    (sequence, other) = (start_sequence(), start_sequence())
+    first = link_all(sequence, ["long autumn"])[0]
+    id = submit(leader(), sequence, "short autumn")
+    for position in [0, 1, 3, Int.max_value()] {
+      expect choose(leader(), sequence, position, id).text_at("code") == "not_next_position"
+    }
+
+    expect choose(leader(), sequence, 2, first).text_at("code") == "already_linked"
+    expect choose(leader(), sequence, 2, submit(leader(), other, "short autumn")).status() == 404
+  })
+}
+
+test "a sequence is written to its end" {
+  with_server(() => {
+    sequence = start_sequence()
+    _ = link_all(sequence, [
+      "long autumn star",
+      "short seasonless rain",
+      "long autumn moon",
+      "short seasonless snow",
+      "long spring blossom",
+      "short spring rain",
+    ])
+
+    expect leader().get(sequence).json_at("next_position") == "null"
+    late = submit(leader(), sequence, "long autumn")
+    expect choose(leader(), sequence, 7, late).text_at("code") == "finished"
+  })
+}
+
+test "of two choices at once, only one is linked" {
+  with_server(() => {
+    sequence = start_sequence()
+    ids = ["long autumn", "long autumn rain"].map(tags => submit(leader(), sequence, tags))
+    statuses = tasks.map_index(2, at => choose(leader(), sequence, 1, ids[at]).status())
+    expect statuses.sorted() == [201, 409]
+    expect leader().get(sequence).int_at("verses.0.id")
+      == ids[statuses.find(201) else panic("one won")]
+  })
+}
+
+test "a verse that's chosen as it's withdrawn is either linked or gone" {
+  with_server(() => {
+    (sora, sequence) = (add_member("sora"), start_sequence())
+    id = submit(sora, sequence, "long autumn")
+    statuses = tasks.map_index(2, at => {
+      if at == 0 { return choose(leader(), sequence, 1, id).status() }
+      sora.delete("/verses/{id}").status()
+    })
+
+    is_linked = sora.get(sequence).int_at("verses.size") == 1
+    expect statuses == if is_linked { [201, 409] } else { [404, 204] }
+  })
+}
+
+test "a choice that's retried after a lost reply is linked once" {
+  with_server(() => {
+    (retrying, sequence) = (leader().with_header("idempotency-key", "k"), start_sequence())
+    id = submit(leader(), sequence, "long autumn")
+    _ = simulate(only: [:lost_reply], () => choose(retrying, sequence, 1, id))
+    expect choose(retrying, sequence, 1, id).status() == 201
+    expect leader().get(sequence).int_at("verses.size") == 1
   })
 }

@@ -7,12 +7,14 @@ import server/owned
 import server/row
 import server/verbs { Verbs }
 import ./access { Leader, Poet, Sequence }
+import ./explain
 import ./plans { Flaw, Plan, Positions, Rules }
-import ./stored
+import ./stored { Verse }
 
 pub fn add_routes(edit router: http.Router<Text>) {
   router.read("GET /sequences", list_sequences)
   router.change("POST /sequences", add_sequence)
+  router.query("GET /sequences/:id", show_sequence)
   router.query("GET /sequences/:id/plan", show_plan)
 }
 
@@ -52,6 +54,16 @@ fn add_sequence(leader: Leader, edit tx: Tx, new: NewSequence) -> Created<Sequen
 
   stored.add_plan(edit tx, leader, sequence.id.value, plan)
   Created(sequence)
+}
+
+// A finished sequence has no next position.
+data Poem { id: Int, title: Text, next_position: Int?, verses: List<Verse> }
+Poem is Json { writes_null = true }
+
+fn show_sequence(_: Poet, edit tx: Tx, id: Int) -> Poem {
+  sequence = error.found(tx.find<Sequence>(access.sequences(), id))
+  next_position = explain.next_position(stored.chain(edit tx, id))
+  Poem { id, title: sequence.title, next_position, verses: stored.linked_verses(edit tx, id) }
 }
 
 fn show_plan(_: Poet, edit tx: Tx, id: Int) -> WrittenPlan {

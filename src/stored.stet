@@ -4,7 +4,7 @@ import json { Json }
 import sql { Row }
 import server/db { Tx }
 import ./access { Leader }
-import ./chains { Tags, Topics }
+import ./chains { Chain, Tags, Topics }
 import ./plans { Length, Plan, Position, Season }
 import ./topics { Spacing }
 
@@ -38,10 +38,11 @@ pub fn add_plan(edit tx: Tx, leader: Leader, sequence_id: Int, plan: Plan) {
   )
 }
 
-// A verse as the circle sees it.
-pub data Verse is Json, Row {
+// A verse as the circle sees it. It's held if it has no position.
+pub data Verse is Row {
   id: Int,
   sequence_id: Int,
+  position: Int?,
   poet_id: Int,
   poet: Text,
   text: Text,
@@ -50,9 +51,44 @@ pub data Verse is Json, Row {
   topics: Topics,
 }
 
+pub Verse is Json { writes_null = true }
+
+pub fn Verse.tags(self) -> Tags { Tags { length: @length, season: @season, topics: @topics } }
+
 pub fn verses() -> sql.Rows<Verse> {
   """
-    select verse.*, member.name as poet
-    from {access.verses()} join {access.members()} on member.id = verse.poet_id
+    select verse.*, member.name as poet, link.position
+    from {access.verses()}
+    join {access.members()} on member.id = verse.poet_id
+    left join {access.links()} on link.sequence_id = verse.sequence_id and link.verse_id = verse.id
     """
+}
+
+pub fn linked_verses(edit tx: Tx, sequence_id: Int) -> List<Verse> {
+  tx.all<Verse>("""
+    select * from {verses().where("sequence_id = {sequence_id} and position is not null")}
+    order by position
+    """)
+}
+
+// Links each stored verse afresh, so rows that broke a rule would never be built on.
+pub fn chain(edit tx: Tx, sequence_id: Int) -> Chain {
+  var chain = Chain(plan(edit tx, sequence_id))
+  for at, verse in linked_verses(edit tx, sequence_id) {
+    if verse.position != at + 1 or not chain.link(verse.tags()) {
+      panic("the stored links follow the stored plan")
+    }
+  }
+
+  chain
+}
+
+// Saves `verse` as the one that follows `chain`.
+pub fn add_link(edit tx: Tx, leader: Leader, chain: Chain, verse: Verse) {
+  proved require chain.allows(verse.tags(), chain.links.size)
+
+  tx.execute("""
+    insert into {access.links_to_change(leader)} (sequence_id, position, verse_id)
+    values ({verse.sequence_id}, {chain.links.size + 1}, {verse.id})
+    """)
 }

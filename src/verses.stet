@@ -61,7 +61,11 @@ fn show_verse(_: Poet, edit tx: Tx, id: Int) -> Verse {
 }
 
 fn withdraw(poet: Poet, edit tx: Tx, id: Int) {
-  _ = error.found(tx.find<Verse>(stored.verses(), id))
+  verse = error.found(tx.find<Verse>(stored.verses(), id))
+  if verse.position is not none {
+    fail error.conflict("A verse that's linked can't be withdrawn.", code: "already_linked")
+  }
+
   if tx.execute_and_count("delete from {access.own_verses(poet)} where id = {id}") == 0 {
     fail error.forbidden("Only its poet can withdraw a verse.")
   }

@@ -1,0 +1,18 @@
+import ./plans { Plan }
+import ./samples { long, positions, rule, short }
+
+test "each reason is put in words, with positions numbered from 1" {
+  var planned = positions("- 花 - 月")
+  planned[1].seasons = [:spring, :seasonless]
+  var chain = Chain(Plan(planned, [rule("月", 3), rule("rain snow", 1), rule("花", 3)]))
+  expect chain.link(long("rain"))
+  expect reasons(chain, long("snow 月", :winter)).map(each => each.message) == [
+    "Position 2 needs a short verse, and this one is long.",
+    "Position 2 has to be spring or seasonless, and this verse is winter.",
+    "Position 2 is reserved for “花”, which this verse doesn't have.",
+    "“snow” comes too soon after “rain” at position 1. They need 1 verse between them, and would have 0.",
+    "“月” would block position 4, which is reserved for “月”. They need 3 verses between them, and would have 1.",
+  ]
+
+  expect reasons(chain, short("花")).is_empty()
+}

@@ -1,0 +1,45 @@
+// The leader chooses which verse comes next.
+import error
+import json { Json }
+import server/db { Tx }
+import server/http
+import server/verbs { Verbs }
+import ./access { Leader }
+import ./explain { Reason }
+import ./stored { Verse }
+
+pub fn add_routes(edit router: http.Router<Text>) {
+  router.change("POST /sequences/:id/links", choose)
+}
+
+// The position is named so that a verse isn't linked after one that the leader hasn't seen.
+data Choice is Json { position: Int, verse_id: Int }
+
+data Ineligible is Json { error: Text, code: Text, reasons: List<Reason> }
+
+fn choose(leader: Leader, edit tx: Tx, id: Int, choice: Choice) -> http.Response {
+  chain = stored.chain(edit tx, id)
+  verse = error.found(tx.find<Verse>(stored.verses().where("sequence_id = {id}"), choice.verse_id))
+  if verse.position is some(position) {
+    fail error.conflict("That verse is at position {position}.", code: "already_linked")
+  }
+
+  next = explain.next_position(chain)
+    else fail error.conflict("The sequence is finished.", code: "finished")
+  if choice.position != next {
+    fail error.conflict("The next position is {next}.", code: "not_next_position")
+  }
+
+  if not chain.is_eligible(verse.tags()) {
+    return http.json(409, json.encode(Ineligible {
+      error: "That verse can't come next.",
+      code: "ineligible",
+      reasons: explain.reasons(chain, verse.tags()),
+    }))
+  }
+
+  stored.add_link(edit tx, leader, chain, verse)
+
+  // The reply has only numbers from the request, so a retry may be sent it again.
+  http.json(201, json.encode(choice)).any_repeat()
+}
