@@ -20,9 +20,7 @@ data Ineligible is Json { error: Text, code: Text, reasons: List<Reason> }
 fn choose(leader: Leader, edit tx: Tx, id: Int, choice: Choice) -> http.Response {
   chain = stored.chain(edit tx, id)
   verse = error.found(tx.find<Verse>(stored.verses().where("sequence_id = {id}"), choice.verse_id))
-  if verse.position is some(position) {
-    fail error.conflict("That verse is at position {position}.", code: "already_linked")
-  }
+  verse.check_held()
 
   next = explain.next_position(chain)
     else fail error.conflict("The sequence is finished.", code: "finished")

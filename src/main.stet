@@ -9,6 +9,7 @@ import server/config
 import server/db { Db }
 import server/http
 import ./access { Role }
+import ./candidates
 import ./database
 import ./links
 import ./members
@@ -19,6 +20,7 @@ fn add_routes(edit router: http.Router<Text>) {
   members.add_routes(edit router)
   sequences.add_routes(edit router)
   verses.add_routes(edit router)
+  candidates.add_routes(edit router)
   links.add_routes(edit router)
   router.health("/healthz", () => true)
 }

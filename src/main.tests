@@ -330,3 +330,75 @@ test "a choice that's retried after a lost reply is linked once" {
     expect leader().get(sequence).int_at("verses.size") == 1
   })
 }
+
+// ## Candidates
+
+test "the circle sees which verses fit, why the others don't, and where they might later" {
+  with_server(() => {
+    (sora, sequence) = (add_member("sora"), start_sequence())
+    first = link_all(sequence, ["long autumn rain"])[0]
+    for tags in ["short autumn", "short seasonless rain", "long autumn moon", "long winter"] {
+      _ = submit(sora, sequence, tags)
+    }
+
+    _ = submit(sora, start_sequence(), "short autumn")
+    page = sora.get("{sequence}/candidates")
+    expect page.int_at("next_position") == 2 and page.int_at("items.size") == 4
+    expect page.json_at("items.0.fits_next") == "true" and page.json_at("items.0.reasons") == "[]"
+    expect page.json_at("items.1.fits_next") == "false"
+    expect page.text_at("items.1.reasons.0.code") == "too_soon"
+    expect page.json_at("items.1.later_positions") == "[4,6]"
+    expect page.json_at("items.2.later_positions") == "[3]"
+    expect page.json_at("items.3.later_positions") == "[]"
+
+    expect sora.get("/verses/{page.int_at("items.1.verse.id")}/fit").body == page.json_at("items.1")
+    expect sora.get("/verses/{first}/fit").text_at("code") == "already_linked"
+    expect sora.get("/sequences/9/candidates").status() == 404
+  })
+}
+
+// Returns the ids on every page.
+fn candidate_ids(sequence: Str, query: Str) -> List<Int> {
+  var ids = List<Int>(), after = "0"
+  while after != "null" {
+    page = leader().get("{sequence}/candidates?{query}&after={after}")
+    for at in 0..page.int_at("items.size") { ids.push(page.int_at("items.{at}.verse.id")) }
+    after = page.json_at("next")
+  }
+
+  ids
+}
+
+// Gives the leader `count` verses in the first sequence. Every 150th fits its first position.
+fn add_many_verses(count: Int) {
+  with db.Pool = db.new_pool(), db.Db = test_db.of_scene() {
+    _ = db.execute(db.unchecked("""
+      insert into verse (sequence_id, poet_id, text, length, season, topics)
+      select 1, 1, 'a verse', case when n % 150 = 0 then 'long' else 'short' end, 'autumn', '\{}'
+      from generate_series(1, {count}) n order by n
+      """))
+  }
+}
+
+test "pages miss no candidate, however few of them fit" {
+  with_server(() => {
+    sequence = start_sequence()
+    add_many_verses(300)
+    all = List.filled_by(300, at => at + 1)
+    expect candidate_ids(sequence, "") == all
+    expect candidate_ids(sequence, "fits_next=false&limit=70") == all.filter(id => id % 150 != 0)
+    expect candidate_ids(sequence, "fits_next=true&limit=1") == [150, 300]
+    expect leader().get("{sequence}/candidates?fits_next=true").int_at("items.size") == 2
+  })
+}
+
+test "a poet's quota holds when they submit twice at once" {
+  with_server(() => {
+    sequence = start_sequence()
+    add_many_verses(499)
+    statuses = tasks.map_index(2, _ => post_verse(leader(), sequence, "long autumn").status())
+    expect statuses.sorted() == [201, 409]
+    expect post_verse(add_member("sora"), sequence, "long autumn").status() == 201
+    expect post_verse(leader(), start_sequence(), "long autumn").status() == 201
+  })
+}

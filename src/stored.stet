@@ -55,6 +55,12 @@ pub Verse is Json { writes_null = true }
 
 pub fn Verse.tags(self) -> Tags { Tags { length: @length, season: @season, topics: @topics } }
 
+pub fn Verse.check_held(self) {
+  if @position is some(position) {
+    fail error.conflict("That verse is linked at position {position}.", code: "already_linked")
+  }
+}
+
 pub fn verses() -> sql.Rows<Verse> {
   """
     select verse.*, member.name as poet, link.position
@@ -69,6 +75,12 @@ pub fn linked_verses(edit tx: Tx, sequence_id: Int) -> List<Verse> {
     select * from {verses().where("sequence_id = {sequence_id} and position is not null")}
     order by position
     """)
+}
+
+// Returns the oldest `limit` of those whose ids are above `after`.
+pub fn held_verses(edit tx: Tx, sequence_id: Int, after: Int, limit: Int) -> List<Verse> {
+  held = verses().where("sequence_id = {sequence_id} and position is null")
+  tx.all<Verse>("select * from {held} where id > {after} order by id limit {limit}")
 }
 
 // Links each stored verse afresh, so rows that broke a rule would never be built on.

@@ -61,11 +61,7 @@ fn show_verse(_: Poet, edit tx: Tx, id: Int) -> Verse {
 }
 
 fn withdraw(poet: Poet, edit tx: Tx, id: Int) {
-  verse = error.found(tx.find<Verse>(stored.verses(), id))
-  if verse.position is not none {
-    fail error.conflict("A verse that's linked can't be withdrawn.", code: "already_linked")
-  }
-
+  error.found(tx.find<Verse>(stored.verses(), id)).check_held()
   if tx.execute_and_count("delete from {access.own_verses(poet)} where id = {id}") == 0 {
     fail error.forbidden("Only its poet can withdraw a verse.")
   }

@@ -1,0 +1,71 @@
+// Shows which held verses fit the next position, why the others don't, and where they might later.
+import error
+import json { Json }
+import server/db { Tx }
+import server/http
+import server/verbs { Verbs }
+import ./access { Poet }
+import ./chains { Chain }
+import ./explain { Reason }
+import ./stored { Verse }
+
+pub fn add_routes(edit router: http.Router<Text>) {
+  router.query("GET /sequences/:id/candidates", list_candidates)
+  router.query("GET /verses/:id/fit", show_fit)
+}
+
+data Candidate is Json {
+  verse: Verse,
+  fits_next: Bool,
+  reasons: List<Reason>,
+  later_positions: List<Int>,
+}
+
+fn judge(chain: Chain, verse: Verse) -> Candidate {
+  claim result.verse == verse
+  claim result.fits_next == chain.allows(verse.tags(), chain.links.size)
+  claim result.fits_next == result.reasons.is_empty()
+
+  tags = verse.tags()
+  Candidate {
+    verse,
+    fits_next: chain.is_eligible(tags),
+    reasons: explain.reasons(chain, tags),
+    later_positions: chain.later_positions(tags).map(at => at + 1),
+  }
+}
+
+fn show_fit(_: Poet, edit tx: Tx, id: Int) -> Candidate {
+  verse = error.found(tx.find<Verse>(stored.verses(), id))
+  verse.check_held()
+  judge(stored.chain(edit tx, verse.sequence_id), verse)
+}
+
+const batch_size = 100
+
+type PageSize = Int where 1 <= it <= 100
+data Wanted is http.Query { fits_next: Bool? = none, after: Int = 0, limit: PageSize = 100 }
+
+// `next` is the `after` for the following page, if there is one.
+data Candidates { next_position: Int?, items: List<Candidate>, next: Int? }
+Candidates is Json { writes_null = true }
+
+// The database can't tell which verses fit, so this reads batches until it has filled a page.
+fn list_candidates(_: Poet, edit tx: Tx, id: Int, wanted: Wanted) -> Candidates {
+  chain = stored.chain(edit tx, id)
+  next_position = explain.next_position(chain)
+  var items = List<Candidate>(), after = wanted.after
+  loop {
+    batch = stored.held_verses(edit tx, id, after, batch_size)
+    for verse in batch {
+      if wanted.fits_next is none or wanted.fits_next == chain.is_eligible(verse.tags()) {
+        if items.size == wanted.limit { return Candidates { next_position, items, next: after } }
+        items.push(judge(chain, verse))
+      }
+
+      after = verse.id
+    }
+
+    if batch.size < batch_size { return Candidates { next_position, items, next: none } }
+  }
+}
