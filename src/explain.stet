@@ -1,5 +1,6 @@
 // Puts a chain's answers as the circle reads them, with positions numbered from 1.
 import json { Json }
+import server/http
 import ./chains { Chain, Objection, Tags }
 import ./topics { Clash, Topic }
 
@@ -23,6 +24,14 @@ pub data Reason is Json { code: Code, message: Text, conflict: Conflict? = none 
 // Returns why the verse can't come next, which is nothing if it can.
 pub fn reasons(chain: Chain, verse: Tags) -> List<Reason> {
   chain.objections(verse).map(objection => reason(objection, verse, chain.links.size))
+}
+
+data Refusal is Json { error: Text, code: Text, reasons: List<Reason> }
+
+// Returns the reply to a request that would put an ineligible verse next.
+pub fn refusal(message: Str, chain: Chain, verse: Tags) -> http.Response {
+  body = Refusal { error: message, code: "ineligible", reasons: reasons(chain, verse) }
+  http.json(409, json.encode(body))
 }
 
 fn reason(objection: Objection, verse: Tags, next: Size) -> Reason {

@@ -5,7 +5,7 @@ import server/db { Tx }
 import server/http
 import server/verbs { Verbs }
 import ./access { Leader }
-import ./explain { Reason }
+import ./explain
 import ./stored { Verse }
 
 pub fn add_routes(edit router: http.Router<Text>) {
@@ -14,8 +14,6 @@ pub fn add_routes(edit router: http.Router<Text>) {
 
 // The position is named so that a verse isn't linked after one that the leader hasn't seen.
 data Choice is Json { position: Int, verse_id: Int }
-
-data Ineligible is Json { error: Text, code: Text, reasons: List<Reason> }
 
 fn choose(leader: Leader, edit tx: Tx, id: Int, choice: Choice) -> http.Response {
   chain = stored.chain(edit tx, id)
@@ -29,11 +27,7 @@ fn choose(leader: Leader, edit tx: Tx, id: Int, choice: Choice) -> http.Response
   }
 
   if not chain.is_eligible(verse.tags()) {
-    return http.json(409, json.encode(Ineligible {
-      error: "That verse can't come next.",
-      code: "ineligible",
-      reasons: explain.reasons(chain, verse.tags()),
-    }))
+    return explain.refusal("That verse can't come next.", chain, verse.tags())
   }
 
   stored.add_link(edit tx, leader, chain, verse)

@@ -402,3 +402,54 @@ test "a poet's quota holds when they submit twice at once" {
     expect post_verse(leader(), start_sequence(), "long autumn").status() == 201
   })
 }
+
+// ## Second thoughts
+
+test "the leader revises a plan, and held verses are judged by the new one" {
+  with_server(() => {
+    (sora, sequence, other) = (add_member("sora"), start_sequence(), start_sequence())
+    _ = link_all(sequence, ["long autumn rain"])
+    fit = "/verses/{submit(sora, sequence, "short autumn snow")}/fit"
+    expect sora.get(fit).json_at("fits_next") == "false"
+
+    revised = autumn_plan.replace(`["rain","snow"]`, `["snow","hail"]`)
+    expect sora.put("{sequence}/plan", revised).status() == 403
+    expect leader().put("/sequences/9/plan", revised).status() == 404
+    expect leader().put("{sequence}/plan", revised).status() == 204
+    expect sora.get(fit).json_at("fits_next") == "true"
+    expect sora.get("{sequence}/plan").body == revised
+    expect sora.get("{other}/plan").body == autumn_plan
+  })
+}
+
+test "a revision can't put a linked verse in the wrong, or drop a topic that's in use" {
+  with_server(() => {
+    sequence = start_sequence()
+    _ = link_all(sequence, ["long autumn star", "short autumn"])
+    _ = submit(leader(), sequence, "long winter snow")
+    path = "{sequence}/plan"
+
+    wider = leader().put(path, autumn_plan.replace(`"star"],"gap":1`, `"star"],"gap":2`))
+    expect wider.status() == 409 and wider.text_at("reasons.0.code") == "blocks_reserved_position"
+
+    shorter = `{"positions":[{"length":"long"}],"spacing":[{"topics":["star","snow"],"gap":0}]}`
+    expect leader().put(path, shorter).text_at("reasons.0.code") == "finished"
+    expect leader().put(path, autumn_plan.replace("snow", "hail")).text_at("code") == "topic_in_use"
+    expect leader().get(path).body == autumn_plan
+  })
+}
+
+test "a revision and a choice that contradict each other aren't both saved" {
+  with_server(() => {
+    sequence = start_sequence()
+    id = submit(leader(), sequence, "long autumn star")
+    wider = autumn_plan.replace(`"star"],"gap":1`, `"star"],"gap":2`)
+    statuses = simulate(only: [], () => tasks.map_index(2, at => {
+      if at == 0 { return choose(leader(), sequence, 1, id).status() }
+      leader().put("{sequence}/plan", wider).status()
+    }))
+
+    is_linked = leader().get(sequence).int_at("verses.size") == 1
+    expect statuses == if is_linked { [201, 409] } else { [409, 204] }
+  })
+}

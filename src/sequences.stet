@@ -1,4 +1,4 @@
-// The leader starts a sequence with its plan, and the circle reads it.
+// The leader starts a sequence and keeps its plan, and the circle reads it.
 import error
 import json { Json }
 import server/db { Page, Tx }
@@ -7,6 +7,7 @@ import server/owned
 import server/row
 import server/verbs { Verbs }
 import ./access { Leader, Poet, Sequence }
+import ./chains { Chain }
 import ./explain
 import ./plans { Flaw, Plan, Positions, Rules }
 import ./stored { Verse }
@@ -16,6 +17,7 @@ pub fn add_routes(edit router: http.Router<Text>) {
   router.change("POST /sequences", add_sequence)
   router.query("GET /sequences/:id", show_sequence)
   router.query("GET /sequences/:id/plan", show_plan)
+  router.change("PUT /sequences/:id/plan", revise_plan)
 }
 
 fn list_sequences(_: Poet, paging: owned.Wanted<100>) -> Page<Sequence> {
@@ -52,7 +54,7 @@ fn add_sequence(leader: Leader, edit tx: Tx, new: NewSequence) -> Created<Sequen
     )
   )
 
-  stored.add_plan(edit tx, leader, sequence.id.value, plan)
+  stored.save_plan(edit tx, leader, sequence.id.value, plan)
   Created(sequence)
 }
 
@@ -69,4 +71,24 @@ fn show_sequence(_: Poet, edit tx: Tx, id: Int) -> Poem {
 fn show_plan(_: Poet, edit tx: Tx, id: Int) -> WrittenPlan {
   plan = stored.plan(edit tx, id)
   WrittenPlan { positions: plan.positions, spacing: plan.rules }
+}
+
+// The new plan has to allow all that's been linked, and to list each topic that a verse has.
+fn revise_plan(leader: Leader, edit tx: Tx, id: Int, written: WrittenPlan) -> http.Response {
+  _ = error.found(tx.find<Sequence>(access.sequences(), id))
+  plan = written.checked()
+  var chain = Chain(plan)
+  for at, verse in stored.linked_verses(edit tx, id) {
+    if not chain.link(verse.tags()) {
+      message = "That plan wouldn't allow the verse that's linked at position {at + 1}."
+      return explain.refusal(message, chain, verse.tags())
+    }
+  }
+
+  if stored.verse_outside(edit tx, id, plan) is some(verse_id) {
+    fail error.conflict("Verse {verse_id} has a topic that this plan drops.", code: "topic_in_use")
+  }
+
+  stored.save_plan(edit tx, leader, id, plan)
+  http.empty(204)
 }

@@ -20,22 +20,21 @@ pub fn plan(edit tx: Tx, sequence_id: Int) -> Plan {
 data PositionRow is Row { sequence_id: Int, number: Int, position: Position }
 data RuleRow is Row { sequence_id: Int, number: Int, rule: Spacing }
 
-pub fn add_plan(edit tx: Tx, leader: Leader, sequence_id: Int, plan: Plan) {
-  _ = tx.insert_all(
-    access.positions_to_change(leader),
-    List.filled_by(plan.positions.size, at => {
-      PositionRow { sequence_id, number: at + 1, position: plan.positions[at] }
-    }),
-  )
+// Replaces any plan that the sequence had.
+pub fn save_plan(edit tx: Tx, leader: Leader, sequence_id: Int, plan: Plan) {
+  positions = access.positions_to_change(leader)
+  tx.execute("delete from {positions} where sequence_id = {sequence_id}")
+  _ = tx.insert_all(positions, List.filled_by(plan.positions.size, at => {
+    PositionRow { sequence_id, number: at + 1, position: plan.positions[at] }
+  }))
 
-  _ = tx.insert_all(
-    access.rules_to_change(leader),
-    List.filled_by(plan.rules.size, at => RuleRow {
-      sequence_id,
-      number: at + 1,
-      rule: plan.rules[at],
-    }),
-  )
+  rules = access.rules_to_change(leader)
+  tx.execute("delete from {rules} where sequence_id = {sequence_id}")
+  _ = tx.insert_all(rules, List.filled_by(plan.rules.size, at => RuleRow {
+    sequence_id,
+    number: at + 1,
+    rule: plan.rules[at],
+  }))
 }
 
 // A verse as the circle sees it. It's held if it has no position.
@@ -81,6 +80,15 @@ pub fn linked_verses(edit tx: Tx, sequence_id: Int) -> List<Verse> {
 pub fn held_verses(edit tx: Tx, sequence_id: Int, after: Int, limit: Int) -> List<Verse> {
   held = verses().where("sequence_id = {sequence_id} and position is null")
   tx.all<Verse>("select * from {held} where id > {after} order by id limit {limit}")
+}
+
+// Returns a verse that has a topic which `plan` doesn't list.
+pub fn verse_outside(edit tx: Tx, sequence_id: Int, plan: Plan) -> Int? {
+  listed = plan.rules.flat_map(rule => rule.topics)
+  tx.one<Int>("""
+    select id from {access.verses()}
+    where sequence_id = {sequence_id} and not topics <@ {listed}::text[] order by id limit 1
+    """)
 }
 
 // Links each stored verse afresh, so rows that broke a rule would never be built on.

@@ -27,3 +27,17 @@ test "being similar to a third image doesn't make two similar" {
   expect gap_between("moon", "fire") is none
   expect gap_between("", "moon") is none
 }
+
+// Otherwise a plan that the leader read and sent back could have different topics.
+test "a topic reads back from its own name" (text: Text) {
+  if Topic.read(text) is some(first) { expect Topic.read(first.name) == first }
+}
+
+test "so does one that starts with any character, or has an accent after it" {
+  for code in 0..0x2_0000 {
+    char = Char.of(u32(code)) else continue
+    for text in ["{char}", "{char}\u{301}", "{char}\u{331}"] {
+      if Topic.read(text) is some(first) { expect Topic.read(first.name) == first }
+    }
+  }
+}
