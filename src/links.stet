@@ -10,6 +10,7 @@ import ./stored { Verse }
 
 pub fn add_routes(edit router: http.Router<Text>) {
   router.change("POST /sequences/:id/links", choose)
+  router.change("DELETE /sequences/:id/links/:position", take_back)
 }
 
 // The position is named so that a verse isn't linked after one that the leader hasn't seen.
@@ -34,4 +35,15 @@ fn choose(leader: Leader, edit tx: Tx, id: Int, choice: Choice) -> http.Response
 
   // The reply has only numbers from the request, so a retry may be sent it again.
   http.json(201, json.encode(choice)).any_repeat()
+}
+
+// The verse is held again. Only the last link can go, since each verse answers the one before it.
+fn take_back(leader: Leader, edit tx: Tx, id: Int, position: Int) {
+  last = stored.chain(edit tx, id).links.size
+  if not 1 <= position <= last { fail error.not_found() }
+  if position != last {
+    fail error.conflict("Only the last link, at position {last}, can go.", code: "not_last_link")
+  }
+
+  stored.remove_link(edit tx, leader, id, position)
 }

@@ -453,3 +453,32 @@ test "a revision and a choice that contradict each other aren't both saved" {
     expect statuses == if is_linked { [201, 409] } else { [409, 204] }
   })
 }
+
+test "the leader takes back the last link, whose verse is then held again" {
+  with_server(() => {
+    (sora, sequence, other) = (add_member("sora"), start_sequence(), start_sequence())
+    ids = link_all(sequence, ["long autumn", "short autumn"])
+    _ = link_all(other, ["long autumn", "short autumn"])
+    expect sora.delete("{sequence}/links/2").status() == 403
+    expect leader().delete("{sequence}/links/1").text_at("code") == "not_last_link"
+    expect leader().delete("{sequence}/links/2").status() == 204
+    expect leader().delete("{sequence}/links/2").status() == 404
+    expect candidate_ids(sequence, "fits_next=true") == [ids[1]]
+    expect sora.get(other).int_at("verses.size") == 2
+  })
+}
+
+test "taking back a link as the next is chosen leaves no hole" {
+  with_server(() => {
+    sequence = start_sequence()
+    _ = link_all(sequence, ["long autumn"])
+    id = submit(leader(), sequence, "short autumn")
+    statuses = simulate(only: [], () => tasks.map_index(2, at => {
+      if at == 0 { return choose(leader(), sequence, 2, id).status() }
+      leader().delete("{sequence}/links/1").status()
+    }))
+
+    linked = leader().get(sequence).int_at("verses.size")
+    expect (statuses, linked) is ([201, 409], 2) | ([409, 204], 0)
+  })
+}

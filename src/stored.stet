@@ -112,3 +112,8 @@ pub fn add_link(edit tx: Tx, leader: Leader, chain: Chain, verse: Verse) {
     values ({verse.sequence_id}, {chain.links.size + 1}, {verse.id})
     """)
 }
+
+pub fn remove_link(edit tx: Tx, leader: Leader, sequence_id: Int, position: Int) {
+  links = access.links_to_change(leader)
+  tx.must_change("delete from {links} where sequence_id = {sequence_id} and position = {position}")
+}
