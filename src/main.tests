@@ -3,9 +3,11 @@ import error
 import json
 import keys { FakeKeys }
 import tasks
+import server/access_test { Customer }
 import server/db { Schema }
 import server/scenarios { Reply, TestClient, anonymous, as_user, kill, start }
 import server/test_db
+import ./model { Image, Slip }
 
 with scenarios
 
@@ -481,4 +483,126 @@ test "taking back a link as the next is chosen leaves no hole" {
     linked = leader().get(sequence).int_at("verses.size")
     expect (statuses, linked) is ([201, 409], 2) | ([409, 204], 0)
   })
+}
+
+// ## Every route together
+
+// `advance` writes a verse for the next position and chooses it, so that chains get long.
+type Action = submit(Slip) | advance(Image?) | choose(u8) | withdraw(u8) | take_back
+type Actions = List<Action> where it.size <= 14
+
+data Written { id: Int, slip: Slip }
+data Circle { sequence: Text, held: List<Written> = [], linked: List<Written> = [] }
+
+fn Circle.positions_for(self, verse: Written) -> List<Int> {
+  model.positions_for(@linked.map(each => each.slip), verse.slip)
+}
+
+fn Circle.submit(edit self, slip: Slip) {
+  length = if slip.is_long { "long" } else { "short" }
+  season = if slip.is_autumn { "autumn" } else { "winter" }
+  images = slip.images.map(image => image.name).join(" ")
+  @held.push(Written { id: submit(leader(), @sequence, "{length} {season} {images}"), slip })
+}
+
+fn Circle.choose(edit self, at: Int) {
+  next = @linked.size + 1
+  fits = @positions_for(@held[at]).has(next)
+  expect choose(leader(), @sequence, next, @held[at].id).status() == if fits { 201 } else { 409 }
+  if fits { @linked.push(@held.remove(at)) }
+}
+
+fn Circle.act(edit self, action: Action) {
+  match action {
+    :submit(slip) => @submit(slip)
+    :advance(extra) => {
+      @submit(model.written_for(@linked.size + 1, extra))
+      @choose(@held.size - 1)
+    }
+    :choose(n) => if not @held.is_empty() { @choose(Int(n) % @held.size) }
+    :withdraw(n) => if not @held.is_empty() {
+      expect leader().delete("/verses/{@held.remove(Int(n) % @held.size).id}").status() == 204
+    }
+    :take_back => if @linked.pop() is some(last) {
+      expect leader().delete("{@sequence}/links/{@linked.size + 1}").status() == 204
+      @held.push(last)
+      @held.sort_by(verse => verse.id)
+    }
+  }
+}
+
+fn Circle.expect_same_candidates(self) {
+  page = leader().get("{@sequence}/candidates")
+  next = @linked.size + 1
+  expect page.int_at("items.size") == @held.size
+  for at, verse in @held {
+    positions = @positions_for(verse)
+    expect page.int_at("items.{at}.verse.id") == verse.id
+    expect page.json_at("items.{at}.fits_next") == "{positions.has(next)}"
+    expect (page.int_at("items.{at}.reasons.size") == 0) == positions.has(next)
+    expect page.json_at("items.{at}.later_positions")
+      == json.encode(positions.filter(position => position != next))
+  }
+}
+
+fn expect_agreement(actions: [Action]) {
+  with_server(() => {
+    var circle = Circle { sequence: start_sequence(model.plan) }
+    for action in actions {
+      circle.act(action)
+      circle.expect_same_candidates()
+    }
+
+    poem = leader().get(circle.sequence)
+    expect List.filled_by(poem.int_at("verses.size"), at => poem.int_at("verses.{at}.id"))
+      == circle.linked.map(verse => verse.id)
+  })
+}
+
+test "the server agrees with a plain circle" (actions: Actions) {
+  set_time_limit(5m)
+  expect_agreement(actions)
+}
+
+test "and does so for each image, all the way to the end" {
+  var actions = List<Action>()
+  for image in Image.all {
+    for is_long in [true, false] {
+      actions.push(:submit(Slip { is_long, is_autumn: true, images: [image] }))
+    }
+  }
+
+  for extra in [some(Image.moon), :rain, none, :snow, :star, :rain, none, :moon, none] {
+    actions.push(:advance(extra))
+  }
+
+  expect_agreement(actions)
+}
+
+fn set_up_circle(name: Str) -> Customer {
+  (poet, other) = (add_member(name), add_member("{name}'s friend"))
+  sequence = start_sequence()
+  linked = submit(poet, sequence, "long autumn rain", "by {name}")
+  held = submit(poet, sequence, "short autumn", "also by {name}")
+  _ = choose(leader(), sequence, 1, linked)
+  _ = leader().put("{sequence}/plan", autumn_plan.replace(`"gap":2`, `"gap":3`))
+  _ = poet.delete("/verses/{submit(poet, sequence, "long winter", "a draft by {name}")}")
+  _ = submit(other, sequence, "short autumn", "by {name}'s friend")
+  Customer {
+    people: [leader(), poet, other],
+    never_changes: [
+      ([poet, other], "select * from link"),
+      ([poet, other], "select * from plan_position"),
+      ([poet, other], "select * from spacing"),
+      ([poet, other], "select * from sequence"),
+      ([poet, other], "select id, name, token_hash::text from member"),
+      ([leader(), other], "select * from verse where id in ({linked}, {held})"),
+    ],
+  }
+}
+
+// This finds each route by itself, including any that's added later.
+test "no route lets a member do the leader's work, or anyone touch another's verse" {
+  set_time_limit(5m)
+  access_test.run(with_server, set_up_circle, [:shared("/*")], read_rows: test_db.rows)
 }
