@@ -35,7 +35,9 @@ fn main() {
     fail config.invalid("LEADER_TOKEN", "it's under 16 bytes, so it could be guessed")
   }
 
-  http_config = http.Config { max_body: 65_536, staff_role: Int(Role.leader) }
+  // Each request checks a whole sequence afresh. That's quick for a real plan, but the largest
+  // that's allowed can need more than the usual CPU time (test/largest.py).
+  http_config = http.Config { max_body: 65_536, cpu: 3s, staff_role: Int(Role.leader) }
 
   // Check the settings first, since a migration can't be undone.
   http_config.validate(host)

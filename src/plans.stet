@@ -23,7 +23,10 @@ pub data Position is Json, Row {
 
 // The longest classical form has 100 verses.
 pub type Positions = List<Position> where 1 <= it.size <= 200
-pub type Rules = List<Spacing> where it.size <= 200
+
+// The work of judging a verse grows with this total.
+pub type Rules = List<Spacing>
+  where it.sum(rule => rule.topics.size) <= 2000, "may name at most 2000 topics in all"
 
 pub type Plan { pub readonly positions: Positions, pub readonly rules: Rules }
   // No reserved place blocks another.

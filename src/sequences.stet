@@ -14,10 +14,14 @@ import ./stored { Verse }
 
 pub fn add_routes(edit router: http.Router<Text>) {
   router.read("GET /sequences", list_sequences)
-  router.change("POST /sequences", add_sequence)
   router.query("GET /sequences/:id", show_sequence)
   router.query("GET /sequences/:id/plan", show_plan)
-  router.change("PUT /sequences/:id/plan", revise_plan)
+
+  // The largest plan fits, even if each character is escaped.
+  router.with(http.Options { max_body: 2_000_000 }, group => {
+    group.change("POST /sequences", add_sequence)
+    group.change("PUT /sequences/:id/plan", revise_plan)
+  })
 }
 
 fn list_sequences(_: Poet, paging: owned.Wanted<100>) -> Page<Sequence> {

@@ -28,7 +28,7 @@ pub Topic is FromText {
 // A number of intervening verses. Neighbors have 0 between them.
 pub type Gap = Int where 0 <= it <= 200
 
-pub type Similar = List<Topic> where 1 <= it.size <= 50
+pub type Similar = List<Topic> where it.size >= 1
 
 // Two verses that each have one of these topics need at least `gap` verses between them. So a rule
 // with one topic says when it may return, and one with several also keeps similar images apart.

@@ -1,0 +1,112 @@
+#!/usr/bin/env python3
+"""Runs the built server on the largest plans and verses that it takes, and on a full quota."""
+import json
+import os
+import subprocess
+import time
+import urllib.error
+import urllib.request
+
+TOKEN = "the leader's token for this script"
+POSITIONS, RULES, TOPICS_IN_RULE, TOPICS_IN_VERSE, QUOTA = 200, 40, 50, 20, 500
+TEXT = "𠮷" * 1000
+slowest = {}
+
+
+def call(method, path, body=None, status=200):
+    data = None if body is None else json.dumps(body, ensure_ascii=False).encode()
+    headers = {"authorization": f"Bearer {TOKEN}", "content-type": "application/json"}
+    request = urllib.request.Request(os.environ["URL"] + path, data, headers, method=method)
+    started = time.monotonic()
+    try:
+        reply = urllib.request.urlopen(request, timeout=60)
+    except urllib.error.HTTPError as refusal:
+        reply = refusal
+    content = reply.read()
+    route = method + " " + "".join(char for char in path if not char.isdigit())
+    slowest[route] = max(slowest.get(route, 0), time.monotonic() - started)
+    assert reply.status == status, (method, path, reply.status, content[:300])
+    return json.loads(content) if content else None
+
+
+def wait_for_server():
+    for _ in range(300):
+        try:
+            return call("GET", "/members")
+        except OSError:
+            time.sleep(0.1)
+    raise SystemExit("the server didn't start")
+
+
+def start_sequence(reserved, spacing):
+    positions = [{"length": "long", "reserved_for": topic} for topic in reserved]
+    plan = {"positions": positions, "spacing": spacing}
+    made = call("POST", "/sequences", {"title": "題" * 200, "plan": plan}, 201)
+    return f"/sequences/{made['id']}"
+
+
+def submit(sequence, topics, status=201):
+    verse = {"text": TEXT, "length": "long", "season": "autumn", "topics": topics}
+    return call("POST", f"{sequence}/verses", verse, status).get("id")
+
+
+def link(sequence, position, topics):
+    choice = {"position": position, "verse_id": submit(sequence, topics)}
+    call("POST", f"{sequence}/links", choice, 201)
+
+
+def every_rule_covers_every_verse():
+    topics = ["𠮷" * 38 + f"{n:02}" for n in range(TOPICS_IN_RULE)]
+    tags = topics[-TOPICS_IN_VERSE:]
+    sequence = start_sequence([tags[0]] * POSITIONS, [{"topics": topics, "gap": 0}] * RULES)
+    for _ in range(QUOTA - POSITIONS):
+        submit(sequence, tags)
+
+    page = call("GET", f"{sequence}/candidates")
+    assert [len(item["later_positions"]) for item in page["items"]] == [POSITIONS - 1] * 100
+
+    for position in range(1, POSITIONS + 1):
+        link(sequence, position, tags)
+
+    submit(sequence, tags, status=409)
+    poem = call("GET", sequence)
+    assert poem["next_position"] is None
+    assert [verse["text"] for verse in poem["verses"]] == [TEXT] * POSITIONS
+
+    call("DELETE", f"{sequence}/links/{POSITIONS}", status=204)
+    plan = call("GET", f"{sequence}/plan")
+    call("PUT", f"{sequence}/plan", plan, 204)
+    plan["spacing"].append({"topics": ["one too many"], "gap": 0})
+    call("PUT", f"{sequence}/plan", plan, 400)
+    assert call("GET", f"{sequence}/candidates?fits_next=false")["items"] == []
+    assert len(call("GET", f"{sequence}/candidates?fits_next=true")["items"]) == 100
+
+
+def every_position_objects_to_every_verse():
+    topics = [f"{n:03}" + "月" * 37 for n in range(POSITIONS)]
+    spacing = [{"topics": [topic, "花" * 40], "gap": POSITIONS} for topic in topics]
+    sequence = start_sequence(topics, spacing)
+    for position in range(1, 101):
+        link(sequence, position, [topics[position - 1]])
+
+    ids = [submit(sequence, ["花" * 40]) for _ in range(100)]
+    page = call("GET", f"{sequence}/candidates")
+    assert [len(item["reasons"]) for item in page["items"]] == [POSITIONS] * 100
+    assert call("GET", f"/verses/{ids[0]}/fit") == page["items"][0]
+
+
+server = subprocess.Popen(
+    [os.environ["PROGRAM"]], env={**os.environ, "LEADER_TOKEN": TOKEN}, stderr=open("log", "w")
+)
+try:
+    wait_for_server()
+    every_rule_covers_every_verse()
+    every_position_objects_to_every_verse()
+except Exception:
+    print(*open("log").readlines()[-10:])
+    raise
+finally:
+    server.terminate()
+    server.wait()
+    for route, seconds in slowest.items():
+        print(f"{seconds:6.3f}s {route}")
