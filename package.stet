@@ -8,3 +8,6 @@ limits src/main.stet
   // One file says which rows a statement can reach. Plain SQL can reach any (stet doc POSTGRES).
   only src/access may use server/tables
   nobody may use db.unchecked
+
+  // So that a link is only saved by stored.add_link, whose callers prove that the verse is eligible.
+  only src/stored may use src/access.links_to_change

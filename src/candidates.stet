@@ -25,6 +25,13 @@ fn judge(chain: Chain, verse: Verse) -> Candidate {
   claim result.verse == verse
   claim result.fits_next == chain.allows(verse.tags(), chain.links.size)
   claim result.fits_next == result.reasons.is_empty()
+  claim every position in result.later_positions {
+    position > chain.links.size + 1 and chain.allows(verse.tags(), position - 1)
+  }
+
+  claim every at in chain.links.size + 1..chain.plan.positions.size {
+    if chain.allows(verse.tags(), at) { result.later_positions.has(at + 1) }
+  }
 
   tags = verse.tags()
   Candidate {

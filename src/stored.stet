@@ -14,6 +14,8 @@ pub fn plan(edit tx: Tx, sequence_id: Int) -> Plan {
   if positions.is_empty() { fail error.not_found() }
 
   rules = tx.all<Spacing>("select * from {access.rules(sequence_id)} order by number")
+
+  // allow(slow-guard): counting the rules' topics costs less than reading them did.
   Plan(positions, rules) catch _ { panic("only a sound plan is stored") }
 }
 
