@@ -16,3 +16,18 @@ SPEC.md leaves these open. Each says what the service does until the circle deci
 4. When I'm told that my verse fits, doesn't fit, or might fit later, that's true, and so is every reason given.
 5. Only the leader chooses. A position gets one verse, and a verse gets one position.
 6. My text is kept character for character, and nobody else can take it away.
+
+## Other rules
+- A server has one circle, with one leader, who may also submit verses. The leader can't choose an ineligible verse, but can revise the plan.
+- The leader hands out tokens, and so could sign in as a member. To shut someone out, make them a new token and don't pass it on. Their verses stay.
+- A verse can't be edited or retagged. Its poet withdraws it and submits another. Once it's linked, it can't be withdrawn.
+- Text that's blank, or has a NUL or half of a surrogate pair, is refused. Any other is kept as it was sent.
+- Topics are compared and shown in lower case, trimmed, and in Unicode's NFKC, so "ＭＯＯＮ" is "moon" and "ｾﾐ" is "セミ". Kanji, hiragana and katakana stay different.
+- A verse may have no topics. Its own topics never clash with each other.
+- Being similar isn't passed along: two topics clash only if one rule lists both.
+- A plan is refused if its own reserved places are too close to each other. Long and short needn't alternate.
+- A revised plan is refused if it wouldn't allow a linked verse, or if it drops a topic that a held or linked verse has.
+- A choice has to name the next position, so one that was made from an old view is refused.
+- A verse that clashes with one position in several ways gets one reason for it, from the rule with the widest gap.
+- A later position is no promise, since a verse that's linked before it may rule it out.
+- Limits: 200 positions in a plan, 2,000 topics named in all of its rules, a gap of 200, and 40 characters in a topic; 1,000 characters and 20 topics in a verse; 500 verses for each poet in each sequence; 200 characters in a title, and 100 in a name.

@@ -1,3 +1,86 @@
 # The Next Linked Verse
 
-An HTTP service on Postgres for a circle that writes renku. SPEC.md says what it's for.
+An HTTP service on Postgres for a circle that writes renku. The leader sets a plan, and members submit tagged verses. The service shows which fit the next position, why the others don't, and where they might fit later. The leader then chooses. NOTES.md has the open questions and the finer rules.
+
+## Running it
+
+`stet build` writes tmp/main, and `stet release` writes a build to ship in out/. It needs Postgres 14 or later, and makes its own tables.
+
+    export LEADER_TOKEN=$(openssl rand -hex 16)
+    kit/bin/with-database tmp/main &
+
+That serves http://127.0.0.1:8080 on a development database. For a real one, set DATABASE_URL and run the program itself. HOST and PORT say where it listens, and HOSTS lists the names that it answers to.
+
+## A first link
+
+    leader() { curl -s -w '\n' -H "Authorization: Bearer $LEADER_TOKEN" "127.0.0.1:8080$@"; }
+    sora() { curl -s -w '\n' -H "Authorization: Bearer $SORA_TOKEN" "127.0.0.1:8080$@"; }
+
+    leader /members --json '{"name": "曾良"}'
+    SORA_TOKEN=$(leader /members/2/token -X POST | cut -d '"' -f 4)
+    leader /sequences --json @examples/kasen.json
+
+    sora /sequences/1/verses --json '{"text": "初しぐれ猿も小蓑をほしげなり", "length": "long", "season": "winter", "topics": ["rain", "beast"]}'
+    leader /sequences/1/links --json '{"position": 1, "verse_id": 1}'
+
+    sora /sequences/1/verses --json '{"text": "雪の晴れ間に星ひとつ見ゆ", "length": "short", "season": "winter", "topics": ["snow", "star"]}'
+    sora /sequences/1/candidates
+
+The last reply says that the second verse has to wait:
+
+    "fits_next": false,
+    "reasons": [
+      {"code": "too_soon",
+       "message": "“snow” comes too soon after “rain” at position 1. They need 2 verses between them, and would have 0.",
+       "conflict": {"topic": "snow", "other_topic": "rain", "position": 1, "required_gap": 2, "gap": 0}},
+      {"code": "blocks_reserved_position",
+       "message": "“star” would block position 5, which is reserved for “moon”. They need 3 verses between them, and would have 2.",
+       "conflict": {"topic": "star", "other_topic": "moon", "position": 5, "required_gap": 3, "gap": 2}}],
+    "later_positions": [24]
+
+## Plans
+
+A plan has `positions` and `spacing`. examples/kasen.json has one of 36 verses.
+
+- **A position** has a `length`, `long` or `short`, and the `seasons` that it takes: `new_year`, `spring`, `summer`, `autumn`, `winter` or `seasonless`. Without `seasons` it takes any. A place for the moon or blossoms is `reserved_for` that topic. Positions are numbered from 1.
+- **A spacing rule** has `topics` and a `gap`. Two verses that each have one of those topics need at least `gap` verses between them. So `{"topics": ["moon"], "gap": 5}` says when the moon may return, and `{"topics": ["moon", "sun", "star"], "gap": 3}` keeps similar images apart. Where rules overlap, all apply.
+- **The rules are also the list of topics,** in any language. A verse with any other is refused, so that a misspelling can't slip past them. To list a topic that may return at once, give it a `gap` of 0.
+
+## Routes
+
+Each needs a bearer token, except `GET /healthz`.
+
+| Route | Who | What it does |
+|-|-|-|
+| `GET /members` | Any member | Lists the circle |
+| `POST /members`, `PUT /members/:id` | The leader | Adds or renames a member, from `{name}`. The leader is member 1 |
+| `POST /members/:id/token` | The leader | Returns a new token, and ends the last one |
+| `GET /sequences` | Any member | Lists the sequences |
+| `POST /sequences` | The leader | Starts one, from `{title, plan}` |
+| `GET /sequences/:id` | Any member | Shows the linked verses and the `next_position`, which is null at the end |
+| `GET /sequences/:id/plan` | Any member | Shows the plan |
+| `PUT /sequences/:id/plan` | The leader | Replaces it |
+| `POST /sequences/:id/verses` | Any member | Submits `{text, length, season, topics}`, which is held until it's linked or withdrawn |
+| `GET /verses/:id` | Any member | Shows a verse |
+| `DELETE /verses/:id` | Its poet | Withdraws a held verse |
+| `GET /sequences/:id/candidates` | Any member | Lists the held verses, oldest first, each with `fits_next`, `reasons` and `later_positions`. `?fits_next=true` or `false` narrows it |
+| `GET /verses/:id/fit` | Any member | Shows the same for one held verse |
+| `POST /sequences/:id/links` | The leader | Links `{position, verse_id}`. An ineligible verse gets 409, with its `reasons` |
+| `DELETE /sequences/:id/links/:position` | The leader | Takes back the last link, whose verse is held again |
+
+A reason's `code` is `wrong_length`, `wrong_season`, `lacks_reserved_topic`, `too_soon`, `blocks_reserved_position` or `finished`. A list has up to 100 `items`, or `?limit=`, and if it has a `next`, pass that as `?after=`. A write that's sent again with the same `Idempotency-Key` header is done once, except that asking for a token always makes a new one.
+
+## What's proved, and what's tested
+
+**Proved,** for every plan and every chain of verses, going by the tags that poets gave:
+
+- A verse is eligible exactly when it has the length, season and reserved topic of the next position, is far enough from every linked verse, and blocks no reserved place. The function that saves a link is only called for an eligible verse.
+- In a chain, no topic or similar image returns too soon, and until it's finished there's always some verse that could come next.
+- A verse is given a reason exactly when it doesn't fit, and the facts behind each reason are true. Putting them in words, and that no further reason is left out, are only tested.
+- The later positions are exactly those that the plan and the linked verses don't yet rule out. None is missed that the verse could come to fit, and each stays open for as long as the verses before it have only what the plan asks for.
+
+**Checked at run time.** Whenever a chain is read, its stored verses are linked afresh under its plan, and the request fails if one doesn't fit. The database refuses two verses at one position, one verse at two, the deletion of a linked verse, and any change to a verse's text or tags.
+
+**Only tested:** reading and saving rows, and so that the right plan and verses are judged; that text comes back character for character; that only the leader chooses and only its poet withdraws a verse; the spelling of topics; revising a plan and taking back a link; pages, quotas, retries, and requests that race. The whole server is also compared with a plain model (src/model.tests), and run on the largest plans (test/largest.py).
+
+The rules are in src/topics.stet, src/plans.stet and src/chains.stet, and src/access.stet says who may write what.

@@ -100,6 +100,15 @@ test "only the leader starts a sequence, and the circle reads its plan" {
   })
 }
 
+const kasen: Str = embed "../examples/kasen.json"
+
+test "the example kasen is accepted" {
+  with_server(() => {
+    expect leader().post("/sequences", kasen).status() == 201
+    expect leader().get("/sequences/1/plan").int_at("positions.size") == 36
+  })
+}
+
 test "a position with no seasons takes any, and a plan needs no rules" {
   with_server(() => {
     sequence = start_sequence(`{"positions":[{"length":"long"}],"spacing":[]}`)
