@@ -207,10 +207,13 @@ fn plain_verse(position: Position) -> Tags {
   }
 }
 
-// Whatever the leader has chosen so far, there's a verse that can come next.
+// Whatever the leader has chosen so far, there's a verse that a poet may submit and that can come
+// next.
 pub proof fn is_never_stuck(chain: Chain) {
   require chain.links.size < chain.plan.positions.size
-  claim chain.is_eligible(plain_verse(chain.plan.positions[chain.links.size]))
+
+  spec verse = plain_verse(chain.plan.positions[chain.links.size])
+  claim chain.plan.find_unlisted(verse.topics) is none and chain.is_eligible(verse)
 }
 
 // No poet gives up on a verse needlessly: one that becomes eligible was shown that position at

@@ -29,10 +29,23 @@ pub type Rules = List<Spacing>
   where it.sum(rule => rule.topics.size) <= 2000, "may name at most 2000 topics in all"
 
 pub type Plan { pub readonly positions: Positions, pub readonly rules: Rules }
+  // A place is only reserved for a topic that a poet may submit.
+  claim every position in @positions { can_be_filled(@rules, position) }
+
   // No reserved place blocks another.
   claim every later in 0..@positions.size {
     every earlier in 0..later { are_places_spaced(@positions, @rules, earlier, later) }
   }
+
+// The rules are also the circle's list of topics. Any other is refused, since a misspelled topic
+// would slip past them.
+pub spec fn is_listed(rules: [Spacing], topic: Topic) -> Bool {
+  any rule in rules { rule.topics.has(topic) }
+}
+
+pub spec fn can_be_filled(rules: [Spacing], position: Position) -> Bool {
+  if position.reserved_for is some(topic) { is_listed(rules, topic) }
+}
 
 pub spec fn are_places_spaced(
   positions: [Position],
@@ -51,8 +64,15 @@ pub type Flaw = unlisted_topic(at: Size, topic: Topic) | crowded(earlier: Size, 
 
 pub fn Plan.new(positions: Positions, rules: Rules) -> Plan {
   claim if succeeds { result.positions == positions and result.rules == rules }
+
+  // A plan is only refused for a flaw that it has, and that no Plan can have.
+  claim succeeds or fails Flaw
+  claim if fails Flaw.unlisted_topic(at, topic) {
+    positions.get(at)?.reserved_for == topic and not is_listed(rules, topic)
+  }
+
   claim if fails Flaw.crowded(earlier, later) {
-    not are_places_spaced(positions, rules, earlier, later)
+    earlier < later and not are_places_spaced(positions, rules, earlier, later)
   }
 
   for later, position in positions {
@@ -71,6 +91,12 @@ pub fn Plan.new(positions: Positions, rules: Rules) -> Plan {
   Plan { positions, rules }
 }
 
-// The rules are also the circle's list of topics. Any other is refused, since a misspelled topic
-// would slip past them.
-pub fn lists(rules: [Spacing], topic: Topic) -> Bool { rules.any(rule => rule.topics.has(topic)) }
+// Returns the index of a topic that a poet may not submit, or none if they may submit them all.
+pub fn Plan.find_unlisted(self, topics: [Topic]) -> Size? {
+  claim (result is none) == every topic in topics { is_listed(@rules, topic) }
+  claim if result is some(at) { at < topics.size and not is_listed(@rules, topics[at]) }
+
+  topics.find_where(topic => not lists(@rules, topic))
+}
+
+fn lists(rules: [Spacing], topic: Topic) -> Bool { rules.any(rule => rule.topics.has(topic)) }

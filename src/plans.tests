@@ -1,4 +1,4 @@
-import ./samples { positions, rule }
+import ./samples { positions, rule, topic_list }
 
 fn plan_with(places: Str) -> Plan {
   Plan(positions(places), [rule("moon", 3), rule("blossom", 0), rule("moon blossom", 1)])
@@ -15,4 +15,10 @@ test "a plan whose reserved places block each other is refused" {
 
 test "a place can't be reserved for a topic that no rule lists" {
   expect plan_with("- blossoms") fails :unlisted_topic(1, _)
+}
+
+test "a poet may submit the topics that any rule lists, even with a gap of 0" {
+  plan = plan_with("-")
+  expect plan.find_unlisted(topic_list(each("", "blossom", "moon blossom moon"))) is none
+  expect plan.find_unlisted(topic_list("moon mooon blossoms")) == 1
 }

@@ -33,7 +33,7 @@ data Submitted is Json, Row { id: Id<Verses> }
 
 fn submit(poet: Poet, edit tx: Tx, id: Int, new: NewVerse) -> Created<Submitted> {
   plan = stored.plan(edit tx, id)
-  if new.topics.find_where(topic => not plans.lists(plan.rules, topic)) is some(at) {
+  if plan.find_unlisted(new.topics) is some(at) {
     fail error.with_field(
       error.bad_request("That topic isn't in the plan's spacing rules.", code: "unlisted_topic"),
       "topics[{at}]",
