@@ -118,6 +118,27 @@ pub fn between(one: Size, other: Size) -> Int { (one - other).abs() - 1 }
 
 // ## Explaining
 
+// Something that's asked of the next verse.
+pub type Demand = open_position | length | season | reserved_topic | distance_from(Int)
+
+pub spec fn Chain.breaks(self, verse: Tags, demand: Demand) -> Bool {
+  next = @links.size
+  position = @plan.positions.get(next) else return demand is :open_position
+  match demand {
+    :open_position => false
+    :length => verse.length != position.length
+    :season => not position.seasons.has(verse.season)
+    :reserved_topic => position.reserved_for is some(topic) and not verse.topics.has(topic)
+    :distance_from(other) => if @links.get(other) is some(link) {
+      not are_spaced(@plan.rules, verse.topics, link.topics, next - other - 1)
+    } else {
+      other > next
+        and @plan.positions.get(other)?.reserved_for is some(topic)
+        and not are_spaced(@plan.rules, verse.topics, [topic], other - next - 1)
+    }
+  }
+}
+
 // Why a verse can't come next.
 pub type Objection =
   | finished
@@ -127,11 +148,25 @@ pub type Objection =
   | too_soon(after: Size, clash: Clash)
   | blocks_place(place: Size, clash: Clash)
 
-// Returns each reason that the verse can't come next. Of its clashes with one position, only the
+pub spec fn Objection.is_about(self, demand: Demand) -> Bool {
+  match self {
+    :finished => demand is :open_position
+    :wrong_length(_) => demand is :length
+    :wrong_season(_) => demand is :season
+    :lacks_reserved_topic(_) => demand is :reserved_topic
+    :too_soon(other, _) | :blocks_place(other, _) => demand is :distance_from(at) and at == other
+  }
+}
+
+// Returns one reason for each demand that the verse breaks. Of its clashes with one position, the
 // widest is given.
 pub fn Chain.objections(self, verse: Tags) -> List<Objection> {
   claim result.is_empty() == @allows(verse, @links.size)
   claim every objection in result { @is_fair(verse, objection) }
+  claim every demand: Demand {
+    result.count(objection => objection.is_about(demand))
+      == if @breaks(verse, demand) { 1 } else { 0 }
+  }
 
   if @is_finished() { return [:finished] }
 
@@ -149,6 +184,11 @@ pub fn Chain.objections(self, verse: Tags) -> List<Objection> {
     invariant found.is_empty()
       == (suits(position, verse)
         and every done in 0..other { not is_too_near(clashes[done], next, done) })
+    invariant every demand: Demand {
+      is_judged = if demand is :distance_from(at) { at < other } else { true }
+      found.count(objection => objection.is_about(demand))
+        == if is_judged and @breaks(verse, demand) { 1 } else { 0 }
+    }
 
     if widest is some(clash) and is_too_near(widest, next, other) {
       found.push(if other < next { :too_soon(other, clash) } else { :blocks_place(other, clash) })
@@ -168,16 +208,13 @@ pub spec fn Chain.is_fair(self, verse: Tags, objection: Objection) -> Bool {
     :wrong_season(wanted) => wanted == position.seasons and not wanted.has(verse.season)
     :lacks_reserved_topic(topic) => position.reserved_for == topic and not verse.topics.has(topic)
     :too_soon(after, clash) => after < next
-      and @links[after].topics.has(clash.other_topic)
-      and is_broken(@plan.rules, verse, clash, next - after - 1)
+      and topics.is_widest(@plan.rules, verse.topics, @links[after].topics, clash)
+      and next - after - 1 < clash.gap
     :blocks_place(place, clash) => next < place < @plan.positions.size
-      and @plan.positions[place].reserved_for == clash.other_topic
-      and is_broken(@plan.rules, verse, clash, place - next - 1)
+      and @plan.positions[place].reserved_for is some(topic)
+      and topics.is_widest(@plan.rules, verse.topics, [topic], clash)
+      and place - next - 1 < clash.gap
   }
-}
-
-spec fn is_broken(rules: [Spacing], verse: Tags, clash: Clash, intervening: Int) -> Bool {
-  verse.topics.has(clash.topic) and is_ruled(rules, clash) and intervening < clash.gap
 }
 
 // ## Looking ahead

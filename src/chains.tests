@@ -57,6 +57,12 @@ test "every reason is given, and not just the first" {
   ]
 }
 
+test "several clashes with one position give one reason, from the widest rule" {
+  chain = chain_of("- - moon", [long("snow rain")])
+  expect chain.objections(short(each("snow rain sun moon", "moon sun rain snow")))
+    == [:too_soon(0, clash("rain", "rain", 2)), :blocks_place(2, clash("moon", "moon", 3))]
+}
+
 expect chain_of("- -", [long("rain")]).objections(short("snow"))
   == [:too_soon(0, clash("snow", "rain", 1))]
 
