@@ -25,6 +25,7 @@ fn judge(chain: Chain, verse: Verse) -> Candidate {
   claim result.verse == verse
   claim result.fits_next == chain.allows(verse.tags(), chain.links.size)
   claim result.fits_next == result.reasons.is_empty()
+  claim explain.are_exact(result.reasons, chain, verse.tags())
   claim every position in result.later_positions {
     position > chain.links.size + 1 and chain.allows(verse.tags(), position - 1)
   }

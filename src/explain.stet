@@ -1,10 +1,13 @@
 // Puts a chain's answers as the circle reads them, with positions numbered from 1.
 import json { Json }
 import server/http
-import ./chains { Chain, Objection, Tags }
-import ./topics { Clash, Topic }
+import ./chains { Chain, Demand, Objection, Tags }
+import ./topics { Clash, Spacing, Topic, are_spaced }
 
 pub fn next_position(chain: Chain) -> Int? {
+  claim (result is none) == (chain.links.size == chain.plan.positions.size)
+  claim if result is some(position) { position == chain.links.size + 1 }
+
   if chain.is_finished() { none } else { chain.links.size + 1 }
 }
 
@@ -21,8 +24,60 @@ pub data Conflict { topic: Topic, other_topic: Topic, position: Int, required_ga
 
 pub data Reason is Json { code: Code, message: Text, conflict: Conflict? = none }
 
+// Whether a poet who reads the code and the conflict would take the reason to be about `demand`.
+spec fn Reason.is_about(self, demand: Demand) -> Bool {
+  match demand {
+    :open_position => @code is :finished
+    :length => @code is :wrong_length
+    :season => @code is :wrong_season
+    :reserved_topic => @code is :lacks_reserved_topic
+    :distance_from(other) => @conflict is some(conflict) and conflict.position == other + 1
+  }
+}
+
+// Whether the code and each part of the conflict are true.
+spec fn Reason.is_true(self, chain: Chain, verse: Tags) -> Bool {
+  next = chain.links.size + 1
+  match (@code, @conflict) {
+    (:finished, none) => chain.breaks(verse, :open_position)
+    (:wrong_length, none) => chain.breaks(verse, :length)
+    (:wrong_season, none) => chain.breaks(verse, :season)
+    (:lacks_reserved_topic, none) => chain.breaks(verse, :reserved_topic)
+    (:too_soon, some(conflict)) => chain.links.get(conflict.position - 1) is some(link)
+      and conflict.gap == next - conflict.position - 1
+      and conflict.is_widest(chain.plan.rules, verse.topics, link.topics)
+    (:blocks_reserved_position, some(conflict)) => conflict.position > next
+      and chain.plan.positions.get(conflict.position - 1)?.reserved_for is some(topic)
+      and conflict.gap == conflict.position - next - 1
+      and conflict.is_widest(chain.plan.rules, verse.topics, [topic])
+    else => false
+  }
+}
+
+// Whether a rule asks for `required_gap` between these two topics, the verse would have less, and
+// no rule asks for more between the two verses.
+spec fn Conflict.is_widest(self, rules: [Spacing], mine: [Topic], others: [Topic]) -> Bool {
+  mine.has(@topic)
+    and others.has(@other_topic)
+    and @gap < @required_gap
+    and are_spaced(rules, mine, others, @required_gap)
+    and any rule in rules {
+      rule.gap == @required_gap and rule.topics.has(@topic) and rule.topics.has(@other_topic)
+    }
+}
+
+// Whether each reason is true, and each demand that the verse breaks has exactly one.
+pub spec fn are_exact(given: [Reason], chain: Chain, verse: Tags) -> Bool {
+  given.all(each => each.is_true(chain, verse)) and every demand: Demand {
+    given.count(each => each.is_about(demand)) == if chain.breaks(verse, demand) { 1 } else { 0 }
+  }
+}
+
 // Returns why the verse can't come next, which is nothing if it can.
 pub fn reasons(chain: Chain, verse: Tags) -> List<Reason> {
+  claim result.is_empty() == chain.allows(verse, chain.links.size)
+  claim are_exact(result, chain, verse)
+
   chain.objections(verse).map(objection => reason(objection, verse, chain.links.size))
 }
 

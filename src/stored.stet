@@ -54,7 +54,12 @@ pub data Verse is Row {
 
 pub Verse is Json { writes_null = true }
 
-pub fn Verse.tags(self) -> Tags { Tags { length: @length, season: @season, topics: @topics } }
+pub fn Verse.tags(self) -> Tags {
+  // The claims about a verse rest on this, so a tag that was left out would escape them too.
+  claim result.length == @length and result.season == @season and result.topics == @topics
+
+  Tags { length: @length, season: @season, topics: @topics }
+}
 
 pub fn Verse.check_held(self) {
   if @position is some(position) {
