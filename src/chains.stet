@@ -68,6 +68,31 @@ pub fn Chain.link(edit self, verse: Tags) -> Bool {
   true
 }
 
+// Links the verses in order, and stops at the first that isn't eligible.
+pub fn relink(take plan: Plan, verses: [Tags]) -> Chain {
+  claim result.plan == old plan
+  claim result.links.size <= verses.size and result.links == verses[..result.links.size]
+  claim if verses.get(result.links.size) is some(refused) {
+    not result.allows(refused, result.links.size)
+  }
+
+  var chain = Chain(plan)
+  for at, verse in verses {
+    invariant chain.plan == old plan and chain.links == verses[..at]
+
+    if not chain.link(verse) { break }
+  }
+
+  chain
+}
+
+// Any chain can be read back, even once its last links are taken back. For the same reason, a
+// revised plan is never refused for verses that keep its rules.
+pub proof fn reads_back(chain: Chain, kept: Size) {
+  require kept <= chain.links.size
+  claim relink(chain.plan, chain.links[..kept]).links == chain.links[..kept]
+}
+
 pub fn Chain.is_eligible(self, verse: Tags) -> Bool {
   claim result == @allows(verse, @links.size)
 

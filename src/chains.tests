@@ -43,6 +43,13 @@ test "a finished sequence takes no more verses" {
   expect chain.links.size == 1
 }
 
+test "relinking stops at the first verse that the plan doesn't allow" {
+  plan = chain_of("- - - -").plan
+  verses = [long("rain"), short(""), long("rain"), short("")]
+  expect relink(plan, verses).links == verses[..2]
+  expect relink(plan, verses[..2]).links == verses[..2]
+}
+
 fn clash(mine: Str, other: Str, gap: topics.Gap) -> Clash {
   Clash { topic: topic(mine), other_topic: topic(other), gap }
 }

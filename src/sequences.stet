@@ -81,12 +81,11 @@ fn show_plan(_: Poet, edit tx: Tx, id: Int) -> WrittenPlan {
 fn revise_plan(leader: Leader, edit tx: Tx, id: Int, written: WrittenPlan) -> http.Response {
   _ = error.found(tx.find<Sequence>(access.sequences(), id))
   plan = written.checked()
-  var chain = Chain(plan)
-  for at, verse in stored.linked_verses(edit tx, id) {
-    if not chain.link(verse.tags()) {
-      message = "That plan wouldn't allow the verse that's linked at position {at + 1}."
-      return explain.refusal(message, chain, verse.tags())
-    }
+  linked = stored.linked_verses(edit tx, id).map(verse => verse.tags())
+  chain = chains.relink(plan, linked)
+  if linked.get(chain.links.size) is some(refused) {
+    message = "That plan wouldn't allow the verse that's linked at position {chain.links.size + 1}."
+    return explain.refusal(message, chain, refused)
   }
 
   if stored.verse_outside(edit tx, id, plan) is some(verse_id) {

@@ -100,11 +100,11 @@ pub fn verse_outside(edit tx: Tx, sequence_id: Int, plan: Plan) -> Int? {
 
 // Links each stored verse afresh, so rows that broke a rule would never be built on.
 pub fn chain(edit tx: Tx, sequence_id: Int) -> Chain {
-  var chain = Chain(plan(edit tx, sequence_id))
-  for at, verse in linked_verses(edit tx, sequence_id) {
-    if verse.position != at + 1 or not chain.link(verse.tags()) {
-      panic("the stored links follow the stored plan")
-    }
+  current = plan(edit tx, sequence_id)
+  linked = linked_verses(edit tx, sequence_id)
+  chain = chains.relink(current, linked.map(verse => verse.tags()))
+  if chain.links.size < linked.size or any at, verse in linked { verse.position != at + 1 } {
+    panic("the stored links follow the stored plan")
   }
 
   chain
