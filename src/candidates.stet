@@ -1,5 +1,4 @@
 // Shows which held verses fit the next position, why the others don't, and where they might later.
-import error
 import json { Json }
 import server/db { Tx }
 import server/http
@@ -44,7 +43,7 @@ fn judge(chain: Chain, verse: Verse) -> Candidate {
 }
 
 fn show_fit(_: Poet, edit tx: Tx, id: Int) -> Candidate {
-  verse = error.found(tx.find<Verse>(stored.verses(), id))
+  verse = stored.verse(edit tx, id)
   verse.check_held()
   judge(stored.chain(edit tx, verse.sequence_id), verse)
 }

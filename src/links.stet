@@ -18,7 +18,8 @@ data Choice is Json { position: Int, verse_id: Int }
 
 fn choose(leader: Leader, edit tx: Tx, id: Int, choice: Choice) -> http.Response {
   chain = stored.chain(edit tx, id)
-  verse = error.found(tx.find<Verse>(stored.verses().where("sequence_id = {id}"), choice.verse_id))
+  verse = stored.verse(edit tx, choice.verse_id)
+  if verse.sequence_id != id { fail error.not_found() }
   verse.check_held()
 
   next = explain.next_position(chain)

@@ -14,7 +14,30 @@ import ./database
 import ./links
 import ./members
 import ./sequences
+import ./stored
 import ./verses
+
+// These hold for every route, including any that's added later. Each write to a sequence rests on
+// what the same transaction read of that sequence.
+
+// A link is for a held verse, as it's stored, and follows the chain of that verse's own sequence.
+claim before stored.add_link(_, _, chain, verse) inside db.change {
+  last stored.verse returned verse
+    and verse.position is none
+    and last stored.chain(_, verse.sequence_id) returned chain
+}
+
+// Only the last link is taken back.
+claim before stored.remove_link(_, _, id, position) inside db.change {
+  last stored.chain(_, id) returned chain and position == chain.links.size
+}
+
+// A revised plan allows all of the linked verses, and was checked against every verse's topics.
+claim before stored.replace_plan(_, _, id, revised) inside db.change {
+  last stored.linked_verses(_, id) returned linked
+    and revised.links == linked.map(verse => verse.tags())
+    and last stored.verse_outside(_, id, revised.plan) returned none
+}
 
 fn add_routes(edit router: http.Router<Text>) {
   members.add_routes(edit router)

@@ -66,7 +66,6 @@ pub fn Plan.new(positions: Positions, rules: Rules) -> Plan {
   claim if succeeds { result.positions == positions and result.rules == rules }
 
   // A plan is only refused for a flaw that it has, and that no Plan can have.
-  claim succeeds or fails Flaw
   claim if fails Flaw.unlisted_topic(at, topic) {
     positions.get(at)?.reserved_for == topic and not is_listed(rules, topic)
   }

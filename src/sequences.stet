@@ -4,7 +4,6 @@ import json { Json }
 import server/db { Page, Tx }
 import server/http { Created }
 import server/owned
-import server/row
 import server/verbs { Verbs }
 import ./access { Leader, Poet, Sequence }
 import ./chains { Chain }
@@ -51,15 +50,7 @@ type Title = Text where 1 <= it.char_count() <= 200
 data NewSequence is Json { title: Title, plan: WrittenPlan }
 
 fn add_sequence(leader: Leader, edit tx: Tx, new: NewSequence) -> Created<Sequence> {
-  plan = new.plan.checked()
-  sequence = row.required(
-    tx.execute_one<Sequence>(
-      "insert into {access.sequences_to_change(leader)} (title) values ({new.title}) returning *"
-    )
-  )
-
-  stored.save_plan(edit tx, leader, sequence.id.value, plan)
-  Created(sequence)
+  Created(stored.add_sequence(edit tx, leader, new.title, new.plan.checked()))
 }
 
 // A finished sequence has no next position.
@@ -92,6 +83,6 @@ fn revise_plan(leader: Leader, edit tx: Tx, id: Int, written: WrittenPlan) -> ht
     fail error.conflict("Verse {verse_id} has a topic that this plan drops.", code: "topic_in_use")
   }
 
-  stored.save_plan(edit tx, leader, id, plan)
+  stored.replace_plan(edit tx, leader, id, chain)
   http.empty(204)
 }

@@ -1,9 +1,11 @@
-// Reads and writes a sequence's rows. As in the API, positions are numbered from 1.
+// Reads and writes a sequence's rows. As in the API, positions are numbered from 1. The claims in
+// main.stet say what a caller has to read before each write.
 import error
 import json { Json }
 import sql { Row }
 import server/db { Tx }
-import ./access { Leader }
+import server/row
+import ./access { Leader, Sequence }
 import ./chains { Chain, Tags, Topics }
 import ./plans { Length, Plan, Position, Season }
 import ./topics { Spacing }
@@ -22,8 +24,23 @@ pub fn plan(edit tx: Tx, sequence_id: Int) -> Plan {
 data PositionRow is Row { sequence_id: Int, number: Int, position: Position }
 data RuleRow is Row { sequence_id: Int, number: Int, rule: Spacing }
 
-// Replaces any plan that the sequence had.
-pub fn save_plan(edit tx: Tx, leader: Leader, sequence_id: Int, plan: Plan) {
+pub fn add_sequence(edit tx: Tx, leader: Leader, title: Str, plan: Plan) -> Sequence {
+  sequence = row.required(
+    tx.execute_one<Sequence>(
+      "insert into {access.sequences_to_change(leader)} (title) values ({title}) returning *"
+    )
+  )
+
+  save_plan(edit tx, leader, sequence.id.value, plan)
+  sequence
+}
+
+// `revised` is the sequence's linked verses under the new plan, which shows that it allows them.
+pub fn replace_plan(edit tx: Tx, leader: Leader, sequence_id: Int, revised: Chain) {
+  save_plan(edit tx, leader, sequence_id, revised.plan)
+}
+
+fn save_plan(edit tx: Tx, leader: Leader, sequence_id: Int, plan: Plan) {
   positions = access.positions_to_change(leader)
   tx.execute("delete from {positions} where sequence_id = {sequence_id}")
   _ = tx.insert_all(positions, List.filled_by(plan.positions.size, at => {
@@ -67,7 +84,7 @@ pub fn Verse.check_held(self) {
   }
 }
 
-pub fn verses() -> sql.Rows<Verse> {
+fn verses() -> sql.Rows<Verse> {
   """
     select verse.*, member.name as poet, link.position
     from {access.verses()}
@@ -75,6 +92,9 @@ pub fn verses() -> sql.Rows<Verse> {
     left join {access.links()} on link.sequence_id = verse.sequence_id and link.verse_id = verse.id
     """
 }
+
+// Fails with 404 if there's no such verse.
+pub fn verse(edit tx: Tx, id: Int) -> Verse { error.found(tx.find<Verse>(verses(), id)) }
 
 pub fn linked_verses(edit tx: Tx, sequence_id: Int) -> List<Verse> {
   tx.all<Verse>("""

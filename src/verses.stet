@@ -56,12 +56,10 @@ fn submit(poet: Poet, edit tx: Tx, id: Int, new: NewVerse) -> Created<Submitted>
     """)))
 }
 
-fn show_verse(_: Poet, edit tx: Tx, id: Int) -> Verse {
-  error.found(tx.find<Verse>(stored.verses(), id))
-}
+fn show_verse(_: Poet, edit tx: Tx, id: Int) -> Verse { stored.verse(edit tx, id) }
 
 fn withdraw(poet: Poet, edit tx: Tx, id: Int) {
-  error.found(tx.find<Verse>(stored.verses(), id)).check_held()
+  stored.verse(edit tx, id).check_held()
   if tx.execute_and_count("delete from {access.own_verses(poet)} where id = {id}") == 0 {
     fail error.forbidden("Only its poet can withdraw a verse.")
   }
