@@ -72,5 +72,85 @@ pub Migrations is db.Schema {
           foreign key (sequence_id, verse_id) references verse (sequence_id, id))
         """,
     ),
+
+    // The rules below refuse a commit that would leave a sequence which stored.chain can't read.
+    // Each ties all of its tables to one sequence, so that a write neither checks nor waits for
+    // any other.
+    db_rules.always(
+      "links_have_no_hole",
+      "sequence",
+      """
+        (select count(*) = coalesce(max(link.position), 0) from link
+         where link.sequence_id = sequence.id)
+        """,
+    ),
+    db_rules.always(
+      "link_suits_position",
+      "link",
+      """
+        (select verse.length = place.length
+           and verse.season = any(place.seasons)
+           and (place.reserved_for is null or place.reserved_for = any(verse.topics))
+         from verse, plan_position place
+         where verse.sequence_id = link.sequence_id and verse.id = link.verse_id
+           and place.sequence_id = link.sequence_id and place.number = link.position)
+        """,
+    ),
+
+    // A position has its verse's topics and the one that it's reserved for, so this refuses an
+    // early return, a blocked place and a crowded plan alike. A position may come up twice for one
+    // rule, with -1 verses between. The join is full because Postgres never runs that as a nested
+    // loop, which takes a second on the largest plan.
+    db_rules.always(
+      "topics_are_spaced",
+      "sequence",
+      """
+        not exists (
+          select from (
+            select listed.gap,
+              used.number - 1 - lag(used.number) over (partition by listed.number order by used.number)
+                as intervening
+            from (
+              select spacing.number, spacing.gap, unnest(spacing.topics) as topic from spacing
+              where spacing.sequence_id = sequence.id and spacing.gap > 0
+            ) listed
+            full join (
+              select link.position as number, unnest(verse.topics) as topic from link, verse
+              where link.sequence_id = sequence.id
+                and verse.sequence_id = sequence.id and verse.id = link.verse_id
+              union
+              select place.number, place.reserved_for from plan_position place
+              where place.sequence_id = sequence.id
+            ) used on used.topic = listed.topic
+          ) repeats
+          where repeats.intervening between 0 and repeats.gap - 1)
+        """,
+    ),
+    db_rules.always(
+      "plan_has_no_hole",
+      "sequence",
+      """
+        (select count(*) = max(place.number) from plan_position place
+         where place.sequence_id = sequence.id)
+        """,
+    ),
+    db_rules.always(
+      "reserved_topics_are_listed",
+      "sequence",
+      """
+        array(
+          select place.reserved_for from plan_position place
+          where place.sequence_id = sequence.id and place.reserved_for is not null)
+        <@ array(select unnest(spacing.topics) from spacing where spacing.sequence_id = sequence.id)
+        """,
+    ),
+    db_rules.always(
+      "verse_topics_are_listed",
+      "verse",
+      """
+        verse.topics
+          <@ array(select unnest(spacing.topics) from spacing where spacing.sequence_id = verse.sequence_id)
+        """,
+    ),
   ]
 }

@@ -2,6 +2,7 @@
 import error
 import json
 import keys { FakeKeys }
+import sql
 import tasks
 import server/access_test { Customer }
 import server/db { Schema }
@@ -491,6 +492,23 @@ test "taking back a link as the next is chosen leaves no hole" {
 
     linked = leader().get(sequence).int_at("verses.size")
     expect (statuses, linked) is ([201, 409], 2) | ([409, 204], 0)
+  })
+}
+
+// ## Upgrading
+
+test "a database from before the rules on its rows keeps its poem, and goes on with it" {
+  rows: List<Sql> = [
+    "insert into sequence (title) values ('Autumn')",
+    "insert into plan_position select 1, n, 'long', array['autumn'] from generate_series(1, 3) n",
+    "insert into spacing values (1, 1, array['rain'], 1)",
+    "insert into verse values (default, 1, 1, '秋の雨', 'long', 'autumn', array['rain'])",
+    "insert into link values (1, 1, 1)",
+  ]
+
+  test_db.run(main, database.Migrations.steps[..7], inserts: rows, () => {
+    _ = link_all("/sequences/1", ["long autumn", "long autumn rain"])
+    expect leader().get("/sequences/1").text_at("verses.0.text") == "秋の雨"
   })
 }
 

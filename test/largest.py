@@ -95,6 +95,23 @@ def every_position_objects_to_every_verse():
     assert call("GET", f"/verses/{ids[0]}/fit") == page["items"][0]
 
 
+def every_topic_has_its_own_rule():
+    """The most work for the database's rules, which compare each rule with each position."""
+    topics = ["𠮷" * 36 + f"{n:04}" for n in range(RULES * TOPICS_IN_RULE)]
+    spacing = [{"topics": [topic], "gap": 1} for topic in topics]
+    tags = [topics[-TOPICS_IN_VERSE:], topics[-2 * TOPICS_IN_VERSE : -TOPICS_IN_VERSE]]
+
+    # The verses are linked under a small plan, which is quicker.
+    sequence = start_sequence([None] * POSITIONS, spacing[-2 * TOPICS_IN_VERSE :])
+    for position in range(1, POSITIONS):
+        link(sequence, position, tags[position % 2])
+
+    plan = {**call("GET", f"{sequence}/plan"), "spacing": spacing}
+    call("PUT", f"{sequence}/plan", plan, 204)
+    link(sequence, POSITIONS, tags[POSITIONS % 2])
+    call("DELETE", f"{sequence}/links/{POSITIONS}", status=204)
+
+
 server = subprocess.Popen(
     [os.environ["PROGRAM"]], env={**os.environ, "LEADER_TOKEN": TOKEN}, stderr=open("log", "w")
 )
@@ -102,6 +119,7 @@ try:
     wait_for_server()
     every_rule_covers_every_verse()
     every_position_objects_to_every_verse()
+    every_topic_has_its_own_rule()
 except Exception:
     print(*open("log").readlines()[-10:])
     raise

@@ -1,0 +1,114 @@
+// No route should ever break the database's rules, so these tests send it plain statements.
+import fake_net
+import sql
+import server/db { Schema }
+import server/test_db
+
+with fake_net.Network = test_db.network(),
+  Net = fake_net.FakeNet {},
+  test_db.TestDb = test_db.new(Migrations.steps)
+
+// Two sequences have this plan. The first has linked "rain" and then a verse with no topics, and
+// the second has linked nothing. A verse's id begins with its sequence's.
+const circle: List<Sql> = [
+  "insert into sequence (id, title) values (1, 'begun'), (2, 'new')",
+  """
+    insert into plan_position
+    select id, number, 'long', array['autumn', 'winter'], case number when 5 then 'moon' end
+    from sequence, generate_series(1, 7) number
+    """,
+  """
+    insert into spacing select id, rule.* from sequence, (values
+      (1, array['rain'], 2),
+      (2, array['rain', 'snow'], 1),
+      (3, array['moon', 'star'], 2),
+      (4, array['pine'], 0)) rule
+    """,
+  """
+    insert into verse (id, sequence_id, poet_id, text, length, season, topics)
+    select id, id / 10, 1, 'a verse', length, season, string_to_array(topics, ' ') from (values
+      (10, 'long', 'autumn', 'rain rain'),
+      (11, 'long', 'winter', 'pine'),
+      (12, 'long', 'autumn', ''),
+      (13, 'long', 'autumn', 'pine snow'),
+      (14, 'long', 'autumn', 'pine rain'),
+      (15, 'long', 'autumn', 'star'),
+      (16, 'long', 'autumn', 'moon star'),
+      (17, 'short', 'autumn', ''),
+      (18, 'long', 'spring', ''),
+      (20, 'long', 'autumn', 'star')) written (id, length, season, topics)
+    """,
+  "insert into link values (1, 1, 10), (1, 2, 11)",
+]
+
+fn commit(statements: [Sql]) {
+  db.transaction(tx => for statement in statements { tx.execute(db.unchecked(statement)) })
+}
+
+// Tries `change` on the rows above, and returns why the database refused it.
+fn refusal_of(change: Sql) -> Text? {
+  test_db.connect(connection => with db.Pool = db.new_pool(), db.Db = connection {
+    commit(circle)
+    commit([change]) catch e { return "{e.detail()}" }
+    none
+  })
+}
+
+// Each of these changes is as close to breaking a rule as it can be.
+const fair_changes: List<Sql> = [
+  "insert into link values (1, 3, 13), (1, 4, 12), (1, 5, 16)",
+  "insert into link values (1, 3, 12), (1, 4, 14)",
+  "insert into link values (2, 1, 20)",
+  "delete from link where position = 2",
+  "delete from plan_position where sequence_id = 1 and number > 2",
+  "update plan_position set reserved_for = 'rain' where number in (1, 4)",
+  "delete from verse where id = 12",
+]
+
+test "a change that keeps the rules is saved" { expect refusal_of(each(fair_changes)) is none }
+
+// Each change breaks only the rule or the constraint that's named.
+const slips: List<(Text, Sql)> = [
+  // Choosing.
+  ("link_pkey", "insert into link values (1, 2, 12)"),
+  ("link_verse_id_key", "insert into link values (1, 3, 11)"),
+  ("link_sequence_id_verse_id_fkey", "insert into link values (2, 1, 12)"),
+  ("links_have_no_hole", "insert into link values (1, 4, 12)"),
+  ("link_suits_position", "insert into link values (1, 3, 17)"),
+  ("link_suits_position", "insert into link values (1, 3, 18)"),
+  ("link_suits_position", "insert into link values (1, 3, 13), (1, 4, 12), (1, 5, 15)"),
+  ("topics_are_spaced", "insert into link values (1, 3, 14)"),
+  ("topics_are_spaced", "insert into link values (1, 3, 13), (1, 4, 14)"),
+  ("topics_are_spaced", "insert into link values (1, 3, 15)"),
+  ("topics_are_spaced", "update link set verse_id = 13 where position = 2"),
+
+  // Taking back.
+  ("links_have_no_hole", "delete from link where position = 1"),
+
+  // Planning.
+  ("plan_has_no_hole", "insert into sequence (id, title) values (3, 'unplanned')"),
+  ("plan_has_no_hole", "delete from plan_position where number = 3"),
+  ("link_suits_position", "delete from plan_position where number > 1"),
+  ("link_suits_position", "update plan_position set length = 'short' where number = 2"),
+  ("link_suits_position", "update plan_position set seasons = array['autumn']"),
+  ("link_suits_position", "update plan_position set reserved_for = 'pine' where number = 1"),
+  ("topics_are_spaced", "insert into spacing values (1, 5, array['pine', 'rain'], 1)"),
+  ("topics_are_spaced", "update plan_position set reserved_for = 'rain' where number = 3"),
+  ("topics_are_spaced", "update plan_position set reserved_for = 'star' where number = 7"),
+  ("reserved_topics_are_listed", "update plan_position set reserved_for = 'mon' where number = 5"),
+  ("reserved_topics_are_listed", "update spacing set topics = array['star'] where sequence_id = 2"),
+  ("verse_topics_are_listed", "delete from spacing where number = 2"),
+
+  // Submitting and withdrawing.
+  (
+    "verse_topics_are_listed",
+    "insert into verse values (19, 1, 1, 'a', 'long', 'autumn', array['mon'])",
+  ),
+  ("verse_is_final", "update verse set season = 'winter' where id = 12"),
+  ("link_sequence_id_verse_id_fkey", "delete from verse where id = 11"),
+]
+
+test "a change that breaks a rule is refused" {
+  (rule, statement) = each(slips)
+  expect (refusal_of(statement) else "").contains(rule)
+}
