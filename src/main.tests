@@ -1,14 +1,15 @@
 // These tests run the real server beside an empty database, on a simulated network and clock.
 import error
-import json
+import json { Json }
 import keys { FakeKeys }
+import random { Rng }
 import sql
 import tasks
 import server/access_test { Customer }
 import server/db { Schema }
 import server/scenarios { Reply, TestClient, anonymous, as_user, kill, start }
 import server/test_db
-import ./model { Image, Slip }
+import ./model { Answer, Call, Circle, Image, Place, Plan, Poet, Rule, Slip, View }
 
 with scenarios
 
@@ -512,99 +513,283 @@ test "a database from before the rules on its rows keeps its poem, and goes on w
   })
 }
 
-// ## Every route together
+// ## Against the plain model
 
-// `advance` writes a verse for the next position and chooses it, so that chains get long.
-type Action = submit(Slip) | advance(Image?) | choose(u8) | withdraw(u8) | take_back
-type Actions = List<Action> where it.size <= 14
+// The real server, called in the model's terms. It has a client for each Poet.
+data Served { clients: List<TestClient> }
 
-data Written { id: Int, slip: Slip }
-data Circle { sequence: Text, held: List<Written> = [], linked: List<Written> = [] }
-
-fn Circle.positions_for(self, verse: Written) -> List<Int> {
-  model.positions_for(@linked.map(each => each.slip), verse.slip)
+fn Served.new() -> Served {
+  Served { clients: [leader(), add_member("sora"), add_member("kyorai")] }
 }
 
-fn Circle.submit(edit self, slip: Slip) {
-  length = if slip.is_long { "long" } else { "short" }
-  season = if slip.is_autumn { "autumn" } else { "winter" }
-  images = slip.images.map(image => image.name).join(" ")
-  @held.push(Written { id: submit(leader(), @sequence, "{length} {season} {images}"), slip })
+fn Served.send(self, call: Call) -> Reply {
+  match call {
+    :start(plan) => post_sequence(leader(), json.encode(plan))
+    :revise(sequence, plan) => leader().put("/sequences/{sequence}/plan", json.encode(plan))
+    :submit(poet, sequence, slip) => {
+      topics = slip.topics.map(image => image.name).join(" ")
+      tags = "{slip.length.name} {slip.season.name} {topics}"
+      post_verse(@clients[Int(poet)], "/sequences/{sequence}", tags)
+    }
+    :withdraw(poet, verse) => @clients[Int(poet)].delete("/verses/{verse}")
+    :choose(sequence, position, verse) => choose(leader(), "/sequences/{sequence}", position, verse)
+    :take_back(sequence, position) => leader().delete("/sequences/{sequence}/links/{position}")
+  }
 }
 
-fn Circle.choose(edit self, at: Int) {
-  next = @linked.size + 1
-  fits = @positions_for(@held[at]).has(next)
-  expect choose(leader(), @sequence, next, @held[at].id).status() == if fits { 201 } else { 409 }
-  if fits { @linked.push(@held.remove(at)) }
+fn Served.view(self, sequence: Int) -> View {
+  (member, path) = (@clients[Int(Poet.sora)], "/sequences/{sequence}")
+  View {
+    plan: json.decode<Plan>(member.get("{path}/plan").body),
+    poem: json.decode<model.Poem>(member.get(path).body),
+    candidates: json.decode<model.Candidates>(member.get("{path}/candidates").body),
+  }
 }
 
-fn Circle.act(edit self, action: Action) {
+data Details is Json { id: Int = 0, code: Text = "", reasons: List<model.Reason> = [] }
+
+// Makes `call` in the model too, and returns the server's answer and the model's.
+fn compare(edit circle: Circle, call: Call, reply: Reply) -> (Answer, Answer) {
+  status = reply.status()
+  details = if status is 201 | 400 | 409 { json.decode<Details>(reply.body) } else { Details {} }
+  (Answer { status, code: details.code, reasons: details.reasons }, circle.answer(call, details.id))
+}
+
+// A server and a model that have had the same calls. `outcomes` says how those have ended.
+data Twins { server: Served, circle: Circle = Circle {}, outcomes: Set<Text> = Set() }
+
+fn Twins.call(edit self, call: Call) {
+  (real, modeled) = compare(edit @circle, call, @server.send(call))
+  expect real == modeled
+
+  outcome = "{call.verb()} {real.status} {real.code}"
+  @outcomes.add(outcome.trim())
+  for reason in real.reasons { @outcomes.add("{call.verb()} {reason.code}") }
+}
+
+fn Twins.expect_same(self, sequence: Int) {
+  view = @circle.view(sequence)
+  expect @server.view(sequence) == view
+
+  // The newest held verse is looked at by itself too, with the topics that its conflicts name.
+  newest = view.candidates.items.last() else return
+  fit = leader().get("/verses/{newest.verse.id}/fit")
+  expect json.decode<model.Candidate>(fit.body) == newest
+  for at, reason in newest.reasons {
+    conflict = reason.conflict else continue
+    mine = json.decode<Image>(fit.json_at("reasons.{at}.conflict.topic"))
+    other = json.decode<Image>(fit.json_at("reasons.{at}.conflict.other_topic"))
+    expect newest.verse.topics.has(mine)
+    expect view.plan.finish(@circle.poem(sequence))[conflict.position - 1].topics.has(other)
+    expect view.plan.gap([mine], [other]) == conflict.required_gap
+  }
+}
+
+// Most revisions are small, since a wholly new plan seldom allows what's linked.
+type Revision =
+  | set_place(u8, Place)
+  | add_place(Place)
+  | shorten
+  | add_rule(Rule)
+  | drop_rule(u8)
+  | drop_topic(Image)
+
+fn revised(take plan: Plan, revision: Revision) -> Plan {
+  var places = copy plan.positions[..], rules = plan.spacing
+  match revision {
+    :set_place(n, place) => places[Int(n) % places.size] = place
+    :add_place(place) => if places.size < 8 { places.push(place) }
+    :shorten => if places.size > 1 { _ = places.pop() }
+    :add_rule(rule) => rules.push(rule)
+    :drop_rule(n) => if not rules.is_empty() { _ = rules.remove(Int(n) % rules.size) }
+    :drop_topic(image) => rules = rules.filter_map(rule => Rule {
+      topics: try model.Similar.of(rule.topics.filter(topic => topic != image)),
+      gap: rule.gap,
+    })
+  }
+
+  Plan { positions: places, spacing: rules }
+}
+
+// `advance` writes a verse for the next position and chooses it, so that chains get long. A `u8`
+// picks from all verses, even those that are linked or in the other sequence.
+type Action =
+  | submit(Poet, Slip)
+  | advance(Poet, Image?)
+  | choose(u8)
+  | choose_from_old_view(u8)
+  | withdraw(Poet, u8)
+  | take_back(u8)
+  | revise(Revision)
+
+fn Twins.act(edit self, sequence: Int, action: Action) {
+  (plan, linked) = (@circle.plan(sequence), @circle.poem(sequence).size)
   match action {
-    :submit(slip) => @submit(slip)
-    :advance(extra) => {
-      @submit(model.written_for(@linked.size + 1, extra))
-      @choose(@held.size - 1)
+    :submit(poet, slip) => @call(:submit(poet, sequence, slip))
+    :advance(poet, extra) => {
+      @call(:submit(poet, sequence, plan.positions[linked % plan.positions.size].verse(extra)))
+      @call(:choose(sequence, linked + 1, @verse_id(0)))
     }
-    :choose(n) => if not @held.is_empty() { @choose(Int(n) % @held.size) }
-    :withdraw(n) => if not @held.is_empty() {
-      expect leader().delete("/verses/{@held.remove(Int(n) % @held.size).id}").status() == 204
-    }
-    :take_back => if @linked.pop() is some(last) {
-      expect leader().delete("{@sequence}/links/{@linked.size + 1}").status() == 204
-      @held.push(last)
-      @held.sort_by(verse => verse.id)
-    }
+    :choose(n) => @call(:choose(sequence, linked + 1, @verse_id(n)))
+    :choose_from_old_view(n) => @call(:choose(sequence, linked, @verse_id(n)))
+    :withdraw(poet, n) => @call(:withdraw(poet, @verse_id(n)))
+    :take_back(n) => @call(:take_back(sequence, linked - Int(n) % 2))
+    :revise(revision) => @call(:revise(sequence, revised(plan, revision)))
   }
 }
 
-fn Circle.expect_same_candidates(self) {
-  page = leader().get("{@sequence}/candidates")
-  next = @linked.size + 1
-  expect page.int_at("items.size") == @held.size
-  for at, verse in @held {
-    positions = @positions_for(verse)
-    expect page.int_at("items.{at}.verse.id") == verse.id
-    expect page.json_at("items.{at}.fits_next") == "{positions.has(next)}"
-    expect (page.int_at("items.{at}.reasons.size") == 0) == positions.has(next)
-    expect page.json_at("items.{at}.later_positions")
-      == json.encode(positions.filter(position => position != next))
+// Counts back from the newest verse.
+fn Twins.verse_id(self, n: u8) -> Int {
+  if @circle.verses.is_empty() {
+    0
+  } else {
+    @circle.verses.reversed()[Int(n) % @circle.verses.size].id
   }
 }
 
-fn expect_agreement(actions: [Action]) {
+// A step is taken in the newest sequence, or in the one before it.
+data Step { is_in_newest: Bool, action: Action }
+
+// Starts a sequence with `plan`, or if that's refused, with the sample plan.
+fn Twins.walk(edit self, plan: Plan, steps: [Step]) {
+  newest = @circle.plans.size + 1
+  @call(:start(plan))
+  if @circle.plans.size < newest { @call(:start(model.sample_plan)) }
+
+  for step in steps {
+    sequence = if step.is_in_newest { newest } else { newest - 1 }
+    @act(sequence, step.action)
+    @expect_same(sequence)
+  }
+
+  for sequence in newest - 1..=newest { @expect_same(sequence) }
+}
+
+fn with_twins(scene: fn(edit Twins)) {
   with_server(() => {
-    var circle = Circle { sequence: start_sequence(model.plan) }
-    for action in actions {
-      circle.act(action)
-      circle.expect_same_candidates()
-    }
-
-    poem = leader().get(circle.sequence)
-    expect List.filled_by(poem.int_at("verses.size"), at => poem.int_at("verses.{at}.id"))
-      == circle.linked.map(verse => verse.id)
+    var twins = Twins { server: Served() }
+    twins.call(:start(model.sample_plan))
+    scene(edit twins)
   })
 }
 
-test "the server agrees with a plain circle" (actions: Actions) {
+fn listing_every_image(positions: model.Places, rules: [Rule]) -> Plan {
+  Plan { positions, spacing: rules + [Rule { topics: Image.all, gap: 0 }] }
+}
+
+type Steps = List<Step> where it.size <= 14
+type Rules = List<Rule> where it.size <= 4
+
+test "the server agrees with a plain circle" (places: model.Places, rules: Rules, steps: Steps) {
   set_time_limit(5m)
-  expect_agreement(actions)
+  with_twins(twins => twins.walk(listing_every_image(places, rules), steps))
 }
 
 test "and does so for each image, all the way to the end" {
   var actions = List<Action>()
   for image in Image.all {
-    for is_long in [true, false] {
-      actions.push(:submit(Slip { is_long, is_autumn: true, images: [image] }))
+    for length in model.Length.all {
+      actions.push(:submit(:sora, Slip { length, season: :autumn, topics: [image] }))
     }
   }
 
   for extra in [some(Image.moon), :rain, none, :snow, :star, :rain, none, :moon, none] {
-    actions.push(:advance(extra))
+    actions.push(:advance(:kyorai, extra))
   }
 
-  expect_agreement(actions)
+  steps = actions.map(action => Step { is_in_newest: true, action })
+  with_twins(twins => twins.walk(model.sample_plan, steps))
 }
+
+fn pick<T: Copy>(edit rng: Rng, choices: [T]) -> T { choices[rng.below(choices.size)] }
+
+fn some_images(edit rng: Rng, count: Size) -> List<Image> {
+  List.filled_by(count, _ => pick(edit rng, Image.all))
+}
+
+fn some_place(edit rng: Rng) -> Place {
+  seasons: List<model.Seasons> = [[:autumn], [:winter], [:winter, :autumn]]
+  Place {
+    length: pick(edit rng, model.Length.all),
+    seasons: pick(edit rng, seasons),
+    reserved_for: if rng.below(3) == 0 { pick(edit rng, Image.all) } else { none },
+  }
+}
+
+fn some_rule(edit rng: Rng) -> Rule {
+  Rule { topics: some_images(edit rng, 1 + rng.below(3)), gap: rng.below(5) }
+}
+
+fn some_action(edit rng: Rng) -> Action {
+  (poet, image, n) = (pick(edit rng, Poet.all), pick(edit rng, Image.all), u8(rng.below(8)))
+  match rng.below(22) {
+    0..=1 => :submit(poet, Slip {
+      ..some_place(edit rng).verse(),
+      topics: some_images(edit rng, rng.below(4)),
+    })
+    2..=6 => :advance(poet, image)
+    7 => :advance(poet, none)
+    8 => :choose(0)
+    9 => :choose(n)
+    10 => :choose_from_old_view(n)
+    11..=12 => :withdraw(poet, n)
+    13 => :take_back(n)
+    14 => :revise(:set_place(n, some_place(edit rng)))
+    15 => :revise(:add_place(some_place(edit rng)))
+    16 => :revise(:shorten)
+    17..=19 => :revise(:add_rule(some_rule(edit rng)))
+    20 => :revise(:drop_rule(n))
+    else => :revise(:drop_topic(image))
+  }
+}
+
+const rare_outcomes: List<Text> = [
+  "start 400 crowded_plan",
+  "submit 400 unlisted_topic",
+  "withdraw 403",
+  "withdraw 409 already_linked",
+  "choose 409 already_linked",
+  "choose 409 finished",
+  "choose 409 not_next_position",
+  "choose wrong_length",
+  "choose wrong_season",
+  "choose lacks_reserved_topic",
+  "choose too_soon",
+  "choose blocks_reserved_position",
+  "take_back 409 not_last_link",
+  "revise 204",
+  "revise 400 crowded_plan",
+  "revise 400 unlisted_topic",
+  "revise 409 topic_in_use",
+  "revise finished",
+  "revise wrong_length",
+  "revise wrong_season",
+  "revise lacks_reserved_topic",
+  "revise too_soon",
+  "revise blocks_reserved_position",
+]
+
+// Generated steps are too few to revise a plan under a long chain, as these do.
+test "and on a long walk, which meets even the rare refusals" {
+  set_time_limit(5m)
+  var rng = random.new(1)
+  with_twins(twins => {
+    for _ in 0..20 {
+      places = List.filled_by(1 + rng.below(8), _ => some_place(edit rng))
+      rules = List.filled_by(rng.below(5), _ => some_rule(edit rng))
+      steps = List.filled_by(30, _ => Step {
+        is_in_newest: rng.below(2) == 0,
+        action: some_action(edit rng),
+      })
+
+      twins.walk(listing_every_image(places, rules), steps)
+    }
+
+    expect rare_outcomes.filter(outcome => not twins.outcomes.has(outcome)) == []
+  })
+}
+
+// ## Every route together
 
 fn set_up_circle(name: Str) -> Customer {
   (poet, other) = (add_member(name), add_member("{name}'s friend"))

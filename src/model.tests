@@ -1,80 +1,295 @@
-// A slow, plain circle, written from SPEC.md. It shares no code with the service.
+// A slow, plain circle, written from SPEC.md and NOTES.md. It shares no code with the service. Its
+// types have the API's field names, and its positions are numbered from 1.
 import json { Json }
 
 pub type Image = moon | blossom | star | rain | snow
+pub type Length = long | short
+pub type Season = autumn | winter
+pub type Poet = leader | sora | kyorai
 pub Image is Json
+pub Poet is Json
 
-pub type Images = List<Image> where it.size <= 2
-pub data Slip { is_long: Bool, is_autumn: Bool, images: Images }
+pub type Images = List<Image> where it.size <= 3
+pub data Slip { length: Length, season: Season, topics: Images }
 
-// Positions are numbered from 1, and the odd ones are long.
-const size = 8
+// ## Plans
 
-fn place(position: Int) -> Image? {
-  match position {
-    4 => :moon
-    7 => :blossom
-    else => none
+pub type Seasons = List<Season> where 1 <= it.size <= 2
+pub data Place { length: Length, seasons: Seasons = Season.all, reserved_for: Image? = none }
+
+pub type Similar = List<Image> where 1 <= it.size <= 5
+pub type Gap = Int where 0 <= it <= 4
+pub data Rule { topics: Similar, gap: Gap }
+
+pub type Places = List<Place> where 1 <= it.size <= 8
+pub data Plan is Json { positions: Places, spacing: List<Rule> }
+
+pub const sample_plan = Plan {
+  positions: [
+    Place { length: :long },
+    Place { length: :short },
+    Place { length: :long, seasons: [:autumn] },
+    Place { length: :short, seasons: [:autumn], reserved_for: :moon },
+    Place { length: :long },
+    Place { length: :short },
+    Place { length: :long, reserved_for: :blossom },
+    Place { length: :short },
+  ],
+  spacing: [
+    Rule { topics: [:moon], gap: 2 },
+    Rule { topics: [:star, :moon], gap: 1 },
+    Rule { topics: [:blossom], gap: 3 },
+    Rule { topics: [:rain, :snow], gap: 1 },
+    Rule { topics: [:rain], gap: 3 },
+  ],
+}
+
+fn Plan.lists(self, image: Image) -> Bool { @spacing.any(rule => rule.topics.has(image)) }
+
+pub fn Plan.gap(self, ones: [Image], others: [Image]) -> Int {
+  var widest = 0
+  for rule in @spacing {
+    if rule.topics.any(one => ones.has(one)) and rule.topics.any(other => others.has(other)) {
+      widest = max(widest, rule.gap)
+    }
   }
+
+  widest
 }
 
-fn needs_autumn(position: Int) -> Bool { position is 3 | 4 }
-
-table gap(one: Image, other: Image) -> Int {
-  :moon          | :moon          => 2
-  :moon or :star | :moon or :star => 1
-  :blossom       | :blossom       => 3
-  :rain          | :rain          => 3
-  :rain or :snow | :rain or :snow => 1
-  _              | _              => 0
-}
-
-// The same plan, as the leader would send it.
-pub const plan: Str = `{"positions":[{"length":"long"},{"length":"short"},`
-  + `{"length":"long","seasons":["autumn"]},`
-  + `{"length":"short","seasons":["autumn"],"reserved_for":"moon"},`
-  + `{"length":"long"},{"length":"short"},`
-  + `{"length":"long","reserved_for":"blossom"},{"length":"short"}],"spacing":[`
-  + `{"topics":["moon"],"gap":2},{"topics":["star","moon"],"gap":1},`
-  + `{"topics":["blossom"],"gap":3},{"topics":["rain","snow"],"gap":1},{"topics":["rain"],"gap":3}]}`
-
-// Returns a verse that has what the position asks for, and `extra` too.
-pub fn written_for(position: Int, extra: Image? = none) -> Slip {
+// Returns a verse that has what the place asks for, and `extra` too.
+pub fn Place.verse(self, extra: Image? = none) -> Slip {
   Slip {
-    is_long: position % 2 == 1,
-    is_autumn: true,
-    images: [place(position), extra].filter_map(image => image),
+    length: @length,
+    season: @seasons[0],
+    topics: [@reserved_for, extra].filter_map(image => image),
   }
 }
 
-fn is_good_poem(poem: [Slip]) -> Bool {
+// Returns `linked`, followed by a plain verse for each open position.
+pub fn Plan.finish(self, linked: [Slip]) -> List<Slip> {
+  linked + @positions[linked.size..].map(place => place.verse())
+}
+
+fn Plan.is_good_poem(self, poem: [Slip]) -> Bool {
   for at, slip in poem {
-    position = at + 1
-    if slip.is_long != (position % 2 == 1) { return false }
-    if needs_autumn(position) and not slip.is_autumn { return false }
-    if place(position) is some(image) and not slip.images.has(image) { return false }
+    place = @positions[at]
+    if slip.length != place.length or not place.seasons.has(slip.season) { return false }
+    if place.reserved_for is some(image) and not slip.topics.has(image) { return false }
     for before, earlier in poem[..at] {
-      intervening = poem[before + 1..at].size
-      if slip.images.any(one => earlier.images.any(other => intervening < gap(one, other))) {
-        return false
-      }
+      if poem[before + 1..at].size < @gap(earlier.topics, slip.topics) { return false }
     }
   }
 
   true
 }
 
-// Returns each open position where `slip` could stand in a good, finished poem.
-pub fn positions_for(linked: [Slip], slip: Slip) -> List<Int> {
-  var found = List<Int>()
-  for position in linked.size + 1..=size {
-    var poem = copy linked
-    for open in linked.size + 1..=size {
-      poem.push(if open == position { slip } else { written_for(open) })
-    }
+fn Plan.flaw(self) -> Text? {
+  for at, place in @positions {
+    if place.reserved_for is some(image) and not @lists(image) { return "unlisted_topic" }
+    if not @is_good_poem(@finish([])[..at + 1]) { return "crowded_plan" }
+  }
 
-    if is_good_poem(poem) { found.push(position) }
+  none
+}
+
+// Returns each open position where `slip` could stand in a good, finished poem.
+fn Plan.positions_for(self, linked: [Slip], slip: Slip) -> List<Int> {
+  var found = List<Int>()
+  for at in linked.size..@positions.size {
+    var poem = @finish(linked)
+    poem[at] = slip
+    if @is_good_poem(poem) { found.push(at + 1) }
   }
 
   found
+}
+
+// A conflict's two topics are left out, since several pairs may be as good as each other.
+pub data Conflict { position: Int, required_gap: Int, gap: Int }
+pub data Reason is Json { code: Text, conflict: Conflict? = none }
+
+fn Plan.reasons(self, linked: [Slip], slip: Slip) -> List<Reason> {
+  place = @positions.get(linked.size) else return [Reason { code: "finished" }]
+  var found = List<Reason>()
+  if slip.length != place.length { found.push(Reason { code: "wrong_length" }) }
+  if not place.seasons.has(slip.season) { found.push(Reason { code: "wrong_season" }) }
+  if place.reserved_for is some(image) and not slip.topics.has(image) {
+    found.push(Reason { code: "lacks_reserved_topic" })
+  }
+
+  poem = @finish(linked)
+  for at, other in poem {
+    if at == linked.size { continue }
+    gap = poem[min(at, linked.size) + 1..max(at, linked.size)].size
+    required_gap = @gap(slip.topics, other.topics)
+    if gap < required_gap {
+      code = if at < linked.size { "too_soon" } else { "blocks_reserved_position" }
+      found.push(Reason { code, conflict: Conflict { position: at + 1, required_gap, gap } })
+    }
+  }
+
+  found
+}
+
+// ## The circle
+
+pub data Verse {
+  id: Int,
+  sequence_id: Int,
+  poet: Poet,
+  position: Int? = none,
+  length: Length,
+  season: Season,
+  topics: Images,
+}
+
+pub fn Verse.slip(self) -> Slip { Slip { length: @length, season: @season, topics: @topics } }
+
+// Sequences are numbered from 1.
+pub data Circle { plans: List<Plan> = [], verses: List<Verse> = [] }
+
+pub fn Circle.plan(self, sequence: Int) -> Plan { @plans[sequence - 1] }
+
+fn Circle.linked(self, sequence: Int) -> List<Verse> {
+  @verses
+    .filter(verse => verse.sequence_id == sequence and verse.position is not none)
+    .sorted_by(verse => verse.position else 0)
+}
+
+pub fn Circle.poem(self, sequence: Int) -> List<Slip> {
+  @linked(sequence).map(verse => verse.slip())
+}
+
+// The leader makes each call that names no poet.
+pub type Call =
+  | start(Plan)
+  | revise(sequence: Int, plan: Plan)
+  | submit(poet: Poet, sequence: Int, slip: Slip)
+  | withdraw(poet: Poet, verse: Int)
+  | choose(sequence: Int, position: Int, verse: Int)
+  | take_back(sequence: Int, position: Int)
+
+pub fn Call.verb(self) -> Str {
+  match self {
+    :start(_) => "start"
+    :revise(_, _) => "revise"
+    :submit(_, _, _) => "submit"
+    :withdraw(_, _) => "withdraw"
+    :choose(_, _, _) => "choose"
+    :take_back(_, _) => "take_back"
+  }
+}
+
+// Only a 400 or a 409 has a code.
+pub data Answer { status: Int, code: Text = "", reasons: List<Reason> = [] }
+
+fn conflict(code: Str, reasons: [Reason] = []) -> Answer { Answer { status: 409, code, reasons } }
+
+// A verse that's submitted gets `new_id`.
+pub fn Circle.answer(edit self, call: Call, new_id: Int) -> Answer {
+  match call {
+    :start(plan) => {
+      if plan.flaw() is some(code) { return Answer { status: 400, code } }
+      @plans.push(plan)
+      Answer { status: 201 }
+    }
+    :revise(sequence, plan) => @revise(sequence, plan)
+    :submit(poet, sequence, slip) => {
+      if not slip.topics.all(image => @plan(sequence).lists(image)) {
+        return Answer { status: 400, code: "unlisted_topic" }
+      }
+
+      Slip { length, season, topics } = slip
+      @verses.push(Verse { id: new_id, sequence_id: sequence, poet, length, season, topics })
+      Answer { status: 201 }
+    }
+    :withdraw(poet, id) => {
+      at = @verses.find_where(verse => verse.id == id) else return Answer { status: 404 }
+      if @verses[at].position is not none { return conflict("already_linked") }
+      if @verses[at].poet != poet { return Answer { status: 403 } }
+      _ = @verses.remove(at)
+      Answer { status: 204 }
+    }
+    :choose(sequence, position, id) => @choose(sequence, position, id)
+    :take_back(sequence, position) => {
+      at = @verses.find_where(verse => verse.sequence_id == sequence and verse.position == position)
+        else return Answer { status: 404 }
+      if position < @poem(sequence).size { return conflict("not_last_link") }
+      @verses[at].position = none
+      Answer { status: 204 }
+    }
+  }
+}
+
+fn Circle.revise(edit self, sequence: Int, plan: Plan) -> Answer {
+  if plan.flaw() is some(code) { return Answer { status: 400, code } }
+
+  poem = @poem(sequence)
+  for at, slip in poem {
+    if not plan.positions_for(poem[..at], slip).has(at + 1) {
+      return conflict("ineligible", plan.reasons(poem[..at], slip))
+    }
+  }
+
+  for verse in @verses {
+    if verse.sequence_id == sequence and not verse.topics.all(image => plan.lists(image)) {
+      return conflict("topic_in_use")
+    }
+  }
+
+  @plans[sequence - 1] = plan
+  Answer { status: 204 }
+}
+
+fn Circle.choose(edit self, sequence: Int, position: Int, id: Int) -> Answer {
+  at = @verses.find_where(verse => verse.id == id and verse.sequence_id == sequence)
+    else return Answer { status: 404 }
+  if @verses[at].position is not none { return conflict("already_linked") }
+
+  (plan, poem, slip) = (@plan(sequence), @poem(sequence), @verses[at].slip())
+  if poem.size == plan.positions.size { return conflict("finished") }
+  if position != poem.size + 1 { return conflict("not_next_position") }
+  if not plan.positions_for(poem, slip).has(position) {
+    return conflict("ineligible", plan.reasons(poem, slip))
+  }
+
+  @verses[at].position = position
+  Answer { status: 201 }
+}
+
+// ## What a member sees of a sequence
+
+pub data Poem is Json { next_position: Int?, verses: List<Verse> }
+
+pub data Candidate is Json {
+  verse: Verse,
+  fits_next: Bool,
+  reasons: List<Reason>,
+  later_positions: List<Int>,
+}
+
+pub data Candidates is Json { next_position: Int?, items: List<Candidate> }
+pub data View { plan: Plan, poem: Poem, candidates: Candidates }
+
+pub fn Circle.view(self, sequence: Int) -> View {
+  (plan, poem) = (@plan(sequence), @poem(sequence))
+  next = poem.size + 1
+  next_position = if poem.size < plan.positions.size { some(next) } else { none }
+  held = @verses.filter(verse => verse.sequence_id == sequence and verse.position is none)
+  items = held.sorted_by(verse => verse.id).map(verse => {
+    positions = plan.positions_for(poem, verse.slip())
+    Candidate {
+      verse,
+      fits_next: positions.has(next),
+      reasons: plan.reasons(poem, verse.slip()),
+      later_positions: positions.filter(position => position != next),
+    }
+  })
+
+  View {
+    plan,
+    poem: Poem { next_position, verses: @linked(sequence) },
+    candidates: Candidates { next_position, items },
+  }
 }
