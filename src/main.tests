@@ -3,11 +3,12 @@ import error
 import json { Json }
 import keys { FakeKeys }
 import random { Rng }
+import sim
 import sql
 import tasks
 import server/access_test { Customer }
 import server/db { Schema }
-import server/scenarios { Reply, TestClient, anonymous, as_user, kill, start }
+import server/scenarios { Reply, TestClient, anonymous, as_user, kill, set_peer, start, wait }
 import server/test_db
 import ./model { Answer, Call, Circle, Image, Place, Plan, Poet, Rule, Slip, View }
 
@@ -452,7 +453,10 @@ test "a revision can't put a linked verse in the wrong, or drop a topic that's i
   })
 }
 
-test "a revision and a choice that contradict each other aren't both saved" {
+// A simulation with a parameter gets a new order of its tasks for each value. Without one, a run as
+// long as this would get only 16 orders.
+test "a revision and a choice that contradict each other aren't both saved" (_seed: sim.Seed) {
+  set_time_limit(5m)
   with_server(() => {
     sequence = start_sequence()
     id = submit(leader(), sequence, "long autumn star")
@@ -481,7 +485,8 @@ test "the leader takes back the last link, whose verse is then held again" {
   })
 }
 
-test "taking back a link as the next is chosen leaves no hole" {
+test "taking back a link as the next is chosen leaves no hole" (_seed: sim.Seed) {
+  set_time_limit(5m)
   with_server(() => {
     sequence = start_sequence()
     _ = link_all(sequence, ["long autumn"])
@@ -786,6 +791,86 @@ test "and on a long walk, which meets even the rare refusals" {
     }
 
     expect rare_outcomes.filter(outcome => not twins.outcomes.has(outcome)) == []
+  })
+}
+
+// ## Races against the plain model
+
+// One sequence on the sample plan has linked verse 1. Verses 2 and 3 are held, and both fit next.
+fn Twins.set_up_race(edit self) {
+  @act(1, :advance(:sora, none))
+  @call(:submit(:sora, 1, Slip { length: :short, season: :autumn, topics: [:star] }))
+  @call(:submit(:kyorai, 1, Slip { length: :short, season: :autumn, topics: [] }))
+}
+
+// Each pair of calls has answers, or leaves rows, that depend on which came first.
+fn rivals() -> List<(Call, Call)> {
+  plan = model.sample_plan
+  wider = Call.revise(1, revised(plan, :add_rule(Rule { topics: [:star, :moon], gap: 2 })))
+  opens_short = Call.revise(1, revised(plan, :set_place(0, Place { length: :short })))
+  without_snow = Call.revise(1, revised(plan, :drop_topic(:snow)))
+  without_star = Call.revise(1, revised(plan, :drop_topic(:star)))
+  snow = Call.submit(:kyorai, 1, Slip { length: :long, season: :winter, topics: [:snow] })
+  [
+    (:choose(1, 2, 2), :choose(1, 2, 3)),
+    (:choose(1, 2, 2), :withdraw(:sora, 2)),
+    (:choose(1, 2, 2), :take_back(1, 1)),
+    (:choose(1, 2, 2), wider),
+    (:take_back(1, 1), :take_back(1, 1)),
+    (:take_back(1, 1), :withdraw(:sora, 1)),
+    (:take_back(1, 1), opens_short),
+    (snow, without_snow),
+    (:withdraw(:sora, 2), without_star),
+    (wider, without_snow),
+  ]
+}
+
+// Whether the server did what the model does when it gets the calls one at a time, in this order.
+fn explains(take circle: Circle, order: [(Call, Reply)], view: View) -> Bool {
+  for (call, reply) in order {
+    (real, modeled) = compare(edit circle, call, reply)
+    if real != modeled { return false }
+  }
+
+  circle.view(1) == view
+}
+
+// No call takes as many round trips to the database as this.
+const most_trips = 22
+
+// One call starts each possible number of round trips ahead of the other.
+test "two calls at once end as if one had come first, however they overlap" {
+  set_time_limit(10m)
+  (one, other) = each(rivals())
+  head_start = each(-most_trips..most_trips + 1)
+  with_twins(twins => {
+    twins.set_up_race()
+    set_peer("sql", :slow(10ms))
+    server = twins.server
+    made = tasks.map([(one, -head_start), (other, head_start)], ((call, trips)) => {
+      wait(10ms * max(trips, 0))
+      (call, server.send(call))
+    })
+
+    view = server.view(1)
+    expect (head_start > -most_trips and explains(twins.circle, made, view))
+      or (head_start < most_trips and explains(twins.circle, made.reversed(), view))
+  })
+}
+
+test "so do any three of those calls" (seed: sim.Seed) {
+  set_time_limit(5m)
+  var rng = random.new(u64(seed))
+  choices = rivals().flat_map(((one, other)) => [one, other])
+  calls = List.filled_by(3, _ => pick(edit rng, choices))
+  with_twins(twins => {
+    twins.set_up_race()
+    server = twins.server
+    made = simulate(only: [], () => tasks.map(calls, call => (call, server.send(call))))
+
+    view = server.view(1)
+    orders = [[0, 1, 2], [0, 2, 1], [1, 0, 2], [1, 2, 0], [2, 0, 1], [2, 1, 0]]
+    expect orders.any(order => explains(twins.circle, order.map(at => made[at]), view))
   })
 }
 
