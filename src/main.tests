@@ -1,4 +1,5 @@
 // These tests run the real server beside an empty database, on a simulated network and clock.
+import codec
 import error
 import json { Json }
 import keys { FakeKeys }
@@ -6,10 +7,12 @@ import random { Rng }
 import sim
 import sql
 import tasks
+import unicode
 import server/access_test { Customer }
 import server/db { Schema }
 import server/scenarios { Reply, TestClient, anonymous, as_user, kill, set_peer, start, wait }
 import server/test_db
+import server/two_worlds
 import ./model { Answer, Call, Circle, Image, Place, Plan, Poet, Rule, Slip, View }
 
 with scenarios
@@ -54,6 +57,38 @@ test "only the leader hands out tokens, and a new token ends the last one" {
     expect leader().post("/members/3/token", "").status() == 404
     expect leader().post("/members/2/token", "").status() == 201
     expect sora.get("/members").status() == 401
+  })
+}
+
+test "a token is never stored, even for a retry" {
+  with_server(() => {
+    _ = add_member("sora")
+    token =
+      leader().with_header("idempotency-key", "k").post("/members/2/token", "").text_at("token")
+    expect with_token("sora", token).get("/members").status() == 200
+
+    tables = test_db.rows("""
+      select query_to_xml(format('select each::text from %I each', tablename), true, true, '')
+      from pg_tables where schemaname = 'public'
+      """)
+    stored_text = tables.filter_map(columns => columns[0]).join("")
+    expect stored_text.contains("sora")
+    expect not stored_text.contains(token) and not stored_text.contains(codec.hex(token))
+  })
+}
+
+test "no reply to a member depends on another's token" {
+  set_time_limit(5m)
+  two_worlds.run(with_server, worlds => {
+    (sora, sequence) = (add_member("sora"), start_sequence())
+    kyorai = add_member("kyorai")
+    _ = choose(leader(), sequence, 1, submit(kyorai, sequence, "long autumn"))
+    _ = submit(kyorai, sequence, "short autumn")
+    _ = worlds.secretly(
+      owner: kyorai,
+      outsiders: [sora, anonymous()],
+      () => leader().post("/members/3/token", ""),
+    )
   })
 }
 
@@ -129,7 +164,12 @@ test "a plan that can't be followed is refused" {
     misspelled = post_sequence(leader(), autumn_plan.replace(`for":"moon`, `for":"mon`))
     expect misspelled.text_at("code") == "unlisted_topic"
 
-    for (good, bad) in [(`["spring"]`, "[]"), (`"gap":3`, `"gap":-1`), (`["rain"]`, `[" "]`)] {
+    for (good, bad) in [
+      (`["spring"]`, "[]"),
+      (`"gap":3`, `"gap":-1`),
+      (`["rain"]`, `[" "]`),
+      (`["rain"]`, `["a\u0000"]`),
+    ] {
       expect post_sequence(leader(), autumn_plan.replace(good, bad)).status() == 400
     }
 
@@ -174,6 +214,24 @@ test "a verse's text is kept character for character, through a restart" {
   })
 }
 
+test "any text is refused, or shown exactly as it was sent wherever it appears" (text: Text) {
+  set_time_limit(5m)
+  with_server(() => {
+    sequence = start_sequence()
+    reply = post_verse(leader(), sequence, "long autumn", text)
+    is_valid = text.char_count() <= 1000 and not text.has(0) and not unicode.trim(text).is_empty()
+    expect reply.status() == if is_valid { 201 } else { 400 }
+    if not is_valid { return }
+
+    id = reply.int_at("id")
+    expect leader().get("/verses/{id}").text_at("text") == text
+    expect leader().get("/verses/{id}/fit").text_at("verse.text") == text
+    expect leader().get("{sequence}/candidates").text_at("items.0.verse.text") == text
+    expect choose(leader(), sequence, 1, id).status() == 201
+    expect leader().get(sequence).text_at("verses.0.text") == text
+  })
+}
+
 test "text that can't be kept exactly is refused, and not altered" {
   with_server(() => {
     sequence = start_sequence()
@@ -181,6 +239,12 @@ test "text that can't be kept exactly is refused, and not altered" {
       body = `{"text":"TEXT","length":"long","season":"autumn","topics":[]}`.replace("TEXT", text)
       expect leader().post("{sequence}/verses", body).status() == 400
     }
+
+    // This is "月" in Shift JIS.
+    shift_jis =
+      concat([`{"text":"`, [0x8C, 0x8E], `","length":"long","season":"autumn","topics":[]}`])
+    sender = leader().with_header("content-type", "application/json")
+    expect sender.call_with_bytes("POST", "{sequence}/verses", shift_jis).status() == 400
 
     expect test_db.rows("select * from verse").is_empty()
   })
@@ -342,6 +406,28 @@ test "a choice that's retried after a lost reply is linked once" {
     _ = simulate(only: [:lost_reply], () => choose(retrying, sequence, 1, id))
     expect choose(retrying, sequence, 1, id).status() == 201
     expect leader().get(sequence).int_at("verses.size") == 1
+  })
+}
+
+// The service and the database's rules have to agree on which topics are the same.
+test "topics that are special in a SQL array are spaced like any other" {
+  name = each("NULL", "a,b", `{"}`, `\`, "'", "two words", "か\u{3099}ん")
+  with_server(() => {
+    plan =
+      `{"positions":[{"length":"long"},{"length":"long"},{"length":"long","reserved_for":NAME}],`
+        + `"spacing":[{"topics":[NAME],"gap":1}]}`
+    sequence = start_sequence(plan.replace("NAME", json.quote(name)))
+    body = `{"text":"a verse","length":"long","season":"autumn","topics":[NAME]}`
+    ids = List.filled_by(
+      2,
+      _ => leader().post("{sequence}/verses", body.replace("NAME", json.quote(name))).int_at("id"),
+    )
+
+    expect choose(leader(), sequence, 1, ids[0]).status() == 201
+    expect choose(leader(), sequence, 2, ids[1]).text_at("reasons.0.code") == "too_soon"
+    _ = link_all(sequence, ["long autumn"])
+    expect choose(leader(), sequence, 3, ids[1]).status() == 201
+    expect leader().put("{sequence}/plan", leader().get("{sequence}/plan").body).status() == 204
   })
 }
 

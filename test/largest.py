@@ -1,5 +1,5 @@
 #!/usr/bin/env python3
-"""Runs the built server on the largest plans and verses that it takes, and on a full quota."""
+"""Runs the built server on the largest plans and verses, a full quota, and all of Unicode."""
 import json
 import os
 import subprocess
@@ -45,8 +45,8 @@ def start_sequence(reserved, spacing):
     return f"/sequences/{made['id']}"
 
 
-def submit(sequence, topics, status=201):
-    verse = {"text": TEXT, "length": "long", "season": "autumn", "topics": topics}
+def submit(sequence, topics, status=201, text=TEXT):
+    verse = {"text": text, "length": "long", "season": "autumn", "topics": topics}
     return call("POST", f"{sequence}/verses", verse, status).get("id")
 
 
@@ -112,6 +112,15 @@ def every_topic_has_its_own_rule():
     call("DELETE", f"{sequence}/links/{POSITIONS}", status=204)
 
 
+def every_character_is_kept():
+    characters = "".join(chr(code) for code in range(1, 0x110000) if not 0xD800 <= code <= 0xDFFF)
+    for start in range(0, len(characters), len(TEXT)):
+        if start % (QUOTA * len(TEXT)) == 0:
+            sequence = start_sequence([None], [])
+        text = characters[start : start + len(TEXT)]
+        assert call("GET", f"/verses/{submit(sequence, [], text=text)}")["text"] == text
+
+
 server = subprocess.Popen(
     [os.environ["PROGRAM"]], env={**os.environ, "LEADER_TOKEN": TOKEN}, stderr=open("log", "w")
 )
@@ -120,6 +129,7 @@ try:
     every_rule_covers_every_verse()
     every_position_objects_to_every_verse()
     every_topic_has_its_own_rule()
+    every_character_is_kept()
 except Exception:
     print(*open("log").readlines()[-10:])
     raise
