@@ -60,6 +60,14 @@ test "only the leader hands out tokens, and a new token ends the last one" {
   })
 }
 
+test "the server won't start with a leader's token that could be guessed"
+    with Keys, KeyChecks =
+      FakeKeys.with_keys([("DATABASE_URL", "".bytes), ("LEADER_TOKEN", "fifteen letters".bytes)]) {
+  test_db.run(main, database.Migrations.steps, autostart: false, () => {
+    expect scenarios.start_command("").wait_for_exit(10s) == 2
+  })
+}
+
 test "a token is never stored, even for a retry" {
   with_server(() => {
     _ = add_member("sora")
@@ -587,7 +595,7 @@ test "taking back a link as the next is chosen leaves no hole" (_seed: sim.Seed)
   })
 }
 
-// ## Upgrading
+// ## Rows that the server didn't write
 
 test "a database from before the rules on its rows keeps its poem, and goes on with it" {
   rows: List<Sql> = [
@@ -601,6 +609,21 @@ test "a database from before the rules on its rows keeps its poem, and goes on w
   test_db.run(main, database.Migrations.steps[..7], inserts: rows, () => {
     _ = link_all("/sequences/1", ["long autumn", "long autumn rain"])
     expect leader().get("/sequences/1").text_at("verses.0.text") == "秋の雨"
+  })
+}
+
+test "links that got past the database's rules are never built on" {
+  sim.allow_panics(1)
+  (position, tags) = each((1, "short autumn"), (2, "long autumn"))
+  with_server(() => {
+    sequence = start_sequence()
+    id = submit(leader(), sequence, tags)
+    with db.Pool = db.new_pool(), db.Db = test_db.of_scene() {
+      _ = db.execute(db.unchecked("alter table link disable trigger user"))
+      _ = db.execute(db.unchecked("insert into link values (1, {position}, {id})"))
+    }
+
+    expect choose(leader(), sequence, 2, submit(leader(), sequence, "short autumn")).status() == 500
   })
 }
 

@@ -120,6 +120,12 @@ pub fn verse_outside(edit tx: Tx, sequence_id: Int, plan: Plan) -> Int? {
 
 // Links each stored verse afresh, so rows that broke a rule would never be built on.
 pub fn chain(edit tx: Tx, sequence_id: Int) -> Chain {
+  claim if succeeds {
+    plan(_, sequence_id) returned result.plan
+      and last linked_verses(_, sequence_id) returned rows
+      and result.links == rows.map(verse => verse.tags())
+  }
+
   current = plan(edit tx, sequence_id)
   linked = linked_verses(edit tx, sequence_id)
   chain = chains.relink(current, linked.map(verse => verse.tags()))
