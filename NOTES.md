@@ -16,6 +16,7 @@ SPEC.md leaves these open. Each says what the service does until the circle deci
 4. When I'm told that my verse fits, doesn't fit, or might fit later, that's true, and so is every reason given.
 5. Only the leader chooses. A position gets one verse, and a verse gets one position.
 6. My text is kept character for character, and nobody else can take it away.
+7. My token is shown only to the leader, once, and is never stored.
 
 ## Other rules
 - A server has one circle, with one leader, who may also submit verses. The leader can't choose an ineligible verse, but can revise the plan.

@@ -74,13 +74,39 @@ A reason's `code` is `wrong_length`, `wrong_season`, `lacks_reserved_topic`, `to
 
 **Proved,** for every plan and every chain of verses, going by the tags that poets gave:
 
-- A verse is eligible exactly when it has the length, season and reserved topic of the next position, is far enough from every linked verse, and blocks no reserved place. The function that saves a link is only called for an eligible verse.
-- In a chain, no topic or similar image returns too soon, and until it's finished there's always some verse that could come next.
-- A verse is given a reason exactly when it doesn't fit, and the facts behind each reason are true. Putting them in words, and that no further reason is left out, are only tested.
+- A verse is eligible exactly when it has the length, season and reserved topic of the next position, is far enough from every linked verse, and blocks no reserved place.
+- A plan within the size limits is refused exactly when it reserves a place for a topic that no rule lists, or two of its reserved places block each other.
+- In a chain, no topic or similar image returns too soon. Until it's finished, there's always a verse that could come next and has only topics that a poet may submit.
+- A verse gets one reason for each thing that's wrong with it, and no other. Each `code` is true, and so is each part of a `conflict`, which comes from the widest rule between the two positions. The wording of a `message` is only tested.
 - The later positions are exactly those that the plan and the linked verses don't yet rule out. None is missed that the verse could come to fit, and each stays open for as long as the verses before it have only what the plan asks for.
+- A chain's verses can always be linked afresh under its plan, even once its last links are taken back.
 
-**Checked at run time.** Whenever a chain is read, its stored verses are linked afresh under its plan, and the request fails if one doesn't fit. The database refuses two verses at one position, one verse at two, the deletion of a linked verse, and any change to a verse's text or tags.
+**Proved for every route,** about what it has read in the same transaction:
 
-**Only tested:** reading and saving rows, and so that the right plan and verses are judged; that text comes back character for character; that only the leader chooses and only its poet withdraws a verse; the spelling of topics; revising a plan and taking back a link; pages, quotas, retries, and requests that race. The whole server is also compared with a plain model (src/model.tests), and run on the largest plans (test/largest.py).
+- A link is only saved for a held verse that's eligible to follow the chain of its own sequence.
+- Only a sequence's last link is taken back.
+- A revised plan is only saved if it allows all of that sequence's linked verses, and a search found no verse with a topic that it drops.
 
-The rules are in src/topics.stet, src/plans.stet and src/chains.stet, and src/access.stet says who may write what.
+**Where the proofs stop.** They don't see what a SQL statement reads or writes, or the JSON that's sent. They don't say that a handler shows the answer for the right verse, or that it accepts a valid request. Nor would they notice a route that made a second write from a chain which it had read before the first.
+
+**Checked at run time.** The database refuses any commit, from any program, that would leave one of these:
+
+- two verses at one position, one verse at two or in another sequence, or a hole in the links or in the plan
+- a linked verse that's gone, or lacks its position's length, season or reserved topic
+- a topic that returns too soon, a blocked place, or reserved places that block each other
+- a verse or a reserved place with a topic that no rule lists
+- a change to a verse's text or tags
+
+Whenever a chain is read, its stored verses are also linked afresh under its plan, and the request fails if one doesn't fit. Writes to one sequence take turns to commit. If an older database already breaks one of these rules, the server won't start until those rows are repaired.
+
+**Only tested:**
+
+- that text comes back character for character, for generated texts and for every character of Unicode but NUL
+- that only the leader chooses, that only its poet withdraws a verse, and that a member's token isn't stored or given away to another member
+- the spelling of topics, pages, quotas and retries
+- that the database refuses each slip above, and accepts the nearest fair change (src/database.tests)
+- that the server's answers, reasons and lists are those of a plain model (src/model.tests), on generated plans of up to 8 positions, with revisions, three poets and several sequences
+- that two or three requests which race end as the model does when it gets them one at a time
+- the largest plans, on the built server (test/largest.py)
+
+The rules are in src/topics.stet, src/plans.stet and src/chains.stet, and the claims about every route are in src/main.stet. src/database.stet has the database's rules, and src/access.stet says who may write what.
