@@ -1,41 +1,9 @@
 #!/usr/bin/env python3
 """Runs the built server on the largest plans and verses, a full quota, and all of Unicode."""
-import json
-import os
-import subprocess
-import time
-import urllib.error
-import urllib.request
+from serving import call, server
 
-TOKEN = "the leader's token for this script"
 POSITIONS, RULES, TOPICS_IN_RULE, TOPICS_IN_VERSE, QUOTA = 200, 40, 50, 20, 500
 TEXT = "𠮷" * 1000
-slowest = {}
-
-
-def call(method, path, body=None, status=200):
-    data = None if body is None else json.dumps(body, ensure_ascii=False).encode()
-    headers = {"authorization": f"Bearer {TOKEN}", "content-type": "application/json"}
-    request = urllib.request.Request(os.environ["URL"] + path, data, headers, method=method)
-    started = time.monotonic()
-    try:
-        reply = urllib.request.urlopen(request, timeout=60)
-    except urllib.error.HTTPError as refusal:
-        reply = refusal
-    content = reply.read()
-    route = method + " " + "".join(char for char in path if not char.isdigit())
-    slowest[route] = max(slowest.get(route, 0), time.monotonic() - started)
-    assert reply.status == status, (method, path, reply.status, content[:300])
-    return json.loads(content) if content else None
-
-
-def wait_for_server():
-    for _ in range(300):
-        try:
-            return call("GET", "/members")
-        except OSError:
-            time.sleep(0.1)
-    raise SystemExit("the server didn't start")
 
 
 def start_sequence(reserved, spacing):
@@ -121,20 +89,8 @@ def every_character_is_kept():
         assert call("GET", f"/verses/{submit(sequence, [], text=text)}")["text"] == text
 
 
-server = subprocess.Popen(
-    [os.environ["PROGRAM"]], env={**os.environ, "LEADER_TOKEN": TOKEN}, stderr=open("log", "w")
-)
-try:
-    wait_for_server()
+with server():
     every_rule_covers_every_verse()
     every_position_objects_to_every_verse()
     every_topic_has_its_own_rule()
     every_character_is_kept()
-except Exception:
-    print(*open("log").readlines()[-10:])
-    raise
-finally:
-    server.terminate()
-    server.wait()
-    for route, seconds in slowest.items():
-        print(f"{seconds:6.3f}s {route}")
