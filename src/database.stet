@@ -152,5 +152,28 @@ pub Migrations is db.Schema {
           <@ array(select unnest(spacing.topics) from spacing where spacing.sequence_id = verse.sequence_id)
         """,
     ),
+
+    // These replace that rule, which gathers the plan's topics again for each verse when a plan is
+    // revised. They name only a spacing row's sequence, so they're checked once however many of its
+    // rows change.
+    db_rules.on_insert(
+      "new_verse_topics_are_listed",
+      "verse",
+      """
+        new.topics
+          <@ array(select unnest(spacing.topics) from spacing where spacing.sequence_id = new.sequence_id)
+        """,
+    ),
+    db_rules.on_delete("deleted_spacing_keeps_topics", "spacing", used_topics_stay_listed),
+    db_rules.on_update("updated_spacing_keeps_topics", "spacing", used_topics_stay_listed),
+    db_rules.drop("verse_topics_are_listed"),
   ]
 }
+
+// This is part of the migrations, so it can't be edited either.
+const used_topics_stay_listed: Literal = """
+  not exists (
+    select unnest(verse.topics) from verse where verse.sequence_id = old.sequence_id
+    except
+    select unnest(spacing.topics) from spacing where spacing.sequence_id = old.sequence_id)
+  """

@@ -1,6 +1,7 @@
 // No route should ever break the database's rules, so these tests send it plain statements.
 import fake_net
 import sql
+import tasks
 import server/db { Schema }
 import server/test_db
 
@@ -62,6 +63,8 @@ const fair_changes: List<Sql> = [
   "delete from link where position = 2",
   "delete from plan_position where sequence_id = 1 and number > 2",
   "update plan_position set reserved_for = 'rain' where number in (1, 4)",
+  "delete from spacing where (sequence_id, number) in ((1, 1), (2, 2))",
+  "update spacing set topics = array['snow'] where number = 2",
   "delete from verse where id = 12",
 ]
 
@@ -97,11 +100,16 @@ const slips: List<(Text, Sql)> = [
   ("topics_are_spaced", "update plan_position set reserved_for = 'star' where number = 7"),
   ("reserved_topics_are_listed", "update plan_position set reserved_for = 'mon' where number = 5"),
   ("reserved_topics_are_listed", "update spacing set topics = array['star'] where sequence_id = 2"),
-  ("verse_topics_are_listed", "delete from spacing where number = 2"),
+  ("deleted_spacing_keeps_topics", "delete from spacing where number = 2"),
+  ("updated_spacing_keeps_topics", "update spacing set topics = array['rain'] where number = 2"),
+  (
+    "updated_spacing_keeps_topics",
+    "update spacing set sequence_id = 2, number = 5 where sequence_id = 1 and number = 2",
+  ),
 
   // Submitting and withdrawing.
   (
-    "verse_topics_are_listed",
+    "new_verse_topics_are_listed",
     "insert into verse values (19, 1, 1, 'a', 'long', 'autumn', array['mon'])",
   ),
   ("verse_is_final", "update verse set season = 'winter' where id = 12"),
@@ -111,4 +119,24 @@ const slips: List<(Text, Sql)> = [
 test "a change that breaks a rule is refused" {
   (rule, statement) = each(slips)
   expect (refusal_of(statement) else "").contains(rule)
+}
+
+// Different rules check these two changes, and neither transaction waits until its commit to check.
+test "a topic can't be dropped as a verse takes it up, even at read committed" {
+  changes: List<Sql> = [
+    "insert into verse values (21, 2, 1, 'a', 'long', 'autumn', array['pine'])",
+    "delete from spacing where sequence_id = 2 and number = 4",
+  ]
+
+  test_db.connect(db.all_read_committed(), connection => {
+    with db.Pool = db.new_pool(), db.Db = connection {
+      commit(circle)
+      were_saved = tasks.map(changes, change => {
+        commit([change, "set constraints all immediate"]) catch _ { return false }
+        true
+      })
+
+      expect were_saved.sorted() == [false, true]
+    }
+  })
 }

@@ -112,9 +112,12 @@ pub fn held_verses(edit tx: Tx, sequence_id: Int, after: Int, limit: Int) -> Lis
 // Returns a verse that has a topic which `plan` doesn't list.
 pub fn verse_outside(edit tx: Tx, sequence_id: Int, plan: Plan) -> Int? {
   listed = plan.rules.flat_map(rule => rule.topics)
+
+  // Postgres hashes this subquery once, whereas `<@` would scan `listed` for each verse's topics.
   tx.one<Int>("""
-    select id from {access.verses()}
-    where sequence_id = {sequence_id} and not topics <@ {listed}::text[] order by id limit 1
+    select id from {access.verses()}, unnest(verse.topics) topic
+    where sequence_id = {sequence_id} and topic not in (select unnest({listed}::text[]))
+    order by id limit 1
     """)
 }
 
