@@ -61,11 +61,12 @@ Candidates is Json { writes_null = true }
 fn list_candidates(_: Poet, edit tx: Tx, id: Int, wanted: Wanted) -> Candidates {
   chain = stored.chain(edit tx, id)
   next_position = explain.next_position(chain)
+  screen = chain.screen()
   var items = List<Candidate>(), after = wanted.after
   loop {
     batch = stored.held_verses(edit tx, id, after, batch_size)
     for verse in batch {
-      if wanted.fits_next is none or wanted.fits_next == chain.is_eligible(verse.tags()) {
+      if wanted.fits_next is none or wanted.fits_next == screen.admits(verse.tags()) {
         if items.size == wanted.limit { return Candidates { next_position, items, next: after } }
         items.push(judge(chain, verse))
       }

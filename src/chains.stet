@@ -2,7 +2,7 @@
 // tags, and never sees their text.
 import sql { Row }
 import ./plans { Length, Plan, Position, Season, Seasons }
-import ./topics { Clash, Distances, Spacing, Topic, are_spaced, is_ruled }
+import ./topics { Clash, Distances, Spacing, Topic, are_spaced, is_barred, is_ruled }
 
 pub type Topics = List<Topic> where it.size <= 20
 pub data Tags is Row { length: Length, season: Season, topics: Topics }
@@ -127,10 +127,15 @@ fn Chain.fits_at(self, verse: Tags, clashes: [Clash?], at: Size) -> Bool {
   proved require @are_clashes_of(verse, clashes) and @links.size <= at < @plan.positions.size
   claim result == @allows(verse, at)
 
-  position = @plan.positions[at]
+  meets(@plan.positions[at], verse)
+    and every other, widest in clashes { not is_too_near(widest, at, other) }
+}
+
+fn meets(position: Position, verse: Tags) -> Bool {
+  claim result == suits(position, verse)
+
   if verse.length != position.length or not position.seasons.has(verse.season) { return false }
-  if position.reserved_for is some(topic) and not verse.topics.has(topic) { return false }
-  every other, widest in clashes { not is_too_near(widest, at, other) }
+  if position.reserved_for is some(topic) { verse.topics.has(topic) } else { true }
 }
 
 // Whether a verse at `at` would be too near another position, given its widest clash with that one.
@@ -140,6 +145,39 @@ fn is_too_near(widest: Clash?, at: Size, other: Size) -> Bool {
 
 // Returns how many verses come between two positions.
 pub fn between(one: Size, other: Size) -> Int { (one - other).abs() - 1 }
+
+// ## Screening many verses
+
+// What the next position asks for, and the topics that it can't have. It's worked out once for a
+// chain, so that each verse then takes a few lookups, however many rules there are.
+pub type Screen { position: Position?, barred: Set<Topic> }
+
+pub fn Chain.screen(self) -> Screen {
+  claim every verse: Tags { result.admits(verse) == @allows(verse, @links.size) }
+
+  if @is_finished() { return Screen { position: none, barred: Set() } }
+
+  next = @links.size
+  var barred = Set<Topic>()
+  for other in 0..@plan.positions.size {
+    invariant every topic: Topic {
+      barred.has(topic) == any done in 0..other {
+        done != next and is_barred(@plan.rules, topic, @topics_at(done), between(next, done))
+      }
+    }
+
+    if other == next { continue }
+    barred.add_all(topics.barred_by(@plan.rules, @topics_at(other), between(next, other)))
+  }
+
+  Screen { position: @plan.positions[next], barred }
+}
+
+pub fn Screen.admits(self, verse: Tags) -> Bool {
+  @position is some(position)
+    and meets(position, verse)
+    and not verse.topics.any(topic => @barred.has(topic))
+}
 
 // ## Explaining
 

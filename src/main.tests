@@ -685,6 +685,10 @@ fn Twins.expect_same(self, sequence: Int) {
   view = @circle.view(sequence)
   expect @server.view(sequence) == view
 
+  fitting = leader().get("/sequences/{sequence}/candidates?fits_next=true")
+  expect json.decode<model.Candidates>(fitting.body).items
+    == view.candidates.items.filter(item => item.fits_next)
+
   // The newest held verse is looked at by itself too, with the topics that its conflicts name.
   newest = view.candidates.items.last() else return
   fit = leader().get("/verses/{newest.verse.id}/fit")

@@ -45,6 +45,26 @@ pub spec fn are_spaced(rules: [Spacing], one: [Topic], other: [Topic], between: 
   }
 }
 
+// Whether a rule keeps `topic` out of a verse that has `between` verses between it and `other`.
+pub spec fn is_barred(rules: [Spacing], topic: Topic, other: [Topic], between: Int) -> Bool {
+  any rule in rules {
+    between < rule.gap and covers(rule, other) and rule.topics.has(topic)
+  }
+}
+
+pub fn barred_by(rules: [Spacing], other: [Topic], between: Int) -> Set<Topic> {
+  claim every topic: Topic { result.has(topic) == is_barred(rules, topic, other, between) }
+
+  var barred = Set<Topic>()
+  for rule in rules {
+    if between < rule.gap and other.any(topic => rule.topics.has(topic)) {
+      barred.extend(rule.topics)
+    }
+  }
+
+  barred
+}
+
 // A verse's `topic` has to be `gap` verses away from another verse's `other_topic`.
 pub data Clash { topic: Topic, other_topic: Topic, gap: Gap }
 

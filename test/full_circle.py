@@ -21,14 +21,15 @@ def plan_of(topics):
 
 
 def fill_quotas():
-    """Adds the rows directly, since that many requests would take minutes."""
+    """Adds the rows at once, with the statistics that Postgres would gather as they came in."""
     for n in range(POETS):
         call("POST", "/members", {"name": f"poet {n}"}, 201)
 
     statement = f"""
         insert into verse (sequence_id, poet_id, text, length, season, topics)
         select 1, member.id, 'a verse', 'long', 'autumn', array{TAGS}
-        from member, generate_series(1, {QUOTA}) where member.id > 1"""
+        from member, generate_series(1, {QUOTA}) where member.id > 1;
+        analyze"""
     subprocess.run(["psql", "-Xq", os.environ["DATABASE_URL"], "-c", statement], check=True)
 
 
@@ -37,7 +38,7 @@ def count_candidates(query):
 
 
 def link_and_take_back():
-    """Every verse fits at first, and none once one is linked, so each filter has to read them all."""
+    """Every verse fits at first, and none once one is linked, so each filter reads them all."""
     assert count_candidates("fits_next=false") == 0
     call("POST", "/sequences/1/links", {"position": 1, "verse_id": 1}, 201)
     assert count_candidates("fits_next=true") == 0
