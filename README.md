@@ -86,8 +86,9 @@ A reason's `code` is `wrong_length`, `wrong_season`, `lacks_reserved_topic`, `to
 - A link is only saved for a held verse that's eligible to follow the chain of its own sequence.
 - Only a sequence's last link is taken back.
 - A revised plan is only saved if it allows all of that sequence's linked verses, and a search found no verse with a topic that it drops.
+- None of these rests on a reading that an earlier link, take-back or revision in that transaction has put out of date.
 
-**Where the proofs stop.** They don't see what a SQL statement reads or writes, or the JSON that's sent. They don't say that a handler shows the answer for the right verse, or that it accepts a valid request. Nor would they notice a route that made a second write from a chain which it had read before the first.
+**Where the proofs stop.** They don't see what a SQL statement reads or writes, or the JSON that's sent. They don't say that a handler shows the answer for the right verse, or that it accepts a valid request.
 
 **Checked at run time.** The database refuses any commit, from any program, that would leave one of these:
 

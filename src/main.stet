@@ -39,6 +39,26 @@ claim before stored.replace_plan(_, _, id, revised) inside db.change {
     and last stored.verse_outside(_, id, revised.plan) returned none
 }
 
+// The transaction's own writes haven't put what it read out of date. It makes just one kind of
+// write, and reads afresh before it links or takes back again, as a retry does.
+claim before stored.add_link(_, _, _, verse) inside db.change {
+  stored.remove_link never called
+    and stored.replace_plan never called
+    and after stored.add_link returned _ {
+      stored.verse returned _ and stored.chain(_, verse.sequence_id) returned _
+    }
+}
+
+claim before stored.remove_link(_, _, id, _) inside db.change {
+  stored.add_link never called
+    and stored.replace_plan never called
+    and after stored.remove_link returned _ { stored.chain(_, id) returned _ }
+}
+
+claim before stored.replace_plan inside db.change {
+  stored.add_link never called and stored.remove_link never called
+}
+
 fn add_routes(edit router: http.Router<Text>) {
   members.add_routes(edit router)
   sequences.add_routes(edit router)
