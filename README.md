@@ -4,7 +4,7 @@ An HTTP service on Postgres for a circle that writes renku. The leader sets a pl
 
 ## Running it
 
-`stet build` writes tmp/main, and `stet release` writes a build to ship in out/. It needs Postgres 14 or later, and makes its own tables.
+`stet build` writes tmp/main, and `stet release` writes a build to ship in out/. It needs Postgres 14 or later, with a database in UTF8, and makes its own tables.
 
     export LEADER_TOKEN=$(openssl rand -hex 16)
     kit/bin/with-database tmp/main &
@@ -108,6 +108,6 @@ Whenever a chain is read, its stored verses are also linked afresh under its pla
 - that the database refuses each slip above, and accepts the nearest fair change (src/database.tests)
 - that the server's answers, reasons and lists are those of a plain model (src/model.tests), on generated plans of up to 8 positions, with revisions, three poets and several sequences
 - that two or three requests which race end as the model does when it gets them one at a time
-- the largest plans, on the built server (test/largest.py)
+- the largest plans, on the built server (test/largest.py), and that a sequence's routes stay quick with 2,000 topics and 15,000 held verses (test/full_circle.py, which needs psql)
 
 The rules are in src/topics.stet, src/plans.stet and src/chains.stet, and the claims about every route are in src/main.stet. src/database.stet has the database's rules, and src/access.stet says who may write what.

@@ -13,7 +13,7 @@ pub fn add_routes(edit router: http.Router<Text>) {
   router.change("DELETE /sequences/:id/links/:position", take_back)
 }
 
-// The position is named so that a verse isn't linked after one that the leader hasn't seen.
+// The position is named so that a verse isn't linked anywhere but where the leader meant it.
 data Choice is Json { position: Int, verse_id: Int }
 
 fn choose(leader: Leader, edit tx: Tx, id: Int, choice: Choice) -> http.Response {
