@@ -100,6 +100,15 @@ pub fn rules(sequence_id: Int) -> sql.Rows<Spacings> {
 
 pub fn rules_to_change(_: Leader) -> sql.Writable<Spacings, sql.Everyone> { Spacings.rows() }
 
+pub type Runs {}
+Runs is tables.Shared { name = "run" }
+
+pub fn runs(sequence_id: Int) -> sql.Rows<Runs> {
+  Runs.rows().where("sequence_id = {sequence_id}").read_only()
+}
+
+pub fn runs_to_change(_: Leader) -> sql.Writable<Runs, sql.Everyone> { Runs.rows() }
+
 // ## Verses
 
 pub type Verses {}

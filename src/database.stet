@@ -167,6 +167,40 @@ pub Migrations is db.Schema {
     db_rules.on_delete("deleted_spacing_keeps_topics", "spacing", used_topics_stay_listed),
     db_rules.on_update("updated_spacing_keeps_topics", "spacing", used_topics_stay_listed),
     db_rules.drop("verse_topics_are_listed"),
+
+    // A build that doesn't know of runs would link verses after which a sequence can't be finished.
+    db.step(
+      "create_run",
+      """
+        create table run (
+          sequence_id bigint not null references sequence,
+          number bigint not null,
+          season text,
+          topic text,
+          min bigint not null,
+          max bigint not null,
+          gap bigint,
+          primary key (sequence_id, number),
+          unique (sequence_id, season),
+          unique (sequence_id, topic),
+          constraint run_has_one_subject check ((season is null) <> (topic is null)),
+          constraint run_has_a_season check (season <> 'seasonless'),
+          constraint run_has_a_span check (1 <= min and min <= max and max <= 5),
+          constraint run_has_a_gap check ((gap is null) = (season is null) and gap between 0 and 7))
+        """,
+    ).block_rollback(),
+    db_rules.always(
+      "run_topics_may_run",
+      "sequence",
+      """
+        (select count(*) <= 16
+           and coalesce(array_agg(run.topic), array[]::text[]) <@ array(
+             select unnest(spacing.topics) from spacing where spacing.sequence_id = sequence.id
+             except
+             select place.reserved_for from plan_position place where place.sequence_id = sequence.id)
+         from run where run.sequence_id = sequence.id and run.topic is not null)
+        """,
+    ),
   ]
 }
 

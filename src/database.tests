@@ -66,6 +66,11 @@ const fair_changes: List<Sql> = [
   "delete from spacing where (sequence_id, number) in ((1, 1), (2, 2))",
   "update spacing set topics = array['snow'] where number = 2",
   "delete from verse where id = 12",
+  "insert into run values (2, 1, 'autumn', null, 1, 5, 7), (2, 2, null, 'pine', 5, 5, null)",
+  """
+    with listed as (insert into spacing select 2, 4 + n, array[n::text], 0 from generate_series(1, 16) n)
+    insert into run select 2, n, null, n::text, 1, 1 from generate_series(1, 16) n
+    """,
 ]
 
 test "a change that keeps the rules is saved" { expect refusal_of(each(fair_changes)) is none }
@@ -105,6 +110,26 @@ const slips: List<(Text, Sql)> = [
   (
     "updated_spacing_keeps_topics",
     "update spacing set sequence_id = 2, number = 5 where sequence_id = 1 and number = 2",
+  ),
+
+  // Planning runs.
+  ("run_has_one_subject", "insert into run values (2, 1, 'autumn', 'pine', 1, 1, 0)"),
+  ("run_has_a_season", "insert into run values (2, 1, 'seasonless', null, 1, 1, 0)"),
+  ("run_has_a_span", "insert into run values (2, 1, 'autumn', null, 3, 2, 0)"),
+  ("run_has_a_gap", "insert into run values (2, 1, 'autumn', null, 1, 1, null)"),
+  ("run_has_a_gap", "insert into run values (2, 1, null, 'pine', 1, 1, 0)"),
+  (
+    "run_sequence_id_topic_key",
+    "insert into run values (2, 1, null, 'pine', 1, 1), (2, 2, null, 'pine', 1, 2)",
+  ),
+  ("run_topics_may_run", "insert into run values (2, 1, null, 'pin', 1, 1)"),
+  ("run_topics_may_run", "insert into run values (2, 1, null, 'moon', 1, 1)"),
+  (
+    "run_topics_may_run",
+    """
+      with listed as (insert into spacing select 2, 4 + n, array[n::text], 0 from generate_series(1, 17) n)
+      insert into run select 2, n, null, n::text, 1, 1 from generate_series(1, 17) n
+      """,
   ),
 
   // Submitting and withdrawing.

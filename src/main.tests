@@ -125,6 +125,8 @@ const autumn_plan: Str = `{"positions":[`
   + `{"topics":["rain"],"gap":2},`
   + `{"topics":["rain","snow"],"gap":1}]}`
 
+fn with_runs(plan: Str, runs: Str) -> Text { "{plan.trim_suffix("}")},\"runs\":[{runs}]}" }
+
 fn post_sequence(client: TestClient, plan: Str, title: Str = "Autumn") -> Reply {
   client.post("/sequences", "\{\"title\":{json.quote(title)},\"plan\":{plan}}")
 }
@@ -140,7 +142,7 @@ test "only the leader starts a sequence, and the circle reads its plan" {
     expect post_sequence(sora, autumn_plan).status() == 403
     sequence = start_sequence()
     expect sora.get("/sequences").json_at("items") == `[{"id":1,"title":"Autumn"}]`
-    expect sora.get("{sequence}/plan").body == autumn_plan
+    expect sora.get("{sequence}/plan").body == with_runs(autumn_plan, "")
     expect sora.get("/sequences/2/plan").status() == 404
     expect anonymous().get("{sequence}/plan").status() == 401
   })
@@ -525,8 +527,8 @@ test "the leader revises a plan, and held verses are judged by the new one" {
     expect leader().put("/sequences/9/plan", revised).status() == 404
     expect leader().put("{sequence}/plan", revised).status() == 204
     expect sora.get(fit).json_at("fits_next") == "true"
-    expect sora.get("{sequence}/plan").body == revised
-    expect sora.get("{other}/plan").body == autumn_plan
+    expect sora.get("{sequence}/plan").body == with_runs(revised, "")
+    expect sora.get("{other}/plan").body == with_runs(autumn_plan, "")
   })
 }
 
@@ -543,7 +545,7 @@ test "a revision can't put a linked verse in the wrong, or drop a topic that's i
     shorter = `{"positions":[{"length":"long"}],"spacing":[{"topics":["star","snow"],"gap":0}]}`
     expect leader().put(path, shorter).text_at("reasons.0.code") == "finished"
     expect leader().put(path, autumn_plan.replace("snow", "hail")).text_at("code") == "topic_in_use"
-    expect leader().get(path).body == autumn_plan
+    expect leader().get(path).body == with_runs(autumn_plan, "")
   })
 }
 
@@ -592,6 +594,89 @@ test "taking back a link as the next is chosen leaves no hole" (_seed: sim.Seed)
 
     linked = leader().get(sequence).int_at("verses.size")
     expect (statuses, linked) is ([201, 409], 2) | ([409, 204], 0)
+  })
+}
+
+// ## Runs
+
+const customs: Str = `{"season":"autumn","min":3,"max":5,"gap":5},`
+  + `{"topic":"love","min":2,"max":3},`
+  + `{"season":"spring","min":3,"max":5,"gap":5},`
+  + `{"topic":"night","min":2,"max":3}`
+
+// Twelve positions, with the moon at 7 and blossoms at 11. Those in `seasonless` take no season.
+fn open_plan(seasonless: [Int] = []) -> Text {
+  positions = List.filled_by(12, at => {
+    place = json.object().put("length", if at % 2 == 0 { "long" } else { "short" })
+    match at + 1 {
+      7 => place.put("seasons", ["autumn"]).put("reserved_for", "moon").finish()
+      11 => place.put("seasons", ["spring"]).put("reserved_for", "blossom").finish()
+      number if seasonless.has(number) => place.put("seasons", ["seasonless"]).finish()
+      else => place.finish()
+    }
+  })
+
+  spacing = `{"topics":["moon"],"gap":5},{"topics":["blossom"],"gap":7},`
+    + `{"topics":["love"],"gap":3},{"topics":["moon","night"],"gap":1}`
+  "\{\"positions\":[{positions.join(",")}],\"spacing\":[{spacing}]}"
+}
+
+fn start_with_customs() -> Text { start_sequence(with_runs(open_plan(), customs)) }
+
+test "a plan shows its runs as they were sent, and a revision replaces them" {
+  with_server(() => {
+    (path, other) = ("{start_with_customs()}/plan", "{start_with_customs()}/plan")
+    expect leader().get(path).json_at("runs") == "[{customs}]"
+
+    revised = with_runs(open_plan(), `{"topic":" Love","min":1,"max":5}`)
+    expect leader().put(path, revised).status() == 204
+    expect leader().get(path).json_at("runs") == `[{"topic":"love","min":1,"max":5}]`
+    expect leader().put(path, open_plan()).status() == 204
+    expect leader().get(path).json_at("runs") == "[]"
+    expect leader().get(other).json_at("runs") == "[{customs}]"
+  })
+}
+
+const bad_run_rules: List<Text> = [
+  `{"topic":"moon","min":2,"max":3}`,
+  `{"topic":"lvoe","min":2,"max":3}`,
+  `{"topic":"love","min":2,"max":3},{"topic":"LOVE","min":1,"max":2}`,
+  `{"topic":"love","min":4,"max":3}`,
+  `{"topic":"love","min":0,"max":3}`,
+  `{"topic":"love","min":2,"max":6}`,
+  `{"topic":"love","min":2,"max":3,"gap":0}`,
+  `{"topic":"love","min":2}`,
+  `{"topic":"love","max":3}`,
+  `{"season":"seasonless","min":1,"max":5,"gap":0}`,
+  `{"season":"winter","min":1,"max":3,"gap":2},{"season":"winter","min":1,"max":3,"gap":2}`,
+  `{"season":"winter","min":1,"max":3}`,
+  `{"season":"winter","min":1,"max":3,"gap":-1}`,
+  `{"season":"winter","min":1,"max":3,"gap":8}`,
+  `{"season":"winter","topic":"love","min":1,"max":3,"gap":2}`,
+  `{"min":1,"max":3}`,
+]
+
+test "a run rule that isn't allowed is refused, in a new plan or a revised one" {
+  with_server(() => {
+    path = "{start_with_customs()}/plan"
+    for rules in bad_run_rules {
+      expect post_sequence(leader(), with_runs(open_plan(), rules)).status() == 400
+      expect leader().put(path, with_runs(open_plan(), rules)).status() == 400
+    }
+  })
+}
+
+test "16 topics may have run rules, beside the seasons" {
+  with_server(() => {
+    names = List.filled_by(17, at => "t{at}")
+    plan = `{"positions":[{"length":"long"}],"spacing":[{"topics":NAMES,"gap":0}]}`.replace(
+      "NAMES",
+      json.encode(names),
+    )
+    rules = [copy `{"season":"winter","min":1,"max":3,"gap":2}`]
+      + names.map(name => json.object().put("topic", name).put("min", 1).put("max", 2).finish())
+    expect post_sequence(leader(), with_runs(plan, rules[..17].join(","))).status() == 201
+    expect post_sequence(leader(), with_runs(plan, rules.join(","))).status() == 400
   })
 }
 
@@ -991,11 +1076,15 @@ test "so do any three of those calls" (seed: sim.Seed) {
 
 fn set_up_circle(name: Str) -> Customer {
   (poet, other) = (add_member(name), add_member("{name}'s friend"))
-  sequence = start_sequence()
+  plan = with_runs(
+    autumn_plan,
+    `{"season":"autumn","min":1,"max":5,"gap":2},{"topic":"snow","min":1,"max":2}`,
+  )
+  sequence = start_sequence(plan)
   linked = submit(poet, sequence, "long autumn rain", "by {name}")
   held = submit(poet, sequence, "short autumn", "also by {name}")
   _ = choose(leader(), sequence, 1, linked)
-  _ = leader().put("{sequence}/plan", autumn_plan.replace(`"gap":2`, `"gap":3`))
+  _ = leader().put("{sequence}/plan", plan.replace(`"gap":2`, `"gap":3`))
   _ = poet.delete("/verses/{submit(poet, sequence, "long winter", "a draft by {name}")}")
   _ = submit(other, sequence, "short autumn", "by {name}'s friend")
   Customer {
@@ -1004,6 +1093,7 @@ fn set_up_circle(name: Str) -> Customer {
       ([poet, other], "select * from link"),
       ([poet, other], "select * from plan_position"),
       ([poet, other], "select * from spacing"),
+      ([poet, other], "select * from run"),
       ([poet, other], "select * from sequence"),
       ([poet, other], "select id, name, token_hash::text from member"),
       ([leader(), other], "select * from verse where id in ({linked}, {held})"),

@@ -1,6 +1,7 @@
 // The leader's plan for a sequence. Here and in chains.stet, positions are counted from 0.
 import json { Json }
 import sql { Row }
+import ./runs { RunRule, RunRules }
 import ./topics { Distances, Spacing, Topic, are_spaced }
 
 // A long verse has 5-7-5 sounds, and a short one 7-7.
@@ -28,7 +29,11 @@ pub type Positions = List<Position> where 1 <= it.size <= 200
 pub type Rules = List<Spacing>
   where it.sum(rule => rule.topics.size) <= 2000, "may name at most 2000 topics in all"
 
-pub type Plan { pub readonly positions: Positions, pub readonly rules: Rules }
+pub type Plan {
+  pub readonly positions: Positions,
+  pub readonly rules: Rules,
+  pub readonly runs: RunRules,
+}
   // A place is only reserved for a topic that a poet may submit.
   claim every position in @positions { can_be_filled(@rules, position) }
 
@@ -37,10 +42,26 @@ pub type Plan { pub readonly positions: Positions, pub readonly rules: Rules }
     every earlier in 0..later { are_places_spaced(@positions, @rules, earlier, later) }
   }
 
+  // A topic only runs if a poet may submit it, and it has no place of its own.
+  claim every run in @runs {
+    if run.topic is some(topic) {
+      is_listed(@rules, topic) and not is_reserved(@positions, topic)
+    }
+  }
+
+  // A season or a topic has at most one run rule.
+  claim every later in 0..@runs.size {
+    every earlier in 0..later { not @runs[earlier].has_same_subject(@runs[later]) }
+  }
+
 // The rules are also the circle's list of topics. Any other is refused, since a misspelled topic
 // would slip past them.
 pub spec fn is_listed(rules: [Spacing], topic: Topic) -> Bool {
   any rule in rules { rule.topics.has(topic) }
+}
+
+pub spec fn is_reserved(positions: [Position], topic: Topic) -> Bool {
+  any position in positions { position.reserved_for == topic }
 }
 
 pub spec fn can_be_filled(rules: [Spacing], position: Position) -> Bool {
@@ -60,10 +81,17 @@ pub spec fn are_places_spaced(
 }
 
 // Why a plan can't be used.
-pub type Flaw = unlisted_topic(at: Size, topic: Topic) | crowded(earlier: Size, later: Size)
+pub type Flaw =
+  | unlisted_topic(at: Size, topic: Topic)
+  | crowded(earlier: Size, later: Size)
+  | unlisted_run(index: Size)
+  | reserved_run(index: Size)
+  | repeated_run(earlier: Size, later: Size)
 
-pub fn Plan.new(positions: Positions, rules: Rules) -> Plan {
-  claim if succeeds { result.positions == positions and result.rules == rules }
+pub fn Plan.new(positions: Positions, rules: Rules, runs: RunRules = []) -> Plan {
+  claim if succeeds {
+    result.positions == positions and result.rules == rules and result.runs == runs
+  }
 
   // A plan is only refused for a flaw that it has, and that no Plan can have.
   claim if fails Flaw.unlisted_topic(at, topic) {
@@ -72,6 +100,18 @@ pub fn Plan.new(positions: Positions, rules: Rules) -> Plan {
 
   claim if fails Flaw.crowded(earlier, later) {
     earlier < later and not are_places_spaced(positions, rules, earlier, later)
+  }
+
+  claim if fails Flaw.unlisted_run(index) {
+    runs.get(index)?.topic is some(topic) and not is_listed(rules, topic)
+  }
+
+  claim if fails Flaw.reserved_run(index) {
+    runs.get(index)?.topic is some(topic) and is_reserved(positions, topic)
+  }
+
+  claim if fails Flaw.repeated_run(earlier, later) {
+    earlier < later < runs.size and runs[earlier].has_same_subject(runs[later])
   }
 
   for later, position in positions {
@@ -87,7 +127,17 @@ pub fn Plan.new(positions: Positions, rules: Rules) -> Plan {
     }
   }
 
-  Plan { positions, rules }
+  for index, run in runs {
+    if runs[..index].find_where(other => other.has_same_subject(run)) is some(earlier) {
+      fail Flaw.repeated_run(earlier, index)
+    }
+
+    topic = run.topic else continue
+    if not lists(rules, topic) { fail Flaw.unlisted_run(index) }
+    if positions.any(position => position.reserved_for == topic) { fail Flaw.reserved_run(index) }
+  }
+
+  Plan { positions, rules, runs }
 }
 
 // Returns the index of a topic that a poet may not submit, or none if they may submit them all.

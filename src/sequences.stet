@@ -9,6 +9,7 @@ import ./access { Leader, Poet, Sequence }
 import ./chains { Chain }
 import ./explain
 import ./plans { Flaw, Plan, Positions, Rules }
+import ./runs { RunRules }
 import ./stored { Verse }
 
 pub fn add_routes(edit router: http.Router<Text>) {
@@ -28,11 +29,11 @@ fn list_sequences(_: Poet, paging: owned.Wanted<100>) -> Page<Sequence> {
 }
 
 // A plan as it's sent and shown.
-data WrittenPlan is Json { positions: Positions, spacing: Rules }
+data WrittenPlan is Json { positions: Positions, spacing: Rules, runs: RunRules = [] }
 
 // Fails with 400 if no sequence could follow the plan.
 fn WrittenPlan.checked(self) -> Plan {
-  Plan(@positions, @spacing) catch flaw {
+  Plan(@positions, @spacing, @runs) catch flaw {
     fail match flaw {
       :unlisted_topic(at, _) => error.bad_request(
         "Position {at + 1} is reserved for a topic that no spacing rule lists.",
@@ -41,6 +42,18 @@ fn WrittenPlan.checked(self) -> Plan {
       :crowded(earlier, later) => error.bad_request(
         "The reserved positions {earlier + 1} and {later + 1} are closer than the spacing allows.",
         code: "crowded_plan",
+      )
+      :unlisted_run(index) => error.bad_request(
+        "Run rule {index + 1} is for a topic that no spacing rule lists.",
+        code: "unlisted_topic",
+      )
+      :reserved_run(index) => error.bad_request(
+        "Run rule {index + 1} is for a topic that has a reserved place.",
+        code: "reserved_topic",
+      )
+      :repeated_run(earlier, later) => error.bad_request(
+        "Run rules {earlier + 1} and {later + 1} are for the same season or topic.",
+        code: "repeated_run",
       )
     }
   }
@@ -65,7 +78,7 @@ fn show_sequence(_: Poet, edit tx: Tx, id: Int) -> Poem {
 
 fn show_plan(_: Poet, edit tx: Tx, id: Int) -> WrittenPlan {
   plan = stored.plan(edit tx, id)
-  WrittenPlan { positions: plan.positions, spacing: plan.rules }
+  WrittenPlan { positions: plan.positions, spacing: plan.rules, runs: plan.runs }
 }
 
 // The new plan has to allow all that's been linked, and to list each topic that a verse has.

@@ -8,6 +8,7 @@ import server/row
 import ./access { Leader, Sequence }
 import ./chains { Chain, Tags, Topics }
 import ./plans { Length, Plan, Position, Season }
+import ./runs { RunRule }
 import ./topics { Spacing }
 
 // Fails with 404 if there's no such sequence, since every plan has a position.
@@ -16,13 +17,15 @@ pub fn plan(edit tx: Tx, sequence_id: Int) -> Plan {
   if positions.is_empty() { fail error.not_found() }
 
   rules = tx.all<Spacing>("select * from {access.rules(sequence_id)} order by number")
+  runs = tx.all<RunRule>("select * from {access.runs(sequence_id)} order by number")
 
   // allow(slow-guard): counting the rules' topics costs less than reading them did.
-  Plan(positions, rules) catch _ { panic("only a sound plan is stored") }
+  Plan(positions, rules, runs) catch _ { panic("only a sound plan is stored") }
 }
 
 data PositionRow is Row { sequence_id: Int, number: Int, position: Position }
 data RuleRow is Row { sequence_id: Int, number: Int, rule: Spacing }
+data RunRow is Row { sequence_id: Int, number: Int, run: RunRule }
 
 pub fn add_sequence(edit tx: Tx, leader: Leader, title: Str, plan: Plan) -> Sequence {
   sequence = row.required(
@@ -53,6 +56,14 @@ fn save_plan(edit tx: Tx, leader: Leader, sequence_id: Int, plan: Plan) {
     sequence_id,
     number: at + 1,
     rule: plan.rules[at],
+  }))
+
+  runs = access.runs_to_change(leader)
+  tx.execute("delete from {runs} where sequence_id = {sequence_id}")
+  _ = tx.insert_all(runs, List.filled_by(plan.runs.size, at => RunRow {
+    sequence_id,
+    number: at + 1,
+    run: plan.runs[at],
   }))
 }
 
