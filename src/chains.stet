@@ -2,6 +2,7 @@
 // tags, and never sees their text.
 import sql { Row }
 import ./plans { Length, Plan, Position, Season, Seasons }
+import ./runs { Breach }
 import ./topics { Clash, Distances, Spacing, Topic, are_spaced, is_barred, is_ruled }
 
 pub type Topics = List<Topic> where it.size <= 20
@@ -14,6 +15,9 @@ pub type Chain { pub readonly plan: Plan, pub readonly links: List<Tags> }
 
   // No topic or similar image returns too soon.
   claim every at, verse in @links { follows(@plan.rules, @links[..at], verse, at) }
+
+  // No run is too long or has ended too soon, and no season returns too soon.
+  claim every rule in @plan.runs { rule.is_kept(@links) }
 
   // No verse blocks a place that's still to be filled.
   claim every at, verse in @links { leaves_open(@plan, @links.size, verse, at) }
@@ -96,7 +100,7 @@ pub proof fn reads_back(chain: Chain, kept: Size) {
 pub fn Chain.is_eligible(self, verse: Tags) -> Bool {
   claim result == @allows(verse, @links.size)
 
-  not @is_finished() and @fits_at(verse, @clashes(verse), @links.size)
+  @objections(verse).is_empty()
 }
 
 pub fn Chain.is_finished(self) -> Bool { @links.size == @plan.positions.size }
@@ -182,7 +186,13 @@ pub fn Screen.admits(self, verse: Tags) -> Bool {
 // ## Explaining
 
 // Something that's asked of the next verse.
-pub type Demand = open_position | length | season | reserved_topic | distance_from(Int)
+pub type Demand =
+  | open_position
+  | length
+  | season
+  | reserved_topic
+  | distance_from(Int)
+  | run_of(season: Season?, topic: Topic?)
 
 pub spec fn Chain.breaks(self, verse: Tags, demand: Demand) -> Bool {
   next = @links.size
@@ -199,6 +209,9 @@ pub spec fn Chain.breaks(self, verse: Tags, demand: Demand) -> Bool {
         and @plan.positions.get(other)?.reserved_for is some(topic)
         and not are_spaced(@plan.rules, verse.topics, [topic], other - next - 1)
     }
+    :run_of(season, topic) => any rule in @plan.runs {
+      rule.season == season and rule.topic == topic and not rule.is_kept(@links + [verse])
+    }
   }
 }
 
@@ -210,6 +223,7 @@ pub type Objection =
   | lacks_reserved_topic(Topic)
   | too_soon(after: Size, clash: Clash)
   | blocks_place(place: Size, clash: Clash)
+  | breaks_run(Breach)
 
 pub spec fn Objection.is_about(self, demand: Demand) -> Bool {
   match self {
@@ -218,6 +232,7 @@ pub spec fn Objection.is_about(self, demand: Demand) -> Bool {
     :wrong_season(_) => demand is :season
     :lacks_reserved_topic(_) => demand is :reserved_topic
     :too_soon(other, _) | :blocks_place(other, _) => demand is :distance_from(at) and at == other
+    :breaks_run(breach) => demand == :run_of(breach.rule.season, breach.rule.topic)
   }
 }
 
@@ -259,6 +274,7 @@ pub fn Chain.objections(self, verse: Tags) -> List<Objection> {
   }
 
   found
+    + @plan.runs.filter_map(rule => rule.breach(@links, verse)).map(breach => :breaks_run(breach))
 }
 
 // Whether all that an objection says is true.
@@ -277,6 +293,7 @@ pub spec fn Chain.is_fair(self, verse: Tags, objection: Objection) -> Bool {
       and @plan.positions[place].reserved_for is some(topic)
       and topics.is_widest(@plan.rules, verse.topics, [topic], clash)
       and place - next - 1 < clash.gap
+    :breaks_run(breach) => @plan.runs.has(breach.rule) and breach.is_true(@links, verse)
   }
 }
 

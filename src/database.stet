@@ -201,6 +201,35 @@ pub Migrations is db.Schema {
          from run where run.sequence_id = sequence.id and run.topic is not null)
         """,
     ),
+
+    // The positions in one run all exceed their rank by the same `lead`.
+    db_rules.always(
+      "runs_are_kept",
+      "sequence",
+      """
+        not exists (
+          select from (
+            select used.min, used.max, used.gap, count(*) as length, max(used.position) as last,
+              min(used.position) - 1
+                - lag(max(used.position)) over (partition by used.number order by used.lead)
+                as intervening
+            from (
+              select run.number, run.min, run.max, run.gap, link.position,
+                link.position - row_number() over (partition by run.number order by link.position)
+                  as lead
+              from run, link, verse
+              where run.sequence_id = sequence.id and link.sequence_id = sequence.id
+                and verse.sequence_id = sequence.id and verse.id = link.verse_id
+                and (run.season = verse.season or run.topic = any(verse.topics))
+            ) used
+            group by used.number, used.min, used.max, used.gap, used.lead
+          ) stretch
+          where stretch.length > stretch.max
+            or stretch.intervening < stretch.gap
+            or (stretch.length < stretch.min
+              and stretch.last < (select count(*) from link where link.sequence_id = sequence.id)))
+        """,
+    ),
   ]
 }
 

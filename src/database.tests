@@ -71,6 +71,8 @@ const fair_changes: List<Sql> = [
     with listed as (insert into spacing select 2, 4 + n, array[n::text], 0 from generate_series(1, 16) n)
     insert into run select 2, n, null, n::text, 1, 1 from generate_series(1, 16) n
     """,
+  "insert into run values (1, 1, null, 'pine', 5, 5), (1, 2, null, 'rain', 1, 1)",
+  "with ruled as (insert into run values (1, 1, 'autumn', null, 1, 2, 1)) insert into link values (1, 3, 12), (1, 4, 13)",
 ]
 
 test "a change that keeps the rules is saved" { expect refusal_of(each(fair_changes)) is none }
@@ -130,6 +132,18 @@ const slips: List<(Text, Sql)> = [
       with listed as (insert into spacing select 2, 4 + n, array[n::text], 0 from generate_series(1, 17) n)
       insert into run select 2, n, null, n::text, 1, 1 from generate_series(1, 17) n
       """,
+  ),
+
+  // Keeping runs.
+  ("runs_are_kept", "insert into run values (1, 1, 'autumn', null, 2, 2, 0)"),
+  ("runs_are_kept", "insert into run values (1, 1, null, 'rain', 2, 2)"),
+  (
+    "runs_are_kept",
+    "with ruled as (insert into run values (1, 1, null, 'pine', 1, 1)) insert into link values (1, 3, 13)",
+  ),
+  (
+    "runs_are_kept",
+    "with ruled as (insert into run values (1, 1, 'autumn', null, 1, 2, 2)) insert into link values (1, 3, 12)",
   ),
 
   // Submitting and withdrawing.

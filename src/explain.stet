@@ -2,6 +2,8 @@
 import json { Json }
 import server/http
 import ./chains { Chain, Demand, Objection, Tags }
+import ./plans { Season }
+import ./runs { Breach, Fault, Stretch }
 import ./topics { Clash, Spacing, Topic, are_spaced }
 
 pub fn next_position(chain: Chain) -> Int? {
@@ -18,13 +20,19 @@ pub type Code =
   | lacks_reserved_topic
   | too_soon
   | blocks_reserved_position
+  | run_too_short
+  | run_too_long
+  | season_too_soon
 
 // The verse's `topic` would have only `gap` verses between it and `other_topic` at `position`.
 pub data Conflict { topic: Topic, other_topic: Topic, position: Int, required_gap: Int, gap: Int }
 
-pub data Reason is Json { code: Code, message: Text, conflict: Conflict? = none }
+// The linked verses at the positions `from` to `to`, which have this season or topic.
+pub data Run { season: Season?, topic: Topic?, from: Int, to: Int }
 
-// Whether a poet who reads the code and the conflict would take the reason to be about `demand`.
+pub data Reason is Json { code: Code, message: Text, conflict: Conflict? = none, run: Run? = none }
+
+// Whether a poet who reads all but the message would take the reason to be about `demand`.
 spec fn Reason.is_about(self, demand: Demand) -> Bool {
   match demand {
     :open_position => @code is :finished
@@ -32,25 +40,36 @@ spec fn Reason.is_about(self, demand: Demand) -> Bool {
     :season => @code is :wrong_season
     :reserved_topic => @code is :lacks_reserved_topic
     :distance_from(other) => @conflict is some(conflict) and conflict.position == other + 1
+    :run_of(season, topic) => @run is some(run) and run.season == season and run.topic == topic
   }
 }
 
-// Whether the code and each part of the conflict are true.
+// Whether the code and each part of the conflict or the run are true.
 spec fn Reason.is_true(self, chain: Chain, verse: Tags) -> Bool {
   next = chain.links.size + 1
-  match (@code, @conflict) {
-    (:finished, none) => chain.breaks(verse, :open_position)
-    (:wrong_length, none) => chain.breaks(verse, :length)
-    (:wrong_season, none) => chain.breaks(verse, :season)
-    (:lacks_reserved_topic, none) => chain.breaks(verse, :reserved_topic)
-    (:too_soon, some(conflict)) => chain.links.get(conflict.position - 1) is some(link)
+  match (@code, @conflict, @run) {
+    (:finished, none, none) => chain.breaks(verse, :open_position)
+    (:wrong_length, none, none) => chain.breaks(verse, :length)
+    (:wrong_season, none, none) => chain.breaks(verse, :season)
+    (:lacks_reserved_topic, none, none) => chain.breaks(verse, :reserved_topic)
+    (:too_soon, some(conflict), none) => chain.links.get(conflict.position - 1) is some(link)
       and conflict.gap == next - conflict.position - 1
       and conflict.is_widest(chain.plan.rules, verse.topics, link.topics)
-    (:blocks_reserved_position, some(conflict)) => conflict.position > next
+    (:blocks_reserved_position, some(conflict), none) => conflict.position > next
       and chain.plan.positions.get(conflict.position - 1)?.reserved_for is some(topic)
       and conflict.gap == conflict.position - next - 1
       and conflict.is_widest(chain.plan.rules, verse.topics, [topic])
+    (:run_too_short, none, some(run)) => run.has_fault(chain, verse, :too_short)
+    (:run_too_long, none, some(run)) => run.has_fault(chain, verse, :too_long)
+    (:season_too_soon, none, some(run)) => run.has_fault(chain, verse, :too_soon)
     else => false
+  }
+}
+
+spec fn Run.has_fault(self, chain: Chain, verse: Tags, fault: Fault) -> Bool {
+  1 <= @from <= @to <= chain.links.size and any rule in chain.plan.runs {
+    breach = Breach { rule, fault, run: Stretch { first: @from - 1, end: @to } }
+    rule.season == @season and rule.topic == @topic and breach.is_true(chain.links, verse)
   }
 }
 
@@ -119,8 +138,41 @@ fn reason(objection: Objection, verse: Tags, next: Size) -> Reason {
       message = "“{clash.topic}” would block {blocked}. {conflict.shortfall()}"
       Reason { code: :blocks_reserved_position, message, conflict }
     }
+    :breaks_run(breach) => run_reason(breach, next)
   }
 }
+
+fn run_reason(breach: Breach, next: Size) -> Reason {
+  rule = breach.rule
+  run = Run {
+    season: rule.season,
+    topic: rule.topic,
+    from: breach.run.first + 1,
+    to: breach.run.end,
+  }
+
+  name = rule.name()
+  began = "The run of {name} that began at position {run.from}"
+  match breach.fault {
+    :too_short => Reason {
+      code: :run_too_short,
+      message: "{began} has to last at least {verses(rule.min)}, and this one would end it.",
+      run,
+    }
+    :too_long => Reason {
+      code: :run_too_long,
+      message: "{began} may last at most {verses(rule.max)}, and this one would carry it on.",
+      run,
+    }
+    :too_soon => {
+      what = "The run of {name} ended at position {run.to}."
+      shortfall = "It has to stay away for {verses(rule.rest())}, and has for {next - run.to}."
+      Reason { code: :season_too_soon, message: "{what} {shortfall}", run }
+    }
+  }
+}
+
+fn verses(count: Int) -> Text { count.with_noun("verse", "verses") }
 
 fn conflict_with(other: Size, clash: Clash, next: Size) -> Conflict {
   Conflict {
@@ -133,5 +185,5 @@ fn conflict_with(other: Size, clash: Clash, next: Size) -> Conflict {
 }
 
 fn Conflict.shortfall(self) -> Text {
-  "They need {@required_gap.with_noun("verse", "verses")} between them, and would have {@gap}."
+  "They need {verses(@required_gap)} between them, and would have {@gap}."
 }

@@ -1,5 +1,5 @@
 import ./plans { Plan }
-import ./samples { long, positions, rule, short }
+import ./samples { long, positions, rule, season_run, short, topic_run }
 
 test "each reason is put in words, with positions numbered from 1" {
   var planned = positions("- 花 - 月")
@@ -15,4 +15,16 @@ test "each reason is put in words, with positions numbered from 1" {
   ]
 
   expect reasons(chain, short("花")).is_empty()
+}
+
+test "each season or topic at fault gets a reason, after the others" {
+  runs = [season_run(:spring, 1, 1, 2), topic_run("love", 1, 1), season_run(:autumn, 2, 3, 0)]
+  var chain = Chain(Plan(positions("- - - -"), [rule("love", 0)], runs))
+  expect chain.link(long("", :spring)) and chain.link(short("love", :autumn))
+  expect reasons(chain, short("love love", :spring)).map(each => each.message) == [
+    "Position 3 needs a long verse, and this one is short.",
+    "The run of spring ended at position 1. It has to stay away for 2 verses, and has for 1.",
+    "The run of “love” that began at position 2 may last at most 1 verse, and this one would carry it on.",
+    "The run of autumn that began at position 2 has to last at least 2 verses, and this one would end it.",
+  ]
 }

@@ -680,6 +680,75 @@ test "16 topics may have run rules, beside the seasons" {
   })
 }
 
+// `tags` is the season and then the topics, for a verse of the next position's length.
+fn sized(sequence: Str, tags: Str) -> Text {
+  "{if leader().get(sequence).int_at("next_position") % 2 == 1 { "long" } else { "short" }} {tags}"
+}
+
+const plain: Str = "seasonless"
+
+fn go_on(sequence: Str, verses: [Str]) {
+  for tags in verses { _ = link_all(sequence, [sized(sequence, tags)]) }
+}
+
+fn fit_of(sequence: Str, tags: Str) -> Reply {
+  leader().get("/verses/{submit(leader(), sequence, sized(sequence, tags))}/fit")
+}
+
+// Returns the code of the reply's only reason, and the run that it names.
+fn only_breach(reply: Reply) -> Text {
+  expect reply.int_at("reasons.size") == 1
+  "{reply.text_at("reasons.0.code")} {reply.json_at("reasons.0.run")}"
+}
+
+test "autumn can't end before its time" {
+  with_server(() => {
+    sequence = start_with_customs()
+    go_on(sequence, [plain, plain, plain, plain, "autumn"])
+    fit = fit_of(sequence, plain)
+    expect only_breach(fit) == `run_too_short {"season":"autumn","from":5,"to":5}`
+    expect only_breach(choose(leader(), sequence, 6, fit.int_at("verse.id"))) == only_breach(fit)
+  })
+}
+
+test "autumn can't outlast its time, or return too soon" {
+  with_server(() => {
+    sequence = start_with_customs()
+    go_on(sequence, [plain, plain, "autumn", "autumn", "autumn", "autumn", "autumn moon"])
+    expect only_breach(fit_of(sequence, "autumn"))
+      == `run_too_long {"season":"autumn","from":3,"to":7}`
+
+    go_on(sequence, [plain])
+    fit = fit_of(sequence, "autumn")
+    expect only_breach(fit) == `season_too_soon {"season":"autumn","from":3,"to":7}`
+
+    // Taking back a link opens the run again.
+    expect leader().delete("{sequence}/links/8").status() == 204
+    expect only_breach(fit_of(sequence, "autumn"))
+      == `run_too_long {"season":"autumn","from":3,"to":7}`
+
+    shorter = with_runs(open_plan(), customs.replace(`"max":5`, `"max":4`))
+    expect leader().put("{sequence}/plan", shorter).status() == 409
+  })
+}
+
+test "the plan's end may cut runs short" {
+  with_server(() => {
+    sequence = start_with_customs()
+    go_on(sequence, [plain, plain, plain, plain, "autumn", "autumn", "autumn moon"])
+    go_on(sequence, [plain, plain, plain, "spring blossom", "spring love"])
+    late = "/verses/{submit(leader(), sequence, "long spring love")}/fit"
+    paths = [sequence, "{sequence}/plan", late]
+    before = paths.map(path => leader().get(path).body)
+    expect leader().get(late).int_at("reasons.size") == 1
+    expect leader().get(late).text_at("reasons.0.code") == "finished"
+
+    kill()
+    start([])
+    expect paths.map(path => leader().get(path).body) == before
+  })
+}
+
 // ## Rows that the server didn't write
 
 test "a database from before the rules on its rows keeps its poem, and goes on with it" {

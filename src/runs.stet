@@ -1,6 +1,7 @@
 // A run is an unbroken stretch of verses that have one season, or one topic.
 import json { Json }
 import sql { Row }
+import ./chains { Tags }
 import ./plans { Season }
 import ./topics { Topic }
 
@@ -29,4 +30,103 @@ pub fn topics_of(runs: [RunRule]) -> List<Topic> { runs.filter_map(run => run.to
 
 pub fn RunRule.has_same_subject(self, other: RunRule) -> Bool {
   @season == other.season and @topic == other.topic
+}
+
+pub fn RunRule.is_in(self, verse: Tags) -> Bool {
+  @season == verse.season or (@topic is some(topic) and verse.topics.has(topic))
+}
+
+pub fn RunRule.rest(self) -> Rest { @gap else 0 }
+
+// As it's put in a message.
+pub fn RunRule.name(self) -> Text {
+  if @topic is some(topic) { return "“{topic}”" }
+  (@season else panic("a rule has a season or a topic")).name
+}
+
+// ## The rule
+
+pub spec fn RunRule.is_at(self, poem: [Tags], at: Int) -> Bool {
+  0 <= at < poem.size and @is_in(poem[at])
+}
+
+// Whether these verses keep the rule. The last run may be short, since it hasn't ended.
+pub spec fn RunRule.is_kept(self, poem: [Tags]) -> Bool {
+  every later in 0..poem.size {
+    every earlier in 0..later { @allows_pair(poem, earlier, later) }
+  }
+}
+
+pub spec fn RunRule.allows_pair(self, poem: [Tags], earlier: Int, later: Int) -> Bool {
+  is_unbroken = every at in earlier..=later { @is_at(poem, at) }
+  starts = @is_at(poem, earlier) and not @is_at(poem, earlier - 1)
+  ends = @is_at(poem, earlier) and not @is_at(poem, earlier + 1)
+  (if is_unbroken { later - earlier < @max })
+    and (if starts and later - earlier < @min { @is_at(poem, later) })
+    and (if ends and @is_at(poem, later) { later - earlier - 1 >= @rest() })
+}
+
+// ## Judging the next verse
+
+// The positions from `first` up to `end`, which isn't one of them.
+pub data Stretch { first: Size, end: Size }
+
+pub spec fn RunRule.is_last_run(self, links: [Tags], run: Stretch) -> Bool {
+  run.first < run.end
+    and not @is_at(links, run.first - 1)
+    and (every at in run.first..run.end { @is_at(links, at) })
+    and every at in run.end..links.size { not @is_at(links, at) }
+}
+
+fn RunRule.last_run(self, links: [Tags]) -> Stretch? {
+  claim if result is some(run) { @is_last_run(links, run) }
+  claim if result is none {
+    every link in links { not @is_in(link) }
+  }
+
+  last = try links.find_last_where(link => @is_in(link))
+  before = links[..last].find_last_where(link => not @is_in(link))
+  Stretch { first: (before else -1) + 1, end: last + 1 }
+}
+
+// All that matters about the verses so far: how long their open run is, or else for how many more
+// verses it has to stay away.
+pub type Phase = running(length: Int) | resting(left: Int)
+
+pub type Fault = too_short | too_long | too_soon
+
+pub fn RunRule.fault(self, phase: Phase, is_in: Bool) -> Fault? {
+  match phase {
+    :running(length) if is_in and length >= @max => :too_long
+    :running(length) if not is_in and length < @min => :too_short
+    :resting(left) if is_in and left > 0 => :too_soon
+    else => none
+  }
+}
+
+// How a verse would break a rule, and the linked run that's concerned.
+pub data Breach { rule: RunRule, fault: Fault, run: Stretch }
+
+pub spec fn Breach.is_true(self, links: [Tags], verse: Tags) -> Bool {
+  (is_open, length) = (@run.end == links.size, @run.end - @run.first)
+  @rule.is_last_run(links, @run) and match @fault {
+    :too_short => is_open and not @rule.is_in(verse) and length < @rule.min
+    :too_long => is_open and @rule.is_in(verse) and length >= @rule.max
+    :too_soon =>
+      not is_open and @rule.is_in(verse) and @rule.gap is some(gap) and links.size - @run.end < gap
+  }
+}
+
+pub fn RunRule.breach(self, links: [Tags], verse: Tags) -> Breach? {
+  claim if @is_kept(links) { (result is none) == @is_kept(links + [verse]) }
+  claim if result is some(breach) { breach.rule == self and breach.is_true(links, verse) }
+
+  run = try @last_run(links)
+  phase: Phase = if run.end == links.size {
+    :running(run.end - run.first)
+  } else {
+    :resting(max(@rest() - (links.size - run.end), 0))
+  }
+
+  Breach { rule: self, fault: try @fault(phase, @is_in(verse)), run }
 }
