@@ -2,8 +2,8 @@
 // tags, and never sees their text.
 import sql { Row }
 import ./plans { Length, Plan, Position, Season, Seasons }
-import ./runs { Breach }
-import ./topics { Clash, Distances, Spacing, Topic, are_spaced, is_barred, is_ruled }
+import ./runs { Breach, running_from, runs_on }
+import ./topics { Clash, Distances, Spacing, Topic, are_apart, are_spaced, is_barred, is_ruled }
 
 pub type Topics = List<Topic> where it.size <= 20
 pub data Tags is Row { length: Length, season: Season, topics: Topics }
@@ -14,7 +14,7 @@ pub type Chain { pub readonly plan: Plan, pub readonly links: List<Tags> }
   claim every at, verse in @links { suits(@plan.positions[at], verse) }
 
   // No topic or similar image returns too soon.
-  claim every at, verse in @links { follows(@plan.rules, @links[..at], verse, at) }
+  claim every at, verse in @links { follows(@plan, @links, verse, at) }
 
   // No run is too long or has ended too soon, and no season returns too soon.
   claim every rule in @plan.runs { rule.is_kept(@links) }
@@ -30,10 +30,17 @@ pub spec fn suits(position: Position, verse: Tags) -> Bool {
     and if position.reserved_for is some(topic) { verse.topics.has(topic) }
 }
 
-// Whether a verse at `at` is far enough from each of `links`.
-pub spec fn follows(rules: [Spacing], links: [Tags], verse: Tags, at: Int) -> Bool {
-  every earlier, link in links {
-    are_spaced(rules, verse.topics, link.topics, at - earlier - 1)
+// Whether a verse at `at` is far enough from each verse before it in `poem`. A topic that has a run
+// rule doesn't clash with itself inside one run.
+pub spec fn follows(plan: Plan, poem: [Tags], verse: Tags, at: Int) -> Bool {
+  every earlier, link in poem {
+    every mine in verse.topics {
+      every theirs in link.topics {
+        earlier >= at
+          or are_apart(plan.rules, mine, theirs, at - earlier - 1)
+          or (mine == theirs and runs_on(plan.runs, poem, earlier, at, mine))
+      }
+    }
   }
 }
 
@@ -49,7 +56,7 @@ pub spec fn leaves_open(plan: Plan, first: Int, verse: Tags, at: Int) -> Bool {
 pub spec fn Chain.allows(self, verse: Tags, at: Int) -> Bool {
   @links.size <= at < @plan.positions.size
     and suits(@plan.positions[at], verse)
-    and follows(@plan.rules, @links, verse, at)
+    and follows(@plan, @links, verse, at)
     and leaves_open(@plan, @links.size, verse, at)
 }
 
@@ -118,12 +125,18 @@ fn Chain.clashes(self, verse: Tags) -> List<Clash?> {
   claim @are_clashes_of(verse, result)
 
   distances = Distances(@plan.rules, verse.topics)
-  List.filled_by(@plan.positions.size, at => distances.widest_clash(@topics_at(at)))
+  List.filled_by(@plan.positions.size, at => {
+    running = @running_from(at)
+    if running.is_empty() { return distances.widest_clash(@topics_at(at)) }
+    topics.widest_clash_in_run(@plan.rules, verse.topics, @topics_at(at), running)
+  })
 }
+
+pub fn Chain.running_from(self, at: Size) -> List<Topic> { running_from(@plan.runs, @links, at) }
 
 spec fn Chain.are_clashes_of(self, verse: Tags, clashes: [Clash?]) -> Bool {
   clashes.size == @plan.positions.size and every at, clash in clashes {
-    topics.is_widest(@plan.rules, verse.topics, @topics_at(at), clash)
+    topics.is_widest(@plan.rules, verse.topics, @topics_at(at), clash, @running_from(at))
   }
 }
 
@@ -203,7 +216,13 @@ pub spec fn Chain.breaks(self, verse: Tags, demand: Demand) -> Bool {
     :season => not position.seasons.has(verse.season)
     :reserved_topic => position.reserved_for is some(topic) and not verse.topics.has(topic)
     :distance_from(other) => if @links.get(other) is some(link) {
-      not are_spaced(@plan.rules, verse.topics, link.topics, next - other - 1)
+      not topics.are_spaced_in_run(
+        @plan.rules,
+        verse.topics,
+        link.topics,
+        next - other - 1,
+        @running_from(other),
+      )
     } else {
       other > next
         and @plan.positions.get(other)?.reserved_for is some(topic)
@@ -287,11 +306,17 @@ pub spec fn Chain.is_fair(self, verse: Tags, objection: Objection) -> Bool {
     :wrong_season(wanted) => wanted == position.seasons and not wanted.has(verse.season)
     :lacks_reserved_topic(topic) => position.reserved_for == topic and not verse.topics.has(topic)
     :too_soon(after, clash) => after < next
-      and topics.is_widest(@plan.rules, verse.topics, @links[after].topics, clash)
+      and topics.is_widest(
+        @plan.rules,
+        verse.topics,
+        @links[after].topics,
+        clash,
+        @running_from(after),
+      )
       and next - after - 1 < clash.gap
     :blocks_place(place, clash) => next < place < @plan.positions.size
       and @plan.positions[place].reserved_for is some(topic)
-      and topics.is_widest(@plan.rules, verse.topics, [topic], clash)
+      and topics.is_widest(@plan.rules, verse.topics, [topic], clash, [])
       and place - next - 1 < clash.gap
     :breaks_run(breach) => @plan.runs.has(breach.rule) and breach.is_true(@links, verse)
   }

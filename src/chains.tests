@@ -1,8 +1,8 @@
-import ./samples { long, positions, rule, short, topic }
+import ./samples { long, positions, rule, short, topic, topic_run }
 
-fn chain_of(places: Str, links: [Tags] = []) -> Chain {
+fn chain_of(places: Str, links: [Tags] = [], rules_for_runs: runs.RunRules = []) -> Chain {
   rules = [rule("moon", 3), rule("moon sun", 1), rule("rain", 2), rule("rain snow", 1)]
-  var chain = Chain(Plan(positions(places), rules))
+  var chain = Chain(Plan(positions(places), rules, rules_for_runs))
   for verse in links { expect chain.link(verse) }
   chain
 }
@@ -90,3 +90,24 @@ test "a reserved place that isn't filled yet rules out the positions on both sid
 
 expect chain_of("-").later_positions(long("")) == []
 expect chain_of("-", [long("")]).later_positions(long("")) == []
+
+fn raining(links: [Tags]) -> Chain {
+  chain_of("- - - - - - - -", links, [topic_run("rain", 1, 3)])
+}
+
+test "a topic with a run rule doesn't clash with itself inside its run" {
+  expect raining([long("rain"), short("rain")]).is_eligible(long("rain"))
+  expect not raining([long("moon")]).is_eligible(short("moon"))
+}
+
+test "once its run ends, it's spaced from each of the run's verses" {
+  chain = raining([long("rain"), short("rain"), long("")])
+  expect chain.objections(short("rain")) == [:too_soon(1, clash("rain", "rain", 2))]
+}
+
+test "similar topics are spaced inside a run too, by their own rule" {
+  expect raining([long("rain")]).objections(short(each("rain snow", "snow rain")))
+    == [:too_soon(0, clash("snow", "rain", 1))]
+  expect raining([long("rain snow")]).objections(short("rain"))
+    == [:too_soon(0, clash("rain", "snow", 1))]
+}

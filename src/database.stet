@@ -230,6 +230,48 @@ pub Migrations is db.Schema {
               and stretch.last < (select count(*) from link where link.sequence_id = sequence.id)))
         """,
     ),
+
+    // This replaces topics_are_spaced, so that a topic may run on. Neighbors are let off a spacing
+    // rule if, of its topics, both have only the same one, and that has a run rule. `running` is
+    // that rule's number, or else 0.
+    db_rules.always(
+      "topics_are_spaced_or_run_on",
+      "sequence",
+      """
+        not exists (
+          select from (
+            select covered.gap, covered.running,
+              lag(covered.running) over (partition by covered.number order by covered.position) as ran,
+              covered.position - 1
+                - lag(covered.position) over (partition by covered.number order by covered.position)
+                as intervening
+            from (
+              select listed.number, listed.gap, used.position,
+                case when min(used.run) = max(used.run) then min(used.run) else 0 end as running
+              from (
+                select spacing.number, spacing.gap, unnest(spacing.topics) as topic from spacing
+                where spacing.sequence_id = sequence.id and spacing.gap > 0
+              ) listed
+              full join (
+                select tagged.position, tagged.topic, coalesce(run.number, 0) as run
+                from (
+                  select link.position, unnest(verse.topics) as topic from link, verse
+                  where link.sequence_id = sequence.id
+                    and verse.sequence_id = sequence.id and verse.id = link.verse_id
+                  union
+                  select place.number, place.reserved_for from plan_position place
+                  where place.sequence_id = sequence.id
+                ) tagged
+                left join run on run.sequence_id = sequence.id and run.topic = tagged.topic
+              ) used on used.topic = listed.topic
+              group by listed.number, listed.gap, used.position
+            ) covered
+          ) repeats
+          where repeats.intervening < repeats.gap
+            and not (repeats.intervening = 0 and repeats.running > 0 and repeats.running = repeats.ran))
+        """,
+    ),
+    db_rules.drop("topics_are_spaced"),
   ]
 }
 

@@ -87,10 +87,10 @@ const slips: List<(Text, Sql)> = [
   ("link_suits_position", "insert into link values (1, 3, 17)"),
   ("link_suits_position", "insert into link values (1, 3, 18)"),
   ("link_suits_position", "insert into link values (1, 3, 13), (1, 4, 12), (1, 5, 15)"),
-  ("topics_are_spaced", "insert into link values (1, 3, 14)"),
-  ("topics_are_spaced", "insert into link values (1, 3, 13), (1, 4, 14)"),
-  ("topics_are_spaced", "insert into link values (1, 3, 15)"),
-  ("topics_are_spaced", "update link set verse_id = 13 where position = 2"),
+  ("topics_are_spaced_or_run_on", "insert into link values (1, 3, 14)"),
+  ("topics_are_spaced_or_run_on", "insert into link values (1, 3, 13), (1, 4, 14)"),
+  ("topics_are_spaced_or_run_on", "insert into link values (1, 3, 15)"),
+  ("topics_are_spaced_or_run_on", "update link set verse_id = 13 where position = 2"),
 
   // Taking back.
   ("links_have_no_hole", "delete from link where position = 1"),
@@ -102,9 +102,15 @@ const slips: List<(Text, Sql)> = [
   ("link_suits_position", "update plan_position set length = 'short' where number = 2"),
   ("link_suits_position", "update plan_position set seasons = array['autumn']"),
   ("link_suits_position", "update plan_position set reserved_for = 'pine' where number = 1"),
-  ("topics_are_spaced", "insert into spacing values (1, 5, array['pine', 'rain'], 1)"),
-  ("topics_are_spaced", "update plan_position set reserved_for = 'rain' where number = 3"),
-  ("topics_are_spaced", "update plan_position set reserved_for = 'star' where number = 7"),
+  ("topics_are_spaced_or_run_on", "insert into spacing values (1, 5, array['pine', 'rain'], 1)"),
+  (
+    "topics_are_spaced_or_run_on",
+    "update plan_position set reserved_for = 'rain' where number = 3",
+  ),
+  (
+    "topics_are_spaced_or_run_on",
+    "update plan_position set reserved_for = 'star' where number = 7",
+  ),
   ("reserved_topics_are_listed", "update plan_position set reserved_for = 'mon' where number = 5"),
   ("reserved_topics_are_listed", "update spacing set topics = array['star'] where sequence_id = 2"),
   ("deleted_spacing_keeps_topics", "delete from spacing where number = 2"),
@@ -158,6 +164,36 @@ const slips: List<(Text, Sql)> = [
 test "a change that breaks a rule is refused" {
   (rule, statement) = each(slips)
   expect (refusal_of(statement) else "").contains(rule)
+}
+
+// Links verses with these topics in the second sequence, in which rain and snow may run on.
+fn refusal_of_run(topics: List<Text>) -> Text? {
+  refusal_of("""
+    with ruled as (insert into run values (2, 1, null, 'rain', 1, 3), (2, 2, null, 'snow', 1, 3)),
+      written as (
+        insert into verse (id, sequence_id, poet_id, text, length, season, topics)
+        select 20 + n, 2, 1, 'a verse', 'long', 'autumn', string_to_array(topics, ' ')
+        from unnest({topics}::text[]) with ordinality written (topics, n)
+        returning id)
+    insert into link select 2, id - 20, id from written
+    """)
+}
+
+test "a topic may run on" {
+  expect refusal_of_run(["rain", "rain rain pine", "rain"]) is none
+}
+
+test "but it's still spaced from its last run, and from similar topics" {
+  clashing: List<List<Text>> = [
+    ["rain", "", "rain"],
+    ["rain", "snow"],
+    ["rain", "rain snow"],
+    ["rain snow", "rain"],
+    ["rain snow", "rain snow"],
+    ["star", "star"],
+  ]
+
+  expect (refusal_of_run(each(clashing)) else "").contains("topics_are_spaced_or_run_on")
 }
 
 // Different rules check these two changes, and neither transaction waits until its commit to check.

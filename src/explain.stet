@@ -4,7 +4,7 @@ import server/http
 import ./chains { Chain, Demand, Objection, Tags }
 import ./plans { Season }
 import ./runs { Breach, Fault, Stretch }
-import ./topics { Clash, Spacing, Topic, are_spaced }
+import ./topics { Clash, Spacing, Topic, are_spaced_in_run }
 
 pub fn next_position(chain: Chain) -> Int? {
   claim (result is none) == (chain.links.size == chain.plan.positions.size)
@@ -54,11 +54,16 @@ spec fn Reason.is_true(self, chain: Chain, verse: Tags) -> Bool {
     (:lacks_reserved_topic, none, none) => chain.breaks(verse, :reserved_topic)
     (:too_soon, some(conflict), none) => chain.links.get(conflict.position - 1) is some(link)
       and conflict.gap == next - conflict.position - 1
-      and conflict.is_widest(chain.plan.rules, verse.topics, link.topics)
+      and conflict.is_widest(
+        chain.plan.rules,
+        verse.topics,
+        link.topics,
+        chain.running_from(conflict.position - 1),
+      )
     (:blocks_reserved_position, some(conflict), none) => conflict.position > next
       and chain.plan.positions.get(conflict.position - 1)?.reserved_for is some(topic)
       and conflict.gap == conflict.position - next - 1
-      and conflict.is_widest(chain.plan.rules, verse.topics, [topic])
+      and conflict.is_widest(chain.plan.rules, verse.topics, [topic], [])
     (:run_too_short, none, some(run)) => run.has_fault(chain, verse, :too_short)
     (:run_too_long, none, some(run)) => run.has_fault(chain, verse, :too_long)
     (:season_too_soon, none, some(run)) => run.has_fault(chain, verse, :too_soon)
@@ -74,12 +79,19 @@ spec fn Run.has_fault(self, chain: Chain, verse: Tags, fault: Fault) -> Bool {
 }
 
 // Whether a rule asks for `required_gap` between these two topics, the verse would have less, and
-// no rule asks for more between the two verses.
-spec fn Conflict.is_widest(self, rules: [Spacing], mine: [Topic], others: [Topic]) -> Bool {
+// no rule asks for more between the two verses. A `running` topic doesn't clash with itself.
+spec fn Conflict.is_widest(
+  self,
+  rules: [Spacing],
+  mine: [Topic],
+  others: [Topic],
+  running: [Topic],
+) -> Bool {
   mine.has(@topic)
     and others.has(@other_topic)
+    and not (@topic == @other_topic and running.has(@topic))
     and @gap < @required_gap
-    and are_spaced(rules, mine, others, @required_gap)
+    and are_spaced_in_run(rules, mine, others, @required_gap, running)
     and any rule in rules {
       rule.gap == @required_gap and rule.topics.has(@topic) and rule.topics.has(@other_topic)
     }

@@ -695,6 +695,10 @@ fn fit_of(sequence: Str, tags: Str) -> Reply {
   leader().get("/verses/{submit(leader(), sequence, sized(sequence, tags))}/fit")
 }
 
+fn codes(reply: Reply) -> List<Text> {
+  List.filled_by(reply.int_at("reasons.size"), at => reply.text_at("reasons.{at}.code"))
+}
+
 // Returns the code of the reply's only reason, and the run that it names.
 fn only_breach(reply: Reply) -> Text {
   expect reply.int_at("reasons.size") == 1
@@ -732,6 +736,34 @@ test "autumn can't outlast its time, or return too soon" {
   })
 }
 
+test "love lasts two or three verses, and is then spaced from each" {
+  with_server(() => {
+    sequence = start_with_customs()
+    go_on(sequence, ["seasonless love"])
+    expect only_breach(fit_of(sequence, plain)) == `run_too_short {"topic":"love","from":1,"to":1}`
+
+    go_on(sequence, ["seasonless love", "seasonless love"])
+    fourth = fit_of(sequence, "seasonless love")
+    expect only_breach(fourth) == `run_too_long {"topic":"love","from":1,"to":3}`
+
+    go_on(sequence, [plain])
+    again = fit_of(sequence, "seasonless love")
+    expect codes(again) == ["too_soon", "too_soon"]
+    expect [0, 1].map(at => again.int_at("reasons.{at}.conflict.position")) == [2, 3]
+
+    // Without its run, the linked love would be too soon.
+    expect codes(leader().put("{sequence}/plan", open_plan())) == ["too_soon"]
+  })
+}
+
+test "without runs, a second love verse is too soon" {
+  with_server(() => {
+    sequence = start_sequence(open_plan())
+    go_on(sequence, ["seasonless love"])
+    expect codes(fit_of(sequence, "seasonless love")) == ["too_soon"]
+  })
+}
+
 test "the plan's end may cut runs short" {
   with_server(() => {
     sequence = start_with_customs()
@@ -740,8 +772,7 @@ test "the plan's end may cut runs short" {
     late = "/verses/{submit(leader(), sequence, "long spring love")}/fit"
     paths = [sequence, "{sequence}/plan", late]
     before = paths.map(path => leader().get(path).body)
-    expect leader().get(late).int_at("reasons.size") == 1
-    expect leader().get(late).text_at("reasons.0.code") == "finished"
+    expect codes(leader().get(late)) == ["finished"]
 
     kill()
     start([])

@@ -28,6 +28,26 @@ pub type RunRules = List<RunRule>
 
 pub fn topics_of(runs: [RunRule]) -> List<Topic> { runs.filter_map(run => run.topic) }
 
+pub spec fn has_rule(runs: [RunRule], topic: Topic) -> Bool {
+  any run in runs { run.topic == topic }
+}
+
+// Returns the topics that have a run rule, and are in each of `links` from `first` to the last.
+pub fn running_from(runs: [RunRule], links: [Tags], first: Size) -> List<Topic> {
+  claim every topic: Topic {
+    result.has(topic) == (first < links.size and runs_on(runs, links, first, links.size, topic))
+  }
+
+  if first >= links.size { return [] }
+  runs.filter_map(run => if links[first..].all(link => run.is_in(link)) { run.topic } else { none })
+}
+
+pub spec fn runs_on(runs: [RunRule], poem: [Tags], first: Int, end: Int, topic: Topic) -> Bool {
+  has_rule(runs, topic) and every at, verse in poem {
+    if first <= at < end { verse.topics.has(topic) }
+  }
+}
+
 pub fn RunRule.has_same_subject(self, other: RunRule) -> Bool {
   @season == other.season and @topic == other.topic
 }

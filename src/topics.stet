@@ -38,10 +38,32 @@ pub spec fn covers(rule: Spacing, topics: [Topic]) -> Bool {
   any topic in topics { rule.topics.has(topic) }
 }
 
-// Whether every rule allows two verses with these topics to have `between` verses between them.
-pub spec fn are_spaced(rules: [Spacing], one: [Topic], other: [Topic], between: Int) -> Bool {
+// Whether every rule allows these two topics to have `between` verses between them.
+pub spec fn are_apart(rules: [Spacing], one: Topic, other: Topic, between: Int) -> Bool {
   every rule in rules {
-    if covers(rule, one) and covers(rule, other) { between >= rule.gap }
+    if rule.topics.has(one) and rule.topics.has(other) { between >= rule.gap }
+  }
+}
+
+// The same, for two verses.
+pub spec fn are_spaced(rules: [Spacing], one: [Topic], other: [Topic], between: Int) -> Bool {
+  every mine in one {
+    every theirs in other { are_apart(rules, mine, theirs, between) }
+  }
+}
+
+// A topic that's `running` from one verse to the other doesn't clash with itself.
+pub spec fn are_spaced_in_run(
+  rules: [Spacing],
+  one: [Topic],
+  other: [Topic],
+  between: Int,
+  running: [Topic],
+) -> Bool {
+  every mine in one {
+    every theirs in other {
+      are_apart(rules, mine, theirs, between) or (mine == theirs and running.has(mine))
+    }
   }
 }
 
@@ -117,10 +139,41 @@ pub fn Distances.widest_clash(self, others: [Topic]) -> Clash? {
 }
 
 // Whether `found` is the clash that needs the widest gap between two verses, or none if none does.
-pub spec fn is_widest(rules: [Spacing], one: [Topic], other: [Topic], found: Clash?) -> Bool {
-  clash = found else return are_spaced(rules, one, other, -1)
+pub spec fn is_widest(
+  rules: [Spacing],
+  one: [Topic],
+  other: [Topic],
+  found: Clash?,
+  running: [Topic],
+) -> Bool {
+  clash = found else return are_spaced_in_run(rules, one, other, -1, running)
   one.has(clash.topic)
     and other.has(clash.other_topic)
+    and not (clash.topic == clash.other_topic and running.has(clash.topic))
     and is_ruled(rules, clash)
-    and are_spaced(rules, one, other, clash.gap)
+    and are_spaced_in_run(rules, one, other, clash.gap, running)
+}
+
+// Distances can't leave out a running topic's clash with itself, so this reads every rule instead.
+pub fn widest_clash_in_run(
+  rules: [Spacing],
+  one: [Topic],
+  other: [Topic],
+  running: [Topic],
+) -> Clash? {
+  claim is_widest(rules, one, other, result, running)
+
+  rules.filter_map(rule => rule.clash(one, other, running)).max_by(clash => clash.gap)
+}
+
+fn Spacing.clash(self, one: [Topic], other: [Topic], running: [Topic]) -> Clash? {
+  for other_topic in other {
+    if not @topics.has(other_topic) { continue }
+    topic = one.first_where(
+      each => @topics.has(each) and not (each == other_topic and running.has(each))
+    ) else continue
+    return Clash { topic, other_topic, gap: @gap }
+  }
+
+  none
 }
