@@ -9,20 +9,32 @@ pub type Topics = List<Topic> where it.size <= 20
 pub data Tags is Row { length: Length, season: Season, topics: Topics }
 
 pub type Chain { pub readonly plan: Plan, pub readonly links: List<Tags> }
-  // Each verse is what its position asks for.
-  claim @links.size <= @plan.positions.size
-  claim every at, verse in @links { suits(@plan.positions[at], verse) }
+  claim is_sound(@plan, @links)
 
-  // No topic or similar image returns too soon.
-  claim every at, verse in @links { follows(@plan, @links, verse, at) }
-
-  // No run is too long or has ended too soon, and no season returns too soon.
-  claim every rule in @plan.runs { rule.is_kept(@links) }
-
-  // No verse blocks a place that's still to be filled.
-  claim every at, verse in @links { leaves_open(@plan, @links.size, verse, at) }
+  // It can still be finished.
+  claim can_reach(@plan, @links, @plan.positions.size)
 
 // ## The rules
+
+// Whether these verses, which may stop short of the plan's end, break no rule.
+pub spec fn is_sound(plan: Plan, poem: [Tags]) -> Bool {
+  // Each verse is what its position asks for.
+  poem.size <= plan.positions.size
+    and (every at, verse in poem { suits(plan.positions[at], verse) })
+    // No topic or similar image returns too soon.
+    and (every at, verse in poem { follows(plan, poem, verse, at) })
+    // No run is too long or has ended too soon, and no season returns too soon.
+    and (every rule in plan.runs { rule.is_kept(poem) })
+    // No verse blocks a place that's still to be filled.
+    and every at, verse in poem { leaves_open(plan, poem.size, verse, at) }
+}
+
+// Whether any verses at all could carry `links` on to this size.
+pub spec fn can_reach(plan: Plan, links: [Tags], size: Int) -> Bool {
+  any poem: List<Tags> {
+    poem.size == size and links.is_prefix_of(poem) and is_sound(plan, poem)
+  }
+}
 
 pub spec fn suits(position: Position, verse: Tags) -> Bool {
   verse.length == position.length
@@ -53,11 +65,14 @@ pub spec fn leaves_open(plan: Plan, first: Int, verse: Tags, at: Int) -> Bool {
   }
 }
 
+// Whether the sequence could be finished with this verse at `at`.
 pub spec fn Chain.allows(self, verse: Tags, at: Int) -> Bool {
-  @links.size <= at < @plan.positions.size
-    and suits(@plan.positions[at], verse)
-    and follows(@plan, @links, verse, at)
-    and leaves_open(@plan, @links.size, verse, at)
+  @links.size <= at < @plan.positions.size and any poem: List<Tags> {
+    poem.size == @plan.positions.size
+      and @links.is_prefix_of(poem)
+      and poem[at] == verse
+      and is_sound(@plan, poem)
+  }
 }
 
 // ## Linking
@@ -206,6 +221,7 @@ pub type Demand =
   | reserved_topic
   | distance_from(Int)
   | run_of(season: Season?, topic: Topic?)
+  | way_to_finish
 
 pub spec fn Chain.breaks(self, verse: Tags, demand: Demand) -> Bool {
   next = @links.size
@@ -231,6 +247,7 @@ pub spec fn Chain.breaks(self, verse: Tags, demand: Demand) -> Bool {
     :run_of(season, topic) => any rule in @plan.runs {
       rule.season == season and rule.topic == topic and not rule.is_kept(@links + [verse])
     }
+    :way_to_finish => is_sound(@plan, @links + [verse]) and not @allows(verse, next)
   }
 }
 
@@ -243,6 +260,7 @@ pub type Objection =
   | too_soon(after: Size, clash: Clash)
   | blocks_place(place: Size, clash: Clash)
   | breaks_run(Breach)
+  | dead_end(at: Size)
 
 pub spec fn Objection.is_about(self, demand: Demand) -> Bool {
   match self {
@@ -252,6 +270,7 @@ pub spec fn Objection.is_about(self, demand: Demand) -> Bool {
     :lacks_reserved_topic(_) => demand is :reserved_topic
     :too_soon(other, _) | :blocks_place(other, _) => demand is :distance_from(at) and at == other
     :breaks_run(breach) => demand == :run_of(breach.rule.season, breach.rule.topic)
+    :dead_end(_) => demand is :way_to_finish
   }
 }
 
@@ -292,8 +311,22 @@ pub fn Chain.objections(self, verse: Tags) -> List<Objection> {
     }
   }
 
-  found
-    + @plan.runs.filter_map(rule => rule.breach(@links, verse)).map(breach => :breaks_run(breach))
+  for rule in @plan.runs {
+    if rule.breach(@links, verse) is some(breach) { found.push(:breaks_run(breach)) }
+  }
+
+  if not found.is_empty() { return found }
+
+  reach = @plan.almanac.reach(@links + [verse])
+  if reach < @plan.positions.size { [:dead_end(reach)] } else { [] }
+}
+
+// Whether, once this verse was linked, `at` would be the first position at which every way of going
+// on breaks a rule.
+pub spec fn Chain.is_stuck_at(self, verse: Tags, at: Int) -> Bool {
+  at < @plan.positions.size
+    and can_reach(@plan, @links + [verse], at)
+    and not can_reach(@plan, @links + [verse], at + 1)
 }
 
 // Whether all that an objection says is true.
@@ -319,6 +352,7 @@ pub spec fn Chain.is_fair(self, verse: Tags, objection: Objection) -> Bool {
       and topics.is_widest(@plan.rules, verse.topics, [topic], clash, [])
       and place - next - 1 < clash.gap
     :breaks_run(breach) => @plan.runs.has(breach.rule) and breach.is_true(@links, verse)
+    :dead_end(at) => @is_stuck_at(verse, at)
   }
 }
 

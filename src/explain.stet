@@ -23,6 +23,7 @@ pub type Code =
   | run_too_short
   | run_too_long
   | season_too_soon
+  | dead_end
 
 // The verse's `topic` would have only `gap` verses between it and `other_topic` at `position`.
 pub data Conflict { topic: Topic, other_topic: Topic, position: Int, required_gap: Int, gap: Int }
@@ -41,6 +42,7 @@ spec fn Reason.is_about(self, demand: Demand) -> Bool {
     :reserved_topic => @code is :lacks_reserved_topic
     :distance_from(other) => @conflict is some(conflict) and conflict.position == other + 1
     :run_of(season, topic) => @run is some(run) and run.season == season and run.topic == topic
+    :way_to_finish => @code is :dead_end
   }
 }
 
@@ -67,6 +69,7 @@ spec fn Reason.is_true(self, chain: Chain, verse: Tags) -> Bool {
     (:run_too_short, none, some(run)) => run.has_fault(chain, verse, :too_short)
     (:run_too_long, none, some(run)) => run.has_fault(chain, verse, :too_long)
     (:season_too_soon, none, some(run)) => run.has_fault(chain, verse, :too_soon)
+    (:dead_end, none, none) => chain.breaks(verse, :way_to_finish)
     else => false
   }
 }
@@ -151,6 +154,10 @@ fn reason(objection: Objection, verse: Tags, next: Size) -> Reason {
       Reason { code: :blocks_reserved_position, message, conflict }
     }
     :breaks_run(breach) => run_reason(breach, next)
+    :dead_end(at) => Reason {
+      code: :dead_end,
+      message: "After this verse, every way of going on would break a rule by position {at + 1}.",
+    }
   }
 }
 

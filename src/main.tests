@@ -705,6 +705,45 @@ fn only_breach(reply: Reply) -> Text {
   "{reply.text_at("reasons.0.code")} {reply.json_at("reasons.0.run")}"
 }
 
+// Returns the position that the reply's only reason names as a dead end.
+fn dead_end(reply: Reply) -> Int? {
+  expect codes(reply) == ["dead_end"]
+  reply.text_at("reasons.0.message").trim_suffix(".").cut_text("position ").1?.to_int()
+}
+
+test "autumn can't begin where it could neither reach the moon nor be gone in time" {
+  with_server(() => {
+    sequence = start_with_customs()
+    fit = fit_of(sequence, "autumn")
+    expect dead_end(fit) == 7
+
+    refusal = choose(leader(), sequence, 1, fit.int_at("verse.id"))
+    expect refusal.status() == 409 and dead_end(refusal) == 7
+  })
+}
+
+test "a plan that no verses could fill is refused" {
+  with_server(() => {
+    refusal = post_sequence(leader(), with_runs(open_plan([6, 9]), customs))
+    expect refusal.status() == 400 and refusal.text_at("code") == "unfillable_plan"
+    expect post_sequence(leader(), open_plan([6, 9])).status() == 201
+    expect leader().put("/sequences/1/plan", with_runs(open_plan([6, 9]), customs)).status() == 400
+  })
+}
+
+test "a revision has to leave a way to finish" {
+  with_server(() => {
+    sequence = start_with_customs()
+    go_on(sequence, [plain, plain, plain, plain, "autumn"])
+    revised = with_runs(open_plan([6]), customs)
+    refusal = leader().put("{sequence}/plan", revised)
+    expect refusal.status() == 409 and dead_end(refusal) == 6
+
+    expect leader().delete("{sequence}/links/5").status() == 204
+    expect leader().put("{sequence}/plan", revised).status() == 204
+  })
+}
+
 test "autumn can't end before its time" {
   with_server(() => {
     sequence = start_with_customs()

@@ -2,6 +2,7 @@
 import json { Json }
 import sql { Row }
 import ./runs { RunRule, RunRules }
+import ./seasons { Almanac }
 import ./topics { Distances, Spacing, Topic, are_spaced }
 
 // A long verse has 5-7-5 sounds, and a short one 7-7.
@@ -33,6 +34,7 @@ pub type Plan {
   pub readonly positions: Positions,
   pub readonly rules: Rules,
   pub readonly runs: RunRules,
+  pub readonly almanac: Almanac,
 }
   // A place is only reserved for a topic that a poet may submit.
   claim every position in @positions { can_be_filled(@rules, position) }
@@ -87,6 +89,7 @@ pub type Flaw =
   | unlisted_run(index: Size)
   | reserved_run(index: Size)
   | repeated_run(earlier: Size, later: Size)
+  | unfillable(at: Size)
 
 pub fn Plan.new(positions: Positions, rules: Rules, runs: RunRules = []) -> Plan {
   claim if succeeds {
@@ -137,7 +140,11 @@ pub fn Plan.new(positions: Positions, rules: Rules, runs: RunRules = []) -> Plan
     if positions.any(position => position.reserved_for == topic) { fail Flaw.reserved_run(index) }
   }
 
-  Plan { positions, rules, runs }
+  almanac = Almanac(positions, runs)
+  reach = almanac.reach([])
+  if reach < positions.size { fail Flaw.unfillable(reach) }
+
+  Plan { positions, rules, runs, almanac }
 }
 
 // Returns the index of a topic that a poet may not submit, or none if they may submit them all.

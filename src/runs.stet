@@ -124,6 +124,13 @@ pub fn RunRule.fault(self, phase: Phase, is_in: Bool) -> Fault? {
   }
 }
 
+pub fn RunRule.next_phase(self, phase: Phase, is_in: Bool) -> Phase {
+  match phase {
+    :running(length) => if is_in { :running(length + 1) } else { :resting(max(@rest() - 1, 0)) }
+    :resting(left) => if is_in { :running(1) } else { :resting(max(left - 1, 0)) }
+  }
+}
+
 // How a verse would break a rule, and the linked run that's concerned.
 pub data Breach { rule: RunRule, fault: Fault, run: Stretch }
 

@@ -55,6 +55,10 @@ fn WrittenPlan.checked(self) -> Plan {
         "Run rules {earlier + 1} and {later + 1} are for the same season or topic.",
         code: "repeated_run",
       )
+      :unfillable(at) => error.bad_request(
+        "No verses could fill this plan. Every choice of seasons would break a rule by position {at + 1}.",
+        code: "unfillable_plan",
+      )
     }
   }
 }
