@@ -1,6 +1,7 @@
 // A sequence's linked verses, and the rules for what may come next. It knows verses only by their
 // tags, and never sees their text.
 import sql { Row }
+import ./endings
 import ./plans { Length, Plan, Position, Season, Seasons }
 import ./runs { Breach, running_from, runs_on }
 import ./topics { Clash, Distances, Spacing, Topic, are_apart, are_spaced, is_barred, is_ruled }
@@ -317,7 +318,7 @@ pub fn Chain.objections(self, verse: Tags) -> List<Objection> {
 
   if not found.is_empty() { return found }
 
-  reach = @plan.almanac.reach(@links + [verse])
+  reach = endings.reach(@plan, @links + [verse])
   if reach < @plan.positions.size { [:dead_end(reach)] } else { [] }
 }
 

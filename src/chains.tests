@@ -111,3 +111,24 @@ test "similar topics are spaced inside a run too, by their own rule" {
   expect raining([long("rain snow")]).objections(short("rain"))
     == [:too_soon(0, clash("rain", "snow", 1))]
 }
+
+fn with_long_runs(places: Str) -> Chain {
+  chain_of(places, [], [topic_run("sun", 3, 5), topic_run("rain", 2, 2)])
+}
+
+test "a run that would have to go on too near a reserved place is a dead end, where it would block it" {
+  expect with_long_runs("- - moon").objections(long("sun")) == [:dead_end(1)]
+  expect with_long_runs("- - - moon").objections(long("sun")) == [:dead_end(2)]
+  expect with_long_runs("- - - - moon").is_eligible(long("sun"))
+  expect with_long_runs("- moon").is_eligible(long("rain"))
+}
+
+test "a run can't go on from a verse that has a similar topic, unless the plan ends there" {
+  expect with_long_runs("- -").objections(long("snow rain")) == [:dead_end(1)]
+  expect with_long_runs("-").is_eligible(long("snow rain"))
+  expect with_long_runs("- -").is_eligible(long("sun rain"))
+}
+
+test "a verse that has another reason isn't called a dead end" {
+  expect with_long_runs("- - moon").objections(short("sun")) == [:wrong_length(:long)]
+}

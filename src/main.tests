@@ -722,6 +722,19 @@ test "autumn can't begin where it could neither reach the moon nor be gone in ti
   })
 }
 
+test "night can't begin where it would have to run into the moon" {
+  with_server(() => {
+    sequence = start_with_customs()
+    go_on(sequence, [plain, plain, plain, plain])
+    fit = fit_of(sequence, "seasonless night")
+    expect dead_end(fit) == 6
+
+    expect leader().delete("{sequence}/links/4").status() == 204
+    go_on(sequence, ["seasonless night"])
+    expect leader().get("/verses/{fit.int_at("verse.id")}/fit").json_at("fits_next") == "true"
+  })
+}
+
 test "a plan that no verses could fill is refused" {
   with_server(() => {
     refusal = post_sequence(leader(), with_runs(open_plan([6, 9]), customs))

@@ -157,3 +157,25 @@ pub fn RunRule.breach(self, links: [Tags], verse: Tags) -> Breach? {
 
   Breach { rule: self, fault: try @fault(phase, @is_in(verse)), run }
 }
+
+// ## Runs that have to go on
+
+// Whether a run that began among `links` would be too short unless it's still going on at `at`.
+pub spec fn RunRule.is_due(self, links: [Tags], at: Int) -> Bool {
+  at >= links.size and any first in 0..links.size {
+    @is_at(links, first) and not @is_at(links, first - 1) and at - first < @min
+  }
+}
+
+// Returns the topics that the verse at `at` has to have, for their runs to be long enough.
+pub fn due_at(runs: [RunRule], links: [Tags], at: Size) -> List<Topic> {
+  proved require at >= links.size and every rule in runs { rule.is_kept(links) }
+  claim every topic: Topic {
+    result.has(topic) == any rule in runs { rule.topic == topic and rule.is_due(links, at) }
+  }
+
+  runs.filter_map(rule => {
+    run = try rule.last_run(links)
+    if at - run.first < rule.min { rule.topic } else { none }
+  })
+}
