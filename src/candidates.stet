@@ -4,8 +4,8 @@ import server/db { Tx }
 import server/http
 import server/verbs { Verbs }
 import ./access { Poet }
-import ./chains { Chain }
 import ./explain { Reason }
+import ./outlooks { Outlook }
 import ./stored { Verse }
 
 pub fn add_routes(edit router: http.Router<Text>) {
@@ -20,32 +20,32 @@ data Candidate is Json {
   later_positions: List<Int>,
 }
 
-fn judge(chain: Chain, verse: Verse) -> Candidate {
+fn judge(outlook: Outlook, verse: Verse) -> Candidate {
   claim result.verse == verse
-  claim result.fits_next == chain.allows(verse.tags(), chain.links.size)
+  claim result.fits_next == outlook.chain.allows(verse.tags(), outlook.chain.links.size)
   claim result.fits_next == result.reasons.is_empty()
-  claim explain.are_exact(result.reasons, chain, verse.tags())
+  claim explain.are_exact(result.reasons, outlook.chain, verse.tags())
   claim every position in result.later_positions {
-    position > chain.links.size + 1 and chain.allows(verse.tags(), position - 1)
+    position > outlook.chain.links.size + 1 and outlook.chain.allows(verse.tags(), position - 1)
   }
 
-  claim every at in chain.links.size + 1..chain.plan.positions.size {
-    if chain.allows(verse.tags(), at) { result.later_positions.has(at + 1) }
+  claim every at in outlook.chain.links.size + 1..outlook.chain.plan.positions.size {
+    if outlook.chain.allows(verse.tags(), at) { result.later_positions.has(at + 1) }
   }
 
-  tags = verse.tags()
+  reasons = explain.reasons(outlook.chain, verse.tags())
   Candidate {
     verse,
-    fits_next: chain.is_eligible(tags),
-    reasons: explain.reasons(chain, tags),
-    later_positions: chain.later_positions(tags).map(at => at + 1),
+    fits_next: reasons.is_empty(),
+    reasons,
+    later_positions: outlook.later_positions(verse.tags()).map(at => at + 1),
   }
 }
 
 fn show_fit(_: Poet, edit tx: Tx, id: Int) -> Candidate {
   verse = stored.verse(edit tx, id)
   verse.check_held()
-  judge(stored.chain(edit tx, verse.sequence_id), verse)
+  judge(Outlook(stored.chain(edit tx, verse.sequence_id)), verse)
 }
 
 const batch_size = 100
@@ -59,16 +59,16 @@ Candidates is Json { writes_null = true }
 
 // The database can't tell which verses fit, so this reads batches until it has filled a page.
 fn list_candidates(_: Poet, edit tx: Tx, id: Int, wanted: Wanted) -> Candidates {
-  chain = stored.chain(edit tx, id)
-  next_position = explain.next_position(chain)
-  screen = chain.screen()
+  outlook = Outlook(stored.chain(edit tx, id))
+  next_position = explain.next_position(outlook.chain)
+  screen = outlook.screen()
   var items = List<Candidate>(), after = wanted.after
   loop {
     batch = stored.held_verses(edit tx, id, after, batch_size)
     for verse in batch {
       if wanted.fits_next is none or wanted.fits_next == screen.admits(verse.tags()) {
         if items.size == wanted.limit { return Candidates { next_position, items, next: after } }
-        items.push(judge(chain, verse))
+        items.push(judge(outlook, verse))
       }
 
       after = verse.id

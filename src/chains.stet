@@ -128,7 +128,7 @@ pub fn Chain.is_eligible(self, verse: Tags) -> Bool {
 
 pub fn Chain.is_finished(self) -> Bool { @links.size == @plan.positions.size }
 
-// Returns the topics that a position is sure to have.
+// Returns the topics of a position's verse, or else the one that it's reserved for.
 fn Chain.topics_at(self, at: Size) -> List<Topic> {
   require at < @plan.positions.size
 
@@ -156,61 +156,13 @@ spec fn Chain.are_clashes_of(self, verse: Tags, clashes: [Clash?]) -> Bool {
   }
 }
 
-fn Chain.fits_at(self, verse: Tags, clashes: [Clash?], at: Size) -> Bool {
-  proved require @are_clashes_of(verse, clashes) and @links.size <= at < @plan.positions.size
-  claim result == @allows(verse, at)
-
-  meets(@plan.positions[at], verse)
-    and every other, widest in clashes { not is_too_near(widest, at, other) }
-}
-
-fn meets(position: Position, verse: Tags) -> Bool {
-  claim result == suits(position, verse)
-
-  if verse.length != position.length or not position.seasons.has(verse.season) { return false }
-  if position.reserved_for is some(topic) { verse.topics.has(topic) } else { true }
-}
-
 // Whether a verse at `at` would be too near another position, given its widest clash with that one.
-fn is_too_near(widest: Clash?, at: Size, other: Size) -> Bool {
+pub fn is_too_near(widest: Clash?, at: Size, other: Size) -> Bool {
   other != at and widest is some(clash) and between(at, other) < clash.gap
 }
 
 // Returns how many verses come between two positions.
 pub fn between(one: Size, other: Size) -> Int { (one - other).abs() - 1 }
-
-// ## Screening many verses
-
-// What the next position asks for, and the topics that it can't have. It's worked out once for a
-// chain, so that each verse then takes a few lookups, however many rules there are.
-pub type Screen { position: Position?, barred: Set<Topic> }
-
-pub fn Chain.screen(self) -> Screen {
-  claim every verse: Tags { result.admits(verse) == @allows(verse, @links.size) }
-
-  if @is_finished() { return Screen { position: none, barred: Set() } }
-
-  next = @links.size
-  var barred = Set<Topic>()
-  for other in 0..@plan.positions.size {
-    invariant every topic: Topic {
-      barred.has(topic) == any done in 0..other {
-        done != next and is_barred(@plan.rules, topic, @topics_at(done), between(next, done))
-      }
-    }
-
-    if other == next { continue }
-    barred.add_all(topics.barred_by(@plan.rules, @topics_at(other), between(next, other)))
-  }
-
-  Screen { position: @plan.positions[next], barred }
-}
-
-pub fn Screen.admits(self, verse: Tags) -> Bool {
-  @position is some(position)
-    and meets(position, verse)
-    and not verse.topics.any(topic => @barred.has(topic))
-}
 
 // ## Explaining
 
@@ -354,62 +306,5 @@ pub spec fn Chain.is_fair(self, verse: Tags, objection: Objection) -> Bool {
       and place - next - 1 < clash.gap
     :breaks_run(breach) => @plan.runs.has(breach.rule) and breach.is_true(@links, verse)
     :dead_end(at) => @is_stuck_at(verse, at)
-  }
-}
-
-// ## Looking ahead
-
-// Returns the positions after the next one that nothing yet rules out for this verse, in order.
-pub fn Chain.later_positions(self, verse: Tags) -> List<Size> {
-  claim every at in result { at > @links.size and @allows(verse, at) }
-  claim every at in @links.size + 1..@plan.positions.size {
-    if @allows(verse, at) { result.has(at) }
-  }
-
-  clashes = @clashes(verse)
-  var found = List<Size>()
-  for at in @links.size + 1..@plan.positions.size {
-    if @fits_at(verse, clashes, at) { found.push(at) }
-  }
-
-  found
-}
-
-// A verse that has only what its position asks for.
-fn plain_verse(position: Position) -> Tags {
-  Tags {
-    length: position.length,
-    season: position.seasons[0],
-    topics: if position.reserved_for is some(topic) { [topic] } else { [] },
-  }
-}
-
-// Whatever the leader has chosen so far, there's a verse that a poet may submit and that can come
-// next.
-pub proof fn is_never_stuck(chain: Chain) {
-  require chain.links.size < chain.plan.positions.size
-
-  spec verse = plain_verse(chain.plan.positions[chain.links.size])
-  claim chain.plan.find_unlisted(verse.topics) is none and chain.is_eligible(verse)
-}
-
-// No poet gives up on a verse needlessly: one that becomes eligible was shown that position at
-// every earlier stage.
-pub proof fn misses_no_position(now: Chain, then: Chain, verse: Tags) {
-  require then.plan == now.plan, now.links.size < then.links.size
-  require then.links[..now.links.size] == now.links
-  claim if then.is_eligible(verse) { now.later_positions(verse).has(then.links.size) }
-}
-
-// No poet waits in vain: a position that's shown stays open for as long as plain verses are linked.
-pub proof fn shows_no_false_hope(now: Chain, then: Chain, verse: Tags, at: Size) {
-  require then.plan == now.plan, now.links.size < now.plan.positions.size
-  require then.links == now.links + [plain_verse(now.plan.positions[now.links.size])]
-  claim if now.later_positions(verse).has(at) {
-    if at == then.links.size {
-      then.is_eligible(verse)
-    } else {
-      then.later_positions(verse).has(at)
-    }
   }
 }

@@ -1,3 +1,4 @@
+import ./outlooks { Outlook }
 import ./samples { long, positions, rule, short, topic, topic_run }
 
 fn chain_of(places: Str, links: [Tags] = [], rules_for_runs: runs.RunRules = []) -> Chain {
@@ -76,6 +77,8 @@ expect chain_of("- -", [long("rain")]).objections(short("snow"))
 expect chain_of("-", [long("")]).objections(short("")) == [:finished]
 expect chain_of("-").objections(long("")) == []
 
+fn Chain.later_positions(self, verse: Tags) -> List<Size> { Outlook(self).later_positions(verse) }
+
 test "a held verse might fit once its topic may return" {
   chain = chain_of("- - - - - - - -", [long("rain")])
   expect chain.later_positions(long("rain")) == [4, 6]
@@ -131,4 +134,25 @@ test "a run can't go on from a verse that has a similar topic, unless the plan e
 
 test "a verse that has another reason isn't called a dead end" {
   expect with_long_runs("- - moon").objections(short("sun")) == [:wrong_length(:long)]
+}
+
+test "the verses before a later position may carry on a run, or end it and begin another" {
+  chain = raining([long("rain")])
+  expect chain.later_positions(long("rain")) == [2, 4, 6]
+
+  // With a similar topic it has to be a run of its own, which is too soon at 2.
+  expect chain.later_positions(long("rain snow")) == [4, 6]
+}
+
+test "a later position has to have the topics that are due, and keep away from them" {
+  var chain = with_long_runs("- - - - - -")
+  expect chain.link(long("sun"))
+  expect chain.later_positions(long("")) == [4]
+  expect chain.later_positions(long("sun")) == [2, 4]
+  expect chain.later_positions(short("moon")) == [5]
+}
+
+test "a later position needs room for a whole run, unless the plan ends" {
+  expect with_long_runs("- - - moon - - -").later_positions(short("sun")) == [5]
+  expect with_long_runs("- - - - - -").later_positions(short("rain snow")) == [5]
 }

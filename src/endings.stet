@@ -5,6 +5,16 @@ import ./plans { Plan }
 import ./runs
 import ./topics { Distances, Topic }
 
+// Returns the topics that a position is sure to have.
+pub fn sure_topics(plan: Plan, links: [Tags], at: Size) -> List<Topic> {
+  proved require is_sound(plan, links) and at < plan.positions.size
+
+  if links.get(at) is some(link) { return link.topics }
+  var sure = runs.due_at(plan.runs, links, at)
+  if plan.positions[at].reserved_for is some(topic) { sure.push(topic) }
+  sure
+}
+
 // Returns the most verses that a poem which begins with `links` can have and break no rule.
 pub fn reach(plan: Plan, links: [Tags]) -> Size {
   proved require is_sound(plan, links)

@@ -715,7 +715,7 @@ test "autumn can't begin where it could neither reach the moon nor be gone in ti
   with_server(() => {
     sequence = start_with_customs()
     fit = fit_of(sequence, "autumn")
-    expect dead_end(fit) == 7
+    expect dead_end(fit) == 7 and fit.json_at("later_positions") == "[3,5,9]"
 
     refusal = choose(leader(), sequence, 1, fit.int_at("verse.id"))
     expect refusal.status() == 409 and dead_end(refusal) == 7
@@ -727,7 +727,8 @@ test "night can't begin where it would have to run into the moon" {
     sequence = start_with_customs()
     go_on(sequence, [plain, plain, plain, plain])
     fit = fit_of(sequence, "seasonless night")
-    expect dead_end(fit) == 6
+    expect dead_end(fit) == 6 and fit.json_at("later_positions") == "[9]"
+    expect candidate_ids(sequence, "fits_next=true") == []
 
     expect leader().delete("{sequence}/links/4").status() == 204
     go_on(sequence, ["seasonless night"])
@@ -763,6 +764,7 @@ test "autumn can't end before its time" {
     go_on(sequence, [plain, plain, plain, plain, "autumn"])
     fit = fit_of(sequence, plain)
     expect only_breach(fit) == `run_too_short {"season":"autumn","from":5,"to":5}`
+    expect fit.json_at("later_positions") == "[8,10,12]"
     expect only_breach(choose(leader(), sequence, 6, fit.int_at("verse.id"))) == only_breach(fit)
   })
 }
@@ -777,6 +779,7 @@ test "autumn can't outlast its time, or return too soon" {
     go_on(sequence, [plain])
     fit = fit_of(sequence, "autumn")
     expect only_breach(fit) == `season_too_soon {"season":"autumn","from":3,"to":7}`
+    expect fit.json_at("later_positions") == "[]"
 
     // Taking back a link opens the run again.
     expect leader().delete("{sequence}/links/8").status() == 204
@@ -797,10 +800,11 @@ test "love lasts two or three verses, and is then spaced from each" {
     go_on(sequence, ["seasonless love", "seasonless love"])
     fourth = fit_of(sequence, "seasonless love")
     expect only_breach(fourth) == `run_too_long {"topic":"love","from":1,"to":3}`
+    expect fourth.json_at("later_positions") == "[8,10,12]"
 
     go_on(sequence, [plain])
     again = fit_of(sequence, "seasonless love")
-    expect codes(again) == ["too_soon", "too_soon"]
+    expect codes(again) == ["too_soon", "too_soon"] and again.json_at("later_positions") == "[9]"
     expect [0, 1].map(at => again.int_at("reasons.{at}.conflict.position")) == [2, 3]
 
     // Without its run, the linked love would be too soon.

@@ -71,6 +71,42 @@ fn furthest(moves: Moves, position: Position, reaches: [u8], stuck: u8) -> u8 {
 // Returns how many verses a poem that begins with `links` can come to have.
 pub fn Almanac.reach(self, links: [Tags]) -> Size { @reaches[links.size][@state_of(links)] }
 
+// Returns, for each position, the seasons that it has in any finished poem that begins with
+// `links`.
+pub fn Almanac.seasons_ahead(self, positions: Positions, links: [Tags]) -> List<List<Season>> {
+  var found: List<List<Season>> = links.map(link => [link.season])
+  var is_met = List.filled(@moves.size, false)
+  is_met[@state_of(links)] = true
+  for at in links.size..positions.size {
+    found.push(
+      Season.all.filter(
+        season => positions[at].seasons.has(season) and any state, moves in @moves {
+          is_met[state]
+            and moves[Int(season)] is some(next)
+            and @reaches[at + 1][next] == positions.size
+        }
+      )
+    )
+
+    is_met = @states_after(is_met, positions[at])
+  }
+
+  found
+}
+
+// Marks each state that a verse at this position can lead to, from one that's marked.
+fn Almanac.states_after(self, is_met: [Bool], position: Position) -> List<Bool> {
+  var after = List.filled(@moves.size, false)
+  for state, moves in @moves {
+    if not is_met[state] { continue }
+    for season in position.seasons {
+      if moves[Int(season)] is some(next) { after[next] = true }
+    }
+  }
+
+  after
+}
+
 fn Almanac.state_of(self, links: [Tags]) -> Size {
   var state: Size = 0
   for link in links {
