@@ -714,6 +714,9 @@ fn dead_end(reply: Reply) -> Int? {
 test "autumn can't begin where it could neither reach the moon nor be gone in time" {
   with_server(() => {
     sequence = start_with_customs()
+    expect leader().get(sequence).json_at("wanted")
+      == `{"length":"long","seasons":["new_year","spring","summer","winter","seasonless"],"topics":[]}`
+
     fit = fit_of(sequence, "autumn")
     expect dead_end(fit) == 7 and fit.json_at("later_positions") == "[3,5,9]"
 
@@ -762,6 +765,8 @@ test "autumn can't end before its time" {
   with_server(() => {
     sequence = start_with_customs()
     go_on(sequence, [plain, plain, plain, plain, "autumn"])
+    expect leader().get(sequence).json_at("wanted.seasons") == `["autumn"]`
+
     fit = fit_of(sequence, plain)
     expect only_breach(fit) == `run_too_short {"season":"autumn","from":5,"to":5}`
     expect fit.json_at("later_positions") == "[8,10,12]"
@@ -795,6 +800,7 @@ test "love lasts two or three verses, and is then spaced from each" {
   with_server(() => {
     sequence = start_with_customs()
     go_on(sequence, ["seasonless love"])
+    expect leader().get(sequence).json_at("wanted.topics") == `["love"]`
     expect only_breach(fit_of(sequence, plain)) == `run_too_short {"topic":"love","from":1,"to":1}`
 
     go_on(sequence, ["seasonless love", "seasonless love"])
@@ -809,6 +815,19 @@ test "love lasts two or three verses, and is then spaced from each" {
 
     // Without its run, the linked love would be too soon.
     expect codes(leader().put("{sequence}/plan", open_plan())) == ["too_soon"]
+  })
+}
+
+test "a reserved topic is wanted along with those that are due, in order" {
+  with_server(() => {
+    plan = `{"positions":[{"length":"long"},`
+      + `{"length":"short","seasons":["winter","spring","winter"],"reserved_for":"moon"}],`
+      + `"spacing":[{"topics":["travel","moon","love","rain"],"gap":0}]}`
+    rules = `{"topic":"travel","min":2,"max":2},{"topic":"rain","min":1,"max":2},{"topic":"love","min":3,"max":3}`
+    sequence = start_sequence(with_runs(plan, rules))
+    go_on(sequence, ["seasonless travel rain love love"])
+    expect leader().get(sequence).json_at("wanted")
+      == `{"length":"short","seasons":["spring","winter"],"topics":["love","moon","travel"]}`
   })
 }
 
@@ -829,6 +848,7 @@ test "the plan's end may cut runs short" {
     paths = [sequence, "{sequence}/plan", late]
     before = paths.map(path => leader().get(path).body)
     expect codes(leader().get(late)) == ["finished"]
+    expect leader().get(sequence).json_at("wanted") == "null"
 
     kill()
     start([])

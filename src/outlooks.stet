@@ -1,8 +1,9 @@
 // Says where verses could stand, from the next position on, if suitable verses came before them.
+import json { Json }
 import ./chains { Chain, Tags }
 import ./endings
 import ./lanes { Lane }
-import ./plans { Season }
+import ./plans { Length, Season }
 import ./runs
 import ./topics { Distances, Topic }
 
@@ -56,6 +57,22 @@ pub fn Outlook.later_positions(self, verse: Tags) -> List<Size> {
   }
 
   found
+}
+
+// ## What to write next
+
+// The seasons are those that an eligible verse could have, and the topics those that it must.
+pub data Wanted is Json { length: Length, seasons: List<Season>, topics: List<Topic> }
+
+pub fn Outlook.wanted(self) -> Wanted? {
+  if @chain.is_finished() { return none }
+
+  next = @chain.links.size
+  Wanted {
+    length: @chain.plan.positions[next].length,
+    seasons: @seasons[next],
+    topics: @sure[next].sorted(),
+  }
 }
 
 // ## Screening many verses

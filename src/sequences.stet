@@ -8,6 +8,7 @@ import server/verbs { Verbs }
 import ./access { Leader, Poet, Sequence }
 import ./chains { Chain }
 import ./explain
+import ./outlooks { Outlook, Wanted }
 import ./plans { Flaw, Plan, Positions, Rules }
 import ./runs { RunRules }
 import ./stored { Verse }
@@ -70,14 +71,20 @@ fn add_sequence(leader: Leader, edit tx: Tx, new: NewSequence) -> Created<Sequen
   Created(stored.add_sequence(edit tx, leader, new.title, new.plan.checked()))
 }
 
-// A finished sequence has no next position.
-data Poem { id: Int, title: Text, next_position: Int?, verses: List<Verse> }
+// A finished sequence has no next position, and wants nothing.
+data Poem { id: Int, title: Text, next_position: Int?, wanted: Wanted?, verses: List<Verse> }
 Poem is Json { writes_null = true }
 
 fn show_sequence(_: Poet, edit tx: Tx, id: Int) -> Poem {
   sequence = error.found(tx.find<Sequence>(access.sequences(), id))
-  next_position = explain.next_position(stored.chain(edit tx, id))
-  Poem { id, title: sequence.title, next_position, verses: stored.linked_verses(edit tx, id) }
+  outlook = Outlook(stored.chain(edit tx, id))
+  Poem {
+    id,
+    title: sequence.title,
+    next_position: explain.next_position(outlook.chain),
+    wanted: outlook.wanted(),
+    verses: stored.linked_verses(edit tx, id),
+  }
 }
 
 fn show_plan(_: Poet, edit tx: Tx, id: Int) -> WrittenPlan {

@@ -9,6 +9,8 @@ pub const max_topic_chars = 40
 // "セミ".
 pub type Topic { name: Text }
 
+pub Topic is Ordered
+
 pub Topic is Shown {
   fn text(self) -> Text { @name }
 }
