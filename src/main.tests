@@ -13,7 +13,7 @@ import server/db { Schema }
 import server/scenarios { Reply, TestClient, anonymous, as_user, kill, set_peer, start, wait }
 import server/test_db
 import server/two_worlds
-import ./model { Answer, Call, Circle, Image, Place, Plan, Poet, Rule, Slip, View }
+import ./model { Answer, Call, Circle, Image, Place, Plan, Poet, Rule, Run, Slip, View }
 
 with scenarios
 
@@ -955,12 +955,33 @@ fn Twins.expect_same(self, sequence: Int) {
   fit = leader().get("/verses/{newest.verse.id}/fit")
   expect json.decode<model.Candidate>(fit.body) == newest
   for at, reason in newest.reasons {
+    if reason.code == "dead_end" {
+      expect dead_end(fit) == view.plan.dead_end(@circle.poem(sequence), newest.verse.slip())
+    }
+
     conflict = reason.conflict else continue
     mine = json.decode<Image>(fit.json_at("reasons.{at}.conflict.topic"))
     other = json.decode<Image>(fit.json_at("reasons.{at}.conflict.other_topic"))
     expect newest.verse.topics.has(mine)
     expect view.plan.finish(@circle.poem(sequence))[conflict.position - 1].topics.has(other)
     expect view.plan.gap([mine], [other]) == conflict.required_gap
+  }
+}
+
+type Span = Int where 1 <= it <= 5
+type Rest = Int where 0 <= it <= 7
+type Subject = spring(Rest) | autumn(Rest) | winter(Rest) | topic(Image)
+
+// A run rule of a form that's allowed. The smaller span is its `min`.
+data Custom { subject: Subject, spans: [Span; 2] }
+
+fn Custom.run(self) -> Run {
+  run = Run { min: min(@spans[0], @spans[1]), max: max(@spans[0], @spans[1]) }
+  match @subject {
+    :spring(gap) => Run { ..run, season: :spring, gap }
+    :autumn(gap) => Run { ..run, season: :autumn, gap }
+    :winter(gap) => Run { ..run, season: :winter, gap }
+    :topic(topic) => Run { ..run, topic }
   }
 }
 
@@ -972,9 +993,11 @@ type Revision =
   | add_rule(Rule)
   | drop_rule(u8)
   | drop_topic(Image)
+  | set_run(Custom)
+  | drop_run(u8)
 
 fn revised(take plan: Plan, revision: Revision) -> Plan {
-  var places = copy plan.positions[..], rules = plan.spacing
+  var places = copy plan.positions[..], rules = plan.spacing, runs = plan.runs
   match revision {
     :set_place(n, place) => places[Int(n) % places.size] = place
     :add_place(place) => if places.size < 8 { places.push(place) }
@@ -985,16 +1008,24 @@ fn revised(take plan: Plan, revision: Revision) -> Plan {
       topics: try model.Similar.of(rule.topics.filter(topic => topic != image)),
       gap: rule.gap,
     })
+    :set_run(custom) => {
+      new = custom.run()
+      runs =
+        runs.last_items(3).filter(run => (run.season, run.topic) != (new.season, new.topic)) + [new]
+    }
+    :drop_run(n) => if not runs.is_empty() { _ = runs.remove(Int(n) % runs.size) }
   }
 
-  Plan { positions: places, spacing: rules }
+  Plan { positions: places, spacing: rules, runs }
 }
 
-// `advance` writes a verse for the next position and chooses it, so that chains get long. A `u8`
-// picks from all verses, even those that are linked or in the other sequence.
+// `advance` writes a verse for the next position and chooses it, so that chains get long, and
+// `follow` does so with one that the runs allow. Any other `u8` picks from all verses, even those
+// that are linked or in the other sequence.
 type Action =
   | submit(Poet, Slip)
   | advance(Poet, Image?)
+  | follow(Poet, u8)
   | choose(u8)
   | choose_from_old_view(u8)
   | withdraw(Poet, u8)
@@ -1007,6 +1038,12 @@ fn Twins.act(edit self, sequence: Int, action: Action) {
     :submit(poet, slip) => @call(:submit(poet, sequence, slip))
     :advance(poet, extra) => {
       @call(:submit(poet, sequence, plan.positions[linked % plan.positions.size].verse(extra)))
+      @call(:choose(sequence, linked + 1, @verse_id(0)))
+    }
+    :follow(poet, n) => {
+      slips = plan.eligible(@circle.poem(sequence))
+      if slips.is_empty() { return }
+      @call(:submit(poet, sequence, slips[Int(n) % slips.size]))
       @call(:choose(sequence, linked + 1, @verse_id(0)))
     }
     :choose(n) => @call(:choose(sequence, linked + 1, @verse_id(n)))
@@ -1062,6 +1099,19 @@ type Rules = List<Rule> where it.size <= 4
 test "the server agrees with a plain circle" (places: model.Places, rules: Rules, steps: Steps) {
   set_time_limit(5m)
   with_twins(twins => twins.walk(listing_every_image(places, rules), steps))
+}
+
+type Customs = List<Custom> where 1 <= it.size <= 4
+
+test "and does so when the plan has runs" (
+  places: model.Places,
+  rules: Rules,
+  drawn: Customs,
+  steps: Steps,
+) {
+  set_time_limit(5m)
+  plan = Plan { ..listing_every_image(places, rules), runs: drawn.map(custom => custom.run()) }
+  with_twins(twins => twins.walk(plan, steps))
 }
 
 test "and does so for each image, all the way to the end" {
@@ -1168,6 +1218,70 @@ test "and on a long walk, which meets even the rare refusals" {
   })
 }
 
+fn some_custom(edit rng: Rng) -> Custom {
+  (gap, image) = (rng.below(8), pick(edit rng, Image.all))
+  subjects: List<Subject> = [:spring(gap), :autumn(gap), :winter(gap), :topic(image), :topic(image)]
+  Custom { subject: pick(edit rng, subjects), spans: [1 + rng.below(3), 1 + rng.below(4)] }
+}
+
+// Most have the same length and take any season, so that it's the runs that decide.
+fn some_open_place(edit rng: Rng) -> Place {
+  if rng.below(4) == 0 {
+    Place { ..some_place(edit rng), length: :long }
+  } else {
+    Place { length: :long }
+  }
+}
+
+fn some_actions_among_runs(edit rng: Rng) -> List<Action> {
+  (poet, n) = (pick(edit rng, Poet.all), u8(rng.below(256)))
+  season = pick(edit rng, model.Season.all)
+  slip = Slip { length: :long, season, topics: some_images(edit rng, rng.below(3)) }
+  match rng.below(16) {
+    0..=6 => [:submit(poet, slip), :choose(0)]
+    7..=9 => [:follow(poet, n)]
+    10 => [:take_back(0)]
+    11 => [:revise(:set_run(some_custom(edit rng)))]
+    12 => [:revise(:set_run(Custom { ..some_custom(edit rng), spans: [1, 1] }))]
+    13 => [:revise(:drop_run(n))]
+    14 => [:revise(:set_place(n, some_place(edit rng)))]
+    else => [some_action(edit rng)]
+  }
+}
+
+const outcomes_of_runs: List<Text> = [
+  "start 400 repeated_run",
+  "start 400 reserved_topic",
+  "choose run_too_short",
+  "choose run_too_long",
+  "choose season_too_soon",
+  "choose too_soon",
+  "choose dead_end",
+  "revise 204",
+  "revise 400 unfillable_plan",
+  "revise run_too_short",
+  "revise run_too_long",
+  "revise too_soon",
+  "revise dead_end",
+]
+
+test "and on a long walk among runs, which meets each of their refusals" {
+  set_time_limit(10m)
+  var rng = random.new(1)
+  with_twins(twins => {
+    for _ in 0..30 {
+      places = List.filled_by(5 + rng.below(4), _ => some_open_place(edit rng))
+      rules = List.filled_by(rng.below(5), _ => some_rule(edit rng))
+      runs = List.filled_by(1 + rng.below(3), _ => some_custom(edit rng).run())
+      actions = List.filled_by(20, _ => some_actions_among_runs(edit rng)).join([])
+      steps = actions.map(action => Step { is_in_newest: true, action })
+      twins.walk(Plan { ..listing_every_image(places, rules), runs }, steps)
+    }
+
+    expect outcomes_of_runs.filter(outcome => not twins.outcomes.has(outcome)) == []
+  })
+}
+
 // ## Races against the plain model
 
 // One sequence on the sample plan has linked verse 1. Verses 2 and 3 are held, and both fit next.
@@ -1184,12 +1298,15 @@ fn rivals() -> List<(Call, Call)> {
   opens_short = Call.revise(1, revised(plan, :set_place(0, Place { length: :short })))
   without_snow = Call.revise(1, revised(plan, :drop_topic(:snow)))
   without_star = Call.revise(1, revised(plan, :drop_topic(:star)))
+  star_runs =
+    Call.revise(1, revised(plan, :set_run(Custom { subject: :topic(:star), spans: [2, 2] })))
   snow = Call.submit(:kyorai, 1, Slip { length: :long, season: :winter, topics: [:snow] })
   [
     (:choose(1, 2, 2), :choose(1, 2, 3)),
     (:choose(1, 2, 2), :withdraw(:sora, 2)),
     (:choose(1, 2, 2), :take_back(1, 1)),
     (:choose(1, 2, 2), wider),
+    (:choose(1, 2, 2), star_runs),
     (:take_back(1, 1), :take_back(1, 1)),
     (:take_back(1, 1), :withdraw(:sora, 1)),
     (:take_back(1, 1), opens_short),

@@ -1,28 +1,30 @@
-// A slow, plain circle, written from SPEC.md and NOTES.md. It shares no code with the service. Its
-// types have the API's field names, and its positions are numbered from 1.
+// A slow, plain circle, written from SPEC.md, README.md and NOTES.md. It shares no code with the
+// service. Its types have the API's field names, and its positions are numbered from 1.
 import json { Json }
 
 pub type Image = moon | blossom | star | rain | snow
 pub type Length = long | short
-pub type Season = autumn | winter
+pub type Season = spring | autumn | winter | seasonless
 pub type Poet = leader | sora | kyorai
 pub Image is Json
 pub Poet is Json
 
-pub type Images = List<Image> where it.size <= 3
+pub type Images = List<Image> where it.size <= 5
 pub data Slip { length: Length, season: Season, topics: Images }
 
 // ## Plans
 
-pub type Seasons = List<Season> where 1 <= it.size <= 2
+pub type Seasons = List<Season> where 1 <= it.size <= 4
 pub data Place { length: Length, seasons: Seasons = Season.all, reserved_for: Image? = none }
 
 pub type Similar = List<Image> where 1 <= it.size <= 5
 pub type Gap = Int where 0 <= it <= 4
 pub data Rule { topics: Similar, gap: Gap }
 
+pub data Run { season: Season? = none, topic: Image? = none, min: Int, max: Int, gap: Int? = none }
+
 pub type Places = List<Place> where 1 <= it.size <= 8
-pub data Plan is Json { positions: Places, spacing: List<Rule> }
+pub data Plan is Json { positions: Places, spacing: List<Rule>, runs: List<Run> = [] }
 
 pub const sample_plan = Plan {
   positions: [
@@ -71,7 +73,7 @@ pub fn Plan.finish(self, linked: [Slip]) -> List<Slip> {
   linked + @positions[linked.size..].map(place => place.verse())
 }
 
-fn Plan.is_good_poem(self, poem: [Slip]) -> Bool {
+fn Plan.is_good_without_runs(self, poem: [Slip]) -> Bool {
   for at, slip in poem {
     place = @positions[at]
     if slip.length != place.length or not place.seasons.has(slip.season) { return false }
@@ -87,49 +89,176 @@ fn Plan.is_good_poem(self, poem: [Slip]) -> Bool {
 fn Plan.flaw(self) -> Text? {
   for at, place in @positions {
     if place.reserved_for is some(image) and not @lists(image) { return "unlisted_topic" }
-    if not @is_good_poem(@finish([])[..at + 1]) { return "crowded_plan" }
+    if not @is_good_without_runs(@finish([])[..at + 1]) { return "crowded_plan" }
   }
 
-  none
+  for at, run in @runs {
+    if @runs[..at].any(other => (other.season, other.topic) == (run.season, run.topic)) {
+      return "repeated_run"
+    }
+
+    image = run.topic else continue
+    if not @lists(image) { return "unlisted_topic" }
+    if @positions.any(place => place.reserved_for == image) { return "reserved_topic" }
+  }
+
+  if @longest([]) < @positions.size { "unfillable_plan" } else { none }
+}
+
+// ## Trying every way of going on
+
+// Returns the most verses that a poem can have if it begins with `linked`, and has any `fixed`
+// verse at its index. No rule ties a season to a topic, and trying them apart saves a great deal of
+// time.
+fn Plan.longest(self, linked: [Slip], fixed: (Int, Slip)? = none) -> Int {
+  seasons = Plan {
+    positions: @positions,
+    spacing: [],
+    runs: @runs.filter(run => run.topic is none),
+  }
+
+  topics = Plan { ..self, runs: @runs.filter(run => run.season is none) }
+  min(seasons.search(linked, fixed), topics.search(linked, fixed))
+}
+
+fn Plan.search(self, poem: [Slip], fixed: (Int, Slip)?) -> Int {
+  var most = poem.size
+  if most == @positions.size { return most }
+
+  for slip in @choices(poem, fixed) {
+    if most < @positions.size and @faults(poem, slip).is_empty() {
+      most = max(most, @search(poem + [slip], fixed))
+    }
+  }
+
+  most
+}
+
+// Returns the next verses that are worth trying. Seasons with no rule are all alike, and a topic is
+// only of use to carry on a run, or to lead up to the fixed verse.
+fn Plan.choices(self, poem: [Slip], fixed: (Int, Slip)?) -> List<Slip> {
+  if fixed is some((at, slip)) and at == poem.size { return [slip] }
+
+  place = @positions[poem.size]
+  free = place.seasons.first_where(season => not @runs.any(run => run.season == season))
+  var found = place.seasons
+    .filter(season => season == free or @runs.any(run => run.season == season))
+    .map(season => Slip { ..place.verse(), season })
+  for run in @runs {
+    image = run.topic else continue
+    is_open = poem.last() is some(last) and last.topics.has(image)
+    if is_open or (fixed is some((_, later)) and later.topics.has(image)) {
+      found += found.map(slip => Slip { ..slip, topics: slip.topics + [image] })
+    }
+  }
+
+  found
 }
 
 // Returns each open position where `slip` could stand in a good, finished poem.
 fn Plan.positions_for(self, linked: [Slip], slip: Slip) -> List<Int> {
   var found = List<Int>()
   for at in linked.size..@positions.size {
-    var poem = @finish(linked)
-    poem[at] = slip
-    if @is_good_poem(poem) { found.push(at + 1) }
+    if @positions[at].faults(slip).is_empty() and @longest(linked, (at, slip)) == @positions.size {
+      found.push(at + 1)
+    }
   }
 
   found
 }
 
-// A conflict's two topics are left out, since several pairs may be as good as each other.
-pub data Conflict { position: Int, required_gap: Int, gap: Int }
-pub data Reason is Json { code: Text, conflict: Conflict? = none }
-
-fn Plan.reasons(self, linked: [Slip], slip: Slip) -> List<Reason> {
-  place = @positions.get(linked.size) else return [Reason { code: "finished" }]
-  var found = List<Reason>()
-  if slip.length != place.length { found.push(Reason { code: "wrong_length" }) }
-  if not place.seasons.has(slip.season) { found.push(Reason { code: "wrong_season" }) }
-  if place.reserved_for is some(image) and not slip.topics.has(image) {
-    found.push(Reason { code: "lacks_reserved_topic" })
+// Returns each verse that could come next, and has no topics but reserved and running ones.
+pub fn Plan.eligible(self, linked: [Slip]) -> List<Slip> {
+  place = @positions.get(linked.size) else return []
+  var found = Season.all.map(season => Slip { ..place.verse(), season })
+  for image in @runs.filter_map(run => run.topic) {
+    found += found.map(slip => Slip { ..slip, topics: slip.topics + [image] })
   }
 
+  found.filter(slip => @reasons(linked, slip).is_empty())
+}
+
+// ## Reasons
+
+// A conflict's two topics are left out, since several pairs may be as good as each other.
+pub data Conflict { position: Int, required_gap: Int, gap: Int }
+pub data Stretch { season: Season?, topic: Image?, from: Int, to: Int }
+pub data Reason is Json { code: Text, conflict: Conflict? = none, run: Stretch? = none }
+
+fn Plan.reasons(self, linked: [Slip], slip: Slip) -> List<Reason> {
+  found = @faults(linked, slip)
+  if found.is_empty() and @dead_end(linked, slip) is not none {
+    [Reason { code: "dead_end" }]
+  } else {
+    found
+  }
+}
+
+pub fn Plan.dead_end(self, linked: [Slip], slip: Slip) -> Int? {
+  most = @longest(linked + [slip])
+  if most < @positions.size { most + 1 } else { none }
+}
+
+// Returns the reasons that don't look ahead, except to reserved places.
+fn Plan.faults(self, linked: [Slip], slip: Slip) -> List<Reason> {
+  place = @positions.get(linked.size) else return [Reason { code: "finished" }]
+  var found = place.faults(slip)
   poem = @finish(linked)
   for at, other in poem {
     if at == linked.size { continue }
     gap = poem[min(at, linked.size) + 1..max(at, linked.size)].size
-    required_gap = @gap(slip.topics, other.topics)
+    var required_gap = 0
+    for image in slip.topics {
+      runs_on = at < linked.size
+        and @runs.any(run => run.topic == image)
+        and linked[at..].all(each => each.topics.has(image))
+      others = other.topics.filter(each => not (runs_on and each == image))
+      required_gap = max(required_gap, @gap([image], others))
+    }
+
     if gap < required_gap {
       code = if at < linked.size { "too_soon" } else { "blocks_reserved_position" }
       found.push(Reason { code, conflict: Conflict { position: at + 1, required_gap, gap } })
     }
   }
 
+  found + @runs.filter_map(run => run.fault(linked, slip))
+}
+
+fn Place.faults(self, slip: Slip) -> List<Reason> {
+  var found = List<Reason>()
+  if slip.length != @length { found.push(Reason { code: "wrong_length" }) }
+  if not @seasons.has(slip.season) { found.push(Reason { code: "wrong_season" }) }
+  if @reserved_for is some(image) and not slip.topics.has(image) {
+    found.push(Reason { code: "lacks_reserved_topic" })
+  }
+
   found
+}
+
+fn Run.has(self, slip: Slip) -> Bool {
+  @season == slip.season or slip.topics.any(image => @topic == image)
+}
+
+fn Run.fault(self, linked: [Slip], slip: Slip) -> Reason? {
+  var from = 0, to = 0
+  for at, each in linked {
+    if not @has(each) { continue }
+    if at == 0 or not @has(linked[at - 1]) { from = at + 1 }
+    to = at + 1
+  }
+
+  if to == 0 { return none }
+
+  run = Stretch { season: @season, topic: @topic, from, to }
+  (length, away) = (to - from + 1, linked.size - to)
+  if away == 0 and not @has(slip) and length < @min { return Reason { code: "run_too_short", run } }
+  if away == 0 and @has(slip) and length + 1 > @max { return Reason { code: "run_too_long", run } }
+  if away > 0 and @has(slip) and @gap is some(gap) and away < gap {
+    return Reason { code: "season_too_soon", run }
+  }
+
+  none
 }
 
 // ## The circle
@@ -227,9 +356,8 @@ fn Circle.revise(edit self, sequence: Int, plan: Plan) -> Answer {
 
   poem = @poem(sequence)
   for at, slip in poem {
-    if not plan.positions_for(poem[..at], slip).has(at + 1) {
-      return conflict("ineligible", plan.reasons(poem[..at], slip))
-    }
+    reasons = plan.reasons(poem[..at], slip)
+    if not reasons.is_empty() { return conflict("ineligible", reasons) }
   }
 
   for verse in @verses {
@@ -260,7 +388,20 @@ fn Circle.choose(edit self, sequence: Int, position: Int, id: Int) -> Answer {
 
 // ## What a member sees of a sequence
 
-pub data Poem is Json { next_position: Int?, verses: List<Verse> }
+pub data Wanted { length: Length, seasons: List<Season>, topics: List<Image> }
+pub data Poem is Json { next_position: Int?, wanted: Wanted?, verses: List<Verse> }
+
+fn Plan.wanted(self, linked: [Slip]) -> Wanted? {
+  place = try @positions.get(linked.size)
+  eligible = @eligible(linked)
+  Wanted {
+    length: place.length,
+    seasons: Season.all.filter(season => eligible.any(slip => slip.season == season)),
+    topics: Image.all
+      .filter(image => eligible.all(slip => slip.topics.has(image)))
+      .sorted_by(image => image.name),
+  }
+}
 
 pub data Candidate is Json {
   verse: Verse,
@@ -289,7 +430,7 @@ pub fn Circle.view(self, sequence: Int) -> View {
 
   View {
     plan,
-    poem: Poem { next_position, verses: @linked(sequence) },
+    poem: Poem { next_position, wanted: plan.wanted(poem), verses: @linked(sequence) },
     candidates: Candidates { next_position, items },
   }
 }
