@@ -128,24 +128,22 @@ pub fn Chain.is_eligible(self, verse: Tags) -> Bool {
 
 pub fn Chain.is_finished(self) -> Bool { @links.size == @plan.positions.size }
 
-// Returns the topics of a position's verse, or else the one that it's reserved for.
-fn Chain.topics_at(self, at: Size) -> List<Topic> {
-  require at < @plan.positions.size
-
-  if @links.get(at) is some(link) { return link.topics }
-  if @plan.positions[at].reserved_for is some(topic) { [topic] } else { [] }
-}
-
-// Returns the verse's widest clash with each position.
+// Returns the verse's widest clash with each linked verse, and with each place after them.
 fn Chain.clashes(self, verse: Tags) -> List<Clash?> {
   claim @are_clashes_of(verse, result)
 
   distances = Distances(@plan.rules, verse.topics)
   List.filled_by(@plan.positions.size, at => {
+    link = @links.get(at) else return distances.widest_clash([try @plan.positions[at].reserved_for])
     running = @running_from(at)
-    if running.is_empty() { return distances.widest_clash(@topics_at(at)) }
-    topics.widest_clash_in_run(@plan.rules, verse.topics, @topics_at(at), running)
+    if running.is_empty() { return distances.widest_clash(link.topics) }
+    topics.widest_clash_in_run(@plan.rules, verse.topics, link.topics, running)
   })
+}
+
+spec fn Chain.topics_at(self, at: Int) -> [Topic] {
+  if @links.get(at) is some(link) { return link.topics }
+  if @plan.positions.get(at)?.reserved_for is some(topic) { [topic] } else { [] }
 }
 
 pub fn Chain.running_from(self, at: Size) -> List<Topic> { running_from(@plan.runs, @links, at) }

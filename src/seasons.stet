@@ -2,15 +2,19 @@
 // searched by themselves.
 //
 // What may come next depends only on the phase of each season's rule. Those phases make up a state,
-// and the most that any rules have is 13,296. So the search is done once for a plan, for
+// and the most that any rules have is 13,297. So the search is done once for a plan, for
 // every state at every position, and each question about a chain is then a lookup.
 import ./chains { Tags }
 import ./plans { Position, Positions, Season }
 import ./runs { Phase, RunRule }
 
-// The state that each season leads to, or none if it would break a rule. States are numbered from
-// that of an empty poem.
-type Moves = [Size?; 6]
+// States are numbered. Verses that have broken a rule are all in one, which they never leave.
+type State = u32
+const broken: State = 0
+const start: State = 1
+
+// The state that each season leads to.
+type Moves = [State; 6]
 
 pub type Almanac {
   moves: List<Moves>,
@@ -22,26 +26,24 @@ pub type Almanac {
 pub fn Almanac.new(positions: Positions, runs: [RunRule]) -> Almanac {
   moves = explore(runs.filter(rule => rule.season is not none))
   var reaches = List.filled(positions.size + 1, List.filled(moves.size, u8(positions.size)))
+  reaches[positions.size][broken] = 0
   for at, position in reverse positions {
     reaches[at] = moves.map(from => furthest(from, position, reaches[at + 1], u8(at)))
+    reaches[at][broken] = 0
   }
 
   Almanac { moves, reaches }
 }
 
 fn explore(rules: [RunRule]) -> List<Moves> {
-  var states: List<List<Phase>> = [List.filled(rules.size, Phase.resting(0))]
-  var numbers = Map.of_pairs([(states[0], Size(0))]), found = List<Moves>()
+  var states: List<List<Phase>> = [[], List.filled(rules.size, Phase.resting(0))]
+  var numbers = Map.of_pairs([(states[start], start)]), found: List<Moves> = [[broken; 6]]
   while found.size < states.size {
-    var moves: Moves = [none; 6]
+    var moves: Moves = [broken; 6]
     for season in Season.all {
       next = phases_after(rules, states[found.size], season) else continue
-      if not numbers.has(next) {
-        numbers[next] = states.size
-        states.push(next)
-      }
-
-      moves[Int(season)] = numbers.get(next)
+      moves[Int(season)] = numbers.get_or_insert(next, State(states.size))
+      if moves[Int(season)] == states.size { states.push(next) }
     }
 
     found.push(moves)
@@ -61,9 +63,7 @@ fn phases_after(rules: [RunRule], phases: [Phase], season: Season) -> List<Phase
 // Returns the best of the reaches that a verse at this position can lead to, or else `stuck`.
 fn furthest(moves: Moves, position: Position, reaches: [u8], stuck: u8) -> u8 {
   var best = stuck
-  for season in position.seasons {
-    if moves[Int(season)] is some(next) { best = max(best, reaches[next]) }
-  }
+  for season in position.seasons { best = max(best, reaches[moves[Int(season)]]) }
 
   best
 }
@@ -81,9 +81,7 @@ pub fn Almanac.seasons_ahead(self, positions: Positions, links: [Tags]) -> List<
     found.push(
       Season.all.filter(
         season => positions[at].seasons.has(season) and any state, moves in @moves {
-          is_met[state]
-            and moves[Int(season)] is some(next)
-            and @reaches[at + 1][next] == positions.size
+          is_met[state] and @reaches[at + 1][moves[Int(season)]] == positions.size
         }
       )
     )
@@ -99,19 +97,14 @@ fn Almanac.states_after(self, is_met: [Bool], position: Position) -> List<Bool> 
   var after = List.filled(@moves.size, false)
   for state, moves in @moves {
     if not is_met[state] { continue }
-    for season in position.seasons {
-      if moves[Int(season)] is some(next) { after[next] = true }
-    }
+    for season in position.seasons { after[moves[Int(season)]] = true }
   }
 
   after
 }
 
-fn Almanac.state_of(self, links: [Tags]) -> Size {
-  var state: Size = 0
-  for link in links {
-    state = @moves[state][Int(link.season)] else panic("the links keep the seasons' rules")
-  }
-
+fn Almanac.state_of(self, links: [Tags]) -> State {
+  var state = start
+  for link in links { state = @moves[state][Int(link.season)] }
   state
 }

@@ -42,6 +42,6 @@ test "seasons may have to take turns" {
 
 test "the rules that have the most states are searched in full" {
   rules = Season.all[..5].map(season => season_run(season, 1, 5, 7))
-  expect explore(rules).size == 13_296
+  expect explore(rules).size == 13_297
   expect almanac_of("?".repeat(200), rules).reach([]) == 200
 }

@@ -165,17 +165,21 @@ pub fn widest_clash_in_run(
 ) -> Clash? {
   claim is_widest(rules, one, other, result, running)
 
-  rules.filter_map(rule => rule.clash(one, other, running)).max_by(clash => clash.gap)
+  (mine, theirs) = (Set.of(one), Set.of(other))
+  rules.filter_map(rule => rule.clash(mine, theirs, running)).max_by(clash => clash.gap)
 }
 
-fn Spacing.clash(self, one: [Topic], other: [Topic], running: [Topic]) -> Clash? {
-  for other_topic in other {
-    if not @topics.has(other_topic) { continue }
-    topic = one.first_where(
-      each => @topics.has(each) and not (each == other_topic and running.has(each))
-    ) else continue
-    return Clash { topic, other_topic, gap: @gap }
-  }
+fn Spacing.clash(self, mine: Set<Topic>, theirs: Set<Topic>, running: [Topic]) -> Clash? {
+  topic = try @topics.first_where(each => mine.has(each))
+  other_topic = try @topics.first_where(each => theirs.has(each))
+  clash = Clash { topic, other_topic, gap: @gap }
+  if topic != other_topic or not running.has(topic) { return clash }
 
-  none
+  // It takes a second topic, in either verse.
+  second = try @topics.first_where(each => each != topic and (mine.has(each) or theirs.has(each)))
+  if mine.has(second) {
+    Clash { ..clash, topic: second }
+  } else {
+    Clash { ..clash, other_topic: second }
+  }
 }

@@ -1,0 +1,91 @@
+#!/usr/bin/env python3
+"""Times a whole sequence under the run rules that take the most searching."""
+import os
+import subprocess
+
+from serving import call, server, slowest
+
+POSITIONS, PAGE, MOST_SECONDS = 200, 100, 2
+SEASONS = ["new_year", "spring", "summer", "autumn", "winter"]
+TOPICS = [f"恋{n:02}" for n in range(16)]
+RUNS = [{"season": season, "min": 1, "max": 5, "gap": 7} for season in SEASONS] + [
+    {"topic": topic, "min": 2, "max": 5} for topic in TOPICS
+]
+PLAN = {
+    "positions": [{"length": "long"}] * POSITIONS,
+    "spacing": [{"topics": [topic], "gap": 1} for topic in TOPICS],
+    "runs": RUNS,
+}
+
+
+def submit(season, topics):
+    verse = {"text": "a verse", "length": "long", "season": season, "topics": topics}
+    return call("POST", "/sequences/1/verses", verse, 201)["id"]
+
+
+def write_to_the_end():
+    """Each season takes two verses in turn, and every topic runs for five and rests for one."""
+    for at in range(POSITIONS):
+        season, topics = SEASONS[at // 2 % 5], TOPICS if at % 6 < 5 else []
+        if at % 7 == 0:
+            assert len(call("GET", "/sequences/1/candidates")["items"]) == PAGE
+            wanted = call("GET", "/sequences/1")["wanted"]
+            assert season in wanted["seasons"]
+            assert wanted["topics"] == (TOPICS if at % 6 == 1 else [])
+
+        choice = {"position": at + 1, "verse_id": submit(season, topics)}
+        call("POST", "/sequences/1/links", choice, 201)
+
+    assert call("GET", "/sequences/1")["wanted"] is None
+
+
+def refuse_a_plan_that_fails_only_at_its_end():
+    autumn = {"length": "long", "seasons": ["autumn"]}
+    plan = {**PLAN, "positions": PLAN["positions"][6:] + [autumn] * 6}
+    refusal = call("POST", "/sequences", {"title": "unfillable", "plan": plan}, 400)
+    assert f"position {POSITIONS}" in refusal["error"]
+
+
+def run_among_the_most_spacing_rules():
+    """Each verse in a run is compared with the next by reading all of the spacing rules."""
+    topics = ["𠮷" * 36 + f"{n:04}" for n in range(2000)]
+    running, still = topics[-16:], topics[-20:-16]
+    plan = {
+        **PLAN,
+        "spacing": [{"topics": [topic], "gap": int(topic not in still)} for topic in topics],
+        "runs": RUNS[:5] + [{"topic": topic, "min": 5, "max": 5} for topic in running],
+    }
+    number = call("POST", "/sequences", {"title": "crowded", "plan": plan}, 201)["id"]
+    statement = f"""
+        with written as (
+          insert into verse (sequence_id, poet_id, text, length, season, topics)
+          select {number}, 1, n, 'long', 'seasonless',
+            case when n % 6 = 0 and n < 197 then array{still} else array{still + running} end
+          from generate_series(1, 296) n returning id, text::int as position)
+        insert into link select {number}, position, id from written where position < 197"""
+    subprocess.run(["psql", "-Xq", os.environ["DATABASE_URL"], "-c", statement], check=True)
+
+    sequence = f"/sequences/{number}"
+    call("PUT", f"{sequence}/plan", plan, 204)
+    page = call("GET", f"{sequence}/candidates?fits_next=true")["items"]
+    assert len(page) == PAGE
+    assert call("GET", sequence)["wanted"]["topics"] == running
+    call("POST", f"{sequence}/links", {"position": 197, "verse_id": page[0]["verse"]["id"]}, 201)
+
+
+with server():
+    call("POST", "/sequences", {"title": "open", "plan": PLAN}, 201)
+    for n in range(PAGE):
+        submit(SEASONS[n % 5], TOPICS[n % 4 :])
+
+    page = call("GET", "/sequences/1/candidates?fits_next=true")["items"]
+    assert [len(item["later_positions"]) for item in page] == [POSITIONS - 1] * PAGE
+
+    write_to_the_end()
+    call("PUT", "/sequences/1/plan", PLAN, 204)
+    call("DELETE", f"/sequences/1/links/{POSITIONS}", status=204)
+    call("GET", "/verses/1/fit")
+    refuse_a_plan_that_fails_only_at_its_end()
+    assert max(slowest.values()) < MOST_SECONDS
+
+    run_among_the_most_spacing_rules()
