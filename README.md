@@ -40,11 +40,29 @@ The last reply says that the second verse has to wait:
 
 ## Plans
 
-A plan has `positions` and `spacing`. examples/kasen.json has one of 36 verses.
+A plan has `positions`, `spacing` and, if the circle likes, `runs`. examples/kasen.json has one of 36 verses with its seasons fixed in advance, and examples/open_kasen.json has one that leaves most of them to its runs.
 
 - **A position** has a `length`, `long` or `short`, and the `seasons` that it takes: `new_year`, `spring`, `summer`, `autumn`, `winter` or `seasonless`. Without `seasons` it takes any. A place for the moon or blossoms is `reserved_for` that topic. Positions are numbered from 1.
 - **A spacing rule** has `topics` and a `gap`. Two verses that each have one of those topics need at least `gap` verses between them. So `{"topics": ["moon"], "gap": 5}` says when the moon may return, and `{"topics": ["moon", "sun", "star"], "gap": 3}` keeps similar images apart. Where rules overlap, all apply.
 - **The rules are also the list of topics,** in any language. A verse with any other is refused, so that a misspelling can't slip past them. To list a topic that may return at once, give it a `gap` of 0.
+
+## Runs
+
+A run is an unbroken stretch of verses with one season or topic. With these, autumn lasts three to five verses and then stays away for five, and love lasts two or three:
+
+    "runs": [{"season": "autumn", "min": 3, "max": 5, "gap": 5},
+             {"topic": "love", "min": 2, "max": 3}]
+
+- **A run lasts from `min` to `max` verses,** which are 1 to 5, except that the plan's end may cut it short.
+- **A season then stays away for `gap` verses,** which is 0 to 7. A season with no rule is free, and `seasonless` can't have one.
+- **A topic's rule has no `gap`.** The topic doesn't clash with itself inside one run, and afterward the spacing rules keep it away from each of the run's verses. Similar topics are spaced as usual, inside a run too. The topic has to be listed, and can't have a reserved place. Up to 16 topics may have rules.
+- **A season or a topic has one rule at most,** and a plan that no verses could fill is refused.
+
+A verse that breaks a run rule gets `run_too_short`, `run_too_long` or `season_too_soon`, with the linked `run` that's concerned, such as `{"season": "autumn", "from": 3, "to": 7}`. One that breaks no rule yet, but after which no verses could finish the sequence, gets `dead_end`. Its message names the first position at which every way of going on would break a rule.
+
+A verse's `later_positions` are those where it would be eligible if suitable verses came between, which may have to begin or carry on a run. To help with the next verse, a sequence shows what's `wanted`: its length, the seasons that it could have and the topics that it must.
+
+    "wanted": {"length": "short", "seasons": ["autumn"], "topics": ["love"]}
 
 ## Routes
 
@@ -57,9 +75,9 @@ Each needs a bearer token, except `GET /healthz`.
 | `POST /members/:id/token` | The leader | Returns a new token, and ends the last one |
 | `GET /sequences` | Any member | Lists the sequences |
 | `POST /sequences` | The leader | Starts one, from `{title, plan}` |
-| `GET /sequences/:id` | Any member | Shows the linked verses and the `next_position`, which is null at the end |
+| `GET /sequences/:id` | Any member | Shows the linked verses, the `next_position` and what's `wanted` there, which are null at the end |
 | `GET /sequences/:id/plan` | Any member | Shows the plan |
-| `PUT /sequences/:id/plan` | The leader | Replaces it |
+| `PUT /sequences/:id/plan` | The leader | Replaces it, runs and all. It gets 409 if the linked verses break the new rules, or couldn't be finished under them |
 | `POST /sequences/:id/verses` | Any member | Submits `{text, length, season, topics}`, which is held until it's linked or withdrawn |
 | `GET /verses/:id` | Any member | Shows a verse |
 | `DELETE /verses/:id` | Its poet | Withdraws a held verse |
@@ -68,7 +86,7 @@ Each needs a bearer token, except `GET /healthz`.
 | `POST /sequences/:id/links` | The leader | Links `{position, verse_id}`. An ineligible verse gets 409, with its `reasons` |
 | `DELETE /sequences/:id/links/:position` | The leader | Takes back the last link, whose verse is held again |
 
-A reason's `code` is `wrong_length`, `wrong_season`, `lacks_reserved_topic`, `too_soon`, `blocks_reserved_position` or `finished`. A list has up to 100 `items`, or `?limit=`, and if it has a `next`, pass that as `?after=`. A write that's sent again with the same `Idempotency-Key` header is done once, except that asking for a token always makes a new one.
+A reason's `code` is `wrong_length`, `wrong_season`, `lacks_reserved_topic`, `too_soon`, `blocks_reserved_position`, `run_too_short`, `run_too_long`, `season_too_soon`, `dead_end` or `finished`. A list has up to 100 `items`, or `?limit=`, and if it has a `next`, pass that as `?after=`. A write that's sent again with the same `Idempotency-Key` header is done once, except that asking for a token always makes a new one.
 
 ## What's proved, and what's tested
 

@@ -856,6 +856,24 @@ test "the plan's end may cut runs short" {
   })
 }
 
+const open_kasen: Str = embed "../examples/open_kasen.json"
+
+test "the open kasen is written to its end by verses that are just what's wanted" {
+  takes_first = each(true, false)
+  with_server(() => {
+    expect leader().post("/sequences", open_kasen).status() == 201
+    for _ in 0..36 {
+      poem = leader().get("/sequences/1")
+      seasons = json.decode<List<Text>>(poem.json_at("wanted.seasons"))
+      topics = json.decode<List<Text>>(poem.json_at("wanted.topics"))
+      season = seasons[if takes_first { 0 } else { seasons.size - 1 }]
+      go_on("/sequences/1", ["{season} {topics.join(" ")}"])
+    }
+
+    expect leader().get("/sequences/1").json_at("wanted") == "null"
+  })
+}
+
 // ## Rows that the server didn't write
 
 test "a database from before the rules on its rows keeps its poem, and goes on with it" {
