@@ -25,7 +25,7 @@ pub fn Outlook.new(take chain: Chain) -> Outlook {
 
   plan = chain.plan
   sure = List.filled_by(plan.positions.size, at => endings.sure_topics(plan, chain.links, at))
-  seasons = plan.almanac.seasons_ahead(plan.positions, chain.links)
+  seasons = plan.almanac.seasons_ahead(chain.links)
   run_topics = runs.topics_of(plan.runs)
   lanes = plan.runs.filter_map(rule => Lane(chain, rule, try rule.topic))
   Outlook { chain, sure, seasons, run_topics, lanes }

@@ -51,6 +51,11 @@ pub type Plan {
     }
   }
 
+  claim @almanac.positions == @positions and @almanac.runs == @runs
+
+  // Some choice of seasons fills it.
+  claim @almanac.can_reach([], @positions.size)
+
   // A season or a topic has at most one run rule.
   claim every later in 0..@runs.size {
     every earlier in 0..later { not @runs[earlier].has_same_subject(@runs[later]) }

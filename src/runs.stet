@@ -1,4 +1,6 @@
 // A run is an unbroken stretch of verses that have one season, or one topic.
+part proofs/runs
+
 import json { Json }
 import sql { Row }
 import ./chains { Tags }

@@ -1,7 +1,7 @@
 import ./samples { long, season_run }
 
 // Each letter is a position, which takes any season, or only "a" for autumn or "-" for seasonless.
-fn almanac_of(letters: Str, rules: [RunRule]) -> Almanac {
+fn almanac_of(letters: Str, rules: RunRules) -> Almanac {
   positions = letters.bytes.map(letter => match letter {
     'a' => Position { length: :long, seasons: [:autumn] }
     '-' => Position { length: :long, seasons: [:seasonless] }
