@@ -1,5 +1,7 @@
 // A sequence's linked verses, and the rules for what may come next. It knows verses only by their
 // tags, and never sees their text.
+part proofs/chains
+
 import sql { Row }
 import ./endings
 import ./plans { Length, Plan, Position, Season, Seasons }
@@ -81,6 +83,7 @@ pub spec fn Chain.allows(self, verse: Tags, at: Int) -> Bool {
 pub fn Chain.new(take plan: Plan) -> Chain {
   claim result.plan == plan and result.links.is_empty()
 
+  proof empty_poem_can_be_finished(plan)
   Chain { plan, links: [] }
 }
 
@@ -91,6 +94,7 @@ pub fn Chain.link(edit self, verse: Tags) -> Bool {
   claim @plan == old @plan
 
   if not @is_eligible(verse) { return false }
+  proof allows_next(self, verse)
   @links.push(verse)
   true
 }
@@ -237,8 +241,32 @@ pub fn Chain.objections(self, verse: Tags) -> List<Objection> {
 
   if @is_finished() { return [:finished] }
 
-  next = @links.size
-  position = @plan.positions[next]
+  proof {
+    demands_are_enough(self, verse)
+    allows_next(self, verse)
+  }
+
+  found = @mismatches(verse) + @near_misses(verse) + @breaches(verse)
+  if not found.is_empty() { return found }
+
+  reach = endings.reach(@plan, @links + [verse])
+  if reach < @plan.positions.size { [:dead_end(reach)] } else { [] }
+}
+
+fn Chain.mismatches(self, verse: Tags) -> List<Objection> {
+  require not @is_finished()
+  claim result.is_empty() == suits(@plan.positions[@links.size], verse)
+  claim every objection in result { @is_fair(verse, objection) }
+  claim every demand: Demand {
+    result.count(objection => objection.is_about(demand))
+      == if demand is :length | :season | :reserved_topic and @breaks(verse, demand) {
+        1
+      } else {
+        0
+      }
+  }
+
+  position = @plan.positions[@links.size]
   var found = List<Objection>()
   if verse.length != position.length { found.push(:wrong_length(position.length)) }
   if not position.seasons.has(verse.season) { found.push(:wrong_season(position.seasons)) }
@@ -246,30 +274,70 @@ pub fn Chain.objections(self, verse: Tags) -> List<Objection> {
     found.push(:lacks_reserved_topic(topic))
   }
 
-  clashes = @clashes(verse)
-  for other, widest in clashes {
+  found
+}
+
+fn Chain.near_misses(self, verse: Tags) -> List<Objection> {
+  require not @is_finished()
+  claim result.is_empty()
+    == every other in 0..@plan.positions.size { not @breaks(verse, :distance_from(other)) }
+  claim every objection in result { @is_fair(verse, objection) }
+  claim every demand: Demand {
+    result.count(objection => objection.is_about(demand))
+      == if demand is :distance_from(_) and @breaks(verse, demand) { 1 } else { 0 }
+  }
+
+  next = @links.size
+  var found = List<Objection>()
+  for other, widest in @clashes(verse) {
     invariant found.is_empty()
-      == (suits(position, verse)
-        and every done in 0..other { not is_too_near(clashes[done], next, done) })
+      == every done in 0..other { not @breaks(verse, :distance_from(done)) }
+    invariant every objection in found { @is_fair(verse, objection) }
     invariant every demand: Demand {
-      is_judged = if demand is :distance_from(at) { at < other } else { true }
       found.count(objection => objection.is_about(demand))
-        == if is_judged and @breaks(verse, demand) { 1 } else { 0 }
+        == if demand is :distance_from(at) and at < other and @breaks(verse, demand) {
+          1
+        } else {
+          0
+        }
     }
 
+    prove is_too_near(widest, next, other) == @breaks(verse, :distance_from(other))
     if widest is some(clash) and is_too_near(widest, next, other) {
       found.push(if other < next { :too_soon(other, clash) } else { :blocks_place(other, clash) })
     }
   }
 
-  for rule in @plan.runs {
+  found
+}
+
+fn Chain.breaches(self, verse: Tags) -> List<Objection> {
+  require not @is_finished()
+  claim result.is_empty() == every rule in @plan.runs { rule.is_kept(@links + [verse]) }
+  claim every objection in result { @is_fair(verse, objection) }
+  claim every demand: Demand {
+    result.count(objection => objection.is_about(demand))
+      == if demand is :run_of(_, _) and @breaks(verse, demand) { 1 } else { 0 }
+  }
+
+  var found = List<Objection>()
+  for index, rule in @plan.runs {
+    invariant found.is_empty()
+      == every done in 0..index { @plan.runs[done].is_kept(@links + [verse]) }
+    invariant every objection in found { @is_fair(verse, objection) }
+    invariant every demand: Demand {
+      is_broken = any done in 0..index {
+        demand == :run_of(@plan.runs[done].season, @plan.runs[done].topic)
+          and not @plan.runs[done].is_kept(@links + [verse])
+      }
+
+      found.count(objection => objection.is_about(demand)) == if is_broken { 1 } else { 0 }
+    }
+
     if rule.breach(@links, verse) is some(breach) { found.push(:breaks_run(breach)) }
   }
 
-  if not found.is_empty() { return found }
-
-  reach = endings.reach(@plan, @links + [verse])
-  if reach < @plan.positions.size { [:dead_end(reach)] } else { [] }
+  found
 }
 
 // Whether, once this verse was linked, `at` would be the first position at which every way of going

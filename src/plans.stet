@@ -1,6 +1,7 @@
 // The leader's plan for a sequence. Here and in chains.stet, positions are counted from 0.
 import json { Json }
 import sql { Row }
+import ./chains { Tags }
 import ./runs { RunRule, RunRules }
 import ./seasons { Almanac }
 import ./topics { Distances, Spacing, Topic, are_spaced }
@@ -120,6 +121,12 @@ pub fn Plan.new(positions: Positions, rules: Rules, runs: RunRules = []) -> Plan
 
   claim if fails Flaw.repeated_run(earlier, later) {
     earlier < later < runs.size and runs[earlier].has_same_subject(runs[later])
+  }
+
+  claim if fails Flaw.unfillable(at) {
+    at < positions.size and every poem: List<Tags> {
+      if seasons.are_allowed(positions, runs, poem) { poem.size <= at }
+    }
   }
 
   for later, position in positions {

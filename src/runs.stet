@@ -169,12 +169,14 @@ pub spec fn RunRule.is_due(self, links: [Tags], at: Int) -> Bool {
   }
 }
 
+pub spec fn is_due(runs: [RunRule], links: [Tags], at: Int, topic: Topic) -> Bool {
+  any rule in runs { rule.topic == topic and rule.is_due(links, at) }
+}
+
 // Returns the topics that the verse at `at` has to have, for their runs to be long enough.
 pub fn due_at(runs: [RunRule], links: [Tags], at: Size) -> List<Topic> {
   proved require at >= links.size and every rule in runs { rule.is_kept(links) }
-  claim every topic: Topic {
-    result.has(topic) == any rule in runs { rule.topic == topic and rule.is_due(links, at) }
-  }
+  claim every topic: Topic { result.has(topic) == is_due(runs, links, at, topic) }
 
   runs.filter_map(rule => {
     run = try rule.last_run(links)

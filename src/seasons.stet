@@ -29,11 +29,13 @@ pub type Almanac {
   claim @is_worked_out()
 
 // Whether these verses' seasons break no rule.
-pub spec fn Almanac.allows(self, poem: [Tags]) -> Bool {
-  poem.size <= @positions.size
-    and (every at, verse in poem { @positions[at].seasons.has(verse.season) })
-    and keeps_runs(@runs, poem)
+pub spec fn are_allowed(positions: [Position], rules: [RunRule], poem: [Tags]) -> Bool {
+  poem.size <= positions.size
+    and (every at, verse in poem { positions[at].seasons.has(verse.season) })
+    and keeps_runs(rules, poem)
 }
+
+pub spec fn Almanac.allows(self, poem: [Tags]) -> Bool { are_allowed(@positions, @runs, poem) }
 
 pub spec fn keeps_runs(rules: [RunRule], poem: [Tags]) -> Bool {
   every rule in rules {

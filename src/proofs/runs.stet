@@ -29,3 +29,37 @@ pub proof fn phase_is_enough(rule: RunRule, poem: [Tags], phase: Phase, verse: T
     rule.is_in_phase(poem + [verse], rule.next_phase(phase, rule.is_in(verse)))
   }
 }
+
+// A run that has to go on is the last one, and is still open.
+pub proof fn due_run_is_open(rule: RunRule, links: [Tags], at: Int) {
+  require rule.is_kept(links), rule.is_due(links, at)
+  claim rule.is_at(links, links.size - 1)
+  claim every sooner in links.size..at { rule.is_due(links, sooner) }
+}
+
+pub proof fn due_run_goes_on(rule: RunRule, links: [Tags], poem: [Tags], at: Int) {
+  require rule.is_kept(poem), links.is_prefix_of(poem), at < poem.size, rule.is_due(links, at)
+  claim rule.is_at(poem, at)
+}
+
+// It's enough to carry on a run for just as long as it's due.
+pub proof fn is_kept_by_due_verses(rule: RunRule, links: [Tags], poem: [Tags]) {
+  require rule.is_kept(links), links.is_prefix_of(poem)
+  require every at in links.size..poem.size { rule.is_at(poem, at) == rule.is_due(links, at) }
+  claim rule.is_kept(poem)
+}
+
+// A topic may be given one more run, of a length that's allowed, where it touches no other.
+pub proof fn is_kept_with_run(rule: RunRule, base: [Tags], poem: [Tags], first: Int, end: Int) {
+  require rule.is_kept(base),
+    rule.gap is none,
+    poem.size == base.size,
+    0 <= first < end <= poem.size
+  require end - first <= rule.max, end - first >= rule.min or end == poem.size
+  require not rule.is_at(base, first - 1), not rule.is_at(base, end)
+  require every at in 0..poem.size {
+    rule.is_at(poem, at) == (rule.is_at(base, at) or first <= at < end)
+  }
+
+  claim rule.is_kept(poem)
+}
