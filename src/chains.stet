@@ -5,7 +5,7 @@ part proofs/chains
 import sql { Row }
 import ./endings
 import ./plans { Length, Plan, Position, Season, Seasons }
-import ./runs { Breach, running_from, runs_on }
+import ./runs { Breach, RunRule, running_from, runs_on }
 import ./topics { Clash, Distances, Spacing, Topic, are_apart, are_spaced, is_barred, is_ruled }
 
 pub type Topics = List<Topic> where it.size <= 20
@@ -124,6 +124,39 @@ pub proof fn reads_back(chain: Chain, kept: Size) {
   claim relink(chain.plan, chain.links[..kept]).links == chain.links[..kept]
 }
 
+// Whether there's a chain that carries this one on, and in which the verse is eligible at `at`.
+pub spec fn can_lead_up_to(now: Chain, verse: Tags, at: Int) -> Bool {
+  any then: Chain {
+    then.plan == now.plan
+      and now.links.is_prefix_of(then.links)
+      and then.links.size == at
+      and then.allows(verse, at)
+  }
+}
+
+// In the circle's own words: a whole run is never too long, and only the last verse linked can end
+// one that's too short.
+pub proof fn runs_are_in_bounds(chain: Chain, rule: RunRule, first: Size, end: Size) {
+  spec marks = chain.links.map(
+    link => rule.season == link.season or link.topics.any(topic => rule.topic == topic)
+  )
+
+  require chain.plan.runs.has(rule), first < end <= chain.links.size
+  require marks[first..end].all(mark => mark), marks.get(first - 1) != true, marks.get(end) != true
+
+  claim end - first <= rule.max
+  claim end - first >= rule.min or end == chain.links.size
+  claim if rule.gap is some(gap) {
+    every at in end..end + gap { marks.get(at) != true }
+  }
+
+  prove every at in 0..marks.size { marks[at] == rule.is_at(chain.links, at) }
+  prove rule.is_kept(chain.links)
+  prove if end - first > 1 { rule.allows_pair(chain.links, first, end - 1) }
+  prove if end < marks.size { rule.allows_pair(chain.links, first, end) }
+  prove every at in end..marks.size { rule.allows_pair(chain.links, end - 1, at) }
+}
+
 pub fn Chain.is_eligible(self, verse: Tags) -> Bool {
   claim result == @allows(verse, @links.size)
 
@@ -159,7 +192,7 @@ spec fn Chain.are_clashes_of(self, verse: Tags, clashes: [Clash?]) -> Bool {
 }
 
 // Whether a verse at `at` would be too near another position, given its widest clash with that one.
-pub fn is_too_near(widest: Clash?, at: Size, other: Size) -> Bool {
+fn is_too_near(widest: Clash?, at: Size, other: Size) -> Bool {
   other != at and widest is some(clash) and between(at, other) < clash.gap
 }
 

@@ -17,6 +17,7 @@ pub spec fn is_sure(plan: Plan, links: [Tags], at: Int, topic: Topic) -> Bool {
 pub fn sure_topics(plan: Plan, links: [Tags], at: Size) -> List<Topic> {
   proved require is_sound(plan, links) and at < plan.positions.size
   claim every topic: Topic { result.has(topic) == is_sure(plan, links, at, topic) }
+  claim if at >= links.size { result.size <= 17 }
 
   if links.get(at) is some(link) { return link.topics }
   var sure = runs.due_at(plan.runs, links, at)

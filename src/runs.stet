@@ -177,6 +177,7 @@ pub spec fn is_due(runs: [RunRule], links: [Tags], at: Int, topic: Topic) -> Boo
 pub fn due_at(runs: [RunRule], links: [Tags], at: Size) -> List<Topic> {
   proved require at >= links.size and every rule in runs { rule.is_kept(links) }
   claim every topic: Topic { result.has(topic) == is_due(runs, links, at, topic) }
+  claim result.size <= topics_of(runs).size
 
   runs.filter_map(rule => {
     run = try rule.last_run(links)

@@ -140,6 +140,9 @@ pub fn Distances.widest_clash(self, others: [Topic]) -> Clash? {
   others.filter_map(other => @widest.get(other)).max_by(clash => clash.gap)
 }
 
+// Returns how many verses have to come between this one and one that has `others`.
+pub fn Distances.gap_from(self, others: [Topic]) -> Int { @widest_clash(others)?.gap else 0 }
+
 // Whether `found` is the clash that needs the widest gap between two verses, or none if none does.
 pub spec fn is_widest(
   rules: [Spacing],

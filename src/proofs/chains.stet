@@ -65,3 +65,28 @@ proof fn demands_are_enough(chain: Chain, verse: Tags) {
 
   prove longer[next] == verse
 }
+
+pub proof fn allowed_by(chain: Chain, poem: [Tags], at: Int) {
+  require is_sound(chain.plan, poem), poem.size == chain.plan.positions.size
+  require chain.links.is_prefix_of(poem), chain.links.size <= at < poem.size
+  claim chain.allows(poem[at], at)
+}
+
+pub proof fn leads_up_to(now: Chain, verse: Tags, at: Size) {
+  require now.allows(verse, at)
+  claim can_lead_up_to(now, verse, at)
+
+  prove every poem: List<Tags> {
+    if poem.size == now.plan.positions.size
+        and now.links.is_prefix_of(poem)
+        and poem[at] == verse
+        and is_sound(now.plan, poem) {
+      can_lead_up_to(now, verse, at)
+    }
+  } by {
+    endings.prefix_is_sound(now.plan, poem, poem[..at])
+    endings.reached_by(now.plan, poem[..at], poem)
+    then = Chain { plan: now.plan, links: poem[..at] }
+    allowed_by(then, poem, at)
+  }
+}

@@ -302,3 +302,16 @@ pub proof fn seasons_are_allowed(plan: Plan, poem: [Tags]) {
   require is_sound(plan, poem)
   claim plan.almanac.allows(poem)
 }
+
+pub proof fn is_never_stuck(plan: Plan, links: [Tags]) {
+  require can_reach(plan, links, plan.positions.size)
+  claim every at in links.size..plan.positions.size { not is_stuck(plan, links, at) }
+
+  prove every poem: List<Tags> {
+    every at in links.size..poem.size {
+      if links.is_prefix_of(poem) and is_sound(plan, poem) { not is_stuck(plan, links, at) }
+    }
+  } by {
+    sound_poem_is_not_stuck(plan, links, poem, at)
+  }
+}

@@ -63,3 +63,26 @@ pub proof fn is_kept_with_run(rule: RunRule, base: [Tags], poem: [Tags], first: 
 
   claim rule.is_kept(poem)
 }
+
+// Returns where the run that's at `at` begins.
+pub spec fn RunRule.first_of_run(self, poem: [Tags], at: Int) -> Int {
+  opaque
+
+  require @is_at(poem, at)
+  decreases at
+  claim 0 <= result <= at and not @is_at(poem, result - 1)
+  claim every each in result..=at { @is_at(poem, each) }
+
+  if @is_at(poem, at - 1) { @first_of_run(poem, at - 1) } else { at }
+}
+
+pub spec fn RunRule.end_of_run(self, poem: [Tags], at: Int) -> Int {
+  opaque
+
+  require @is_at(poem, at)
+  decreases poem.size - at
+  claim at < result <= poem.size and not @is_at(poem, result)
+  claim every each in at..result { @is_at(poem, each) }
+
+  if @is_at(poem, at + 1) { @end_of_run(poem, at + 1) } else { at + 1 }
+}
