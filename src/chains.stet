@@ -6,7 +6,7 @@ import sql { Row }
 import ./endings
 import ./plans { Length, Plan, Position, Season, Seasons }
 import ./runs { Breach, RunRule, running_from, runs_on }
-import ./topics { Clash, Distances, Spacing, Topic, are_apart, are_spaced, is_barred, is_ruled }
+import ./topics { Clash, Distances, Topic, are_apart, are_spaced }
 
 pub type Topics = List<Topic> where it.size <= 20
 pub data Tags is Row { length: Length, season: Season, topics: Topics }
@@ -151,10 +151,8 @@ pub proof fn runs_are_in_bounds(chain: Chain, rule: RunRule, first: Size, end: S
   }
 
   prove every at in 0..marks.size { marks[at] == rule.is_at(chain.links, at) }
-  prove rule.is_kept(chain.links)
   prove if end - first > 1 { rule.allows_pair(chain.links, first, end - 1) }
   prove if end < marks.size { rule.allows_pair(chain.links, first, end) }
-  prove every at in end..marks.size { rule.allows_pair(chain.links, end - 1, at) }
 }
 
 pub fn Chain.is_eligible(self, verse: Tags) -> Bool {

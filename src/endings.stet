@@ -31,14 +31,12 @@ pub fn reach(plan: Plan, links: [Tags]) -> Size {
   claim result <= plan.positions.size and can_reach(plan, links, result)
   claim every size in result + 1..=plan.positions.size { not can_reach(plan, links, size) }
 
-  proof seasons_are_allowed(plan, links)
   (by_seasons, by_topics) = (plan.almanac.reach(links), reach_of_topics(plan, links))
   most = min(by_seasons, by_topics)
   proof is_reached(plan, links, by_seasons, most)
   prove every poem: List<Tags> {
     if links.is_prefix_of(poem) and is_sound(plan, poem) { poem.size <= most }
   } by {
-    seasons_are_allowed(plan, poem)
     if by_topics < poem.size { sound_poem_is_not_stuck(plan, links, poem, by_topics) }
   }
 

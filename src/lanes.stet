@@ -161,10 +161,6 @@ fn has_room_around(chain: Chain, rule: RunRule, topic: Topic, spots: [Spot], at:
   claim result == is_in_a_run(chain, rule, topic, at)
 
   for first in max(at + 1 - rule.max, 0)..at + 1 {
-    invariant every done in 0..first {
-      every end in at + 1..=spots.size { not can_run(chain, rule, topic, done, end) }
-    }
-
     for end in at + 1..first + rule.max + 1 {
       invariant every done in at + 1..end { not can_run(chain, rule, topic, first, done) }
 

@@ -47,7 +47,6 @@ pub fn Outlook.new(take chain: Chain) -> Outlook {
 
   plan = chain.plan
   sure = List.filled_by(plan.positions.size, at => endings.sure_topics(plan, chain.links, at))
-  proof endings.seasons_are_allowed(plan, chain.links)
   ahead = plan.almanac.seasons_ahead(chain.links)
   run_topics = runs.topics_of(plan.runs)
   lanes = plan.runs.map(rule => rule.topic.map(topic => Lane(chain, rule, topic)))
@@ -85,11 +84,6 @@ pub fn Outlook.later_positions(self, verse: Tags) -> List<Size> {
   gaps = @gaps(verse)
   var found = List<Size>()
   for at in @chain.links.size + 1..@sure.size {
-    invariant every shown in found { shown > @chain.links.size and @chain.allows(verse, shown) }
-    invariant every done in @chain.links.size + 1..at {
-      if @chain.allows(verse, done) { found.has(done) }
-    }
-
     if @fits_at(verse, gaps, at) { found.push(at) }
   }
 
@@ -214,8 +208,6 @@ pub fn Outlook.screen(self) -> Screen {
   prove every verse: Tags {
     verse.topics.any(topic => barred.has(topic))
       == any other in 0..@sure.size { not is_far_from(@chain, verse, next, other) }
-  } by {
-    barred_is_too_near(@chain, verse)
   }
 
   Screen { outlook: self, barred }

@@ -69,7 +69,6 @@ pub fn Almanac.new(positions: Positions, rules: RunRules) -> Almanac {
   var reaches = List.filled(positions.size + 1, List.filled(moves.size, u8(positions.size)))
   reaches[positions.size][broken] = 0
   for at, position in reverse positions {
-    invariant reaches.size == positions.size + 1
     invariant every size in at..=positions.size { is_row(positions, moves, reaches, size) }
 
     var row = moves.map(from => furthest(from, position, reaches[at + 1], u8(at)))
@@ -158,11 +157,7 @@ pub fn Almanac.reach(self, links: [Tags]) -> Size {
     if links.is_prefix_of(poem) and @allows(poem) { poem.size <= result }
   }
 
-  proof {
-    is_in_table(self, links)
-    table_is_reached(self, links)
-  }
-
+  proof table_is_reached(self, links)
   prove every poem: List<Tags> {
     if links.is_prefix_of(poem) and @allows(poem) { poem.size <= @lookup(links) }
   } by {
@@ -226,7 +221,7 @@ fn states_after(moves: [Moves], is_met: [Bool], position: Position) -> List<Bool
 
   var after = List.filled(moves.size, false)
   for state, from in moves {
-    invariant after.size == moves.size
+    // The marks so far are those that the states before this one lead to.
     invariant every to, is_led_to in after {
       is_led_to == leads_to(moves, is_met, position, state, to)
     }
@@ -242,11 +237,7 @@ fn Almanac.state_of(self, links: [Tags]) -> State {
   claim result == walk(@moves, links)
 
   var state = start
-  for at, link in links {
-    invariant state == walk(@moves, links[..at])
-
-    state = @moves[state][Int(link.season)]
-  }
+  for link in links { state = @moves[state][Int(link.season)] }
 
   state
 }

@@ -14,11 +14,6 @@ pub proof fn allows_next(chain: Chain, verse: Tags) {
   claim if chain.allows(verse, chain.links.size) { is_sound(chain.plan, longer) }
 
   prove every poem: List<Tags> {
-    longer.is_prefix_of(poem)
-      == (chain.links.is_prefix_of(poem) and poem.get(chain.links.size) == verse)
-  }
-
-  prove every poem: List<Tags> {
     if longer.is_prefix_of(poem) and is_sound(chain.plan, poem) { is_sound(chain.plan, longer) }
   } by {
     endings.prefix_is_sound(chain.plan, poem, longer)
@@ -32,13 +27,6 @@ proof fn is_spaced_from_links(chain: Chain, verse: Tags) {
 
   claim follows(chain.plan, chain.links + [verse], verse, next)
     == every other in 0..next { not chain.breaks(verse, :distance_from(other)) }
-
-  prove every other in 0..next {
-    every topic: Topic {
-      chain.running_from(other).has(topic)
-        == runs_on(chain.plan.runs, chain.links + [verse], other, next, topic)
-    }
-  }
 }
 
 // The demands are all that it takes for one more verse to break no rule.
@@ -55,15 +43,6 @@ proof fn demands_are_enough(chain: Chain, verse: Tags) {
   is_spaced_from_links(chain, verse)
   prove leaves_open(plan, next + 1, verse, next)
     == every other in next..plan.positions.size { not chain.breaks(verse, :distance_from(other)) }
-  prove every at in 0..next { follows(plan, longer, longer[at], at) } by {
-    prove follows(plan, chain.links, chain.links[at], at)
-  }
-
-  prove every at in 0..next { leaves_open(plan, next + 1, longer[at], at) } by {
-    prove leaves_open(plan, next, chain.links[at], at)
-  }
-
-  prove longer[next] == verse
 }
 
 pub proof fn allowed_by(chain: Chain, poem: [Tags], at: Int) {

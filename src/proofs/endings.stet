@@ -8,12 +8,7 @@ pub proof fn prefix_is_sound(plan: Plan, poem: [Tags], links: [Tags]) {
     runs.is_kept_by_likeness(rule, poem, links)
   }
 
-  prove every at, verse in links { follows(plan, links, verse, at) } by {
-    prove follows(plan, poem, poem[at], at)
-  }
-
   prove every at, verse in links { leaves_open(plan, links.size, verse, at) } by {
-    prove leaves_open(plan, poem.size, poem[at], at)
     prove every place in links.size..poem.size {
       if plan.positions[place].reserved_for is some(topic) {
         are_spaced(plan.rules, verse.topics, [topic], place - at - 1)
@@ -29,27 +24,12 @@ pub proof fn has_sure_topics(plan: Plan, links: [Tags], poem: [Tags], at: Int) {
   claim every topic: Topic {
     if is_sure(plan, links, at, topic) { poem[at].topics.has(topic) }
   }
-
-  prove every rule in plan.runs {
-    if rule.is_due(links, at) { rule.is_at(poem, at) }
-  } by {
-    runs.due_run_goes_on(rule, links, poem, at)
-  }
 }
 
 proof fn due_topic_is_running(plan: Plan, links: [Tags], at: Int, topic: Topic) {
   require is_sound(plan, links), is_due(plan.runs, links, at, topic)
   claim links.size > 0 and links[links.size - 1].topics.has(topic) and has_rule(plan.runs, topic)
   claim every sooner in links.size..at { is_due(plan.runs, links, sooner, topic) }
-
-  prove every rule in plan.runs {
-    if rule.is_due(links, at) {
-      rule.is_at(links, links.size - 1)
-        and every sooner in links.size..at { rule.is_due(links, sooner) }
-    }
-  } by {
-    runs.due_run_is_open(rule, links, at)
-  }
 }
 
 // ## No poem gets past a topic that's stuck
@@ -58,19 +38,13 @@ proof fn sound_poem_is_not_stuck(plan: Plan, links: [Tags], poem: [Tags], at: In
   require is_sound(plan, poem), links.is_prefix_of(poem), links.size <= at < poem.size
   claim not is_stuck(plan, links, at)
 
-  prefix_is_sound(plan, poem, links)
   prefix_is_sound(plan, poem, poem[..at + 1])
-  prove leaves_open(plan, at + 1, poem[at], at)
-  prove follows(plan, poem, poem[links.size], links.size)
   has_sure_topics(plan, links, poem, at)
   has_sure_topics(plan, links, poem, links.size)
   prove every topic: Topic {
     if is_due(plan.runs, links, at, topic) {
       not is_hemmed(plan, links, topic) and not blocks(plan, topic, at)
     }
-  } by {
-    due_topic_is_running(plan, links, at, topic)
-    prove poem[at].topics.has(topic) and poem[links.size].topics.has(topic)
   }
 }
 
@@ -155,13 +129,6 @@ proof fn reserved_topic_is_spaced(
   claim every theirs in poem[earlier].topics {
     are_apart(plan.rules, theirs, topic, place - earlier - 1)
   }
-
-  if earlier < links.size {
-    prove leaves_open(plan, links.size, links[earlier], earlier)
-  } else {
-    prove plans.are_places_spaced(plan.positions, plan.rules, earlier, place)
-    prove every theirs in poem[earlier].topics { is_sure(plan, links, earlier, theirs) }
-  }
 }
 
 proof fn due_topic_is_spaced(
@@ -186,17 +153,11 @@ proof fn due_topic_is_spaced(
   prove runs_on(plan.runs, poem, last, at, mine)
   prove not is_hemmed(plan, links, mine)
   if earlier < last {
-    prove follows(plan, links, links[last], last)
     prove are_apart(plan.rules, mine, theirs, last - earlier - 1)
       or (mine == theirs and runs_on(plan.runs, links, earlier, last, mine))
   } else {
     if earlier > last and plan.positions[earlier].reserved_for == theirs {
       reserved_topic_is_spaced(plan, links, poem, earlier - 1, earlier, theirs)
-      prove poem[earlier - 1].topics.has(mine)
-      prove are_apart(plan.rules, mine, theirs, 0)
-    } else {
-      if earlier > last { due_topic_is_running(plan, links, earlier, theirs) }
-      prove mine == theirs or are_apart(plan.rules, mine, theirs, 0)
     }
   }
 }
@@ -206,9 +167,7 @@ proof fn plain_verse_follows(plan: Plan, links: [Tags], poem: [Tags], at: Int) {
   require every each in links.size..poem.size { not is_stuck(plan, links, each) }
   claim follows(plan, poem, poem[at], at)
 
-  if at < links.size {
-    prove follows(plan, links, links[at], at)
-  } else {
+  if at >= links.size {
     prove every earlier in 0..at {
       every mine in poem[at].topics {
         every theirs in poem[earlier].topics {
@@ -219,7 +178,6 @@ proof fn plain_verse_follows(plan: Plan, links: [Tags], poem: [Tags], at: Int) {
     } by {
       if plan.positions[at].reserved_for == mine {
         reserved_topic_is_spaced(plan, links, poem, earlier, at, mine)
-        prove are_apart(plan.rules, theirs, mine, at - earlier - 1)
       } else {
         due_topic_is_spaced(plan, links, poem, earlier, at, mine, theirs)
       }
@@ -234,14 +192,6 @@ proof fn plain_run_is_kept(plan: Plan, links: [Tags], poem: [Tags], rule: RunRul
     rule.topic == topic
   claim rule.is_kept(poem)
 
-  prove every other in plan.runs {
-    if other.topic == topic { other == rule }
-  }
-
-  prove every at in links.size..poem.size { rule.is_at(poem, at) == rule.is_due(links, at) } by {
-    prove poem[at].topics.has(topic) == is_sure(plan, links, at, topic)
-  }
-
   runs.is_kept_by_due_verses(rule, links, poem)
 }
 
@@ -250,7 +200,6 @@ pub proof fn plain_is_sound(plan: Plan, links: [Tags], poem: [Tags]) {
   require every at in links.size..poem.size { not is_stuck(plan, links, at) }
   claim is_sound(plan, poem)
 
-  prove every at, verse in poem { suits(plan.positions[at], verse) }
   prove every at, verse in poem { follows(plan, poem, verse, at) } by {
     plain_verse_follows(plan, links, poem, at)
   }
@@ -294,7 +243,6 @@ pub proof fn is_reached(plan: Plan, links: [Tags], seasons_reach: Int, size: Int
     poem = plain_poem(plan, links, model[..size])
     seasons.allows_likeness(plan.almanac, model, poem)
     plain_is_sound(plan, links, poem)
-    reached_by(plan, links, poem)
   }
 }
 
@@ -303,7 +251,7 @@ pub proof fn seasons_are_allowed(plan: Plan, poem: [Tags]) {
   claim plan.almanac.allows(poem)
 }
 
-pub proof fn is_never_stuck(plan: Plan, links: [Tags]) {
+pub proof fn no_topic_is_stuck(plan: Plan, links: [Tags]) {
   require can_reach(plan, links, plan.positions.size)
   claim every at in links.size..plan.positions.size { not is_stuck(plan, links, at) }
 

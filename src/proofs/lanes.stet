@@ -15,9 +15,7 @@ pub proof fn run_had_room(chain: Chain, rule: RunRule, topic: Topic, poem: [Tags
     if end - first > 1 { prove rule.allows_pair(poem, first, end - 1) }
   }
 
-  prove end - first >= rule.min or end == poem.size by {
-    if end < poem.size { prove rule.allows_pair(poem, first, end) }
-  }
+  prove end - first >= rule.min or end == poem.size
 
   prove every inside in first..end {
     end - first == 1 or every other in poem[inside].topics {
@@ -36,10 +34,7 @@ pub proof fn run_had_room(chain: Chain, rule: RunRule, topic: Topic, poem: [Tags
   prove every other in 0..poem.size { is_clear_of(chain, topic, first, end, other) } by {
     endings.has_sure_topics(plan, chain.links, poem, other)
     if other < first {
-      prove follows(plan, poem, poem[first], first)
-      prove other == first - 1 or not runs.runs_on(plan.runs, poem, other, first, topic) by {
-        prove not poem[first - 1].topics.has(topic)
-      }
+      prove other == first - 1 or not runs.runs_on(plan.runs, poem, other, first, topic)
 
       prove every theirs in poem[other].topics {
         are_apart(plan.rules, topic, theirs, first - other - 1)
@@ -52,15 +47,10 @@ pub proof fn run_had_room(chain: Chain, rule: RunRule, topic: Topic, poem: [Tags
       prove every theirs in poem[other].topics { are_apart(plan.rules, theirs, topic, other - end) }
     }
   }
-
-  prove is_run_for(chain, rule, topic, poem[at], at, first, end)
 }
 
 pub proof fn admits_exactly(lane: Lane, chain: Chain, rule: RunRule, verse: Tags, at: Size) {
   require lane.is_for(chain, rule), at < chain.plan.positions.size
   claim lane.admits(verse, at)
     == (not verse.topics.has(lane.topic) or has_run_for(chain, rule, lane.topic, verse, at))
-
-  unfold lane.is_for(chain, rule)
-  prove lane.in_run_of_one[at] == is_run_for(chain, rule, lane.topic, verse, at, at, at + 1)
 }

@@ -68,13 +68,6 @@ spec fn is_barred_next(chain: Chain, topic: Topic) -> Bool {
   }
 }
 
-proof fn barred_is_too_near(chain: Chain, verse: Tags) {
-  claim (any topic in verse.topics { is_barred_next(chain, topic) })
-    == any other in 0..chain.plan.positions.size {
-      not is_far_from(chain, verse, chain.links.size, other)
-    }
-}
-
 spec fn fits(chain: Chain, verse: Tags, at: Int) -> Bool {
   chain.links.size <= at < chain.plan.positions.size
     and has_room(chain, verse, at)
@@ -246,8 +239,6 @@ proof fn added_topic_is_spaced(
   } else {
     if has_rule(chain.plan.runs, mine) {
       prove lanes.is_clear_of(chain, mine, span.first, span.end, other)
-    } else {
-      prove is_far_from(chain, verse, at, other)
     }
   }
 }
@@ -295,14 +286,6 @@ proof fn grown_run_is_kept(
 
   if rule.topic is some(topic) and verse.topics.has(topic) {
     span = span_of(chain, verse, at, topic)
-    prove lanes.is_run_for(chain, rule, topic, verse, at, span.first, span.end)
-    prove if span.first > 0 {
-      lanes.is_clear_of(chain, topic, span.first, span.end, span.first - 1)
-    }
-
-    prove if span.end < poem.size {
-      lanes.is_clear_of(chain, topic, span.first, span.end, span.end)
-    }
 
     runs.is_kept_with_run(rule, base, poem, span.first, span.end)
   } else {
@@ -313,10 +296,6 @@ proof fn grown_run_is_kept(
 proof fn grown_poem_is_sound(chain: Chain, verse: Tags, at: Int, base: [Tags], poem: [Tags]) {
   require is_grown(chain, verse, at, base, poem)
   claim is_sound(chain.plan, poem)
-
-  prove every other, grown in poem { chains.suits(chain.plan.positions[other], grown) } by {
-    prove chains.suits(chain.plan.positions[other], base[other])
-  }
 
   prove every later in 0..poem.size {
     every earlier in 0..later {
@@ -341,10 +320,8 @@ proof fn base_allows(chain: Chain, verse: Tags, at: Int, base: [Tags]) {
   claim chain.allows(verse, at)
 
   poem = range_list(0, base.size).map(other => grown_verse(chain, verse, at, base, other))
-  prove is_grown(chain, verse, at, base, poem)
   grown_poem_is_sound(chain, verse, at, base, poem)
   prove chain.links.is_prefix_of(poem) and poem[at] == verse
-  chains.allowed_by(chain, poem, at)
 }
 
 proof fn fits_exactly(chain: Chain, verse: Tags, at: Int) {
@@ -365,7 +342,7 @@ proof fn fits_exactly(chain: Chain, verse: Tags, at: Int) {
   }
 
   if fits(chain, verse, at) {
-    endings.is_never_stuck(plan, links)
+    endings.no_topic_is_stuck(plan, links)
     prove every model: List<Tags> {
       if model.size == plan.positions.size
           and links.is_prefix_of(model)
@@ -375,7 +352,6 @@ proof fn fits_exactly(chain: Chain, verse: Tags, at: Int) {
       }
     } by {
       base = endings.plain_poem(plan, links, model)
-      seasons.allows_likeness(plan.almanac, model, base)
       endings.plain_is_sound(plan, links, base)
       base_allows(chain, verse, at, base)
     }
@@ -398,7 +374,7 @@ proof fn plain_verse_is_allowed(chain: Chain, verse: Tags) {
   claim chain.allows(verse, chain.links.size)
 
   (plan, links, next) = (chain.plan, chain.links, chain.links.size)
-  endings.is_never_stuck(plan, links)
+  endings.no_topic_is_stuck(plan, links)
   prove every model: List<Tags> {
     if model.size == plan.positions.size
         and links.is_prefix_of(model)
@@ -408,10 +384,7 @@ proof fn plain_verse_is_allowed(chain: Chain, verse: Tags) {
     }
   } by {
     poem = endings.plain_poem(plan, links, model).with_item_at(next, verse)
-    seasons.allows_likeness(plan.almanac, model, poem)
-    prove endings.is_plain(plan, links, poem)
     endings.plain_is_sound(plan, links, poem)
-    chains.allowed_by(chain, poem, next)
   }
 }
 
@@ -423,16 +396,6 @@ proof fn has_a_season(chain: Chain) {
   }
 
   claim has_one
-
-  prove every poem: List<Tags> {
-    if poem.size == chain.plan.positions.size
-        and chain.links.is_prefix_of(poem)
-        and is_sound(chain.plan, poem) {
-      has_one
-    }
-  } by {
-    finished_verse_fits(chain, poem, chain.links.size)
-  }
 }
 
 proof fn any_season_will_do(chain: Chain, verse: Tags, at: Size) {

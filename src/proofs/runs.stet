@@ -30,18 +30,6 @@ pub proof fn phase_is_enough(rule: RunRule, poem: [Tags], phase: Phase, verse: T
   }
 }
 
-// A run that has to go on is the last one, and is still open.
-pub proof fn due_run_is_open(rule: RunRule, links: [Tags], at: Int) {
-  require rule.is_kept(links), rule.is_due(links, at)
-  claim rule.is_at(links, links.size - 1)
-  claim every sooner in links.size..at { rule.is_due(links, sooner) }
-}
-
-pub proof fn due_run_goes_on(rule: RunRule, links: [Tags], poem: [Tags], at: Int) {
-  require rule.is_kept(poem), links.is_prefix_of(poem), at < poem.size, rule.is_due(links, at)
-  claim rule.is_at(poem, at)
-}
-
 // It's enough to carry on a run for just as long as it's due.
 pub proof fn is_kept_by_due_verses(rule: RunRule, links: [Tags], poem: [Tags]) {
   require rule.is_kept(links), links.is_prefix_of(poem)

@@ -76,15 +76,8 @@ proof fn walk_follows_phases(
   if poem.last() is some(last) {
     before = poem[..poem.size - 1]
     walk_follows_phases(rules, states, moves, before)
-    prove poem == before + [last]
     state = walk(moves, before)
-    if state == broken {
-      prove every rule in rules {
-        if rule.is_kept(poem) { rule.is_kept(before) }
-      } by {
-        runs.is_kept_by_likeness(rule, poem, before)
-      }
-    } else {
+    if state != broken {
       prove is_move(rules, states, states[state], last.season, walk(moves, poem))
       prove every at, rule in rules {
         rule.is_kept(poem) == (rule.fault(states[state][at], rule.season == last.season) is none)
@@ -135,39 +128,6 @@ spec fn Almanac.lookup(self, poem: [Tags]) -> Int {
   Int(@reaches.get(poem.size)?.get(walk(@moves, poem)) else 0)
 }
 
-proof fn walk_stays_inside(moves: [Moves], poem: [Tags]) {
-  require is_closed(moves)
-  decreases poem.size
-  claim 0 <= walk(moves, poem) < moves.size
-
-  if poem.size > 0 { walk_stays_inside(moves, poem[..poem.size - 1]) }
-}
-
-// What one more verse does to the state, and to whether the poem is allowed.
-proof fn one_more(almanac: Almanac, poem: [Tags], verse: Tags) {
-  require almanac.allows(poem), poem.size < almanac.positions.size
-  claim 0 < walk(almanac.moves, poem) < almanac.moves.size
-  claim walk(almanac.moves, poem + [verse])
-    == almanac.moves[walk(almanac.moves, poem)][Int(verse.season)]
-  claim almanac.allows(poem + [verse])
-    == (almanac.positions[poem.size].seasons.has(verse.season)
-      and walk(almanac.moves, poem + [verse]) != broken)
-
-  unfold almanac.is_worked_out()
-  walk_stays_inside(almanac.moves, poem)
-  prove (poem + [verse])[..poem.size] == poem
-}
-
-proof fn is_in_table(almanac: Almanac, poem: [Tags]) {
-  require almanac.allows(poem)
-  claim 0 < walk(almanac.moves, poem) < almanac.moves.size
-  claim is_row(almanac.positions, almanac.moves, almanac.reaches, poem.size)
-  claim poem.size <= almanac.lookup(poem) <= almanac.positions.size
-
-  unfold almanac.is_worked_out()
-  walk_stays_inside(almanac.moves, poem)
-}
-
 pub proof fn allows_likeness(almanac: Almanac, poem: [Tags], like: [Tags]) {
   require almanac.allows(poem), like.size <= poem.size
   require every at, verse in like { verse.season == poem[at].season }
@@ -175,8 +135,6 @@ pub proof fn allows_likeness(almanac: Almanac, poem: [Tags], like: [Tags]) {
 
   prove every rule in almanac.runs {
     if rule.season is not none { rule.is_kept(like) }
-  } by {
-    runs.is_kept_by_likeness(rule, poem, like)
   }
 }
 
@@ -186,16 +144,9 @@ proof fn table_misses_nothing(almanac: Almanac, links: [Tags], poem: [Tags]) {
   decreases poem.size - links.size
   claim poem.size <= almanac.lookup(links)
 
-  allows_likeness(almanac, poem, links)
-  is_in_table(almanac, links)
   if links.size < poem.size {
     verse = poem[links.size]
-    allows_likeness(almanac, poem, links + [verse])
     table_misses_nothing(almanac, links + [verse], poem)
-    one_more(almanac, links, verse)
-    is_in_table(almanac, links + [verse])
-  } else {
-    prove links == poem
   }
 }
 
@@ -207,7 +158,6 @@ proof fn table_is_reached(almanac: Almanac, links: [Tags]) {
   decreases almanac.positions.size - links.size
   claim almanac.can_reach(links, almanac.lookup(links))
 
-  is_in_table(almanac, links)
   if almanac.lookup(links) > links.size {
     from = almanac.moves[walk(almanac.moves, links)]
     best = almanac.positions[links.size].seasons.first_where(season => {
@@ -215,28 +165,12 @@ proof fn table_is_reached(almanac: Almanac, links: [Tags]) {
         and reach == almanac.lookup(links)
     })
 
-    prove best is not none
     if best is some(season) {
       longer = links + [verse_in(season)]
-      one_more(almanac, links, verse_in(season))
-      prove is_row(almanac.positions, almanac.moves, almanac.reaches, links.size + 1) by {
-        unfold almanac.is_worked_out()
-      }
 
-      prove almanac.allows(longer) and almanac.lookup(longer) == almanac.lookup(links)
       table_is_reached(almanac, longer)
-      prove every poem: List<Tags> {
-        if longer.is_prefix_of(poem) { links.is_prefix_of(poem) }
-      }
     }
-  } else {
-    reached_by(almanac, links, links)
   }
-}
-
-proof fn reached_by(almanac: Almanac, links: [Tags], poem: [Tags]) {
-  require almanac.allows(poem), links.is_prefix_of(poem)
-  claim almanac.can_reach(links, poem.size)
 }
 
 // ## Looking ahead
@@ -252,8 +186,6 @@ spec fn Almanac.meets(self, links: [Tags], size: Int, state: Int) -> Bool {
 proof fn met_by(almanac: Almanac, links: [Tags], poem: [Tags]) {
   require almanac.allows(poem), links.is_prefix_of(poem)
   claim almanac.meets(links, poem.size, walk(almanac.moves, poem))
-
-  unfold almanac.meets(links, poem.size, walk(almanac.moves, poem))
 }
 
 spec fn Almanac.are_met(self, links: [Tags], size: Int, is_met: [Bool]) -> Bool {
@@ -264,12 +196,6 @@ spec fn Almanac.are_met(self, links: [Tags], size: Int, is_met: [Bool]) -> Bool 
 proof fn meets_at_first(almanac: Almanac, links: [Tags], state: Int) {
   require almanac.allows(links)
   claim almanac.meets(links, links.size, state) == (state == walk(almanac.moves, links))
-
-  met_by(almanac, links, links)
-  unfold almanac.meets(links, links.size, state)
-  prove every poem: List<Tags> {
-    if poem.size == links.size and links.is_prefix_of(poem) { poem == links }
-  }
 }
 
 spec fn leads_to(moves: [Moves], is_met: [Bool], position: Position, done: Int, to: Int) -> Bool {
@@ -288,7 +214,6 @@ proof fn meets_next(almanac: Almanac, links: [Tags], at: Int, is_met: [Bool], to
   spec is_led_to = leads_to(almanac.moves, is_met, almanac.positions[at], almanac.moves.size, to)
   claim almanac.meets(links, at + 1, to) == is_led_to
 
-  prove is_closed(almanac.moves) by { unfold almanac.is_worked_out() }
   prove every poem: List<Tags> {
     if poem.size == at + 1
         and links.is_prefix_of(poem)
@@ -298,13 +223,6 @@ proof fn meets_next(almanac: Almanac, links: [Tags], at: Int, is_met: [Bool], to
     }
   } by {
     allows_likeness(almanac, poem, poem[..at])
-    met_by(almanac, links, poem[..at])
-    one_more(almanac, poem[..at], poem[at])
-    prove poem[..at] + [poem[at]] == poem
-  }
-
-  prove if almanac.meets(links, at + 1, to) { is_led_to } by {
-    unfold almanac.meets(links, at + 1, to)
   }
 
   prove every state in 1..almanac.moves.size {
@@ -333,7 +251,6 @@ proof fn goes_on(almanac: Almanac, links: [Tags], at: Int, state: Int, season: S
   claim almanac.meets(links, at + 1, to)
   claim if ends { almanac.could_have(links, at, season) }
 
-  unfold almanac.meets(links, at, state)
   prove every poem: List<Tags> {
     if poem.size == at
         and links.is_prefix_of(poem)
@@ -343,12 +260,7 @@ proof fn goes_on(almanac: Almanac, links: [Tags], at: Int, state: Int, season: S
     }
   } by {
     longer = poem + [verse_in(season)]
-    one_more(almanac, poem, verse_in(season))
-    met_by(almanac, links, longer)
     table_is_reached(almanac, longer)
-    prove every whole: List<Tags> {
-      if longer.is_prefix_of(whole) { links.is_prefix_of(whole) and whole[at].season == season }
-    }
   }
 }
 
@@ -363,11 +275,6 @@ proof fn could_have_next(almanac: Almanac, links: [Tags], at: Int, is_met: [Bool
 
   claim almanac.could_have(links, at, season) == is_open
 
-  prove is_closed(almanac.moves)
-      and is_row(almanac.positions, almanac.moves, almanac.reaches, at + 1) by {
-    unfold almanac.is_worked_out()
-  }
-
   prove every poem: List<Tags> {
     if poem.size == almanac.positions.size
         and links.is_prefix_of(poem)
@@ -377,13 +284,8 @@ proof fn could_have_next(almanac: Almanac, links: [Tags], at: Int, is_met: [Bool
     }
   } by {
     before = poem[..at]
-    allows_likeness(almanac, poem, before)
-    allows_likeness(almanac, poem, before + [poem[at]])
     met_by(almanac, links, before)
-    one_more(almanac, before, poem[at])
-    is_in_table(almanac, before + [poem[at]])
     table_misses_nothing(almanac, before + [poem[at]], poem)
-    prove is_met[walk(almanac.moves, before)]
   }
 
   prove every state, from in almanac.moves {
