@@ -118,7 +118,7 @@ pub fn relink(take plan: Plan, verses: [Tags]) -> Chain {
 }
 
 // Any chain can be read back, even once its last links are taken back. For the same reason, a
-// revised plan is never refused for verses that keep its rules.
+// revised plan is never refused for verses that keep its rules and can be finished.
 pub proof fn reads_back(chain: Chain, kept: Size) {
   require kept <= chain.links.size
   claim relink(chain.plan, chain.links[..kept]).links == chain.links[..kept]
@@ -134,8 +134,8 @@ pub spec fn can_lead_up_to(now: Chain, verse: Tags, at: Int) -> Bool {
   }
 }
 
-// In the circle's own words: a whole run is never too long, and only the last verse linked can end
-// one that's too short.
+// The harm that a run rule is there to prevent: no whole run among the links is too long, none that
+// has ended is too short, and no season is back before its gap.
 pub proof fn runs_are_in_bounds(chain: Chain, rule: RunRule, first: Size, end: Size) {
   spec marks = chain.links.map(
     link => rule.season == link.season or link.topics.any(topic => rule.topic == topic)

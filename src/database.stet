@@ -73,9 +73,9 @@ pub Migrations is db.Schema {
         """,
     ),
 
-    // The rules below refuse a commit that would leave a sequence which stored.chain can't read.
-    // Each ties all of its tables to one sequence, so that a write neither checks nor waits for
-    // any other.
+    // The rules below refuse a commit that would leave a sequence which stored.chain can't read,
+    // except that they don't search ahead for a dead end. Each ties all of its tables to one
+    // sequence, so that a write neither checks nor waits for any other.
     db_rules.always(
       "links_have_no_hole",
       "sequence",

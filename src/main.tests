@@ -891,6 +891,29 @@ test "a database from before the rules on its rows keeps its poem, and goes on w
   })
 }
 
+test "a database from before runs keeps its poem, whose plan can then be given them" {
+  rows: List<Sql> = [
+    """
+      with begun as (insert into sequence (title) values ('Autumn')),
+        planned as (insert into plan_position select 1, n, 'long', array['autumn'] from generate_series(1, 2) n)
+      insert into spacing values (1, 1, array['rain'], 1)
+      """,
+    "insert into verse values (default, 1, 1, '秋の雨', 'long', 'autumn', array['rain'])",
+    "insert into link values (1, 1, 1)",
+  ]
+
+  test_db.run(main, database.Migrations.steps[..17], inserts: rows, () => {
+    plan = leader().get("/sequences/1/plan")
+    id = submit(leader(), "/sequences/1", "long autumn rain")
+    expect plan.json_at("runs") == "[]"
+      and codes(choose(leader(), "/sequences/1", 2, id)) == ["too_soon"]
+
+    revised = plan.body.replace(`"runs":[]`, `"runs":[{"topic":"rain","min":2,"max":2}]`)
+    expect leader().put("/sequences/1/plan", revised).status() == 204
+    expect choose(leader(), "/sequences/1", 2, id).status() == 201
+  })
+}
+
 test "links that got past the database's rules are never built on" {
   sim.allow_panics(1)
   (position, tags) = each((1, "short autumn"), (2, "long autumn"))

@@ -186,6 +186,8 @@ pub fn Outlook.screen(self) -> Screen {
     result.admits(verse) == @chain.allows(verse, @chain.links.size)
   }
 
+  if @chain.is_finished() { return Screen { outlook: self, barred: Set() } }
+
   next = @chain.links.size
   var barred = Set<Topic>()
   for other, sure in @sure {
