@@ -92,11 +92,13 @@ A reason's `code` is `wrong_length`, `wrong_season`, `lacks_reserved_topic`, `to
 
 **Proved,** for every plan and every chain of verses, going by the tags that poets gave:
 
-- A verse is eligible exactly when it has the length, season and reserved topic of the next position, is far enough from every linked verse, and blocks no reserved place.
-- A plan within the size limits is refused exactly when it reserves a place for a topic that no rule lists, or two of its reserved places block each other.
-- In a chain, no topic or similar image returns too soon. Until it's finished, there's always a verse that could come next and has only topics that a poet may submit.
-- A verse gets one reason for each thing that's wrong with it, and no other. Each `code` is true, and so is each part of a `conflict`, which comes from the widest rule between the two positions. The wording of a `message` is only tested.
-- The later positions are exactly those that the plan and the linked verses don't yet rule out. None is missed that the verse could come to fit, and each stays open for as long as the verses before it have only what the plan asks for.
+- In a chain, each verse has the length, season and reserved topic of its position. No run is too long or has ended too short, and no season, topic or similar image returns too soon.
+- A chain can always be finished. Until it is, there's a verse that could come next and has only topics that a poet may submit.
+- A verse is eligible exactly when some verses could finish the sequence after it, with no rule broken. In a plan with no runs, that's when it suits the next position, is far enough from every linked verse, and blocks no reserved place.
+- A plan whose parts are well formed and within the limits is refused exactly when it reserves a place for a topic that no rule lists, two of its reserved places block each other, a run rule is a second one or is for an unlisted or reserved topic, or no verses could fill it.
+- A verse gets one reason for each thing that's wrong with it, and no other. Each `code` is true, and so is each part of a `run` and of a `conflict`, which comes from the widest rule between the two positions. The position that's found for a dead end is the first at which every way of going on breaks a rule. That it's the one in the `message`, like all of a message's wording, is only tested.
+- The later positions are exactly those at which some finished poem has the verse, after the links so far. None is missed that the verse could come to fit, and for each there are verses that the leader could link to lead up to it.
+- Every eligible verse has the length, one of the seasons and all of the topics that are wanted. With any of those seasons and just those topics, a verse of that length is eligible. The order of these lists, and of the later positions, is only tested.
 - A chain's verses can always be linked afresh under its plan, even once its last links are taken back.
 
 **Proved for every route,** about what it has read in the same transaction:
@@ -113,19 +115,21 @@ A reason's `code` is `wrong_length`, `wrong_season`, `lacks_reserved_topic`, `to
 - two verses at one position, one verse at two or in another sequence, or a hole in the links or in the plan
 - a linked verse that's gone, or lacks its position's length, season or reserved topic
 - a topic that returns too soon, a blocked place, or reserved places that block each other
-- a verse or a reserved place with a topic that no rule lists
+- a run that's too long or has ended too short, or a season that returns too soon
+- a verse, a reserved place or a run rule with a topic that no spacing rule lists, or a run rule that a plan may not have
 - a change to a verse's text or tags
 
-Whenever a chain is read, its stored verses are also linked afresh under its plan, and the request fails if one doesn't fit. Writes to one sequence take turns to commit. If an older database already breaks one of these rules, the server won't start until those rows are repaired.
+The database doesn't search ahead, so another program could save a dead end or a plan that can't be filled. But whenever a chain is read, its stored verses are linked afresh under its plan, and the request fails if one isn't eligible. Writes to one sequence take turns to commit. If an older database already breaks one of these rules, the server won't start until those rows are repaired. Once this build has run on a database, one from before runs won't start on it.
 
 **Only tested:**
 
 - that text comes back character for character, for generated texts and for every character of Unicode but NUL
 - that only the leader chooses, that only its poet withdraws a verse, and that a member's token isn't stored or given away to another member
-- the spelling of topics, pages, quotas and retries
+- the spelling of topics, the form of a run rule, pages, quotas and retries
 - that the database refuses each slip above, and accepts the nearest fair change (src/database.tests)
-- that the server's answers, reasons and lists are those of a plain model (src/model.tests), on generated plans of up to 8 positions, with revisions, three poets and several sequences
+- that the server's answers, reasons and lists are those of a plain model (src/model.tests), on generated plans of up to 8 positions, with runs, revisions, three poets and several sequences
 - that two or three requests which race end as the model does when it gets them one at a time
 - the largest plans, on the built server (test/largest.py), and that a sequence's routes stay quick with 2,000 topics and 15,000 held verses (test/full_circle.py, which needs psql)
+- that each request takes under 2 seconds on 200 open positions with every run rule that a plan may have (test/largest_runs.py, which needs it too)
 
-The rules are in src/topics.stet, src/plans.stet and src/chains.stet, and the claims about every route are in src/main.stet. src/database.stet has the database's rules, and src/access.stet says who may write what.
+The rules are in src/topics.stet, src/runs.stet, src/plans.stet and src/chains.stet. src/seasons.stet and src/endings.stet find how far a poem can go on, and src/lanes.stet and src/outlooks.stet find where a verse could stand. Their lemmas are in src/proofs/, and the claims about every route are in src/main.stet. src/database.stet has the database's rules, and src/access.stet says who may write what.
