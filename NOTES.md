@@ -1,7 +1,7 @@
 # Notes
 
 ## Open questions
-None.
+- Should a linked verse be correctable when its true tags break the plan, as when the opening verse turns out to have rain and the second has snow? The ticket lets the leader correct any verse, but rules 1 to 3 below must always hold, so that correction is refused. The leader can take links back or revise the plan, and then correct it.
 
 ## What must always hold
 1. No run is too long or, before the plan's end, too short. No season, topic or similar image returns before the required number of verses has come between. A topic that has a run rule doesn't return while its run goes on.
@@ -11,17 +11,22 @@ None.
 5. Only the leader chooses. A position gets one verse, and a verse gets one position.
 6. My text is kept character for character, and nobody else can take it away.
 7. My token is shown only to the leader, once, and is never stored.
+8. A correction changes that verse's tags and nothing else, and one that's refused changes nothing.
+9. Nobody but me and the leader can change my verse's tags, and once it's linked only the leader can.
 
 ## Other rules
 - A server has one circle, with one leader, who may also submit verses. The leader can't choose an ineligible verse, but can revise the plan.
 - The moon or blossoms may appear outside their places, if the spacing allows it and no place is blocked. Such a verse doesn't release the place that's reserved.
-- A poet vouches for a verse's tags. The service doesn't count syllables or look for season words, so the leader should read the tags before choosing.
+- A poet vouches for a verse's tags. The service doesn't count syllables or look for season words, so the leader should read the tags before choosing. A choice goes by the tags that the verse has when it's made, even if its poet has corrected them since the leader looked.
 - One poet may have two verses in a row. That's left to the leader's choice.
 - Held verses aren't private. The whole circle sees each one, with its poet's name.
-- Only its poet can set aside a held verse. So a topic that it has, even a misspelled one, can't leave the plan, and that's for good if its poet has left. The leader can give that topic a gap of 0.
+- Only its poet can set aside a held verse. To drop a topic that it has from the plan, the leader first corrects its tags.
 - A name or a title may be only spaces, or the same as another. A member can be renamed, but a sequence can't be retitled or removed.
 - The leader hands out tokens, and so could sign in as a member. To shut someone out, make them a new token and don't pass it on. Their verses stay, and a request that they began a few seconds earlier may still be saved.
-- A verse can't be edited or retagged. Its poet withdraws it and submits another. Once it's linked, it can't be withdrawn.
+- A verse's text can't be edited. Its poet withdraws it and submits another. Once it's linked, it can't be withdrawn.
+- A correction to a linked verse gets 409 `ineligible` if the linked verses would then break a rule, or couldn't be finished. The reasons are for the first one that wouldn't be allowed, which may come after the corrected verse. Verses are corrected one at a time, so each step has to keep the rules.
+- Of a correction's refusals, a malformed body's 400 comes first, and then 404, 403, `already_linked`, `unlisted_topic` and `ineligible`. So a poet gets `already_linked` even for the tags that their linked verse already has.
+- Of two corrections to one verse, the later stands. A poet may undo the leader's correction while the verse is held.
 - Text that's blank, or has a NUL or half of a surrogate pair, is refused. Any other is kept as it was sent.
 - Topics are compared and shown in lower case, trimmed, and in Unicode's NFKC, so "ＭＯＯＮ" is "moon" and "ｾﾐ" is "セミ". Kanji, hiragana and katakana stay different.
 - A verse may have no topics. Its own topics never clash with each other.
