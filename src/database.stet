@@ -272,6 +272,26 @@ pub Migrations is db.Schema {
         """,
     ),
     db_rules.drop("topics_are_spaced"),
+
+    // These replace verse_is_final, so that tags can be corrected. The rules above that read a
+    // linked verse's tags are checked again when those change.
+    db_rules.on_update(
+      "only_a_verses_tags_change",
+      "verse",
+      """
+        new.id = old.id and new.sequence_id = old.sequence_id and new.poet_id = old.poet_id
+          and new.text = old.text
+        """,
+    ),
+    db_rules.on_update(
+      "corrected_topics_are_listed",
+      "verse",
+      """
+        new.topics
+          <@ array(select unnest(spacing.topics) from spacing where spacing.sequence_id = new.sequence_id)
+        """,
+    ),
+    db_rules.drop("verse_is_final"),
   ]
 }
 

@@ -46,10 +46,11 @@ fn commit(statements: [Sql]) {
   db.transaction(tx => for statement in statements { tx.execute(db.unchecked(statement)) })
 }
 
-// Tries `change` on the rows above, and returns why the database refused it.
-fn refusal_of(change: Sql) -> Text? {
+// Tries `change` on the rows above, once any `earlier` changes have been committed, and returns why
+// the database refused it.
+fn refusal_of(change: Sql, earlier: [Sql] = []) -> Text? {
   test_db.connect(connection => with db.Pool = db.new_pool(), db.Db = connection {
-    commit(circle)
+    commit(circle + earlier)
     commit([change]) catch e { return "{e.detail()}" }
     none
   })
@@ -73,6 +74,8 @@ const fair_changes: List<Sql> = [
     """,
   "insert into run values (1, 1, null, 'pine', 5, 5), (1, 2, null, 'rain', 1, 1)",
   "with ruled as (insert into run values (1, 1, 'autumn', null, 1, 2, 1)) insert into link values (1, 3, 12), (1, 4, 13)",
+  "update verse set length = 'short', season = 'spring', topics = array['rain', 'moon'] where id = 12",
+  "update verse set season = 'autumn', topics = array['star'] where id = 11",
 ]
 
 test "a change that keeps the rules is saved" { expect refusal_of(each(fair_changes)) is none }
@@ -157,13 +160,42 @@ const slips: List<(Text, Sql)> = [
     "new_verse_topics_are_listed",
     "insert into verse values (19, 1, 1, 'a', 'long', 'autumn', array['mon'])",
   ),
-  ("verse_is_final", "update verse set season = 'winter' where id = 12"),
   ("link_sequence_id_verse_id_fkey", "delete from verse where id = 11"),
+
+  // Correcting.
+  ("only_a_verses_tags_change", "update verse set id = 19 where id = 12"),
+  ("only_a_verses_tags_change", "update verse set sequence_id = 2 where id = 12"),
+  ("only_a_verses_tags_change", "update verse set text = 'a verse ' where id = 12"),
+  (
+    "only_a_verses_tags_change",
+    "with joined as (insert into member values (2, 'sora')) update verse set poet_id = 2 where id = 12",
+  ),
+  ("corrected_topics_are_listed", "update verse set topics = array['mon'] where id = 12"),
+  ("link_suits_position", "update verse set length = 'short' where id = 11"),
+  ("link_suits_position", "update verse set season = 'spring' where id = 10"),
+  ("topics_are_spaced_or_run_on", "update verse set topics = array['snow'] where id = 11"),
 ]
 
 test "a change that breaks a rule is refused" {
   (rule, statement) = each(slips)
   expect (refusal_of(statement) else "").contains(rule)
+}
+
+// The first sequence goes on with autumn and pine at 3, and autumn at 4.
+const longer_chain: List<Sql> = [
+  "insert into link values (1, 3, 13), (1, 4, 12)",
+  "insert into run values (1, 1, 'autumn', null, 1, 2, 1), (1, 2, null, 'pine', 2, 2, null)",
+]
+
+const slips_in_longer_chain: List<(Text, Sql)> = [
+  ("runs_are_kept", "update verse set season = 'autumn' where id = 11"),
+  ("runs_are_kept", "update verse set topics = array['snow'] where id = 13"),
+  ("topics_are_spaced_or_run_on", "update verse set topics = array['star'] where id = 12"),
+]
+
+test "a correction can't break a run, or block a reserved place" {
+  (rule, statement) = each(slips_in_longer_chain)
+  expect (refusal_of(statement, longer_chain) else "").contains(rule)
 }
 
 // Links verses with these topics in the second sequence, in which rain and snow may run on.
@@ -198,10 +230,12 @@ test "but it's still spaced from its last run, and from similar topics" {
 
 // Different rules check these two changes, and neither transaction waits until its commit to check.
 test "a topic can't be dropped as a verse takes it up, even at read committed" {
-  changes: List<Sql> = [
+  takings: List<Sql> = [
     "insert into verse values (21, 2, 1, 'a', 'long', 'autumn', array['pine'])",
-    "delete from spacing where sequence_id = 2 and number = 4",
+    "update verse set topics = array['pine'] where id = 20",
   ]
+
+  changes: List<Sql> = [each(takings), "delete from spacing where sequence_id = 2 and number = 4"]
 
   test_db.connect(db.all_read_committed(), connection => {
     with db.Pool = db.new_pool(), db.Db = connection {

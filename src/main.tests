@@ -260,7 +260,7 @@ test "text that can't be kept exactly is refused, and not altered" {
   })
 }
 
-test "the database refuses to change a verse" {
+test "the database refuses to change a verse's text" {
   with_server(() => {
     id = submit(leader(), start_sequence(), "long autumn", "as written")
     with db.Pool = db.new_pool(), db.Db = test_db.of_scene() {
