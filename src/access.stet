@@ -1,14 +1,16 @@
 // Who is calling, and which rows they may reach. The whole circle reads everything but tokens, so
 // what matters here is who may write. A statement takes each table from one of these functions.
 
+import error
 import json { Json }
 import keys
 import sql { Row }
 import server/auth
-import server/http { SignedIn, Staff }
+import server/http { MaybeStaff, SignedIn, Staff }
 import server/row_ids { Id }
 import server/tables
 import ./chains { Tags }
+import ./stored { Verse }
 
 // ## Callers
 
@@ -18,6 +20,9 @@ pub type Role = member | leader
 // Any member of the circle, including the leader.
 pub type Poet = SignedIn<Text>
 pub type Leader = Staff<Text>
+
+// Any member too, for a route on which the leader may do more than the others.
+pub type PoetOrLeader = MaybeStaff<Text>
 
 // The first migration adds this member.
 pub const leader_id = 1
@@ -129,6 +134,20 @@ pub data VerseRow is Row { id: Int, sequence_id: Int, poet_id: Int, text: Text, 
 pub fn verses() -> sql.Rows<VerseRow> { Verses.whole().any_owner_read<VerseRow>("true") }
 
 pub fn own_verses(poet: Poet) -> sql.Writable<Verses> { Verses.writable(poet.owner()) }
+
+pub fn verses_to_correct(leader: Leader) -> sql.Writable<Verses, sql.Everyone> {
+  Verses.whole().for_staff(leader)
+}
+
+// The leader may correct any verse's tags, and its poet may while it's held.
+pub fn check_may_correct(member: PoetOrLeader, verse: Verse) {
+  if member.staff is not none { return }
+  if member.caller.id != "{verse.poet_id}" {
+    fail error.forbidden("Only its poet or the leader can correct a verse's tags.")
+  }
+
+  verse.check_held()
+}
 
 // ## Links
 

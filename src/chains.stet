@@ -2,6 +2,7 @@
 // tags, and never sees their text.
 part proofs/chains
 
+import json { Json }
 import sql { Row }
 import ./endings
 import ./plans { Length, Plan, Position, Season, Seasons }
@@ -9,7 +10,7 @@ import ./runs { Breach, RunRule, running_from, runs_on }
 import ./topics { Clash, Distances, Topic, are_apart, are_spaced }
 
 pub type Topics = List<Topic> where it.size <= 20
-pub data Tags is Row { length: Length, season: Season, topics: Topics }
+pub data Tags is Json, Row { length: Length, season: Season, topics: Topics }
 
 pub type Chain { pub readonly plan: Plan, pub readonly links: List<Tags> }
   claim is_sound(@plan, @links)

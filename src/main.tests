@@ -191,10 +191,13 @@ test "a plan that can't be followed is refused" {
 // ## Verses
 
 // `tags` is the length, the season, and then the topics.
-fn post_verse(poet: TestClient, sequence: Str, tags: Str, text: Str = "a verse") -> Reply {
+fn tags_object(tags: Str) -> json.Writer {
   words = tags.words().map(word => copy word)
-  body = json.object().put("text", text).put("length", words[0]).put("season", words[1])
-  poet.post("{sequence}/verses", body.put("topics", copy words[2..]).finish())
+  json.object().put("length", words[0]).put("season", words[1]).put("topics", copy words[2..])
+}
+
+fn post_verse(poet: TestClient, sequence: Str, tags: Str, text: Str = "a verse") -> Reply {
+  poet.post("{sequence}/verses", tags_object(tags).put("text", text).finish())
 }
 
 fn submit(poet: TestClient, sequence: Str, tags: Str, text: Str = "a verse") -> Int {
@@ -874,6 +877,152 @@ test "the open kasen is written to its end by verses that are just what's wanted
   })
 }
 
+// ## Correcting tags
+
+// Twelve positions, with the moon at 7. Autumn and love have run rules.
+fn moon_plan() -> Text {
+  positions = List.filled_by(12, at => {
+    place = json.object().put("length", if at % 2 == 0 { "long" } else { "short" })
+    if at + 1 != 7 { return place.finish() }
+    place.put("seasons", ["autumn"]).put("reserved_for", "moon").finish()
+  })
+
+  spacing = `{"topics":["moon"],"gap":5},{"topics":["rain","snow"],"gap":2},`
+    + `{"topics":["love"],"gap":3},{"topics":["bird"],"gap":2}`
+  with_runs(
+    "\{\"positions\":[{positions.join(",")}],\"spacing\":[{spacing}]}",
+    `{"season":"autumn","min":3,"max":5,"gap":5},{"topic":"love","min":2,"max":3}`,
+  )
+}
+
+fn correct(client: TestClient, id: Int, tags: Str) -> Reply {
+  client.put("/verses/{id}/tags", tags_object(tags).finish())
+}
+
+// Has `poet` write each of `verses` for the leader to link, and returns their ids.
+fn link_from(poet: TestClient, sequence: Str, verses: [Str]) -> List<Int> {
+  verses.map(tags => {
+    id = submit(poet, sequence, sized(sequence, tags))
+    position = leader().get(sequence).int_at("next_position")
+    expect choose(leader(), sequence, position, id).status() == 201
+    id
+  })
+}
+
+// Returns every verse, with any position that it has.
+fn verse_rows() -> List<List<Text?>> {
+  test_db.rows("select * from verse left join link on link.verse_id = verse.id order by verse.id")
+}
+
+test "a poet corrects a held verse, which keeps its place among the candidates" {
+  with_server(() => {
+    (sora, sequence) = (add_member("sora"), start_sequence(moon_plan()))
+    ids = ["short seasonless", "long seasonless"].map(tags => submit(sora, sequence, tags))
+    fit = "/verses/{ids[0]}/fit"
+    expect codes(sora.get(fit)) == ["wrong_length"]
+
+    expect correct(sora, ids[0], "long seasonless").status() == 204
+    expect candidate_ids(sequence, "") == ids and candidate_ids(sequence, "fits_next=true") == ids
+    expect sora.get("{sequence}/candidates").json_at("items.0.later_positions") == "[3,5,9,11]"
+
+    expect correct(sora, ids[0], "long autumn").status() == 204
+    expect codes(sora.get(fit)) == ["dead_end"]
+  })
+}
+
+test "nobody else corrects a poet's verse, and nor do they once it's linked" {
+  with_server(() => {
+    (sora, kyorai) = (add_member("sora"), add_member("kyorai"))
+    sequence = start_sequence(moon_plan())
+    linked = link_from(sora, sequence, [plain])[0]
+    held = submit(sora, sequence, "short seasonless")
+    before = verse_rows()
+    for id in [linked, held] {
+      expect correct(kyorai, id, "long winter").status() == 403
+      expect correct(kyorai, id, "long winter cat").status() == 403
+      expect correct(anonymous(), id, "long winter").status() == 401
+    }
+
+    for tags in ["long winter", "long seasonless", "long winter cat"] {
+      refusal = correct(sora, linked, tags)
+      expect refusal.status() == 409 and refusal.text_at("code") == "already_linked"
+    }
+
+    for client in [leader(), sora] { expect correct(client, 99, "long winter").status() == 404 }
+    expect verse_rows() == before
+  })
+}
+
+const bad_corrections: List<Text> = [
+  `{"length":"short","season":"winter"}`,
+  `{"length":"short","topics":[]}`,
+  `{"season":"winter","topics":[]}`,
+  `{"length":"short","season":"winter","topics":null}`,
+  `{"length":"short","season":"monsoon","topics":[]}`,
+  `{"length":"short","season":"winter","topics":[" "]}`,
+  `{"length":"short","season":"winter","topics":[],"text":"improved"}`,
+  `{"length":"short","season":"winter","topics":[],"poet_id":1}`,
+]
+
+test "corrected tags are read as a submission's are" {
+  with_server(() => {
+    (sora, sequence) = (add_member("sora"), start_sequence(moon_plan()))
+    id = submit(sora, sequence, "long seasonless")
+    (path, before) = ("/verses/{id}/tags", verse_rows())
+    unlisted = correct(sora, id, "short winter rain cat")
+    expect unlisted.status() == 400 and unlisted.text_at("code") == "unlisted_topic"
+    expect unlisted.text_at("field") == "topics[1]"
+    expect correct(sora, id, "short winter{" rain".repeat(21)}").status() == 400
+    for body in bad_corrections { expect sora.put(path, body).status() == 400 }
+    expect verse_rows() == before
+
+    expect correct(sora, id, "short winter{" rain".repeat(20)}").status() == 204
+    for _ in 0..2 {
+      expect sora.put(path, `{"length":"long","season":"winter","topics":[" ＲＡＩＮ"]}`).status()
+        == 204
+      expect sora.get("/verses/{id}").json_at("topics") == `["rain"]`
+    }
+  })
+}
+
+test "the leader corrects a held verse, so that its topic can leave the plan" {
+  with_server(() => {
+    (sora, sequence) = (add_member("sora"), start_sequence(moon_plan()))
+    id = submit(sora, sequence, "long seasonless bird")
+    without_bird = moon_plan().replace(`,{"topics":["bird"],"gap":2}`, "")
+    refusal = leader().put("{sequence}/plan", without_bird)
+    expect refusal.status() == 409 and refusal.text_at("code") == "topic_in_use"
+
+    expect correct(leader(), id, "long seasonless").status() == 204
+    expect leader().put("{sequence}/plan", without_bird).status() == 204
+    expect correct(leader(), id, "long seasonless bird").text_at("code") == "unlisted_topic"
+    expect sora.get("/verses/{id}").text_at("poet") == "sora"
+  })
+}
+
+test "a poet whose quota is full can still correct a verse" {
+  with_server(() => {
+    sequence = start_sequence()
+    add_many_verses(499)
+    expect correct(leader(), 1, "long winter").status() == 204
+    id = submit(leader(), sequence, "long autumn")
+    expect correct(leader(), id, "long winter").status() == 204
+    expect post_verse(leader(), sequence, "long autumn").text_at("code") == "too_many_verses"
+  })
+}
+
+test "a retried correction doesn't undo a later one" {
+  with_server(() => {
+    sora = add_member("sora")
+    retrying = sora.with_header("idempotency-key", "k")
+    id = submit(sora, start_sequence(), "long autumn")
+    expect correct(retrying, id, "long winter").status() == 204
+    expect correct(leader(), id, "long spring").status() == 204
+    expect correct(retrying, id, "long winter").status() == 204
+    expect sora.get("/verses/{id}").text_at("season") == "spring"
+  })
+}
+
 // ## Rows that the server didn't write
 
 test "a database from before the rules on its rows keeps its poem, and goes on with it" {
@@ -1418,6 +1567,7 @@ fn set_up_circle(name: Str) -> Customer {
   linked = submit(poet, sequence, "long autumn rain", "by {name}")
   held = submit(poet, sequence, "short autumn", "also by {name}")
   _ = choose(leader(), sequence, 1, linked)
+  _ = correct(poet, held, "short autumn snow")
   _ = leader().put("{sequence}/plan", plan.replace(`"gap":2`, `"gap":3`))
   _ = poet.delete("/verses/{submit(poet, sequence, "long winter", "a draft by {name}")}")
   _ = submit(other, sequence, "short autumn", "by {name}'s friend")
@@ -1430,13 +1580,18 @@ fn set_up_circle(name: Str) -> Customer {
       ([poet, other], "select * from run"),
       ([poet, other], "select * from sequence"),
       ([poet, other], "select id, name, token_hash::text from member"),
-      ([leader(), other], "select * from verse where id in ({linked}, {held})"),
+      ([poet, other], "select verse.* from verse join link on link.verse_id = verse.id"),
+      ([other], "select * from verse where id in ({linked}, {held})"),
+      (
+        [leader()],
+        "select id, sequence_id, poet_id, text from verse where id in ({linked}, {held})",
+      ),
     ],
   }
 }
 
 // This finds each route by itself, including any that's added later.
-test "no route lets a member do the leader's work, or anyone touch another's verse" {
+test "no route lets a member do the leader's work, or anyone touch another's verse, but for the leader its tags" {
   set_time_limit(5m)
   access_test.run(with_server, set_up_circle, [:shared("/*")], read_rows: test_db.rows)
 }

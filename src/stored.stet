@@ -5,7 +5,7 @@ import json { Json }
 import sql { Row }
 import server/db { Tx }
 import server/row
-import ./access { Leader, Sequence }
+import ./access { Leader, PoetOrLeader, Sequence }
 import ./chains { Chain, Tags, Topics }
 import ./plans { Length, Plan, Position, Season }
 import ./runs { RunRule }
@@ -130,6 +130,17 @@ pub fn verse_outside(edit tx: Tx, sequence_id: Int, plan: Plan) -> Int? {
     where sequence_id = {sequence_id} and topic not in (select unnest({listed}::text[]))
     order by id limit 1
     """)
+}
+
+data TagsRow is Row { id: Int, tags: Tags }
+
+pub fn replace_tags(edit tx: Tx, member: PoetOrLeader, verse: Verse, tags: Tags) {
+  before = TagsRow { id: verse.id, tags: verse.tags() }
+  after = TagsRow { id: verse.id, tags }
+  match member.staff {
+    some(leader) => tx.save(access.verses_to_correct(leader), before, after)
+    none => tx.save(access.own_verses(member.caller), before, after)
+  }
 }
 
 // Links each stored verse afresh, so rows that broke a rule would never be built on.

@@ -1,4 +1,5 @@
-// Poets submit verses, which are held until they're linked or withdrawn.
+// Poets submit verses, which are held until they're linked or withdrawn. Their tags can be
+// corrected.
 import error
 import json { Json }
 import sql { Row }
@@ -8,15 +9,16 @@ import server/http { Created }
 import server/row
 import server/row_ids { Id }
 import server/verbs { Verbs }
-import ./access { Poet, Verses }
-import ./chains { Topics }
-import ./plans { Length, Season }
+import ./access { Poet, PoetOrLeader, Verses }
+import ./chains { Tags, Topics }
+import ./plans { Length, Plan, Season }
 import ./stored { Verse }
 
 pub fn add_routes(edit router: http.Router<Text>) {
   router.change("POST /sequences/:id/verses", submit)
   router.query("GET /verses/:id", show_verse)
   router.change("DELETE /verses/:id", withdraw)
+  router.change("PUT /verses/:id/tags", correct_tags)
 }
 
 // For each poet in each sequence.
@@ -31,14 +33,17 @@ type VerseText = Text
 data NewVerse is Json { text: VerseText, length: Length, season: Season, topics: Topics }
 data Submitted is Json, Row { id: Id<Verses> }
 
-fn submit(poet: Poet, edit tx: Tx, id: Int, new: NewVerse) -> Created<Submitted> {
-  plan = stored.plan(edit tx, id)
-  if plan.find_unlisted(new.topics) is some(at) {
+fn check_listed(plan: Plan, topics: Topics) {
+  if plan.find_unlisted(topics) is some(at) {
     fail error.with_field(
       error.bad_request("That topic isn't in the plan's spacing rules.", code: "unlisted_topic"),
       "topics[{at}]",
     )
   }
+}
+
+fn submit(poet: Poet, edit tx: Tx, id: Int, new: NewVerse) -> Created<Submitted> {
+  check_listed(stored.plan(edit tx, id), new.topics)
 
   own = access.own_verses(poet)
   count = row.required(tx.one<Int>("select count(*) from {own} where sequence_id = {id}"))
@@ -63,4 +68,12 @@ fn withdraw(poet: Poet, edit tx: Tx, id: Int) {
   if tx.execute_and_count("delete from {access.own_verses(poet)} where id = {id}") == 0 {
     fail error.forbidden("Only its poet can withdraw a verse.")
   }
+}
+
+fn correct_tags(member: PoetOrLeader, edit tx: Tx, id: Int, tags: Tags) {
+  verse = stored.verse(edit tx, id)
+  access.check_may_correct(member, verse)
+  verse.check_held()
+  check_listed(stored.plan(edit tx, verse.sequence_id), tags.topics)
+  stored.replace_tags(edit tx, member, verse, tags)
 }
