@@ -441,6 +441,12 @@ test "topics that are special in a SQL array are spaced like any other" {
     _ = link_all(sequence, ["long autumn"])
     expect choose(leader(), sequence, 3, ids[1]).status() == 201
     expect leader().put("{sequence}/plan", leader().get("{sequence}/plan").body).status() == 204
+
+    expect correct(leader(), ids[0], "long autumn").status() == 204
+    tags = `{"length":"long","season":"autumn","topics":[NAME]}`.replace("NAME", json.quote(name))
+    expect leader().put("/verses/{ids[0]}/tags", tags).status() == 204
+    expect leader().get(sequence).json_at("verses.0.topics")
+      == leader().get(sequence).json_at("verses.2.topics")
   })
 }
 
@@ -1023,6 +1029,156 @@ test "a retried correction doesn't undo a later one" {
   })
 }
 
+test "the leader corrects a linked verse, and held ones are judged by its new tags" {
+  with_server(() => {
+    (sora, sequence) = (add_member("sora"), start_sequence(moon_plan()))
+    first = link_from(sora, sequence, [plain, plain])[0]
+    fit = "/verses/{submit(sora, sequence, "long seasonless snow")}/fit"
+    expect sora.get(fit).json_at("fits_next") == "true"
+
+    expect correct(leader(), first, "long winter rain").status() == 204
+    poem = sora.get(sequence)
+    expect poem.int_at("next_position") == 3
+    expect poem.json_at("verses.0")
+      == `{"id":1,"sequence_id":1,"position":1,"poet_id":2,"poet":"sora","text":"a verse",`
+        + `"length":"long","season":"winter","topics":["rain"]}`
+
+    snow = sora.get(fit)
+    expect codes(snow) == ["too_soon"] and snow.json_at("later_positions") == "[5,9,11]"
+    expect snow.json_at("reasons.0.conflict")
+      == `{"topic":"snow","other_topic":"rain","position":1,"required_gap":2,"gap":1}`
+
+    expect correct(leader(), first, "long seasonless").status() == 204
+    expect sora.get(fit).json_at("fits_next") == "true"
+  })
+}
+
+test "a correction may begin a run, and outlasts the verse's link" {
+  with_server(() => {
+    (sora, sequence) = (add_member("sora"), start_sequence(moon_plan()))
+    second = link_from(sora, sequence, [plain, plain])[1]
+    expect correct(leader(), second, "short seasonless love").status() == 204
+    expect sora.get(sequence).json_at("wanted.topics") == `["love"]`
+    expect only_breach(sora.get("/verses/{submit(sora, sequence, "long seasonless")}/fit"))
+      == `run_too_short {"topic":"love","from":2,"to":2}`
+
+    expect leader().delete("{sequence}/links/2").status() == 204
+    fit = sora.get("/verses/{second}/fit")
+    expect fit.json_at("verse.position") == "null" and fit.json_at("verse.topics") == `["love"]`
+    expect fit.json_at("fits_next") == "true"
+  })
+}
+
+test "a corrected verse keeps its text character for character, through a restart" {
+  with_server(() => {
+    (sora, sequence) = (add_member("sora"), start_sequence(moon_plan()))
+    text = " 冬の鳥\r\nか\u{3099}ん ｶﾞﾝ"
+    id = submit(sora, sequence, "long seasonless", text)
+    expect correct(sora, id, "long winter").status() == 204
+    expect choose(leader(), sequence, 1, id).status() == 201
+    expect correct(leader(), id, "long summer bird").status() == 204
+
+    kill()
+    start([])
+    verse = sora.get("/verses/{id}")
+    expect verse.int_at("position") == 1 and verse.text_at("poet") == "sora"
+    expect verse.text_at("season") == "summer" and verse.json_at("topics") == `["bird"]`
+    expect verse.text_at("text") == text
+  })
+}
+
+// Once `linked` are, giving the one at `position` these `tags` would leave the one at `refused`
+// with this `reason`.
+data Miscorrection { linked: List<Text>, position: Int, tags: Text, refused: Int, reason: Text }
+
+const up_to_moon: List<Text> = [plain, plain, plain, plain, "autumn", "autumn", "autumn moon"]
+
+const miscorrections: List<Miscorrection> = [
+  Miscorrection {
+    linked: [plain],
+    position: 1,
+    tags: "short seasonless",
+    refused: 1,
+    reason: "wrong_length",
+  },
+  Miscorrection {
+    linked: up_to_moon,
+    position: 7,
+    tags: "long autumn",
+    refused: 7,
+    reason: "lacks_reserved_topic",
+  },
+  Miscorrection {
+    linked: up_to_moon[..3],
+    position: 3,
+    tags: "long seasonless moon",
+    refused: 3,
+    reason: "blocks_reserved_position",
+  },
+  Miscorrection {
+    linked: [plain, "winter snow"],
+    position: 1,
+    tags: "long winter rain",
+    refused: 2,
+    reason: "too_soon",
+  },
+  Miscorrection {
+    linked: [plain, plain],
+    position: 1,
+    tags: "long seasonless love",
+    refused: 2,
+    reason: "run_too_short",
+  },
+  Miscorrection {
+    linked: [plain, "winter love", "winter love", "winter love"],
+    position: 1,
+    tags: "long winter love",
+    refused: 4,
+    reason: "run_too_long",
+  },
+
+  // The database's rules would let these two through.
+  Miscorrection {
+    linked: [plain],
+    position: 1,
+    tags: "long autumn",
+    refused: 1,
+    reason: "dead_end",
+  },
+  Miscorrection {
+    linked: [plain, plain, "autumn"],
+    position: 2,
+    tags: "short autumn",
+    refused: 2,
+    reason: "dead_end",
+  },
+]
+
+test "not even the leader's correction can break a rule, or leave no way to finish" {
+  slip = each(miscorrections)
+  with_server(() => {
+    sequence = start_sequence(moon_plan())
+    ids = link_from(add_member("sora"), sequence, slip.linked.map(tags => tags[..]))
+    before = (verse_rows(), leader().get(sequence).body)
+    refusal = correct(leader(), ids[slip.position - 1], slip.tags)
+    expect refusal.status() == 409 and refusal.text_at("code") == "ineligible"
+    expect codes(refusal) == [slip.reason]
+    expect refusal.text_at("error").contains("position {slip.refused} ")
+    expect (verse_rows(), leader().get(sequence).body) == before
+  })
+}
+
+test "a finished sequence's verses can be corrected, or given the tags that they have" {
+  with_server(() => {
+    sequence = start_sequence(moon_plan())
+    ids = link_from(leader(), sequence, up_to_moon.map(tags => tags[..]) + [plain; 5])
+    expect correct(leader(), ids[6], "long autumn moon").status() == 204
+    expect correct(leader(), ids[11], "short winter love").status() == 204
+    expect correct(leader(), ids[11], "short winter cat").text_at("code") == "unlisted_topic"
+    expect leader().get(sequence).json_at("verses.11.topics") == `["love"]`
+  })
+}
+
 // ## Rows that the server didn't write
 
 test "a database from before the rules on its rows keeps its poem, and goes on with it" {
@@ -1060,6 +1216,26 @@ test "a database from before runs keeps its poem, whose plan can then be given t
     revised = plan.body.replace(`"runs":[]`, `"runs":[{"topic":"rain","min":2,"max":2}]`)
     expect leader().put("/sequences/1/plan", revised).status() == 204
     expect choose(leader(), "/sequences/1", 2, id).status() == 201
+  })
+}
+
+test "verses that were saved before tags could be corrected can be, held or linked" {
+  rows: List<Sql> = [
+    """
+      with begun as (insert into sequence (title) values ('Autumn')),
+        planned as (insert into plan_position select 1, n, 'long', array['autumn'] from generate_series(1, 2) n)
+      insert into spacing values (1, 1, array['rain'], 1)
+      """,
+    "insert into verse select n, 1, 1, '秋の雨', 'long', 'autumn', array[]::text[] from generate_series(1, 2) n",
+    "insert into link values (1, 1, 1)",
+  ]
+
+  test_db.run(main, database.Migrations.steps[..22], inserts: rows, () => {
+    for id in [1, 2] {
+      expect correct(leader(), id, "long autumn rain").status() == 204
+    }
+
+    expect codes(leader().get("/verses/2/fit")) == ["too_soon"]
   })
 }
 

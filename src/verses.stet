@@ -11,6 +11,7 @@ import server/row_ids { Id }
 import server/verbs { Verbs }
 import ./access { Poet, PoetOrLeader, Verses }
 import ./chains { Tags, Topics }
+import ./explain
 import ./plans { Length, Plan, Season }
 import ./stored { Verse }
 
@@ -70,10 +71,26 @@ fn withdraw(poet: Poet, edit tx: Tx, id: Int) {
   }
 }
 
-fn correct_tags(member: PoetOrLeader, edit tx: Tx, id: Int, tags: Tags) {
+// A held verse needn't fit anywhere. With a linked one's new tags, the plan still has to allow each
+// link, including those that come after it.
+fn correct_tags(member: PoetOrLeader, edit tx: Tx, id: Int, tags: Tags) -> http.Response {
   verse = stored.verse(edit tx, id)
   access.check_may_correct(member, verse)
-  verse.check_held()
-  check_listed(stored.plan(edit tx, verse.sequence_id), tags.topics)
+  plan = stored.plan(edit tx, verse.sequence_id)
+  check_listed(plan, tags.topics)
+
+  if verse.position is not none {
+    linked = stored.linked_verses(edit tx, verse.sequence_id)
+    poem = linked.map(link => if link.id == verse.id { tags } else { link.tags() })
+    chain = chains.relink(plan, poem)
+    if poem.get(chain.links.size) is some(refused) {
+      position = chain.links.size + 1
+      message =
+        "With those tags, the verse that's linked at position {position} wouldn't be allowed."
+      return explain.refusal(message, chain, refused)
+    }
+  }
+
   stored.replace_tags(edit tx, member, verse, tags)
+  http.empty(204)
 }
