@@ -1263,15 +1263,17 @@ fn Served.new() -> Served {
   Served { clients: [leader(), add_member("sora"), add_member("kyorai")] }
 }
 
+fn in_words(slip: Slip) -> Text {
+  "{slip.length.name} {slip.season.name} {slip.topics.map(image => image.name).join(" ")}"
+}
+
 fn Served.send(self, call: Call) -> Reply {
   match call {
     :start(plan) => post_sequence(leader(), json.encode(plan))
     :revise(sequence, plan) => leader().put("/sequences/{sequence}/plan", json.encode(plan))
-    :submit(poet, sequence, slip) => {
-      topics = slip.topics.map(image => image.name).join(" ")
-      tags = "{slip.length.name} {slip.season.name} {topics}"
-      post_verse(@clients[Int(poet)], "/sequences/{sequence}", tags)
-    }
+    :submit(poet, sequence, slip) =>
+      post_verse(@clients[Int(poet)], "/sequences/{sequence}", in_words(slip))
+    :correct(poet, verse, slip) => correct(@clients[Int(poet)], verse, in_words(slip))
     :withdraw(poet, verse) => @clients[Int(poet)].delete("/verses/{verse}")
     :choose(sequence, position, verse) => choose(leader(), "/sequences/{sequence}", position, verse)
     :take_back(sequence, position) => leader().delete("/sequences/{sequence}/links/{position}")
@@ -1385,6 +1387,17 @@ fn revised(take plan: Plan, revision: Revision) -> Plan {
   Plan { positions: places, spacing: rules, runs }
 }
 
+// Most corrections are small too.
+type Correction = set_all(Slip) | set_season(model.Season) | set_topics(model.Images)
+
+fn corrected(slip: Slip, correction: Correction) -> Slip {
+  match correction {
+    :set_all(new) => new
+    :set_season(season) => Slip { ..slip, season }
+    :set_topics(topics) => Slip { ..slip, topics }
+  }
+}
+
 // `advance` writes a verse for the next position and chooses it, so that chains get long, and
 // `follow` does so with one that the runs allow. Any other `u8` picks from all verses, even those
 // that are linked or in the other sequence.
@@ -1395,6 +1408,7 @@ type Action =
   | choose(u8)
   | choose_from_old_view(u8)
   | withdraw(Poet, u8)
+  | correct(Poet, u8, Correction)
   | take_back(u8)
   | revise(Revision)
 
@@ -1415,6 +1429,12 @@ fn Twins.act(edit self, sequence: Int, action: Action) {
     :choose(n) => @call(:choose(sequence, linked + 1, @verse_id(n)))
     :choose_from_old_view(n) => @call(:choose(sequence, linked, @verse_id(n)))
     :withdraw(poet, n) => @call(:withdraw(poet, @verse_id(n)))
+    :correct(poet, n, correction) => {
+      id = @verse_id(n)
+      slip =
+        @circle.verses.first_where(verse => verse.id == id)?.slip() else plan.positions[0].verse()
+      @call(:correct(poet, id, corrected(slip, correction)))
+    }
     :take_back(n) => @call(:take_back(sequence, linked - Int(n) % 2))
     :revise(revision) => @call(:revise(sequence, revised(plan, revision)))
   }
@@ -1648,6 +1668,59 @@ test "and on a long walk among runs, which meets each of their refusals" {
   })
 }
 
+fn some_action_among_corrections(edit rng: Rng) -> Action {
+  (poet, n) = (pick(edit rng, Poet.all), u8(rng.below(256)))
+  (season, topics) = (pick(edit rng, model.Season.all), some_images(edit rng, rng.below(3)))
+  recent = n % 6
+  match rng.below(16) {
+    0..=3 => :follow(poet, n)
+    4 => :submit(poet, Slip { length: :long, season, topics })
+    5..=7 => :correct(:leader, recent, :set_season(season))
+    8..=10 => :correct(:leader, recent, :set_topics(topics))
+    11..=12 => :correct(poet, recent, :set_all(some_place(edit rng).verse()))
+    13 => :correct(poet, 0, :set_topics(topics))
+    14 => :revise(:drop_topic(pick(edit rng, Image.all)))
+    else => some_action(edit rng)
+  }
+}
+
+const outcomes_of_corrections: List<Text> = [
+  "correct 204",
+  "correct 400 unlisted_topic",
+  "correct 403",
+  "correct 404",
+  "correct 409 already_linked",
+  "correct wrong_length",
+  "correct wrong_season",
+  "correct lacks_reserved_topic",
+  "correct too_soon",
+  "correct blocks_reserved_position",
+  "correct run_too_short",
+  "correct run_too_long",
+  "correct season_too_soon",
+  "correct dead_end",
+]
+
+test "and on a long walk among corrections, which meets each of their refusals" {
+  set_time_limit(10m)
+  var rng = random.new(1)
+  with_twins(twins => {
+    for _ in 0..30 {
+      places = List.filled_by(5 + rng.below(4), _ => some_open_place(edit rng))
+      rules = List.filled_by(rng.below(5), _ => some_rule(edit rng))
+      runs = List.filled_by(1 + rng.below(3), _ => some_custom(edit rng).run())
+      steps = List.filled_by(30, _ => Step {
+        is_in_newest: true,
+        action: some_action_among_corrections(edit rng),
+      })
+
+      twins.walk(Plan { ..listing_every_image(places, rules), runs }, steps)
+    }
+
+    expect outcomes_of_corrections.filter(outcome => not twins.outcomes.has(outcome)) == []
+  })
+}
+
 // ## Races against the plain model
 
 // One sequence on the sample plan has linked verse 1. Verses 2 and 3 are held, and both fit next.
@@ -1667,6 +1740,12 @@ fn rivals() -> List<(Call, Call)> {
   star_runs =
     Call.revise(1, revised(plan, :set_run(Custom { subject: :topic(:star), spans: [2, 2] })))
   snow = Call.submit(:kyorai, 1, Slip { length: :long, season: :winter, topics: [:snow] })
+  opens_with_star =
+    Call.correct(:leader, 1, Slip { length: :long, season: :winter, topics: [:star] })
+  opens_in_winter = Slip { length: :long, season: :winter, topics: [] }
+  only_spring =
+    Call.revise(1, revised(plan, :set_place(0, Place { length: :long, seasons: [:spring] })))
+  snowy = Slip { length: :short, season: :winter, topics: [:snow] }
   [
     (:choose(1, 2, 2), :choose(1, 2, 3)),
     (:choose(1, 2, 2), :withdraw(:sora, 2)),
@@ -1679,6 +1758,17 @@ fn rivals() -> List<(Call, Call)> {
     (snow, without_snow),
     (:withdraw(:sora, 2), without_star),
     (wider, without_snow),
+    (:correct(:sora, 2, snowy), :choose(1, 2, 2)),
+    (:correct(:leader, 2, Slip { ..snowy, length: :long }), :choose(1, 2, 2)),
+    (:correct(:leader, 2, snowy), :withdraw(:sora, 2)),
+    (
+      :correct(:leader, 2, snowy),
+      :correct(:sora, 2, Slip { ..snowy, season: :autumn, length: :long }),
+    ),
+    (:correct(:kyorai, 3, snowy), without_snow),
+    (:correct(:sora, 1, opens_in_winter), :take_back(1, 1)),
+    (opens_with_star, :choose(1, 2, 2)),
+    (opens_with_star, only_spring),
   ]
 }
 

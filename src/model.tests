@@ -296,6 +296,7 @@ pub type Call =
   | revise(sequence: Int, plan: Plan)
   | submit(poet: Poet, sequence: Int, slip: Slip)
   | withdraw(poet: Poet, verse: Int)
+  | correct(poet: Poet, verse: Int, slip: Slip)
   | choose(sequence: Int, position: Int, verse: Int)
   | take_back(sequence: Int, position: Int)
 
@@ -305,6 +306,7 @@ pub fn Call.verb(self) -> Str {
     :revise(_, _) => "revise"
     :submit(_, _, _) => "submit"
     :withdraw(_, _) => "withdraw"
+    :correct(_, _, _) => "correct"
     :choose(_, _, _) => "choose"
     :take_back(_, _) => "take_back"
   }
@@ -340,6 +342,7 @@ pub fn Circle.answer(edit self, call: Call, new_id: Int) -> Answer {
       _ = @verses.remove(at)
       Answer { status: 204 }
     }
+    :correct(poet, id, slip) => @correct(poet, id, slip)
     :choose(sequence, position, id) => @choose(sequence, position, id)
     :take_back(sequence, position) => {
       at = @verses.find_where(verse => verse.sequence_id == sequence and verse.position == position)
@@ -367,6 +370,28 @@ fn Circle.revise(edit self, sequence: Int, plan: Plan) -> Answer {
   }
 
   @plans[sequence - 1] = plan
+  Answer { status: 204 }
+}
+
+fn Circle.correct(edit self, poet: Poet, id: Int, slip: Slip) -> Answer {
+  at = @verses.find_where(verse => verse.id == id) else return Answer { status: 404 }
+  verse = @verses[at]
+  if poet != :leader and poet != verse.poet { return Answer { status: 403 } }
+  if poet != :leader and verse.position is not none { return conflict("already_linked") }
+
+  plan = @plan(verse.sequence_id)
+  if not slip.topics.all(image => plan.lists(image)) {
+    return Answer { status: 400, code: "unlisted_topic" }
+  }
+
+  var poem = @poem(verse.sequence_id)
+  if verse.position is some(position) { poem[position - 1] = slip }
+  for before, linked in poem {
+    reasons = plan.reasons(poem[..before], linked)
+    if not reasons.is_empty() { return conflict("ineligible", reasons) }
+  }
+
+  @verses[at] = Verse { ..verse, length: slip.length, season: slip.season, topics: slip.topics }
   Answer { status: 204 }
 }
 
