@@ -7,7 +7,7 @@ with their product takes ten or more.
 import os
 import subprocess
 
-from serving import call, server, slowest
+from serving import call, correct, server, slowest
 
 POETS, QUOTA, POSITIONS, TOPICS_IN_VERSE = 30, 500, 200, 20
 TOPICS = [f"季語{n:04}" for n in range(2000)]
@@ -44,6 +44,8 @@ def link_and_take_back():
     assert count_candidates("fits_next=true") == 0
     assert count_candidates("") == 100
     assert call("GET", "/sequences/1")["next_position"] == 2
+    for verse_id in [1, POETS * QUOTA]:
+        correct(verse_id, "winter", TAGS[::-1])
     call("DELETE", "/sequences/1/links/1", status=204)
 
 

@@ -1,6 +1,6 @@
 #!/usr/bin/env python3
 """Runs the built server on the largest plans and verses, a full quota, and all of Unicode."""
-from serving import call, server
+from serving import call, correct, server
 
 POSITIONS, RULES, TOPICS_IN_RULE, TOPICS_IN_VERSE, QUOTA = 200, 40, 50, 20, 500
 TEXT = "𠮷" * 1000
@@ -41,6 +41,11 @@ def every_rule_covers_every_verse():
     assert poem["next_position"] is None
     assert [verse["text"] for verse in poem["verses"]] == [TEXT] * POSITIONS
 
+    first = poem["verses"][0]
+    correct(first["id"], "winter", tags[::-1])
+    corrected = {**first, "season": "winter", "topics": tags[::-1]}
+    assert call("GET", sequence)["verses"] == [corrected] + poem["verses"][1:]
+
     call("DELETE", f"{sequence}/links/{POSITIONS}", status=204)
     plan = call("GET", f"{sequence}/plan")
     call("PUT", f"{sequence}/plan", plan, 204)
@@ -77,6 +82,10 @@ def every_topic_has_its_own_rule():
     plan = {**call("GET", f"{sequence}/plan"), "spacing": spacing}
     call("PUT", f"{sequence}/plan", plan, 204)
     link(sequence, POSITIONS, tags[POSITIONS % 2])
+
+    last = call("GET", sequence)["verses"][-1]["id"]
+    correct(last, "winter", topics[:TOPICS_IN_VERSE])
+    assert correct(last, "winter", tags[(POSITIONS - 1) % 2], 409)["code"] == "ineligible"
     call("DELETE", f"{sequence}/links/{POSITIONS}", status=204)
 
 

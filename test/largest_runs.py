@@ -3,7 +3,7 @@
 import os
 import subprocess
 
-from serving import call, server, slowest
+from serving import call, correct, server, slowest
 
 POSITIONS, PAGE, MOST_SECONDS = 200, 100, 2
 SEASONS = ["new_year", "spring", "summer", "autumn", "winter"]
@@ -39,6 +39,13 @@ def write_to_the_end():
     assert call("GET", "/sequences/1")["wanted"] is None
 
 
+def correct_both_ends():
+    verses = call("GET", "/sequences/1")["verses"]
+    correct(verses[0]["id"], "seasonless", TOPICS[1:])
+    refusal = correct(verses[-1]["id"], "autumn", TOPICS, 409)
+    assert [reason["code"] for reason in refusal["reasons"]] == ["season_too_soon"]
+
+
 def refuse_a_plan_that_fails_only_at_its_end():
     autumn = {"length": "long", "seasons": ["autumn"]}
     plan = {**PLAN, "positions": PLAN["positions"][6:] + [autumn] * 6}
@@ -71,6 +78,7 @@ def run_among_the_most_spacing_rules():
     assert len(page) == PAGE
     assert call("GET", sequence)["wanted"]["topics"] == running
     call("POST", f"{sequence}/links", {"position": 197, "verse_id": page[0]["verse"]["id"]}, 201)
+    correct(page[0]["verse"]["id"], "winter", running + still)
 
 
 with server():
@@ -82,6 +90,7 @@ with server():
     assert [len(item["later_positions"]) for item in page] == [POSITIONS - 1] * PAGE
 
     write_to_the_end()
+    correct_both_ends()
     call("PUT", "/sequences/1/plan", PLAN, 204)
     call("DELETE", f"/sequences/1/links/{POSITIONS}", status=204)
     call("GET", "/verses/1/fit")

@@ -27,6 +27,11 @@ def call(method, path, body=None, status=200):
     return json.loads(content) if content else None
 
 
+def correct(verse_id, season, topics, status=204):
+    tags = {"length": "long", "season": season, "topics": topics}
+    return call("PUT", f"/verses/{verse_id}/tags", tags, status)
+
+
 def wait_for_server():
     for _ in range(300):
         try:
