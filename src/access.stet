@@ -141,6 +141,10 @@ pub fn verses_to_correct(leader: Leader) -> sql.Writable<Verses, sql.Everyone> {
 
 // The leader may correct any verse's tags, and its poet may while it's held.
 pub fn check_may_correct(member: PoetOrLeader, verse: Verse) {
+  claim succeeds
+    == (member.staff is not none
+      or (member.caller.id == "{verse.poet_id}" and verse.position is none))
+
   if member.staff is not none { return }
   if member.caller.id != "{verse.poet_id}" {
     fail error.forbidden("Only its poet or the leader can correct a verse's tags.")

@@ -10,9 +10,11 @@ import server/db { Db }
 import server/http
 import ./access { Role }
 import ./candidates
+import ./chains
 import ./database
 import ./links
 import ./members
+import ./plans
 import ./sequences
 import ./stored
 import ./verses
@@ -39,11 +41,34 @@ claim before stored.replace_plan(_, _, id, revised) inside db.change {
     and last stored.verse_outside(_, id, revised.plan) returned none
 }
 
+// Tags are only changed by the leader, or by the poet of a verse that's held.
+claim before stored.replace_tags(_, member, verse, _) inside db.change {
+  last stored.verse returned verse
+    and (member.staff is not none
+      or (member.caller.id == "{verse.poet_id}" and verse.position is none))
+}
+
+// New tags have only listed topics. With them, the linked verses break no rule, and the sequence
+// can still be finished.
+claim before stored.replace_tags(_, _, verse, tags) inside db.change {
+  last stored.plan(_, verse.sequence_id) returned plan
+    and (every topic in tags.topics { plans.is_listed(plan.rules, topic) })
+    and if verse.position is not none {
+      last stored.linked_verses(_, verse.sequence_id) returned linked
+        and chains.can_reach(
+          plan,
+          linked.map(link => if link.id == verse.id { tags } else { link.tags() }),
+          plan.positions.size,
+        )
+    }
+}
+
 // The transaction's own writes haven't put what it read out of date. It makes just one kind of
-// write, and reads afresh before it links or takes back again, as a retry does.
+// write, and reads afresh before it links, takes back or corrects again, as a retry does.
 claim before stored.add_link(_, _, _, verse) inside db.change {
   stored.remove_link never called
     and stored.replace_plan never called
+    and stored.replace_tags never called
     and after stored.add_link returned _ {
       stored.verse returned _ and stored.chain(_, verse.sequence_id) returned _
     }
@@ -52,11 +77,24 @@ claim before stored.add_link(_, _, _, verse) inside db.change {
 claim before stored.remove_link(_, _, id, _) inside db.change {
   stored.add_link never called
     and stored.replace_plan never called
+    and stored.replace_tags never called
     and after stored.remove_link returned _ { stored.chain(_, id) returned _ }
 }
 
 claim before stored.replace_plan inside db.change {
-  stored.add_link never called and stored.remove_link never called
+  stored.add_link never called
+    and stored.remove_link never called
+    and stored.replace_tags never called
+}
+
+claim before stored.replace_tags(_, _, verse, _) inside db.change {
+  stored.add_link never called
+    and stored.remove_link never called
+    and stored.replace_plan never called
+    and after stored.replace_tags returned _ {
+      stored.verse returned _
+        and (verse.position is none or stored.linked_verses(_, verse.sequence_id) returned _)
+    }
 }
 
 fn add_routes(edit router: http.Router<Text>) {

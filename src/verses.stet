@@ -35,6 +35,8 @@ data NewVerse is Json { text: VerseText, length: Length, season: Season, topics:
 data Submitted is Json, Row { id: Id<Verses> }
 
 fn check_listed(plan: Plan, topics: Topics) {
+  claim succeeds == every topic in topics { plans.is_listed(plan.rules, topic) }
+
   if plan.find_unlisted(topics) is some(at) {
     fail error.with_field(
       error.bad_request("That topic isn't in the plan's spacing rules.", code: "unlisted_topic"),
