@@ -64,6 +64,14 @@ A verse's `later_positions` are those where it would be eligible if suitable ver
 
     "wanted": {"length": "short", "seasons": ["autumn"], "topics": ["love"]}
 
+## Correcting tags
+
+A poet may correct their own verse's tags while it's held, and the leader may correct any verse's. All three are replaced, and are read as in a submission. The verse keeps its id, its poet, its text and its place.
+
+    sora /verses/2/tags -X PUT --json '{"length": "short", "season": "winter", "topics": ["snow"]}'
+
+A held verse needn't fit anywhere. But a linked verse's new tags can't put any linked verse in the wrong, or leave the sequence with no way to be finished. Such a correction gets 409 `ineligible`, with the `reasons` of the first linked verse that wouldn't be allowed, and changes nothing. The leader can take links back or revise the plan, and then send it again.
+
 ## Routes
 
 Each needs a bearer token, except `GET /healthz`.
@@ -80,6 +88,7 @@ Each needs a bearer token, except `GET /healthz`.
 | `PUT /sequences/:id/plan` | The leader | Replaces it, runs and all. It gets 409 if the linked verses break the new rules, or couldn't be finished under them |
 | `POST /sequences/:id/verses` | Any member | Submits `{text, length, season, topics}`, which is held until it's linked or withdrawn |
 | `GET /verses/:id` | Any member | Shows a verse |
+| `PUT /verses/:id/tags` | The leader, or its poet while it's held | Replaces its tags, from `{length, season, topics}`. Once it's linked, its poet gets 409 `already_linked`, and the leader gets 409 `ineligible` if the linked verses would break a rule or couldn't be finished |
 | `DELETE /verses/:id` | Its poet | Withdraws a held verse |
 | `GET /sequences/:id/candidates` | Any member | Lists the held verses, oldest first, each with `fits_next`, `reasons` and `later_positions`. `?fits_next=true` or `false` narrows it |
 | `GET /verses/:id/fit` | Any member | Shows the same for one held verse |
@@ -90,7 +99,7 @@ A reason's `code` is `wrong_length`, `wrong_season`, `lacks_reserved_topic`, `to
 
 ## What's proved, and what's tested
 
-**Proved,** for every plan and every chain of verses, going by the tags that poets gave:
+**Proved,** for every plan and every chain of verses, going by the tags that they've been given:
 
 - In a chain, each verse has the length, season and reserved topic of its position. No run is too long or has ended too short, and no season, topic or similar image returns too soon.
 - A chain can always be finished. Until it is, there's a verse that could come next and has only topics that a poet may submit.
@@ -106,7 +115,8 @@ A reason's `code` is `wrong_length`, `wrong_season`, `lacks_reserved_topic`, `to
 - A link is only saved for a held verse that's eligible to follow the chain of its own sequence.
 - Only a sequence's last link is taken back.
 - A revised plan is only saved if it allows all of that sequence's linked verses, and a search found no verse with a topic that it drops.
-- None of these rests on a reading that an earlier link, take-back or revision in that transaction has put out of date.
+- A correction is only saved for the leader, or for the poet of a verse that's held. Its topics are all listed, and if the verse is linked, then with its new tags the linked verses break no rule and the sequence can still be finished.
+- None of these rests on a reading that an earlier link, take-back, revision or correction in that transaction has put out of date.
 
 **Where the proofs stop.** They don't see what a SQL statement reads or writes, or the JSON that's sent. They don't say that a handler shows the answer for the right verse, or that it accepts a valid request.
 
@@ -117,7 +127,7 @@ A reason's `code` is `wrong_length`, `wrong_season`, `lacks_reserved_topic`, `to
 - a topic that returns too soon, a blocked place, or reserved places that block each other
 - a run that's too long or has ended too short, or a season that returns too soon
 - a verse, a reserved place or a run rule with a topic that no spacing rule lists, or a run rule that a plan may not have
-- a change to a verse's text or tags
+- a change to anything of a verse but its tags: its id, its sequence, its poet or its text
 
 The database doesn't search ahead, so another program could save a dead end or a plan that can't be filled. But whenever a chain is read, its stored verses are linked afresh under its plan, and the request fails if one isn't eligible. Writes to one sequence take turns to commit. If an older database already breaks one of these rules, the server won't start until those rows are repaired. Once this build has run on a database, one from before runs won't start on it.
 
@@ -125,9 +135,10 @@ The database doesn't search ahead, so another program could save a dead end or a
 
 - that text comes back character for character, for generated texts and for every character of Unicode but NUL
 - that only the leader chooses, that only its poet withdraws a verse, and that a member's token isn't stored or given away to another member
+- that a fair correction is accepted, that it changes only that verse's tags, and that a refused one changes nothing
 - the spelling of topics, the form of a run rule, pages, quotas and retries
 - that the database refuses each slip above, and accepts the nearest fair change (src/database.tests)
-- that the server's answers, reasons and lists are those of a plain model (src/model.tests), on generated plans of up to 8 positions, with runs, revisions, three poets and several sequences
+- that the server's answers, reasons and lists are those of a plain model (src/model.tests), on generated plans of up to 8 positions, with runs, revisions, corrections, three poets and several sequences
 - that two or three requests which race end as the model does when it gets them one at a time
 - the largest plans, on the built server (test/largest.py), and that a sequence's routes stay quick with 2,000 topics and 15,000 held verses (test/full_circle.py, which needs psql)
 - that each request takes under 2 seconds on 200 open positions with every run rule that a plan may have (test/largest_runs.py, which needs it too)
