@@ -118,7 +118,7 @@ A reason's `code` is `wrong_length`, `wrong_season`, `lacks_reserved_topic`, `to
 - A correction is only saved for the leader, or for the poet of a verse that's held. Its topics are all listed, and if the verse is linked, then with its new tags the linked verses break no rule and the sequence can still be finished.
 - None of these rests on a reading that an earlier link, take-back, revision or correction in that transaction has put out of date.
 
-**Where the proofs stop.** They don't see what a SQL statement reads or writes, or the JSON that's sent. They don't say that a handler shows the answer for the right verse, or that it accepts a valid request.
+**Where the proofs stop.** They don't see what a SQL statement reads or writes, or the JSON that's sent. They don't say that a handler shows the answer for the right verse, or that it accepts a valid request. A poet's own verses can be written outside src/stored.stet, so that no other route changes their tags is only tested.
 
 **Checked at run time.** The database refuses any commit, from any program, that would leave one of these:
 

@@ -9,7 +9,8 @@ limits src/main.stet
   only src/access may use server/tables
   nobody may use db.unchecked
 
-  // So that links, plans and tags are only saved by the functions that the claims in src/main.stet cover.
+  // So that links, plans and the leader's corrections are only saved by the functions that the
+  // claims in src/main.stet cover.
   only src/stored may use src/access.links_to_change, src/access.sequences_to_change
   only src/stored may use src/access.positions_to_change, src/access.rules_to_change
   only src/stored may use src/access.runs_to_change, src/access.verses_to_correct
