@@ -99,26 +99,32 @@ A reason's `code` is `wrong_length`, `wrong_season`, `lacks_reserved_topic`, `to
 
 ## What's proved, and what's tested
 
-**Proved,** for every plan and every chain of verses, going by the tags that they've been given:
+**Proved,** for every plan and every chain, which is a sequence's linked verses. The proofs go by the verses' tags, and can't tell whether those are true to the text.
 
 - In a chain, each verse has the length, season and reserved topic of its position. No run is too long or has ended too short, and no season, topic or similar image returns too soon.
 - A chain can always be finished. Until it is, there's a verse that could come next and has only topics that a poet may submit.
 - A verse is eligible exactly when some verses could finish the sequence after it, with no rule broken. In a plan with no runs, that's when it suits the next position, is far enough from every linked verse, and blocks no reserved place.
 - A plan whose parts are well formed and within the limits is refused exactly when it reserves a place for a topic that no rule lists, two of its reserved places block each other, a run rule is a second one or is for an unlisted or reserved topic, or no verses could fill it.
-- A verse gets one reason for each thing that's wrong with it, and no other. Each `code` is true, and so is each part of a `run` and of a `conflict`, which comes from the widest rule between the two positions. The position that's found for a dead end is the first at which every way of going on breaks a rule. That it's the one in the `message`, like all of a message's wording, is only tested.
-- The later positions are exactly those at which some finished poem has the verse, after the links so far. None is missed that the verse could come to fit, and for each there are verses that the leader could link to lead up to it.
+- A verse gets one reason for each thing that's wrong with it, and no other. Each `code`, `run` and `conflict` is true, and a `conflict` comes from the widest rule between the two positions. For a dead end, the service finds the first position at which every way of going on breaks a rule. What a `message` says, including that position, is only tested.
+- A verse's later positions are exactly those, after the next one, at which it would be eligible if suitable verses were linked first. Those verses may not have been written yet.
 - Every eligible verse has the length, one of the seasons and all of the topics that are wanted. With any of those seasons and just those topics, a verse of that length is eligible. The order of these lists, and of the later positions, is only tested.
-- A chain's verses can always be linked afresh under its plan, even once its last links are taken back.
+- Taking back a chain's last links leaves a chain that keeps every rule and can be finished.
 
-**Proved for every route,** about what it has read in the same transaction:
+**Proved for every route,** going by what the request has read from the database:
 
 - A link is only saved for a held verse that's eligible to follow the chain of its own sequence.
 - Only a sequence's last link is taken back.
-- A revised plan is only saved if it allows all of that sequence's linked verses, and a search found no verse with a topic that it drops.
+- A revised plan is only saved if it allows all of that sequence's linked verses, and a search found no verse with a topic that it drops. The search itself is only tested.
 - A correction is only saved for the leader, or for the poet of a verse that's held. Its topics are all listed, and if the verse is linked, then with its new tags the linked verses break no rule and the sequence can still be finished.
-- None of these rests on a reading that an earlier link, take-back, revision or correction in that transaction has put out of date.
+- If one request makes several of these changes, none is checked against what an earlier one has since changed.
 
-**Where the proofs stop.** They don't see what a SQL statement reads or writes, or the JSON that's sent. They don't say that a handler shows the answer for the right verse, or that it accepts a valid request. A poet's own verses can be written outside src/stored.stet, so that no other route changes their tags is only tested.
+**Where the proofs stop.** These are only tested:
+
+- that a token signs in the right member, and that only the leader's token counts as the leader
+- what each SQL statement reads or writes, and the JSON that's read and sent
+- that a route accepts a valid request, and shows or changes the verse that the request names
+- that requests which arrive together don't spoil each other's checks
+- that a correction is the only way for a poet to change their verse's tags
 
 **Checked at run time.** The database refuses any commit, from any program, that would leave one of these:
 
@@ -131,7 +137,7 @@ A reason's `code` is `wrong_length`, `wrong_season`, `lacks_reserved_topic`, `to
 
 The database doesn't search ahead, so another program could save a dead end or a plan that can't be filled. But whenever a chain is read, its stored verses are linked afresh under its plan, and the request fails if one isn't eligible. Writes to one sequence take turns to commit. If an older database already breaks one of these rules, the server won't start until those rows are repaired. Once this build has run on a database, one from before runs won't start on it.
 
-**Only tested:**
+**Also only tested:**
 
 - that text comes back character for character, for generated texts and for every character of Unicode but NUL
 - that only the leader chooses, that only its poet withdraws a verse, and that a member's token isn't stored or given away to another member
