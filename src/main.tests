@@ -1179,6 +1179,95 @@ test "a finished sequence's verses can be corrected, or given the tags that they
   })
 }
 
+// ## Invisible characters
+
+fn open_kasen_plan() -> Text { json.parse(open_kasen).at("plan").json() }
+
+// Spells "moon" as `moon` in the rule for moon, sun and star.
+fn with_moon_as(moon: Str) -> Text {
+  expect open_kasen_plan().contains(`"moon","sun"`)
+  open_kasen_plan().replace(`"moon","sun"`, "\"{moon}\",\"sun\"")
+}
+
+fn with_rule_for(plan: Str, topic: Str) -> Text {
+  plan.replace(`"spacing":[`, "\"spacing\":[\{\"topics\":[\"{topic}\"],\"gap\":3},")
+}
+
+fn refusal(reply: Reply) -> Text { "{reply.status()} {reply.text_at("code")}" }
+
+test "a plan that lists a topic with an invisible character is refused, and told which" {
+  (plan, name) = each(
+    (with_moon_as("moon\u{200B}"), "U+200B"),
+    (with_moon_as("mo\u{AD}on"), "U+00AD"),
+    (with_rule_for(open_kasen_plan(), "辻\u{E0100}"), "U+E0100"),
+    // The moon's places are then for an unlisted topic too.
+    (open_kasen_plan().replace(`["moon"`, "[\"moon\u{200B}\""), "U+200B"),
+  )
+
+  with_server(() => {
+    path = "{start_sequence(open_kasen_plan())}/plan"
+    before = leader().get(path).body
+    for reply in [post_sequence(leader(), plan), leader().put(path, plan)] {
+      expect refusal(reply) == "400 invisible_character" and reply.text_at("error").contains(name)
+    }
+
+    expect leader().get("/sequences").int_at("items.size") == 1
+    expect leader().get(path).body == before
+  })
+}
+
+test "a wide space is trimmed from a plan's topic, and a misspelling is a new topic" {
+  with_server(() => {
+    for (sent, shown) in [("moon\u{3000}", "moon"), ("mooon", "mooon")] {
+      sequence = start_sequence(with_moon_as(sent))
+      expect leader().get("{sequence}/plan").text_at("spacing.2.topics.0") == shown
+    }
+  })
+}
+
+test "a title and a name may have invisible characters" {
+  with_server(() => {
+    name = "辻\u{E0100}\u{200B}"
+    expect post_sequence(leader(), autumn_plan, name).text_at("title") == name
+    expect leader().post("/members", json.object().put("name", name).finish()).text_at("name")
+      == name
+  })
+}
+
+// Runs a statement as another program would, and fails if the database refuses it.
+fn run_sql(statement: Sql) {
+  with db.Pool = db.new_pool(), db.Db = test_db.of_scene() {
+    _ = db.execute(db.unchecked(statement))
+  }
+}
+
+test "a saved topic with an invisible character goes on as it is, but only in its own sequence" {
+  with_server(() => {
+    (sora, sequence) = (add_member("sora"), start_sequence(open_kasen_plan()))
+    (path, other) = ("{sequence}/plan", "{start_sequence(open_kasen_plan())}/plan")
+    moon = "moon\u{200B}"
+    plan = leader().get(path).body.replace(`"moon","sun"`, "\"{moon}\",\"sun\"")
+
+    // These are the rows that an earlier build saved.
+    run_sql("update spacing set topics[1] = {moon} where sequence_id = 1 and number = 3")
+    run_sql("insert into verse values (default, 1, 2, '夏の月', 'long', 'summer', array[{moon}])")
+    expect sora.get(path).body == plan and sora.get("/verses/1").text_at("topics.0") == moon
+
+    text = "辻\u{E0100}の\u{200B}月"
+    expect sora.get("/verses/{submit(sora, sequence, "long summer {moon}", text)}").text_at("text")
+      == text
+
+    expect leader().put(path, plan).status() == 204
+    expect refusal(leader().put(path, with_rule_for(plan, "sun\u{200B}")))
+      == "400 invisible_character"
+    expect sora.get(path).body == plan
+    expect leader().put(path, with_rule_for(plan, moon)).status() == 204
+
+    expect refusal(leader().put(other, plan)) == "400 invisible_character"
+    expect refusal(post_sequence(leader(), plan)) == "400 invisible_character"
+  })
+}
+
 // ## Rows that the server didn't write
 
 test "a database from before the rules on its rows keeps its poem, and goes on with it" {
