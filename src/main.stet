@@ -17,6 +17,7 @@ import ./members
 import ./plans
 import ./sequences
 import ./stored
+import ./topics
 import ./verses
 
 // These hold for every route, including any that's added later. Each write to a sequence rests on
@@ -39,6 +40,15 @@ claim before stored.replace_plan(_, _, id, revised) inside db.change {
   last stored.linked_verses(_, id) returned linked
     and revised.links == linked.map(verse => verse.tags())
     and last stored.verse_outside(_, id, revised.plan) returned none
+}
+
+// No plan gains a topic that has an invisible character.
+claim before stored.add_sequence(_, _, _, plan) inside db.change {
+  topics.are_visible(plan.rules, [])
+}
+
+claim before stored.replace_plan(_, _, id, revised) inside db.change {
+  last stored.listed_topics(_, id) returned kept and topics.are_visible(revised.plan.rules, kept)
 }
 
 // Tags are only changed by the leader, or by the poet of a verse that's held.

@@ -1216,6 +1216,47 @@ test "a plan that lists a topic with an invisible character is refused, and told
   })
 }
 
+// Default_Ignorable_Code_Point, from Unicode 17's DerivedCoreProperties.txt.
+const invisible_ranges: List<(Int, Int)> = [
+  (0xAD, 0xAD),
+  (0x34F, 0x34F),
+  (0x61C, 0x61C),
+  (0x115F, 0x1160),
+  (0x17B4, 0x17B5),
+  (0x180B, 0x180F),
+  (0x200B, 0x200F),
+  (0x202A, 0x202E),
+  (0x2060, 0x206F),
+  (0x3164, 0x3164),
+  (0xFE00, 0xFE0F),
+  (0xFEFF, 0xFEFF),
+  (0xFFA0, 0xFFA0),
+  (0xFFF0, 0xFFF8),
+  (0x1_BCA0, 0x1_BCA3),
+  (0x1_D173, 0x1_D17A),
+  (0xE_0000, 0xE_0FFF),
+]
+
+test "every invisible character is refused and named, and the characters beside them are let in" {
+  set_time_limit(5m)
+  plan = `{"positions":[{"length":"long"}],"spacing":[{"topics":["rain","TOPIC"],"gap":0}]}`
+  with_server(() => {
+    for (first, last) in invisible_ranges {
+      for code in first - 1..=last + 1 {
+        char = Char.of(u32(code)) else panic("none is a surrogate")
+        topic = ["{char}moon", "mo{char}on", "moon{char}"][code % 3]
+        reply = post_sequence(leader(), plan.replace("TOPIC", topic))
+        if first <= code <= last {
+          expect refusal(reply) == "400 invisible_character"
+          expect reply.text_at("error").contains("U+{code.hex(4).upper_ascii()}")
+        } else {
+          expect reply.status() == 201
+        }
+      }
+    }
+  })
+}
+
 test "a wide space is trimmed from a plan's topic, and a misspelling is a new topic" {
   with_server(() => {
     for (sent, shown) in [("moon\u{3000}", "moon"), ("mooon", "mooon")] {

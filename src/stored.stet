@@ -9,7 +9,7 @@ import ./access { Leader, PoetOrLeader, Sequence }
 import ./chains { Chain, Tags, Topics }
 import ./plans { Length, Plan, Position, Season }
 import ./runs { RunRule }
-import ./topics { Spacing }
+import ./topics { Spacing, Topic }
 
 // Fails with 404 if there's no such sequence, since every plan has a position.
 pub fn plan(edit tx: Tx, sequence_id: Int) -> Plan {
@@ -21,6 +21,14 @@ pub fn plan(edit tx: Tx, sequence_id: Int) -> Plan {
 
   // allow(slow-guard): counting the rules' topics costs less than reading them did.
   Plan(positions, rules, runs) catch _ { panic("only a sound plan is stored") }
+}
+
+// Unlike `plan`, this works on any saved rows, so that a revision can mend them.
+pub fn listed_topics(edit tx: Tx, sequence_id: Int) -> List<Topic> {
+  tx.all<Topic>("""
+    select topic from {access.rules(sequence_id)}, unnest(spacing.topics) topic
+    where topic is not null
+    """)
 }
 
 data PositionRow is Row { sequence_id: Int, number: Int, position: Position }

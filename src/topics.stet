@@ -27,6 +27,11 @@ pub Topic is FromText {
   fn read_saved(text: Str) -> Topic? { Topic { name: text } }
 }
 
+// A topic with an invisible character looks just like another, whose rules it escapes.
+pub spec fn Topic.is_visible(self) -> Bool {
+  every char in @name.char_list() { not unicode.is_default_ignorable(char) }
+}
+
 // A number of intervening verses. Neighbors have 0 between them.
 pub type Gap = Int where 0 <= it <= 200
 
@@ -35,6 +40,13 @@ pub type Similar = List<Topic> where it.size >= 1
 // Two verses that each have one of these topics need at least `gap` verses between them. So a rule
 // with one topic says when it may return, and one with several also keeps similar images apart.
 pub data Spacing is Json, Row { topics: Similar, gap: Gap }
+
+// Whether each of the rules' topics is visible, apart from those in `kept`.
+pub spec fn are_visible(rules: [Spacing], kept: [Topic]) -> Bool {
+  every rule in rules {
+    every topic in rule.topics { topic.is_visible() or kept.has(topic) }
+  }
+}
 
 pub spec fn covers(rule: Spacing, topics: [Topic]) -> Bool {
   any topic in topics { rule.topics.has(topic) }
