@@ -13,6 +13,7 @@
 7. My token is shown only to the leader, once, and is never stored.
 8. A correction changes that verse's tags and nothing else, and one that's refused changes nothing.
 9. Nobody but me and the leader can change my verse's tags, and once it's linked only the leader can.
+10. No plan gains a topic that has an invisible character.
 
 ## Other rules
 - A server has one circle, with one leader, who may also submit verses. The leader can't choose an ineligible verse, but can revise the plan.
@@ -29,6 +30,8 @@
 - Of two corrections to one verse, the later stands. A poet may undo the leader's correction while the verse is held.
 - Text that's blank, or has a NUL or half of a surrogate pair, is refused. Any other is kept as it was sent.
 - Topics are compared and shown in lower case, trimmed, and in Unicode's NFKC, so "ＭＯＯＮ" is "moon" and "ｾﾐ" is "セミ". Kanji, hiragana and katakana stay different.
+- `invisible_character` names the first such character in the spacing rules, and comes before a plan's other flaws. A topic that's only in `reserved_for` or a run rule isn't listed, so it gets `unlisted_topic`. NFKC spells U+1160, U+3164 and U+FFA0 alike, so for any of them the message names all three.
+- Once a revision drops a saved topic that has an invisible character, no later one can bring it back.
 - A verse may have no topics. Its own topics never clash with each other.
 - Being similar isn't passed along: two topics clash only if one rule lists both.
 - A plan is refused if its own reserved places are too close to each other. Long and short needn't alternate.

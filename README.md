@@ -44,7 +44,9 @@ A plan has `positions`, `spacing` and, if the circle likes, `runs`. examples/kas
 
 - **A position** has a `length`, `long` or `short`, and the `seasons` that it takes: `new_year`, `spring`, `summer`, `autumn`, `winter` or `seasonless`. Without `seasons` it takes any. A place for the moon or blossoms is `reserved_for` that topic. Positions are numbered from 1.
 - **A spacing rule** has `topics` and a `gap`. Two verses that each have one of those topics need at least `gap` verses between them. So `{"topics": ["moon"], "gap": 5}` says when the moon may return, and `{"topics": ["moon", "sun", "star"], "gap": 3}` keeps similar images apart. Where rules overlap, all apply.
-- **The rules are also the list of topics,** in any language. A verse with any other is refused, so that a misspelling can't slip past them. To list a topic that may return at once, give it a `gap` of 0.
+- **The rules are also the list of topics,** in any language. A verse with any other is refused, so that a verse's misspelling can't slip past them. To list a topic that may return at once, give it a `gap` of 0.
+- **A misspelling in the rules isn't caught,** since it can't be told from a new topic. With `["mooon", "sun", "star"]` the plan is accepted, and nothing keeps a star from the moon. So read a plan over before you use it.
+- **A listed topic can't have an invisible character,** which is any that Unicode calls default-ignorable, such as a zero-width space or a variation selector. The plan gets 400 `invisible_character`, and the message names it, as in "U+200B". A revision may keep such a topic if the sequence's plan already lists it. Texts, titles and names may have these characters.
 
 ## Runs
 
@@ -115,6 +117,7 @@ A reason's `code` is `wrong_length`, `wrong_season`, `lacks_reserved_topic`, `to
 - A link is only saved for a held verse that's eligible to follow the chain of its own sequence.
 - Only a sequence's last link is taken back.
 - A revised plan is only saved if it allows all of that sequence's linked verses, and a search found no verse with a topic that it drops. The search itself is only tested.
+- A plan that lists a topic with an invisible character is only saved as a revision of one that already lists it. Which characters are invisible, and the message, are only tested.
 - A correction is only saved for the leader, or for the poet of a verse that's held. Its topics are all listed, and if the verse is linked, then with its new tags the linked verses break no rule and the sequence can still be finished.
 - If one request makes several of these changes, none is checked against what an earlier one has since changed.
 

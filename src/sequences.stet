@@ -1,5 +1,5 @@
 // The leader starts a sequence and keeps its plan, and the circle reads it.
-import error
+import error { Sentence }
 import json { Json }
 import server/db { Page, Tx }
 import server/http { Created }
@@ -12,6 +12,7 @@ import ./outlooks { Outlook, Wanted }
 import ./plans { Flaw, Plan, Positions, Rules }
 import ./runs { RunRules }
 import ./stored { Verse }
+import ./topics { Topic }
 
 pub fn add_routes(edit router: http.Router<Text>) {
   router.read("GET /sequences", list_sequences)
@@ -32,8 +33,10 @@ fn list_sequences(_: Poet, paging: owned.Wanted<100>) -> Page<Sequence> {
 // A plan as it's sent and shown.
 data WrittenPlan is Json { positions: Positions, spacing: Rules, runs: RunRules = [] }
 
-// Fails with 400 if no sequence could follow the plan.
-fn WrittenPlan.checked(self) -> Plan {
+// Fails with 400 if no sequence could follow the plan, or if it lists a topic with an invisible
+// character that isn't among those that are `kept` from a saved plan.
+fn WrittenPlan.checked(self, kept: [Topic]) -> Plan {
+  check_visible(@spacing, kept)
   Plan(@positions, @spacing, @runs) catch flaw {
     fail match flaw {
       :unlisted_topic(at, _) => error.bad_request(
@@ -64,11 +67,44 @@ fn WrittenPlan.checked(self) -> Plan {
   }
 }
 
+fn check_visible(rules: Rules, kept: [Topic]) {
+  claim succeeds == topics.are_visible(rules, kept)
+
+  for index, rule in rules {
+    for topic in rule.topics {
+      if topic.invisible_char() is some(char) and not kept.has(topic) {
+        fail error.bad_request(
+          "Spacing rule {index + 1} lists a topic with an invisible character, {name_as_sent(char)}.",
+          code: "invisible_character",
+        )
+      }
+    }
+  }
+}
+
+// A topic is in NFKC by now, which spells these three Hangul fillers alike, and changes no other
+// invisible character.
+fn name_as_sent(char: Char) -> Sentence {
+  if char == '\u{1160}' { return "U+1160, U+3164 or U+FFA0" }
+
+  // A Sentence can't take a Text, so it's put together from literals.
+  var name: Sentence = "U+"
+  for digit in Int(char).hex(4).bytes {
+    name = "{name}{hex_digits[digit.to_digit(16) else panic("it's hexadecimal")]}"
+  }
+
+  name
+}
+
+const hex_digits: [Literal; 16] = [
+  "0", "1", "2", "3", "4", "5", "6", "7", "8", "9", "A", "B", "C", "D", "E", "F",
+]
+
 type Title = Text where 1 <= it.char_count() <= 200
 data NewSequence is Json { title: Title, plan: WrittenPlan }
 
 fn add_sequence(leader: Leader, edit tx: Tx, new: NewSequence) -> Created<Sequence> {
-  Created(stored.add_sequence(edit tx, leader, new.title, new.plan.checked()))
+  Created(stored.add_sequence(edit tx, leader, new.title, new.plan.checked(kept: [])))
 }
 
 // A finished sequence has no next position, and wants nothing.
@@ -95,7 +131,7 @@ fn show_plan(_: Poet, edit tx: Tx, id: Int) -> WrittenPlan {
 // The new plan has to allow all that's been linked, and to list each topic that a verse has.
 fn revise_plan(leader: Leader, edit tx: Tx, id: Int, written: WrittenPlan) -> http.Response {
   _ = error.found(tx.find<Sequence>(access.sequences(), id))
-  plan = written.checked()
+  plan = written.checked(kept: stored.listed_topics(edit tx, id))
   linked = stored.linked_verses(edit tx, id).map(verse => verse.tags())
   chain = chains.relink(plan, linked)
   if linked.get(chain.links.size) is some(refused) {

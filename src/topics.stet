@@ -32,6 +32,12 @@ pub spec fn Topic.is_visible(self) -> Bool {
   every char in @name.char_list() { not unicode.is_default_ignorable(char) }
 }
 
+pub fn Topic.invisible_char(self) -> Char? {
+  claim (result is none) == @is_visible()
+
+  @name.char_list().first_where(char => unicode.is_default_ignorable(char))
+}
+
 // A number of intervening verses. Neighbors have 0 between them.
 pub type Gap = Int where 0 <= it <= 200
 
