@@ -1179,9 +1179,61 @@ test "a finished sequence's verses can be corrected, or given the tags that they
   })
 }
 
-// ## Invisible characters
+// ## Leaving out runs
 
 fn open_kasen_plan() -> Text { json.parse(open_kasen).at("plan").json() }
+
+fn refusal(reply: Reply) -> Text { "{reply.status()} {reply.text_at("code")}" }
+
+fn without_runs(plan: Str) -> Text { plan.cut_text(`,"runs":`).0 + "}" }
+
+test "a revision only removes the runs if it says so" {
+  with_server(() => {
+    (sora, sequence) = (add_member("sora"), start_sequence(open_kasen_plan()))
+    _ = link_from(sora, sequence, ["summer", "summer", plain, plain, "autumn moon"])
+    (path, bare) = ("{sequence}/plan", without_runs(open_kasen_plan()))
+    before = sora.get(path)
+    expect refusal(leader().put(path, bare)) == "409 runs_left_out"
+    expect sora.get(path).body == before.body and before.int_at("runs.size") == 8
+
+    spring = submit(sora, sequence, "short spring")
+    choice = choose(leader(), sequence, 6, spring)
+    expect refusal(choice) == "409 ineligible" and codes(choice) == ["run_too_short"]
+
+    expect leader().put(path, with_runs(bare, "")).status() == 204
+    expect leader().put(path, bare).status() == 204
+    expect choose(leader(), sequence, 6, spring).status() == 201
+  })
+}
+
+test "leaving out the runs is refused after a 400 or a 404, and before any other 409" {
+  with_server(() => {
+    sequence = start_sequence(moon_plan())
+    go_on(sequence, [plain])
+    _ = submit(leader(), sequence, "short winter bird")
+    (path, bare) = ("{sequence}/plan", without_runs(moon_plan()))
+    expect leader().put("/sequences/9/plan", bare).status() == 404
+    expect leader().put(path, bare.replace(`"positions"`, `"runs":null,"positions"`)).status()
+      == 400
+    expect refusal(leader().put(path, bare.replace(`["moon"]`, `["sun"]`))) == "400 unlisted_topic"
+    expect refusal(leader().put(path, bare.replace("love", "love\u{200B}")))
+      == "400 invisible_character"
+
+    for (old_word, new_word, code) in [
+      ("long", "short", "ineligible"),
+      ("bird", "cat", "topic_in_use"),
+    ] {
+      revised = bare.replace(old_word, new_word)
+      expect refusal(leader().put(path, revised)) == "409 runs_left_out"
+      expect refusal(leader().put(path, with_runs(revised, ""))) == "409 {code}"
+    }
+
+    // Another sequence's runs don't count.
+    expect leader().put("{start_sequence(bare)}/plan", bare).status() == 204
+  })
+}
+
+// ## Invisible characters
 
 // Spells "moon" as `moon` in the rule for moon, sun and star.
 fn with_moon_as(moon: Str) -> Text {
@@ -1192,8 +1244,6 @@ fn with_moon_as(moon: Str) -> Text {
 fn with_rule_for(plan: Str, topic: Str) -> Text {
   plan.replace(`"spacing":[`, "\"spacing\":[\{\"topics\":[\"{topic}\"],\"gap\":3},")
 }
-
-fn refusal(reply: Reply) -> Text { "{reply.status()} {reply.text_at("code")}" }
 
 test "a plan that lists a topic with an invisible character is refused, and told which" {
   (plan, name) = each(
