@@ -51,6 +51,15 @@ claim before stored.replace_plan(_, _, id, revised) inside db.change {
   last stored.listed_topics(_, id) returned kept and topics.are_visible(revised.plan.rules, kept)
 }
 
+// A revision only removes every run rule if the request says `"runs": []`.
+claim before stored.replace_plan(_, _, id, revised) inside db.change {
+  not revised.plan.runs.is_empty()
+    or last stored.has_runs(_, id) returned false
+    or any http.has_read<sequences.WrittenPlan>(_, _, written) returned _ {
+      written.runs is some(sent) and sent.is_empty()
+    }
+}
+
 // Tags are only changed by the leader, or by the poet of a verse that's held.
 claim before stored.replace_tags(_, member, verse, _) inside db.change {
   last stored.verse returned verse

@@ -1451,6 +1451,8 @@ fn Served.send(self, call: Call) -> Reply {
   match call {
     :start(plan) => post_sequence(leader(), json.encode(plan))
     :revise(sequence, plan) => leader().put("/sequences/{sequence}/plan", json.encode(plan))
+    :revise_without_runs(sequence, plan) =>
+      leader().put("/sequences/{sequence}/plan", without_runs(json.encode(plan)))
     :submit(poet, sequence, slip) =>
       post_verse(@clients[Int(poet)], "/sequences/{sequence}", in_words(slip))
     :correct(poet, verse, slip) => correct(@clients[Int(poet)], verse, in_words(slip))
@@ -1591,6 +1593,7 @@ type Action =
   | correct(Poet, u8, Correction)
   | take_back(u8)
   | revise(Revision)
+  | revise_without_runs(Revision)
 
 fn Twins.act(edit self, sequence: Int, action: Action) {
   (plan, linked) = (@circle.plan(sequence), @circle.poem(sequence).size)
@@ -1617,6 +1620,7 @@ fn Twins.act(edit self, sequence: Int, action: Action) {
     }
     :take_back(n) => @call(:take_back(sequence, linked - Int(n) % 2))
     :revise(revision) => @call(:revise(sequence, revised(plan, revision)))
+    :revise_without_runs(revision) => @call(:revise_without_runs(sequence, revised(plan, revision)))
   }
 }
 
@@ -1810,7 +1814,10 @@ fn some_actions_among_runs(edit rng: Rng) -> List<Action> {
     11 => [:revise(:set_run(some_custom(edit rng)))]
     12 => [:revise(:set_run(Custom { ..some_custom(edit rng), spans: [1, 1] }))]
     13 => [:revise(:drop_run(n))]
-    14 => [:revise(:set_place(n, some_place(edit rng)))]
+    14 => {
+      revision = Revision.set_place(n, some_place(edit rng))
+      [:revise_without_runs(revision), :revise(revision)]
+    }
     else => [some_action(edit rng)]
   }
 }
@@ -1829,6 +1836,8 @@ const outcomes_of_runs: List<Text> = [
   "revise run_too_long",
   "revise too_soon",
   "revise dead_end",
+  "revise_without_runs 204",
+  "revise_without_runs 409 runs_left_out",
 ]
 
 test "and on a long walk among runs, which meets each of their refusals" {
@@ -1938,6 +1947,7 @@ fn rivals() -> List<(Call, Call)> {
     (snow, without_snow),
     (:withdraw(:sora, 2), without_star),
     (wider, without_snow),
+    (:revise_without_runs(1, plan), star_runs),
     (:correct(:sora, 2, snowy), :choose(1, 2, 2)),
     (:correct(:leader, 2, Slip { ..snowy, length: :long }), :choose(1, 2, 2)),
     (:correct(:leader, 2, snowy), :withdraw(:sora, 2)),

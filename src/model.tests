@@ -294,6 +294,7 @@ pub fn Circle.poem(self, sequence: Int) -> List<Slip> {
 pub type Call =
   | start(Plan)
   | revise(sequence: Int, plan: Plan)
+  | revise_without_runs(sequence: Int, plan: Plan)
   | submit(poet: Poet, sequence: Int, slip: Slip)
   | withdraw(poet: Poet, verse: Int)
   | correct(poet: Poet, verse: Int, slip: Slip)
@@ -304,6 +305,7 @@ pub fn Call.verb(self) -> Str {
   match self {
     :start(_) => "start"
     :revise(_, _) => "revise"
+    :revise_without_runs(_, _) => "revise_without_runs"
     :submit(_, _, _) => "submit"
     :withdraw(_, _) => "withdraw"
     :correct(_, _, _) => "correct"
@@ -326,6 +328,14 @@ pub fn Circle.answer(edit self, call: Call, new_id: Int) -> Answer {
       Answer { status: 201 }
     }
     :revise(sequence, plan) => @revise(sequence, plan)
+    :revise_without_runs(sequence, plan) => {
+      sent = Plan { ..plan, runs: [] }
+      if sent.flaw() is none and not @plan(sequence).runs.is_empty() {
+        return conflict("runs_left_out")
+      }
+
+      @revise(sequence, sent)
+    }
     :submit(poet, sequence, slip) => {
       if not slip.topics.all(image => @plan(sequence).lists(image)) {
         return Answer { status: 400, code: "unlisted_topic" }

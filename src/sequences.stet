@@ -30,14 +30,15 @@ fn list_sequences(_: Poet, paging: owned.Wanted<100>) -> Page<Sequence> {
   db.page<Sequence>(access.sequences(), "id", paging.page())
 }
 
-// A plan as it's sent and shown.
-data WrittenPlan is Json { positions: Positions, spacing: Rules, runs: RunRules = [] }
+// A plan as it's sent and shown. Its `runs` are none if they were left out.
+pub data WrittenPlan { positions: Positions, spacing: Rules, runs: RunRules? = none }
+WrittenPlan is Json { null_is_none = false }
 
 // Fails with 400 if no sequence could follow the plan, or if it lists a topic with an invisible
 // character that isn't among those that are `kept` from a saved plan.
 fn WrittenPlan.checked(self, kept: [Topic]) -> Plan {
   check_visible(@spacing, kept)
-  Plan(@positions, @spacing, @runs) catch flaw {
+  Plan(@positions, @spacing, @runs else []) catch flaw {
     fail match flaw {
       :unlisted_topic(at, _) => error.bad_request(
         "Position {at + 1} is reserved for a topic that no spacing rule lists.",

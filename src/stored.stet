@@ -23,7 +23,11 @@ pub fn plan(edit tx: Tx, sequence_id: Int) -> Plan {
   Plan(positions, rules, runs) catch _ { panic("only a sound plan is stored") }
 }
 
-// Unlike `plan`, this works on any saved rows, so that a revision can mend them.
+// Unlike `plan`, these two work on any saved rows, so that a revision can mend them.
+pub fn has_runs(edit tx: Tx, sequence_id: Int) -> Bool {
+  row.required(tx.one<Bool>("select exists (select from {access.runs(sequence_id)})"))
+}
+
 pub fn listed_topics(edit tx: Tx, sequence_id: Int) -> List<Topic> {
   tx.all<Topic>("""
     select topic from {access.rules(sequence_id)}, unnest(spacing.topics) topic
