@@ -14,6 +14,7 @@
 8. A correction changes that verse's tags and nothing else, and one that's refused changes nothing.
 9. Nobody but me and the leader can change my verse's tags, and once it's linked only the leader can.
 10. No plan gains a topic that has an invisible character.
+11. A revision removes every run rule only if it says `"runs": []`.
 
 ## Other rules
 - A server has one circle, with one leader, who may also submit verses. The leader can't choose an ineligible verse, but can revise the plan.
@@ -35,7 +36,8 @@
 - A verse may have no topics. Its own topics never clash with each other.
 - Being similar isn't passed along: two topics clash only if one rule lists both.
 - A plan is refused if its own reserved places are too close to each other. Long and short needn't alternate.
-- A revised plan is refused if it wouldn't allow a linked verse, or if it drops a topic that a held or linked verse has. The reasons are for the first linked verse that it wouldn't allow, which may be a `dead_end`. A revision that leaves out `runs` removes them.
+- A revised plan is refused if it wouldn't allow a linked verse, or if it drops a topic that a held or linked verse has. The reasons are for the first linked verse that it wouldn't allow, which may be a `dead_end`.
+- `runs_left_out` comes after any 400 or 404, and before a revision's other 409s. `"runs": null` gets 400.
 - A choice has to name the next position, so one that was made when the chain was longer or shorter is refused. It doesn't name the verse that it follows. So if the leader replaces the last link on one device, a choice from an older view on another is still linked, provided that it's eligible after the new verse. A take-back likewise removes whichever verse is now last at its position.
 - A verse that clashes with one position in several ways gets one reason for it, from the rule with the widest gap.
 - A plan's runs are shown in the order that they were sent, and their reasons come in that order, after the others. In a run rule, a null is the same as a field that's left out.

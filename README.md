@@ -59,6 +59,7 @@ A run is an unbroken stretch of verses with one season or topic. With these, aut
 - **A season then stays away for `gap` verses,** which is 0 to 7. A season with no rule is free, and `seasonless` can't have one.
 - **A topic's rule has no `gap`.** The topic doesn't clash with itself inside one run, and afterward the spacing rules keep it away from each of the run's verses. Similar topics are spaced as usual, inside a run too. The topic has to be listed, and can't have a reserved place. Up to 16 topics may have rules.
 - **A season or a topic has one rule at most,** and a plan that no verses could fill is refused.
+- **A revision has to send `runs` if the saved plan has any,** or it gets 409 `runs_left_out`. To remove them all, send `"runs": []`.
 
 A verse that breaks a run rule gets `run_too_short`, `run_too_long` or `season_too_soon`, with the linked `run` that's concerned, such as `{"season": "autumn", "from": 3, "to": 7}`. One that breaks no rule yet, but after which no verses could finish the sequence, gets `dead_end`. Its message names the first position at which every way of going on would break a rule.
 
@@ -87,7 +88,7 @@ Each needs a bearer token, except `GET /healthz`.
 | `POST /sequences` | The leader | Starts one, from `{title, plan}` |
 | `GET /sequences/:id` | Any member | Shows the linked verses, the `next_position` and what's `wanted` there, which are null at the end |
 | `GET /sequences/:id/plan` | Any member | Shows the plan |
-| `PUT /sequences/:id/plan` | The leader | Replaces it, runs and all. It gets 409 if the linked verses break the new rules, or couldn't be finished under them |
+| `PUT /sequences/:id/plan` | The leader | Replaces it, runs and all. It gets 409 if it leaves out `runs` and the plan has some, or if the linked verses break the new rules, or couldn't be finished under them |
 | `POST /sequences/:id/verses` | Any member | Submits `{text, length, season, topics}`, which is held until it's linked or withdrawn |
 | `GET /verses/:id` | Any member | Shows a verse |
 | `PUT /verses/:id/tags` | The leader, or its poet while it's held | Replaces its tags, from `{length, season, topics}`. Once it's linked, its poet gets 409 `already_linked`, and the leader gets 409 `ineligible` if the linked verses would break a rule or couldn't be finished |
@@ -118,6 +119,7 @@ A reason's `code` is `wrong_length`, `wrong_season`, `lacks_reserved_topic`, `to
 - Only a sequence's last link is taken back.
 - A revised plan is only saved if it allows all of that sequence's linked verses, and a search found no verse with a topic that it drops. The search itself is only tested.
 - A plan that lists a topic with an invisible character is only saved as a revision of one that already lists it. Which characters are invisible, and the message, are only tested.
+- A revised plan with no run rules is only saved if the request says `"runs": []`, or the saved plan had none.
 - A correction is only saved for the leader, or for the poet of a verse that's held. Its topics are all listed, and if the verse is linked, then with its new tags the linked verses break no rule and the sequence can still be finished.
 - If one request makes several of these changes, none is checked against what an earlier one has since changed.
 

@@ -640,7 +640,7 @@ test "a plan shows its runs as they were sent, and a revision replaces them" {
     revised = with_runs(open_plan(), `{"topic":" Love","min":1,"max":5}`)
     expect leader().put(path, revised).status() == 204
     expect leader().get(path).json_at("runs") == `[{"topic":"love","min":1,"max":5}]`
-    expect leader().put(path, open_plan()).status() == 204
+    expect leader().put(path, with_runs(open_plan(), "")).status() == 204
     expect leader().get(path).json_at("runs") == "[]"
     expect leader().get(other).json_at("runs") == "[{customs}]"
   })
@@ -823,7 +823,7 @@ test "love lasts two or three verses, and is then spaced from each" {
     expect [0, 1].map(at => again.int_at("reasons.{at}.conflict.position")) == [2, 3]
 
     // Without its run, the linked love would be too soon.
-    expect codes(leader().put("{sequence}/plan", open_plan())) == ["too_soon"]
+    expect codes(leader().put("{sequence}/plan", with_runs(open_plan(), ""))) == ["too_soon"]
   })
 }
 

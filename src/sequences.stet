@@ -133,6 +133,13 @@ fn show_plan(_: Poet, edit tx: Tx, id: Int) -> WrittenPlan {
 fn revise_plan(leader: Leader, edit tx: Tx, id: Int, written: WrittenPlan) -> http.Response {
   _ = error.found(tx.find<Sequence>(access.sequences(), id))
   plan = written.checked(kept: stored.listed_topics(edit tx, id))
+  if written.runs is none and stored.has_runs(edit tx, id) {
+    fail error.conflict(
+      "This plan has run rules. Send them in \"runs\", or an empty list there to remove them.",
+      code: "runs_left_out",
+    )
+  }
+
   linked = stored.linked_verses(edit tx, id).map(verse => verse.tags())
   chain = chains.relink(plan, linked)
   if linked.get(chain.links.size) is some(refused) {
