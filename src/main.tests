@@ -1179,11 +1179,96 @@ test "a finished sequence's verses can be corrected, or given the tags that they
   })
 }
 
-// ## Leaving out runs
+// ## Choosing by the tags that were seen
 
 fn open_kasen_plan() -> Text { json.parse(open_kasen).at("plan").json() }
 
 fn refusal(reply: Reply) -> Text { "{reply.status()} {reply.text_at("code")}" }
+
+// `tags` is JSON.
+fn post_choice(sequence: Str, position: Int, verse_id: Int, tags: Str) -> Reply {
+  leader()
+    .post("{sequence}/links", "\{\"position\":{position},\"verse_id\":{verse_id},\"tags\":{tags}}")
+}
+
+fn choose_as_seen(sequence: Str, position: Int, verse_id: Int, tags: Str) -> Reply {
+  post_choice(sequence, position, verse_id, tags_object(tags).finish())
+}
+
+test "a verse isn't linked if its poet has changed the tags that the leader saw" {
+  with_server(() => {
+    (sora, sequence) = (add_member("sora"), start_sequence(open_kasen_plan()))
+    first = link_from(sora, sequence, ["summer rain"])[0]
+    (id, seen) = (submit(sora, sequence, "short summer"), "short summer snow")
+    expect correct(leader(), id, seen).status() == 204
+    snowy = choose_as_seen(sequence, 2, id, seen)
+    expect refusal(snowy) == "409 ineligible" and codes(snowy) == ["too_soon"]
+    expect refusal(choose_as_seen(sequence, 2, id, "short summer")) == "409 tags_changed"
+
+    expect correct(sora, id, "short summer").status() == 204
+    before = verse_rows()
+    expect refusal(choose_as_seen(sequence, 2, id, seen)) == "409 tags_changed"
+    expect refusal(choose_as_seen(sequence, 3, id, seen)) == "409 not_next_position"
+    expect refusal(choose_as_seen(sequence, 2, first, seen)) == "409 already_linked"
+    expect choose_as_seen(sequence, 2, 99, seen).status() == 404
+    for tags in bad_corrections + ["null", "\{}"] {
+      expect post_choice(sequence, 2, id, tags).status() == 400
+    }
+
+    expect verse_rows() == before
+    expect choose(leader(), sequence, 2, id).status() == 201
+  })
+}
+
+test "each tag that was seen counts, but not the topics' order, repeats or spelling" {
+  with_server(() => {
+    (sora, sequence) = (add_member("sora"), start_sequence(open_kasen_plan()))
+    _ = link_from(sora, sequence, ["summer", "summer"])
+    id = submit(sora, sequence, "long seasonless rain bird")
+    for seen in [
+      "short seasonless rain bird",
+      "long winter rain bird",
+      "long seasonless rain",
+      "long seasonless rain bird cat",
+    ] {
+      expect refusal(choose_as_seen(sequence, 3, id, seen)) == "409 tags_changed"
+    }
+
+    tags = `{"length":"long","season":"seasonless","topics":[" ＢＩＲＤ","rain","rain"]}`
+    linked = post_choice(sequence, 3, id, tags)
+    expect linked.status() == 201 and linked.body == `{"position":3,"verse_id":3}`
+
+    // Repeats don't count even past the 20 topics that a verse may have.
+    expect leader().delete("{sequence}/links/3").status() == 204
+    expect choose_as_seen(sequence, 3, id, "long seasonless bird{" rain".repeat(20)}").status()
+      == 201
+  })
+}
+
+test "a verse that's corrected as it's chosen is only linked with the tags that were seen" (
+  _seed: sim.Seed,
+) {
+  set_time_limit(5m)
+  with_server(() => {
+    (sora, sequence) = (add_member("sora"), start_sequence(open_kasen_plan()))
+    _ = link_from(sora, sequence, ["summer", "summer"])
+    id = submit(sora, sequence, "long seasonless rain")
+    replies = simulate(only: [], () => tasks.map_index(2, at => {
+      if at == 0 { return correct(sora, id, "long seasonless") }
+      choose_as_seen(sequence, 3, id, "long seasonless rain")
+    }))
+
+    verse = sora.get("/verses/{id}")
+    if verse.json_at("position") == "null" {
+      expect replies[0].status() == 204 and refusal(replies[1]) == "409 tags_changed"
+    } else {
+      expect replies[1].status() == 201 and refusal(replies[0]) == "409 already_linked"
+      expect verse.json_at("topics") == `["rain"]`
+    }
+  })
+}
+
+// ## Leaving out runs
 
 fn without_runs(plan: Str) -> Text { plan.cut_text(`,"runs":`).0 + "}" }
 
