@@ -6,15 +6,24 @@ import server/http
 import server/verbs { Verbs }
 import ./access { Leader }
 import ./explain
+import ./plans { Length, Season }
 import ./stored { Verse }
+import ./topics { Topic }
 
 pub fn add_routes(edit router: http.Router<Text>) {
   router.change("POST /sequences/:id/links", choose)
   router.change("DELETE /sequences/:id/links/:position", take_back)
 }
 
-// The position is named so that a verse isn't linked anywhere but where the leader meant it.
-data Choice is Json { position: Int, verse_id: Int }
+// The position is named so that a verse isn't linked anywhere but where the leader meant it, and
+// the tags may be so that it isn't linked with any that the leader didn't see.
+pub data Choice { position: Int, verse_id: Int, tags: SeenTags? = none }
+Choice is Json { null_is_none = false }
+
+// Unlike a verse's, these may have any number of topics, since repeats don't count.
+pub data SeenTags { length: Length, season: Season, topics: List<Topic> }
+
+data Linked is Json { position: Int, verse_id: Int }
 
 fn choose(leader: Leader, edit tx: Tx, id: Int, choice: Choice) -> http.Response {
   chain = stored.chain(edit tx, id)
@@ -35,7 +44,8 @@ fn choose(leader: Leader, edit tx: Tx, id: Int, choice: Choice) -> http.Response
   stored.add_link(edit tx, leader, chain, verse)
 
   // The reply has only numbers from the request, so a retry may be sent it again.
-  http.json(201, json.encode(choice)).any_repeat()
+  http.json(201, json.encode(Linked { position: choice.position, verse_id: choice.verse_id }))
+    .any_repeat()
 }
 
 // The verse is held again. Only the last link can go, since each verse answers the one before it.

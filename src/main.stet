@@ -30,6 +30,18 @@ claim before stored.add_link(_, _, chain, verse) inside db.change {
     and last stored.chain(_, verse.sequence_id) returned chain
 }
 
+// It's for the verse that was chosen, and if the choice names tags, the verse has just those.
+claim before stored.add_link(_, _, _, verse) inside db.change {
+  any http.has_read<links.Choice>(_, _, choice) returned _ {
+    last stored.verse(_, choice.verse_id) returned verse
+      and if choice.tags is some(seen) {
+        seen.length == verse.length
+          and seen.season == verse.season
+          and every topic: topics.Topic { seen.topics.has(topic) == verse.topics.has(topic) }
+      }
+  }
+}
+
 // Only the last link is taken back.
 claim before stored.remove_link(_, _, id, position) inside db.change {
   last stored.chain(_, id) returned chain and position == chain.links.size

@@ -1543,6 +1543,8 @@ fn Served.send(self, call: Call) -> Reply {
     :correct(poet, verse, slip) => correct(@clients[Int(poet)], verse, in_words(slip))
     :withdraw(poet, verse) => @clients[Int(poet)].delete("/verses/{verse}")
     :choose(sequence, position, verse) => choose(leader(), "/sequences/{sequence}", position, verse)
+    :choose_as_seen(sequence, position, verse, seen) =>
+      choose_as_seen("/sequences/{sequence}", position, verse, in_words(seen))
     :take_back(sequence, position) => leader().delete("/sequences/{sequence}/links/{position}")
   }
 }
@@ -1674,6 +1676,7 @@ type Action =
   | follow(Poet, u8)
   | choose(u8)
   | choose_from_old_view(u8)
+  | choose_as_seen(u8, Correction)
   | withdraw(Poet, u8)
   | correct(Poet, u8, Correction)
   | take_back(u8)
@@ -1696,13 +1699,11 @@ fn Twins.act(edit self, sequence: Int, action: Action) {
     }
     :choose(n) => @call(:choose(sequence, linked + 1, @verse_id(n)))
     :choose_from_old_view(n) => @call(:choose(sequence, linked, @verse_id(n)))
+    :choose_as_seen(n, change) =>
+      @call(:choose_as_seen(sequence, linked + 1, @verse_id(n), corrected(@slip(n), change)))
     :withdraw(poet, n) => @call(:withdraw(poet, @verse_id(n)))
-    :correct(poet, n, correction) => {
-      id = @verse_id(n)
-      slip =
-        @circle.verses.first_where(verse => verse.id == id)?.slip() else plan.positions[0].verse()
-      @call(:correct(poet, id, corrected(slip, correction)))
-    }
+    :correct(poet, n, correction) =>
+      @call(:correct(poet, @verse_id(n), corrected(@slip(n), correction)))
     :take_back(n) => @call(:take_back(sequence, linked - Int(n) % 2))
     :revise(revision) => @call(:revise(sequence, revised(plan, revision)))
     :revise_without_runs(revision) => @call(:revise_without_runs(sequence, revised(plan, revision)))
@@ -1716,6 +1717,12 @@ fn Twins.verse_id(self, n: u8) -> Int {
   } else {
     @circle.verses.reversed()[Int(n) % @circle.verses.size].id
   }
+}
+
+fn Twins.slip(self, n: u8) -> Slip {
+  id = @verse_id(n)
+  @circle.verses.first_where(verse => verse.id == id)?.slip()
+    else model.sample_plan.positions[0].verse()
 }
 
 // A step is taken in the newest sequence, or in the one before it.
@@ -1995,6 +2002,43 @@ test "and on a long walk among corrections, which meets each of their refusals" 
   })
 }
 
+const outcomes_of_seen_tags: List<Text> = [
+  "choose_as_seen 201",
+  "choose_as_seen 409 already_linked",
+  "choose_as_seen 409 finished",
+  "choose_as_seen 409 tags_changed",
+  "choose_as_seen 409 ineligible",
+]
+
+// There are few topics to draw from, so that two lists often differ only in order or repeats.
+test "and on a walk among choices that name their tags" {
+  set_time_limit(5m)
+  var rng = random.new(1)
+  with_twins(twins => {
+    for _ in 0..8 {
+      var actions = List<Action>()
+      for _ in 0..12 {
+        lists = List.filled_by(2, _ => List.filled_by(rng.below(4), _ => pick(edit rng, [
+          Image.rain,
+          :star,
+        ])))
+        slip = Slip { length: pick(edit rng, model.Length.all), season: :autumn, topics: lists[0] }
+        actions.push(:submit(:sora, slip))
+        actions.push(:choose_as_seen(0, :set_topics(lists[1])))
+        actions.push(:choose_as_seen(0, :set_all(Slip {
+          ..some_place(edit rng).verse(),
+          topics: lists[0],
+        })))
+      }
+
+      plan = listing_every_image(List.filled(3, Place { length: :long }), [some_rule(edit rng)])
+      twins.walk(plan, actions.map(action => Step { is_in_newest: true, action }))
+    }
+
+    expect outcomes_of_seen_tags.filter(outcome => not twins.outcomes.has(outcome)) == []
+  })
+}
+
 // ## Races against the plain model
 
 // One sequence on the sample plan has linked verse 1. Verses 2 and 3 are held, and both fit next.
@@ -2020,6 +2064,8 @@ fn rivals() -> List<(Call, Call)> {
   only_spring =
     Call.revise(1, revised(plan, :set_place(0, Place { length: :long, seasons: [:spring] })))
   snowy = Slip { length: :short, season: :winter, topics: [:snow] }
+  seen_with_star =
+    Call.choose_as_seen(1, 2, 2, Slip { length: :short, season: :autumn, topics: [:star] })
   [
     (:choose(1, 2, 2), :choose(1, 2, 3)),
     (:choose(1, 2, 2), :withdraw(:sora, 2)),
@@ -2034,6 +2080,7 @@ fn rivals() -> List<(Call, Call)> {
     (wider, without_snow),
     (:revise_without_runs(1, plan), star_runs),
     (:correct(:sora, 2, snowy), :choose(1, 2, 2)),
+    (:correct(:sora, 2, snowy), seen_with_star),
     (:correct(:leader, 2, Slip { ..snowy, length: :long }), :choose(1, 2, 2)),
     (:correct(:leader, 2, snowy), :withdraw(:sora, 2)),
     (

@@ -12,6 +12,10 @@ pub Poet is Json
 pub type Images = List<Image> where it.size <= 5
 pub data Slip { length: Length, season: Season, topics: Images }
 
+fn Slip.tidied(self) -> Slip {
+  Slip { ..self, topics: Image.all.filter(image => @topics.has(image)) }
+}
+
 // ## Plans
 
 pub type Seasons = List<Season> where 1 <= it.size <= 4
@@ -299,6 +303,7 @@ pub type Call =
   | withdraw(poet: Poet, verse: Int)
   | correct(poet: Poet, verse: Int, slip: Slip)
   | choose(sequence: Int, position: Int, verse: Int)
+  | choose_as_seen(sequence: Int, position: Int, verse: Int, seen: Slip)
   | take_back(sequence: Int, position: Int)
 
 pub fn Call.verb(self) -> Str {
@@ -310,6 +315,7 @@ pub fn Call.verb(self) -> Str {
     :withdraw(_, _) => "withdraw"
     :correct(_, _, _) => "correct"
     :choose(_, _, _) => "choose"
+    :choose_as_seen(_, _, _, _) => "choose_as_seen"
     :take_back(_, _) => "take_back"
   }
 }
@@ -353,7 +359,8 @@ pub fn Circle.answer(edit self, call: Call, new_id: Int) -> Answer {
       Answer { status: 204 }
     }
     :correct(poet, id, slip) => @correct(poet, id, slip)
-    :choose(sequence, position, id) => @choose(sequence, position, id)
+    :choose(sequence, position, id) => @choose(sequence, position, id, none)
+    :choose_as_seen(sequence, position, id, seen) => @choose(sequence, position, id, seen)
     :take_back(sequence, position) => {
       at = @verses.find_where(verse => verse.sequence_id == sequence and verse.position == position)
         else return Answer { status: 404 }
@@ -405,7 +412,7 @@ fn Circle.correct(edit self, poet: Poet, id: Int, slip: Slip) -> Answer {
   Answer { status: 204 }
 }
 
-fn Circle.choose(edit self, sequence: Int, position: Int, id: Int) -> Answer {
+fn Circle.choose(edit self, sequence: Int, position: Int, id: Int, seen: Slip?) -> Answer {
   at = @verses.find_where(verse => verse.id == id and verse.sequence_id == sequence)
     else return Answer { status: 404 }
   if @verses[at].position is not none { return conflict("already_linked") }
@@ -413,6 +420,7 @@ fn Circle.choose(edit self, sequence: Int, position: Int, id: Int) -> Answer {
   (plan, poem, slip) = (@plan(sequence), @poem(sequence), @verses[at].slip())
   if poem.size == plan.positions.size { return conflict("finished") }
   if position != poem.size + 1 { return conflict("not_next_position") }
+  if seen is some(tags) and tags.tidied() != slip.tidied() { return conflict("tags_changed") }
   if not plan.positions_for(poem, slip).has(position) {
     return conflict("ineligible", plan.reasons(poem, slip))
   }
