@@ -15,11 +15,12 @@
 9. Nobody but me and the leader can change my verse's tags, and once it's linked only the leader can.
 10. No plan gains a topic that has an invisible character.
 11. A revision removes every run rule only if it says `"runs": []`.
+12. A choice that names tags links the verse only if it has those tags at that moment.
 
 ## Other rules
 - A server has one circle, with one leader, who may also submit verses. The leader can't choose an ineligible verse, but can revise the plan.
 - The moon or blossoms may appear outside their places, if the spacing allows it and no place is blocked. Such a verse doesn't release the place that's reserved.
-- A poet vouches for a verse's tags. The service doesn't count syllables or look for season words, so the leader should read the tags before choosing. A choice goes by the tags that the verse has when it's made, even if its poet has corrected them since the leader looked.
+- A poet vouches for a verse's tags. The service doesn't count syllables or look for season words, so the leader should read the tags before choosing. A choice without `tags` goes by those that the verse has when it's made, even if its poet has corrected them since the leader looked.
 - One poet may have two verses in a row. That's left to the leader's choice.
 - Held verses aren't private. The whole circle sees each one, with its poet's name.
 - Only its poet can set aside a held verse. To drop a topic that it has from the plan, the leader first corrects its tags.
@@ -39,6 +40,7 @@
 - A revised plan is refused if it wouldn't allow a linked verse, or if it drops a topic that a held or linked verse has. The reasons are for the first linked verse that it wouldn't allow, which may be a `dead_end`.
 - `runs_left_out` comes after any 400 or 404, and before a revision's other 409s. `"runs": null` gets 400.
 - A choice has to name the next position, so one that was made when the chain was longer or shorter is refused. It doesn't name the verse that it follows. So if the leader replaces the last link on one device, a choice from an older view on another is still linked, provided that it's eligible after the new verse. A take-back likewise removes whichever verse is now last at its position.
+- `tags_changed` comes just before `ineligible`, and after a choice's other refusals. `"tags": null` gets 400. Tags that were changed and then changed back count as the same.
 - A verse that clashes with one position in several ways gets one reason for it, from the rule with the widest gap.
 - A plan's runs are shown in the order that they were sent, and their reasons come in that order, after the others. In a run rule, a null is the same as a field that's left out.
 - Two similar topics may share a verse, but then neither can run on, since it would be too near the other.

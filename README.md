@@ -21,7 +21,7 @@ That serves http://127.0.0.1:8080 on a development database. For a real one, set
     leader /sequences --json @examples/kasen.json
 
     sora /sequences/1/verses --json '{"text": "初しぐれ猿も小蓑をほしげなり", "length": "long", "season": "winter", "topics": ["rain", "beast"]}'
-    leader /sequences/1/links --json '{"position": 1, "verse_id": 1}'
+    leader /sequences/1/links --json '{"position": 1, "verse_id": 1, "tags": {"length": "long", "season": "winter", "topics": ["rain", "beast"]}}'
 
     sora /sequences/1/verses --json '{"text": "雪の晴れ間に星ひとつ見ゆ", "length": "short", "season": "winter", "topics": ["snow", "star"]}'
     sora /sequences/1/candidates
@@ -73,6 +73,8 @@ A poet may correct their own verse's tags while it's held, and the leader may co
 
     sora /verses/2/tags -X PUT --json '{"length": "short", "season": "winter", "topics": ["snow"]}'
 
+So a verse's tags can change after the leader has read them. To guard against that, give a choice the `tags` that you saw, as the first link above does. It needs all three, and gets 409 `tags_changed` if the verse's differ. Topics are spelled as in a submission, their order and any repeats don't count, and an unlisted one is simply a difference.
+
 A held verse needn't fit anywhere. But a linked verse's new tags can't put any linked verse in the wrong, or leave the sequence with no way to be finished. Such a correction gets 409 `ineligible`, with the `reasons` of the first linked verse that wouldn't be allowed, and changes nothing. The leader can take links back or revise the plan, and then send it again.
 
 ## Routes
@@ -95,7 +97,7 @@ Each needs a bearer token, except `GET /healthz`.
 | `DELETE /verses/:id` | Its poet | Withdraws a held verse |
 | `GET /sequences/:id/candidates` | Any member | Lists the held verses, oldest first, each with `fits_next`, `reasons` and `later_positions`. `?fits_next=true` or `false` narrows it |
 | `GET /verses/:id/fit` | Any member | Shows the same for one held verse |
-| `POST /sequences/:id/links` | The leader | Links `{position, verse_id}`. An ineligible verse gets 409, with its `reasons` |
+| `POST /sequences/:id/links` | The leader | Links `{position, verse_id}`, which may also have the `tags` that the leader saw. It gets 409 `tags_changed` if the verse's differ, and 409 `ineligible`, with its `reasons`, if the verse can't come next |
 | `DELETE /sequences/:id/links/:position` | The leader | Takes back the last link, whose verse is held again |
 
 A reason's `code` is `wrong_length`, `wrong_season`, `lacks_reserved_topic`, `too_soon`, `blocks_reserved_position`, `run_too_short`, `run_too_long`, `season_too_soon`, `dead_end` or `finished`. A list has up to 100 `items`, or `?limit=`, and if it has a `next`, pass that as `?after=`. A write that's sent again with the same `Idempotency-Key` header is done once, except that asking for a token always makes a new one.
@@ -116,6 +118,7 @@ A reason's `code` is `wrong_length`, `wrong_season`, `lacks_reserved_topic`, `to
 **Proved for every route,** going by what the request has read from the database:
 
 - A link is only saved for a held verse that's eligible to follow the chain of its own sequence.
+- If a choice names tags, the verse is only linked if it has that length, that season and just those topics.
 - Only a sequence's last link is taken back.
 - A revised plan is only saved if it allows all of that sequence's linked verses, and a search found no verse with a topic that it drops. The search itself is only tested.
 - A plan that lists a topic with an invisible character is only saved as a revision of one that already lists it. Which characters are invisible, and the message, are only tested.

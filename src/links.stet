@@ -23,6 +23,10 @@ Choice is Json { null_is_none = false }
 // Unlike a verse's, these may have any number of topics, since repeats don't count.
 pub data SeenTags { length: Length, season: Season, topics: List<Topic> }
 
+fn SeenTags.are_of(self, verse: Verse) -> Bool {
+  @length == verse.length and @season == verse.season and Set.of(@topics) == Set.of(verse.topics)
+}
+
 data Linked is Json { position: Int, verse_id: Int }
 
 fn choose(leader: Leader, edit tx: Tx, id: Int, choice: Choice) -> http.Response {
@@ -35,6 +39,10 @@ fn choose(leader: Leader, edit tx: Tx, id: Int, choice: Choice) -> http.Response
     else fail error.conflict("The sequence is finished.", code: "finished")
   if choice.position != next {
     fail error.conflict("The next position is {next}.", code: "not_next_position")
+  }
+
+  if choice.tags is some(seen) and not seen.are_of(verse) {
+    fail error.conflict("That verse's tags aren't the ones that you saw.", code: "tags_changed")
   }
 
   if not chain.is_eligible(verse.tags()) {
