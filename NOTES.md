@@ -1,7 +1,7 @@
 # Notes
 
 ## Open questions
-- Should a linked verse be correctable when its true tags break the plan, as when the opening verse turns out to have rain and the second has snow? The ticket lets the leader correct any verse, but rules 1 to 3 below must always hold, so that correction is refused. The leader can take links back or revise the plan, and then correct it.
+None.
 
 ## What must always hold
 1. No run is too long or, before the plan's end, too short. No season, topic or similar image returns before the required number of verses has come between. A topic that has a run rule doesn't return while its run goes on.

@@ -75,7 +75,9 @@ A poet may correct their own verse's tags while it's held, and the leader may co
 
 So a verse's tags can change after the leader has read them. To guard against that, give a choice the `tags` that you saw, as the first link above does. It needs all three, and gets 409 `tags_changed` if the verse's differ. Topics are spelled as in a submission, their order and any repeats don't count, and an unlisted one is simply a difference.
 
-A held verse needn't fit anywhere. But a linked verse's new tags can't put any linked verse in the wrong, or leave the sequence with no way to be finished. Such a correction gets 409 `ineligible`, with the `reasons` of the first linked verse that wouldn't be allowed, and changes nothing. The leader can take links back or revise the plan, and then send it again.
+A held verse needn't fit anywhere. But a linked verse's new tags can't put any linked verse in the wrong, or leave the sequence with no way to be finished. Such a correction gets 409 `ineligible`, with the `reasons` of the first linked verse that wouldn't be allowed, and changes nothing. For a season or a topic, the leader can take links back or revise the plan, and then send it again.
+
+A linked verse's wrong length is mended only by taking links back, down to that verse. A revision can't help, since a position takes just one length, and a revised plan has to allow the verse as it's tagged now.
 
 ## Routes
 

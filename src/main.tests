@@ -1168,6 +1168,21 @@ test "not even the leader's correction can break a rule, or leave no way to fini
   })
 }
 
+test "a linked verse's wrong length is mended only by taking links back" {
+  with_server(() => {
+    sequence = start_sequence(moon_plan())
+    (id, path) = (link_from(add_member("sora"), sequence, [plain])[0], "{sequence}/plan")
+    opens_short = moon_plan().replace(`[{"length":"long"}`, `[{"length":"short"}`)
+    expect codes(correct(leader(), id, "short seasonless")) == ["wrong_length"]
+    expect codes(leader().put(path, opens_short)) == ["wrong_length"]
+
+    expect leader().delete("{sequence}/links/1").status() == 204
+    expect correct(leader(), id, "short seasonless").status() == 204
+    expect leader().put(path, opens_short).status() == 204
+    expect choose(leader(), sequence, 1, id).status() == 201
+  })
+}
+
 test "a finished sequence's verses can be corrected, or given the tags that they have" {
   with_server(() => {
     sequence = start_sequence(moon_plan())
