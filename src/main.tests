@@ -1667,15 +1667,36 @@ fn compare(edit circle: Circle, call: Call, reply: Reply) -> (Answer, Answer) {
 data Twins { server: Served, circle: Circle = Circle {}, outcomes: Set<Text> = Set() }
 
 fn Twins.call(edit self, call: Call) {
+  newest = @circle.plans.size
+  was_broken = newest > 0 and not @circle.can_be_finished(newest)
   (real, modeled) = compare(edit @circle, call, @server.send(call))
   expect real == modeled
+  if was_broken and @circle.can_be_finished(newest) { @outcomes.add("{call.verb()} mends") }
 
   outcome = "{call.verb()} {real.status} {real.code}"
   @outcomes.add(outcome.trim())
   for reason in real.reasons { @outcomes.add("{call.verb()} {reason.code}") }
 }
 
+fn Twins.expect_broken(self, sequence: Int) {
+  path = "/sequences/{sequence}"
+  held = @circle.verses.filter(verse => verse.sequence_id == sequence and verse.position is none)
+  for each_path in [path, "{path}/candidates"]
+      + held.last_items(1).map(verse => "/verses/{verse.id}/fit") {
+    expect refusal(leader().get(each_path)) == "409 broken_sequence"
+  }
+
+  plan = leader().get("{path}/plan")
+  if @circle.can_be_filled(sequence) {
+    expect json.decode<Plan>(plan.body) == @circle.plan(sequence)
+  } else {
+    expect refusal(plan) == "409 broken_sequence"
+  }
+}
+
 fn Twins.expect_same(self, sequence: Int) {
+  if not @circle.can_be_finished(sequence) { return @expect_broken(sequence) }
+
   view = @circle.view(sequence)
   expect @server.view(sequence) == view
 
@@ -1765,7 +1786,7 @@ fn corrected(slip: Slip, correction: Correction) -> Slip {
 
 // `advance` writes a verse for the next position and chooses it, so that chains get long, and
 // `follow` does so with one that the runs allow. Any other `u8` picks from all verses, even those
-// that are linked or in the other sequence.
+// that are linked or in the other sequence. Another program does those that are `by_sql`.
 type Action =
   | submit(Poet, Slip)
   | advance(Poet, Image?)
@@ -1778,6 +1799,8 @@ type Action =
   | take_back(u8)
   | revise(Revision)
   | revise_without_runs(Revision)
+  | link_by_sql(u8)
+  | fix_season_by_sql(u8, model.Season)
 
 fn Twins.act(edit self, sequence: Int, action: Action) {
   (plan, linked) = (@circle.plan(sequence), @circle.poem(sequence).size)
@@ -1803,6 +1826,18 @@ fn Twins.act(edit self, sequence: Int, action: Action) {
     :take_back(n) => @call(:take_back(sequence, linked - Int(n) % 2))
     :revise(revision) => @call(:revise(sequence, revised(plan, revision)))
     :revise_without_runs(revision) => @call(:revise_without_runs(sequence, revised(plan, revision)))
+    :link_by_sql(n) => {
+      id = @verse_id(n)
+      position = @circle.link_blindly(sequence, id) else return
+      run_sql("insert into link values ({sequence}, {position}, {id})")
+    }
+    :fix_season_by_sql(n, season) => {
+      position = @circle.fix_season_blindly(sequence, n, season) else return
+      run_sql("""
+        update plan_position set seasons = array[{season.name}]
+        where sequence_id = {sequence} and number = {position}
+        """)
+    }
   }
 }
 
@@ -2132,6 +2167,51 @@ test "and on a walk among choices that name their tags" {
     }
 
     expect outcomes_of_seen_tags.filter(outcome => not twins.outcomes.has(outcome)) == []
+  })
+}
+
+fn some_actions_beside_another_program(edit rng: Rng) -> List<Action> {
+  (poet, n) = (pick(edit rng, Poet.all), u8(rng.below(256)))
+  season = pick(edit rng, model.Season.all)
+  slip = Slip { length: :long, season, topics: some_images(edit rng, rng.below(2)) }
+  match rng.below(16) {
+    0..=1 => [:submit(poet, slip), :link_by_sql(0)]
+    2..=3 => [:submit(poet, slip), :link_by_sql(0), :take_back(0)]
+    4..=5 => [:submit(poet, slip), :link_by_sql(0), :correct(:leader, 0, :set_season(:seasonless))]
+    6..=8 => [:fix_season_by_sql(n, season)]
+    9..=10 => [:take_back(n)]
+    11..=12 => [:correct(:leader, n % 4, :set_season(season))]
+    13 => [:revise(:drop_run(n))]
+    14 => [:choose(0)]
+    else => [some_action(edit rng)]
+  }
+}
+
+const outcomes_when_broken: List<Text> = [
+  "choose 409 broken_sequence",
+  "submit 409 broken_sequence",
+  "correct 409 broken_sequence",
+  "take_back 409 broken_sequence",
+  "take_back mends",
+  "correct mends",
+  "revise mends",
+]
+
+test "and on a long walk beside another program, which leaves sequences that can't be finished" {
+  set_time_limit(10m)
+  var rng = random.new(1)
+  with_twins(twins => {
+    for _ in 0..30 {
+      places = List.filled_by(3 + rng.below(4), _ => some_open_place(edit rng))
+      runs = [Subject.spring(2), :autumn(2), :topic(pick(edit rng, Image.all))].map(
+        subject => Custom { subject, spans: [3, 4] }.run()
+      )
+      actions = List.filled_by(16, _ => some_actions_beside_another_program(edit rng)).join([])
+      steps = actions.map(action => Step { is_in_newest: true, action })
+      twins.walk(Plan { ..listing_every_image(places, [some_rule(edit rng)]), runs }, steps)
+    }
+
+    expect outcomes_when_broken.filter(outcome => not twins.outcomes.has(outcome)) == []
   })
 }
 

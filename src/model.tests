@@ -294,6 +294,36 @@ pub fn Circle.poem(self, sequence: Int) -> List<Slip> {
   @linked(sequence).map(verse => verse.slip())
 }
 
+pub fn Circle.can_be_filled(self, sequence: Int) -> Bool {
+  plan = @plan(sequence)
+  plan.longest([]) == plan.positions.size
+}
+
+pub fn Circle.can_be_finished(self, sequence: Int) -> Bool {
+  plan = @plan(sequence)
+  plan.longest(@poem(sequence)) == plan.positions.size
+}
+
+// Another program keeps the database's rules, which don't look ahead. Each of these two returns the
+// position that it changed, or none if there's no such change to make.
+pub fn Circle.link_blindly(edit self, sequence: Int, id: Int) -> Int? {
+  at = try @verses.find_where(
+    verse => verse.id == id and verse.sequence_id == sequence and verse.position is none
+  )
+  poem = @poem(sequence)
+  if not @plan(sequence).faults(poem, @verses[at].slip()).is_empty() { return none }
+  @verses[at].position = poem.size + 1
+  poem.size + 1
+}
+
+pub fn Circle.fix_season_blindly(edit self, sequence: Int, skipped: u8, season: Season) -> Int? {
+  (linked, size) = (@poem(sequence).size, @plan(sequence).positions.size)
+  if linked == size { return none }
+  at = linked + Int(skipped) % (size - linked)
+  @plans[sequence - 1].positions[at].seasons = [season]
+  at + 1
+}
+
 // The leader makes each call that names no poet.
 pub type Call =
   | start(Plan)
@@ -343,6 +373,7 @@ pub fn Circle.answer(edit self, call: Call, new_id: Int) -> Answer {
       @revise(sequence, sent)
     }
     :submit(poet, sequence, slip) => {
+      if not @can_be_filled(sequence) { return conflict("broken_sequence") }
       if not slip.topics.all(image => @plan(sequence).lists(image)) {
         return Answer { status: 400, code: "unlisted_topic" }
       }
@@ -362,6 +393,8 @@ pub fn Circle.answer(edit self, call: Call, new_id: Int) -> Answer {
     :choose(sequence, position, id) => @choose(sequence, position, id, none)
     :choose_as_seen(sequence, position, id, seen) => @choose(sequence, position, id, seen)
     :take_back(sequence, position) => {
+      is_last = position >= 1 and position == @poem(sequence).size
+      if not is_last and not @can_be_finished(sequence) { return conflict("broken_sequence") }
       at = @verses.find_where(verse => verse.sequence_id == sequence and verse.position == position)
         else return Answer { status: 404 }
       if position < @poem(sequence).size { return conflict("not_last_link") }
@@ -395,17 +428,20 @@ fn Circle.correct(edit self, poet: Poet, id: Int, slip: Slip) -> Answer {
   verse = @verses[at]
   if poet != :leader and poet != verse.poet { return Answer { status: 403 } }
   if poet != :leader and verse.position is not none { return conflict("already_linked") }
+  if not @can_be_filled(verse.sequence_id) { return conflict("broken_sequence") }
 
   plan = @plan(verse.sequence_id)
   if not slip.topics.all(image => plan.lists(image)) {
     return Answer { status: 400, code: "unlisted_topic" }
   }
 
-  var poem = @poem(verse.sequence_id)
-  if verse.position is some(position) { poem[position - 1] = slip }
-  for before, linked in poem {
-    reasons = plan.reasons(poem[..before], linked)
-    if not reasons.is_empty() { return conflict("ineligible", reasons) }
+  if verse.position is some(position) {
+    var poem = @poem(verse.sequence_id)
+    poem[position - 1] = slip
+    for before, linked in poem {
+      reasons = plan.reasons(poem[..before], linked)
+      if not reasons.is_empty() { return conflict("ineligible", reasons) }
+    }
   }
 
   @verses[at] = Verse { ..verse, length: slip.length, season: slip.season, topics: slip.topics }
@@ -413,6 +449,7 @@ fn Circle.correct(edit self, poet: Poet, id: Int, slip: Slip) -> Answer {
 }
 
 fn Circle.choose(edit self, sequence: Int, position: Int, id: Int, seen: Slip?) -> Answer {
+  if not @can_be_finished(sequence) { return conflict("broken_sequence") }
   at = @verses.find_where(verse => verse.id == id and verse.sequence_id == sequence)
     else return Answer { status: 404 }
   if @verses[at].position is not none { return conflict("already_linked") }
