@@ -16,6 +16,7 @@ None.
 10. No plan gains a topic that has an invisible character.
 11. A revision removes every run rule only if it says `"runs": []`.
 12. A choice that names tags links the verse only if it has those tags at that moment.
+13. A refused request changes nothing.
 
 ## Other rules
 - A server has one circle, with one leader, who may also submit verses. The leader can't choose an ineligible verse, but can revise the plan.
@@ -47,5 +48,8 @@ None.
 - For a `dead_end`, blocking a reserved place breaks a rule where the blocking verse would stand, and not at that place.
 - The `topics` that are wanted are sorted by code point.
 - A later position is no promise, since a verse that's linked before it may rule it out.
+- In a sequence that can't be finished, `broken_sequence` comes before any other 404 or 409 of a choice, or of a take-back that isn't of the last link. The last link can be taken back even if no verses could fill the plan.
+- A position that's saved with no season, or with a length or a season that doesn't exist, counts as one that no verse could fill.
+- A revision that mends a sequence is held to the same rules as any other, so it gets `runs_left_out` if it would mend it by leaving out the runs.
 - If the database has rows that break a rule which a new build adds, that build won't start until they're repaired.
 - Limits: 200 positions in a plan, 2,000 topics named in all of its spacing rules, a gap of 200, and 40 characters in a topic; 1,000 characters and 20 topics in a verse; 500 verses for each poet in each sequence; 200 characters in a title, and 100 in a name.

@@ -79,6 +79,13 @@ A held verse needn't fit anywhere. But a linked verse's new tags can't put any l
 
 A linked verse's wrong length is mended only by taking links back, down to that verse. A revision can't help, since a position takes just one length, and a revised plan has to allow the verse as it's tagged now.
 
+## Mending a broken sequence
+
+The service never saves a sequence that can't be finished, but another program that writes to its database could. Requests then get 409 `broken_sequence`, with a message that says how to mend it.
+
+- **After a link that's a dead end,** that's the answer to reading the sequence, its candidates or a held verse's fit, and to a choice. The leader can take links back, last first, down to the position that the message names. Correcting a linked verse or revising the plan works too, if that leaves a way to finish.
+- **If no verses could fill the plan,** it's also the answer to reading the plan, to a submission and to a correction. The leader has to revise the plan, and can still take back links first.
+
 ## Routes
 
 Each needs a bearer token, except `GET /healthz`.
@@ -100,7 +107,7 @@ Each needs a bearer token, except `GET /healthz`.
 | `GET /sequences/:id/candidates` | Any member | Lists the held verses, oldest first, each with `fits_next`, `reasons` and `later_positions`. `?fits_next=true` or `false` narrows it |
 | `GET /verses/:id/fit` | Any member | Shows the same for one held verse |
 | `POST /sequences/:id/links` | The leader | Links `{position, verse_id}`, which may also have the `tags` that the leader saw. It gets 409 `tags_changed` if the verse's differ, and 409 `ineligible`, with its `reasons`, if the verse can't come next |
-| `DELETE /sequences/:id/links/:position` | The leader | Takes back the last link, whose verse is held again |
+| `DELETE /sequences/:id/links/:position` | The leader | Takes back the last link, whose verse is held again, even in a broken sequence |
 
 A reason's `code` is `wrong_length`, `wrong_season`, `lacks_reserved_topic`, `too_soon`, `blocks_reserved_position`, `run_too_short`, `run_too_long`, `season_too_soon`, `dead_end` or `finished`. A list has up to 100 `items`, or `?limit=`, and if it has a `next`, pass that as `?after=`. A write that's sent again with the same `Idempotency-Key` header is done once, except that asking for a token always makes a new one.
 
@@ -133,7 +140,7 @@ A reason's `code` is `wrong_length`, `wrong_season`, `lacks_reserved_topic`, `to
 - that a token signs in the right member, and that only the leader's token counts as the leader
 - what each SQL statement reads or writes, and the JSON that's read and sent
 - that a route accepts a valid request, and shows or changes the verse that the request names
-- that requests which arrive together don't spoil each other's checks
+- that requests which arrive together don't spoil each other's checks, as when a verse is corrected while it's chosen
 - that a correction is the only way for a poet to change their verse's tags
 
 **Checked at run time.** The database refuses any commit, from any program, that would leave one of these:
@@ -145,16 +152,18 @@ A reason's `code` is `wrong_length`, `wrong_season`, `lacks_reserved_topic`, `to
 - a verse, a reserved place or a run rule with a topic that no spacing rule lists, or a run rule that a plan may not have
 - a change to anything of a verse but its tags: its id, its sequence, its poet or its text
 
-The database doesn't search ahead, so another program could save a dead end or a plan that can't be filled. But whenever a chain is read, its stored verses are linked afresh under its plan, and the request fails if one isn't eligible. Writes to one sequence take turns to commit. If an older database already breaks one of these rules, the server won't start until those rows are repaired. Once this build has run on a database, one from before runs won't start on it.
+The database doesn't search ahead, so another program could save a dead end or a plan that can't be filled. But whenever a chain is read, its stored verses are linked afresh under its plan, and the request fails if one isn't eligible, with 409 `broken_sequence` for those two. Writes to one sequence take turns to commit. If an older database already breaks one of these rules, the server won't start until those rows are repaired. Once this build has run on a database, one from before runs won't start on it.
 
 **Also only tested:**
 
 - that text comes back character for character, for generated texts and for every character of Unicode but NUL
 - that only the leader chooses, that only its poet withdraws a verse, and that a member's token isn't stored or given away to another member
 - that a fair correction is accepted, that it changes only that verse's tags, and that a refused one changes nothing
+- that a refused request changes nothing
+- that a broken sequence gets 409 and can be mended in each of the ways above
 - the spelling of topics, the form of a run rule, pages, quotas and retries
 - that the database refuses each slip above, and accepts the nearest fair change (src/database.tests)
-- that the server's answers, reasons and lists are those of a plain model (src/model.tests), on generated plans of up to 8 positions, with runs, revisions, corrections, three poets and several sequences
+- that the server's answers, reasons and lists are those of a plain model (src/model.tests), on generated plans of up to 8 positions, with runs, revisions, corrections, choices that name tags, another program's writes, three poets and several sequences
 - that two or three requests which race end as the model does when it gets them one at a time
 - the largest plans, on the built server (test/largest.py), and that a sequence's routes stay quick with 2,000 topics and 15,000 held verses (test/full_circle.py, which needs psql)
 - that each request takes under 2 seconds on 200 open positions with every run rule that a plan may have (test/largest_runs.py, which needs it too)

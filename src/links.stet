@@ -58,11 +58,12 @@ fn choose(leader: Leader, edit tx: Tx, id: Int, choice: Choice) -> http.Response
 
 // The verse is held again. Only the last link can go, since each verse answers the one before it.
 fn take_back(leader: Leader, edit tx: Tx, id: Int, position: Int) {
-  last = stored.chain(edit tx, id).links.size
-  if not 1 <= position <= last { fail error.not_found() }
-  if position != last {
-    fail error.conflict("Only the last link, at position {last}, can go.", code: "not_last_link")
+  // This doesn't read the chain, so that it can mend a sequence which can't be finished.
+  if stored.linked_verses(edit tx, id).last()?.position == position {
+    return stored.remove_link(edit tx, leader, id, position)
   }
 
-  stored.remove_link(edit tx, leader, id, position)
+  last = stored.chain(edit tx, id).links.size
+  if not 1 <= position <= last { fail error.not_found() }
+  fail error.conflict("Only the last link, at position {last}, can go.", code: "not_last_link")
 }

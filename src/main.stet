@@ -44,7 +44,7 @@ claim before stored.add_link(_, _, _, verse) inside db.change {
 
 // Only the last link is taken back.
 claim before stored.remove_link(_, _, id, position) inside db.change {
-  last stored.chain(_, id) returned chain and position == chain.links.size
+  last stored.linked_verses(_, id) returned linked and linked.last()?.position == position
 }
 
 // A revised plan allows all of the linked verses, and was checked against every verse's topics.
@@ -109,7 +109,7 @@ claim before stored.remove_link(_, _, id, _) inside db.change {
   stored.add_link never called
     and stored.replace_plan never called
     and stored.replace_tags never called
-    and after stored.remove_link returned _ { stored.chain(_, id) returned _ }
+    and after stored.remove_link returned _ { stored.linked_verses(_, id) returned _ }
 }
 
 claim before stored.replace_plan inside db.change {

@@ -7,20 +7,44 @@ import server/db { Tx }
 import server/row
 import ./access { Leader, PoetOrLeader, Sequence }
 import ./chains { Chain, Tags, Topics }
-import ./plans { Length, Plan, Position, Season }
+import ./plans { Length, Plan, Position, Season, Seasons }
 import ./runs { RunRule }
 import ./topics { Spacing, Topic }
 
-// Fails with 404 if there's no such sequence, since every plan has a position.
+// Fails with 404 if there's no such sequence, since every plan has a position. The database doesn't
+// search ahead, so another program may have saved a plan that no verses could fill. That gets 409.
 pub fn plan(edit tx: Tx, sequence_id: Int) -> Plan {
-  positions = tx.all<Position>("select * from {access.positions(sequence_id)} order by number")
-  if positions.is_empty() { fail error.not_found() }
+  saved = tx.all<SavedPosition>("select * from {access.positions(sequence_id)} order by number")
+  if saved.is_empty() { fail error.not_found() }
 
+  positions = saved.map(position => position.checked())
   rules = tx.all<Spacing>("select * from {access.rules(sequence_id)} order by number")
   runs = tx.all<RunRule>("select * from {access.runs(sequence_id)} order by number")
 
   // allow(slow-guard): counting the rules' topics costs less than reading them did.
-  Plan(positions, rules, runs) catch _ { panic("only a sound plan is stored") }
+  Plan(positions, rules, runs) catch flaw {
+    if flaw is not :unfillable(_) { panic("the database refuses any other flaw") }
+    fail unfillable()
+  }
+}
+
+// The database lets a position take no season, or ask for a length or a season that no verse has.
+data SavedPosition is Row { length: Text, seasons: List<Text>, reserved_for: Topic? }
+
+fn SavedPosition.checked(self) -> Position {
+  seasons = @seasons.map(name => Season.from_name(name) else fail unfillable())
+  Position {
+    length: Length.from_name(@length) else fail unfillable(),
+    seasons: Seasons.of(seasons) else fail unfillable(),
+    reserved_for: @reserved_for,
+  }
+}
+
+fn unfillable() -> error.Error {
+  error.conflict(
+    "No verses could fill this sequence's plan. To mend it, the leader can revise the plan.",
+    code: "broken_sequence",
+  )
 }
 
 // Unlike `plan`, these two work on any saved rows, so that a revision can mend them.
@@ -155,7 +179,8 @@ pub fn replace_tags(edit tx: Tx, member: PoetOrLeader, verse: Verse, tags: Tags)
   }
 }
 
-// Links each stored verse afresh, so rows that broke a rule would never be built on.
+// Links each stored verse afresh, so rows that broke a rule would never be built on. Fails with
+// 409 if another program has saved a dead end, which the database doesn't refuse.
 pub fn chain(edit tx: Tx, sequence_id: Int) -> Chain {
   claim if succeeds {
     plan(_, sequence_id) returned result.plan
@@ -166,11 +191,23 @@ pub fn chain(edit tx: Tx, sequence_id: Int) -> Chain {
   current = plan(edit tx, sequence_id)
   linked = linked_verses(edit tx, sequence_id)
   chain = chains.relink(current, linked.map(verse => verse.tags()))
+  if linked.get(chain.links.size) is some(refused)
+      and chain.objections(refused.tags()) is [:dead_end(_)] {
+    fail dead_end(chain.links.size + 1)
+  }
+
   if chain.links.size < linked.size or any at, verse in linked { verse.position != at + 1 } {
     panic("the stored links follow the stored plan")
   }
 
   chain
+}
+
+fn dead_end(position: Int) -> error.Error {
+  error.conflict(
+    "This sequence can't be finished after its verse at position {position}. To mend it, the leader can take back each link down to position {position}, correct a linked verse's tags, or revise the plan.",
+    code: "broken_sequence",
+  )
 }
 
 // Saves `verse` as the one that follows `chain`.
