@@ -19,7 +19,8 @@ def submit(sequence, topics, status=201, text=TEXT):
 
 
 def link(sequence, position, topics):
-    choice = {"position": position, "verse_id": submit(sequence, topics)}
+    seen = {"length": "long", "season": "autumn", "topics": topics[::-1]}
+    choice = {"position": position, "verse_id": submit(sequence, topics), "tags": seen}
     call("POST", f"{sequence}/links", choice, 201)
 
 

@@ -23,6 +23,10 @@ def submit(season, topics):
     return call("POST", "/sequences/1/verses", verse, 201)["id"]
 
 
+def run_sql(statement):
+    subprocess.run(["psql", "-Xq", os.environ["DATABASE_URL"], "-c", statement], check=True)
+
+
 def write_to_the_end():
     """Each season takes two verses in turn, and every topic runs for five and rests for one."""
     for at in range(POSITIONS):
@@ -53,6 +57,31 @@ def refuse_a_plan_that_fails_only_at_its_end():
     assert f"position {POSITIONS}" in refusal["error"]
 
 
+def take_back_a_dead_end_near_the_end():
+    """Another program ends the poem in spring, so the spring verse at 193 is a dead end."""
+    run_sql(f"update plan_position set seasons = array['spring'] where number = {POSITIONS}")
+    assert call("GET", "/sequences/1/candidates", status=409)["code"] == "broken_sequence"
+    for position in range(POSITIONS - 1, 192, -1):
+        assert "position 193" in call("GET", "/sequences/1", status=409)["error"]
+        call("DELETE", f"/sequences/1/links/{position}", status=204)
+
+    assert call("GET", "/sequences/1")["next_position"] == 193
+
+
+def keep_the_most_topics_with_invisible_characters():
+    """Each of them is looked for among all that the saved plan lists."""
+    topics = ["𠮷" * 35 + f"{n:04}" for n in range(2000)]
+    plan = {**PLAN, "spacing": [{"topics": [topic], "gap": 1} for topic in topics], "runs": []}
+    number = call("POST", "/sequences", {"title": "older", "plan": plan}, 201)["id"]
+    run_sql(f"update spacing set topics[1] = topics[1] || chr(8203) where sequence_id = {number}")
+
+    path = f"/sequences/{number}/plan"
+    plan = call("GET", path)
+    call("PUT", path, plan, 204)
+    plan["spacing"][-1]["topics"] = [topics[-1] + "\u200c"]
+    assert "U+200C" in call("PUT", path, plan, 400)["error"]
+
+
 def run_among_the_most_spacing_rules():
     """Each verse in a run is compared with the next by reading all of the spacing rules."""
     topics = ["𠮷" * 36 + f"{n:04}" for n in range(2000)]
@@ -70,7 +99,7 @@ def run_among_the_most_spacing_rules():
             case when n % 6 = 0 and n < 197 then array{still} else array{still + running} end
           from generate_series(1, 296) n returning id, text::int as position)
         insert into link select {number}, position, id from written where position < 197"""
-    subprocess.run(["psql", "-Xq", os.environ["DATABASE_URL"], "-c", statement], check=True)
+    run_sql(statement)
 
     sequence = f"/sequences/{number}"
     call("PUT", f"{sequence}/plan", plan, 204)
@@ -95,6 +124,8 @@ with server():
     call("DELETE", f"/sequences/1/links/{POSITIONS}", status=204)
     call("GET", "/verses/1/fit")
     refuse_a_plan_that_fails_only_at_its_end()
+    take_back_a_dead_end_near_the_end()
     assert max(slowest.values()) < MOST_SECONDS
 
     run_among_the_most_spacing_rules()
+    keep_the_most_topics_with_invisible_characters()
