@@ -29,7 +29,7 @@ None.
 - The leader hands out tokens, and so could sign in as a member. To shut someone out, make them a new token and don't pass it on. Their verses stay, and a request that they began a few seconds earlier may still be saved.
 - A verse's text can't be edited. Its poet withdraws it and submits another. Once it's linked, it can't be withdrawn.
 - A correction to a linked verse gets 409 `ineligible` if the linked verses would then break a rule, or couldn't be finished. The reasons are for the first one that wouldn't be allowed, which may come after the corrected verse. Verses are corrected one at a time, so each step has to keep the rules.
-- Of a correction's refusals, a malformed body's 400 comes first, and then 404, 403, `already_linked`, `unlisted_topic` and `ineligible`. So a poet gets `already_linked` even for the tags that their linked verse already has.
+- Of a correction's refusals, a malformed body's 400 comes first, and then 404, 403, `already_linked`, `broken_sequence`, `unlisted_topic` and `ineligible`. So a poet gets `already_linked` even for the tags that their linked verse already has.
 - Of two corrections to one verse, the later stands. A poet may undo the leader's correction while the verse is held.
 - Text that's blank, or has a NUL or half of a surrogate pair, is refused. Any other is kept as it was sent.
 - Topics are compared and shown in lower case, trimmed, and in Unicode's NFKC, so "ＭＯＯＮ" is "moon" and "ｾﾐ" is "セミ". Kanji, hiragana and katakana stay different.

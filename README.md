@@ -73,7 +73,7 @@ A poet may correct their own verse's tags while it's held, and the leader may co
 
     sora /verses/2/tags -X PUT --json '{"length": "short", "season": "winter", "topics": ["snow"]}'
 
-So a verse's tags can change after the leader has read them. To guard against that, give a choice the `tags` that you saw, as the first link above does. It needs all three, and gets 409 `tags_changed` if the verse's differ. Topics are spelled as in a submission, their order and any repeats don't count, and an unlisted one is simply a difference.
+Since a verse's tags can change after the leader has read them, a choice may name the `tags` that the leader saw, as the first link above does. It needs all three, and gets 409 `tags_changed` if the verse's differ. Topics are spelled as in a submission, their order and any repeats don't count, and an unlisted one is simply a difference.
 
 A held verse needn't fit anywhere. But a linked verse's new tags can't put any linked verse in the wrong, or leave the sequence with no way to be finished. Such a correction gets 409 `ineligible`, with the `reasons` of the first linked verse that wouldn't be allowed, and changes nothing. For a season or a topic, the leader can take links back or revise the plan, and then send it again.
 
@@ -152,7 +152,7 @@ A reason's `code` is `wrong_length`, `wrong_season`, `lacks_reserved_topic`, `to
 - a verse, a reserved place or a run rule with a topic that no spacing rule lists, or a run rule that a plan may not have
 - a change to anything of a verse but its tags: its id, its sequence, its poet or its text
 
-The database doesn't search ahead, so another program could save a dead end or a plan that can't be filled. But whenever a chain is read, its stored verses are linked afresh under its plan, and the request fails if one isn't eligible, with 409 `broken_sequence` for those two. Writes to one sequence take turns to commit. If an older database already breaks one of these rules, the server won't start until those rows are repaired. Once this build has run on a database, one from before runs won't start on it.
+The database doesn't search ahead, so another program could save a dead end or a plan that can't be filled. But whenever a chain is read, its stored verses are linked afresh under its plan, and the request fails if one isn't eligible. A dead end or such a plan gets 409 `broken_sequence`, and rows that got past the database's rules get 500. Writes to one sequence take turns to commit. If an older database already breaks one of these rules, the server won't start until those rows are repaired. Once this build has run on a database, one from before runs won't start on it.
 
 **Also only tested:**
 

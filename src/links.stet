@@ -15,8 +15,8 @@ pub fn add_routes(edit router: http.Router<Text>) {
   router.change("DELETE /sequences/:id/links/:position", take_back)
 }
 
-// The position is named so that a verse isn't linked anywhere but where the leader meant it, and
-// the tags may be so that it isn't linked with any that the leader didn't see.
+// The position is named so that a verse isn't linked anywhere but where the leader meant it. The
+// tags may be named too, since a correction can change them after the leader has looked.
 pub data Choice { position: Int, verse_id: Int, tags: SeenTags? = none }
 Choice is Json { null_is_none = false }
 
