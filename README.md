@@ -1,6 +1,6 @@
 # The Next Linked Verse
 
-An HTTP service on Postgres for a circle that writes renku. The leader sets a plan, and members submit tagged verses. The service shows which fit the next position, why the others don't, and where they might fit later. The leader then chooses. NOTES.md has the open questions and the finer rules.
+An HTTP service on Postgres for a circle that writes renku. The leader sets a plan, and members submit tagged verses. The service shows which fit the next position, why the others don't, and where they might fit later. The leader then chooses. NOTES.md has the rules that must always hold, and the finer ones.
 
 ## Running it
 
@@ -67,15 +67,21 @@ A verse's `later_positions` are those where it would be eligible if suitable ver
 
     "wanted": {"length": "short", "seasons": ["autumn"], "topics": ["love"]}
 
+## Revising a plan
+
+The leader may replace a plan at any time. The revision gets 409 `ineligible` if the linked verses would break its rules, or couldn't be finished under them. The `reasons` are for the first linked verse that it wouldn't allow, which may be a `dead_end`. It gets 409 `topic_in_use` if it drops a topic that a held or linked verse has.
+
 ## Correcting tags
+
+A poet vouches for their verse's tags. The service doesn't count syllables or look for season words, so the leader should read the tags before choosing.
 
 A poet may correct their own verse's tags while it's held, and the leader may correct any verse's. All three are replaced, and are read as in a submission. The verse keeps its id, its poet, its text and its place.
 
     sora /verses/2/tags -X PUT --json '{"length": "short", "season": "winter", "topics": ["snow"]}'
 
-Since a verse's tags can change after the leader has read them, a choice may name the `tags` that the leader saw, as the first link above does. It needs all three, and gets 409 `tags_changed` if the verse's differ. Topics are spelled as in a submission, their order and any repeats don't count, and an unlisted one is simply a difference.
+Since a verse's tags can change after the leader has read them, a choice may name the `tags` that the leader saw, as the first link above does. It needs all three, and gets 409 `tags_changed` if the verse's differ. Topics are spelled as in a submission, their order and any repeats don't count, and an unlisted one is simply a difference. A choice without `tags` goes by those that the verse has when it's made.
 
-A held verse needn't fit anywhere. But a linked verse's new tags can't put any linked verse in the wrong, or leave the sequence with no way to be finished. Such a correction gets 409 `ineligible`, with the `reasons` of the first linked verse that wouldn't be allowed, and changes nothing. For a season or a topic, the leader can take links back or revise the plan, and then send it again.
+A held verse needn't fit anywhere. But a linked verse's new tags can't put any linked verse in the wrong, or leave the sequence with no way to be finished. Such a correction gets 409 `ineligible`, with the `reasons` of the first linked verse that wouldn't be allowed, which may come after the corrected one. For a season or a topic, the leader can take links back or revise the plan, and then send it again.
 
 A linked verse's wrong length is mended only by taking links back, down to that verse. A revision can't help, since a position takes just one length, and a revised plan has to allow the verse as it's tagged now.
 
