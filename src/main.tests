@@ -196,6 +196,8 @@ fn tags_object(tags: Str) -> json.Writer {
   json.object().put("length", words[0]).put("season", words[1]).put("topics", copy words[2..])
 }
 
+fn tags_json(tags: Str) -> Text { tags_object(tags).finish() }
+
 fn post_verse(poet: TestClient, sequence: Str, tags: Str, text: Str = "a verse") -> Reply {
   poet.post("{sequence}/verses", tags_object(tags).put("text", text).finish())
 }
@@ -311,16 +313,31 @@ test "a retry doesn't submit twice, even if a reply is lost" {
 
 // ## Choosing
 
-fn choose(client: TestClient, sequence: Str, position: Int, verse_id: Int) -> Reply {
-  body = json.object().put("position", position).put("verse_id", verse_id).finish()
-  client.post("{sequence}/links", body)
+// `seen` is the JSON of the tags that the choice names.
+fn choose(
+  client: TestClient,
+  sequence: Str,
+  position: Int,
+  verse_id: Int,
+  seen: Str? = none,
+) -> Reply {
+  tags = if seen is some(sent) { ",\"tags\":{sent}" } else { "" }
+  client.post("{sequence}/links", "\{\"position\":{position},\"verse_id\":{verse_id}{tags}}")
 }
 
-// Has the leader write and link a verse for each of `verses`, and returns their ids.
-fn link_all(sequence: Str, verses: [Str]) -> List<Int> {
+fn next_position(sequence: Str) -> Int { leader().get(sequence).int_at("next_position") }
+
+// If `tags` leaves out the length, it's long at an odd position and short at an even one.
+fn with_length(tags: Str, position: Int) -> Text {
+  if tags.starts_with("long ") or tags.starts_with("short ") { return tags }
+  "{if position % 2 == 1 { "long" } else { "short" }} {tags}"
+}
+
+// Has `poet` write each of `verses` for the leader to link, and returns their ids.
+fn link_all(poet: TestClient, sequence: Str, verses: [Str]) -> List<Int> {
   verses.map(tags => {
-    id = submit(leader(), sequence, tags, tags)
-    position = leader().get(sequence).int_at("next_position")
+    position = next_position(sequence)
+    id = submit(poet, sequence, with_length(tags, position))
     expect choose(leader(), sequence, position, id).status() == 201
     id
   })
@@ -344,7 +361,7 @@ test "only the leader chooses, and a linked verse stays" {
 test "not even the leader can link a verse that isn't eligible" {
   with_server(() => {
     sequence = start_sequence()
-    _ = link_all(sequence, ["long autumn rain"])
+    _ = link_all(leader(), sequence, ["long autumn rain"])
     refusal = choose(leader(), sequence, 2, submit(leader(), sequence, "short autumn snow star"))
     expect refusal.status() == 409 and refusal.text_at("code") == "ineligible"
     expect refusal.text_at("reasons.0.code") == "too_soon"
@@ -358,7 +375,7 @@ test "not even the leader can link a verse that isn't eligible" {
 test "a choice names the next position, and a held verse of the same sequence" {
   with_server(() => {
     (sequence, other) = (start_sequence(), start_sequence())
-    first = link_all(sequence, ["long autumn"])[0]
+    first = link_all(leader(), sequence, ["long autumn"])[0]
     id = submit(leader(), sequence, "short autumn")
     for position in [0, 1, 3, Int.max_value()] {
       expect choose(leader(), sequence, position, id).text_at("code") == "not_next_position"
@@ -372,7 +389,7 @@ test "a choice names the next position, and a held verse of the same sequence" {
 test "a sequence is written to its end" {
   with_server(() => {
     sequence = start_sequence()
-    _ = link_all(sequence, [
+    _ = link_all(leader(), sequence, [
       "long autumn star",
       "short seasonless rain",
       "long autumn moon",
@@ -438,7 +455,7 @@ test "topics that are special in a SQL array are spaced like any other" {
 
     expect choose(leader(), sequence, 1, ids[0]).status() == 201
     expect choose(leader(), sequence, 2, ids[1]).text_at("reasons.0.code") == "too_soon"
-    _ = link_all(sequence, ["long autumn"])
+    _ = link_all(leader(), sequence, ["long autumn"])
     expect choose(leader(), sequence, 3, ids[1]).status() == 201
     expect leader().put("{sequence}/plan", leader().get("{sequence}/plan").body).status() == 204
 
@@ -455,7 +472,7 @@ test "topics that are special in a SQL array are spaced like any other" {
 test "the circle sees which verses fit, why the others don't, and where they might later" {
   with_server(() => {
     (sora, sequence) = (add_member("sora"), start_sequence())
-    first = link_all(sequence, ["long autumn rain"])[0]
+    first = link_all(leader(), sequence, ["long autumn rain"])[0]
     for tags in ["short autumn", "short seasonless rain", "long autumn moon", "long winter"] {
       _ = submit(sora, sequence, tags)
     }
@@ -527,7 +544,7 @@ test "a poet's quota holds when they submit twice at once" {
 test "the leader revises a plan, and held verses are judged by the new one" {
   with_server(() => {
     (sora, sequence, other) = (add_member("sora"), start_sequence(), start_sequence())
-    _ = link_all(sequence, ["long autumn rain"])
+    _ = link_all(leader(), sequence, ["long autumn rain"])
     fit = "/verses/{submit(sora, sequence, "short autumn snow")}/fit"
     expect sora.get(fit).json_at("fits_next") == "false"
 
@@ -544,7 +561,7 @@ test "the leader revises a plan, and held verses are judged by the new one" {
 test "a revision can't put a linked verse in the wrong, or drop a topic that's in use" {
   with_server(() => {
     sequence = start_sequence()
-    _ = link_all(sequence, ["long autumn star", "short autumn"])
+    _ = link_all(leader(), sequence, ["long autumn star", "short autumn"])
     _ = submit(leader(), sequence, "long winter snow")
     path = "{sequence}/plan"
 
@@ -579,8 +596,8 @@ test "a revision and a choice that contradict each other aren't both saved" (_se
 test "the leader takes back the last link, whose verse is then held again" {
   with_server(() => {
     (sora, sequence, other) = (add_member("sora"), start_sequence(), start_sequence())
-    ids = link_all(sequence, ["long autumn", "short autumn"])
-    _ = link_all(other, ["long autumn", "short autumn"])
+    ids = link_all(leader(), sequence, ["long autumn", "short autumn"])
+    _ = link_all(leader(), other, ["long autumn", "short autumn"])
     expect sora.delete("{sequence}/links/2").status() == 403
     expect leader().delete("{sequence}/links/1").text_at("code") == "not_last_link"
     expect leader().delete("{sequence}/links/2").status() == 204
@@ -594,7 +611,7 @@ test "taking back a link as the next is chosen leaves no hole" (_seed: sim.Seed)
   set_time_limit(5m)
   with_server(() => {
     sequence = start_sequence()
-    _ = link_all(sequence, ["long autumn"])
+    _ = link_all(leader(), sequence, ["long autumn"])
     id = submit(leader(), sequence, "short autumn")
     statuses = simulate(only: [], () => tasks.map_index(2, at => {
       if at == 0 { return choose(leader(), sequence, 2, id).status() }
@@ -689,19 +706,12 @@ test "16 topics may have run rules, beside the seasons" {
   })
 }
 
-// `tags` is the season and then the topics, for a verse of the next position's length.
-fn sized(sequence: Str, tags: Str) -> Text {
-  "{if leader().get(sequence).int_at("next_position") % 2 == 1 { "long" } else { "short" }} {tags}"
-}
-
 const plain: Str = "seasonless"
 
-fn go_on(sequence: Str, verses: [Str]) {
-  for tags in verses { _ = link_all(sequence, [sized(sequence, tags)]) }
-}
-
+// Submits a verse for the next position, and returns how it fits.
 fn fit_of(sequence: Str, tags: Str) -> Reply {
-  leader().get("/verses/{submit(leader(), sequence, sized(sequence, tags))}/fit")
+  id = submit(leader(), sequence, with_length(tags, next_position(sequence)))
+  leader().get("/verses/{id}/fit")
 }
 
 fn codes(reply: Reply) -> List<Text> {
@@ -737,13 +747,13 @@ test "autumn can't begin where it could neither reach the moon nor be gone in ti
 test "night can't begin where it would have to run into the moon" {
   with_server(() => {
     sequence = start_with_customs()
-    go_on(sequence, [plain, plain, plain, plain])
+    _ = link_all(leader(), sequence, [plain, plain, plain, plain])
     fit = fit_of(sequence, "seasonless night")
     expect dead_end(fit) == 6 and fit.json_at("later_positions") == "[9]"
     expect candidate_ids(sequence, "fits_next=true") == []
 
     expect leader().delete("{sequence}/links/4").status() == 204
-    go_on(sequence, ["seasonless night"])
+    _ = link_all(leader(), sequence, ["seasonless night"])
     expect leader().get("/verses/{fit.int_at("verse.id")}/fit").json_at("fits_next") == "true"
   })
 }
@@ -760,7 +770,7 @@ test "a plan that no verses could fill is refused" {
 test "a revision has to leave a way to finish" {
   with_server(() => {
     sequence = start_with_customs()
-    go_on(sequence, [plain, plain, plain, plain, "autumn"])
+    _ = link_all(leader(), sequence, [plain, plain, plain, plain, "autumn"])
     revised = with_runs(open_plan([6]), customs)
     refusal = leader().put("{sequence}/plan", revised)
     expect refusal.status() == 409 and dead_end(refusal) == 6
@@ -773,7 +783,7 @@ test "a revision has to leave a way to finish" {
 test "autumn can't end before its time" {
   with_server(() => {
     sequence = start_with_customs()
-    go_on(sequence, [plain, plain, plain, plain, "autumn"])
+    _ = link_all(leader(), sequence, [plain, plain, plain, plain, "autumn"])
     expect leader().get(sequence).json_at("wanted.seasons") == `["autumn"]`
 
     fit = fit_of(sequence, plain)
@@ -786,11 +796,19 @@ test "autumn can't end before its time" {
 test "autumn can't outlast its time, or return too soon" {
   with_server(() => {
     sequence = start_with_customs()
-    go_on(sequence, [plain, plain, "autumn", "autumn", "autumn", "autumn", "autumn moon"])
+    _ = link_all(leader(), sequence, [
+      plain,
+      plain,
+      "autumn",
+      "autumn",
+      "autumn",
+      "autumn",
+      "autumn moon",
+    ])
     expect only_breach(fit_of(sequence, "autumn"))
       == `run_too_long {"season":"autumn","from":3,"to":7}`
 
-    go_on(sequence, [plain])
+    _ = link_all(leader(), sequence, [plain])
     fit = fit_of(sequence, "autumn")
     expect only_breach(fit) == `season_too_soon {"season":"autumn","from":3,"to":7}`
     expect fit.json_at("later_positions") == "[]"
@@ -808,16 +826,16 @@ test "autumn can't outlast its time, or return too soon" {
 test "love lasts two or three verses, and is then spaced from each" {
   with_server(() => {
     sequence = start_with_customs()
-    go_on(sequence, ["seasonless love"])
+    _ = link_all(leader(), sequence, ["seasonless love"])
     expect leader().get(sequence).json_at("wanted.topics") == `["love"]`
     expect only_breach(fit_of(sequence, plain)) == `run_too_short {"topic":"love","from":1,"to":1}`
 
-    go_on(sequence, ["seasonless love", "seasonless love"])
+    _ = link_all(leader(), sequence, ["seasonless love", "seasonless love"])
     fourth = fit_of(sequence, "seasonless love")
     expect only_breach(fourth) == `run_too_long {"topic":"love","from":1,"to":3}`
     expect fourth.json_at("later_positions") == "[8,10,12]"
 
-    go_on(sequence, [plain])
+    _ = link_all(leader(), sequence, [plain])
     again = fit_of(sequence, "seasonless love")
     expect codes(again) == ["too_soon", "too_soon"] and again.json_at("later_positions") == "[9]"
     expect [0, 1].map(at => again.int_at("reasons.{at}.conflict.position")) == [2, 3]
@@ -834,7 +852,7 @@ test "a reserved topic is wanted along with those that are due, in order" {
       + `"spacing":[{"topics":["travel","moon","love","rain"],"gap":0}]}`
     rules = `{"topic":"travel","min":2,"max":2},{"topic":"rain","min":1,"max":2},{"topic":"love","min":3,"max":3}`
     sequence = start_sequence(with_runs(plan, rules))
-    go_on(sequence, ["seasonless travel rain love love"])
+    _ = link_all(leader(), sequence, ["seasonless travel rain love love"])
     expect leader().get(sequence).json_at("wanted")
       == `{"length":"short","seasons":["spring","winter"],"topics":["love","moon","travel"]}`
   })
@@ -843,7 +861,7 @@ test "a reserved topic is wanted along with those that are due, in order" {
 test "without runs, a second love verse is too soon" {
   with_server(() => {
     sequence = start_sequence(open_plan())
-    go_on(sequence, ["seasonless love"])
+    _ = link_all(leader(), sequence, ["seasonless love"])
     expect codes(fit_of(sequence, "seasonless love")) == ["too_soon"]
   })
 }
@@ -851,8 +869,16 @@ test "without runs, a second love verse is too soon" {
 test "the plan's end may cut runs short" {
   with_server(() => {
     sequence = start_with_customs()
-    go_on(sequence, [plain, plain, plain, plain, "autumn", "autumn", "autumn moon"])
-    go_on(sequence, [plain, plain, plain, "spring blossom", "spring love"])
+    _ = link_all(leader(), sequence, [
+      plain,
+      plain,
+      plain,
+      plain,
+      "autumn",
+      "autumn",
+      "autumn moon",
+    ])
+    _ = link_all(leader(), sequence, [plain, plain, plain, "spring blossom", "spring love"])
     late = "/verses/{submit(leader(), sequence, "long spring love")}/fit"
     paths = [sequence, "{sequence}/plan", late]
     before = paths.map(path => leader().get(path).body)
@@ -876,7 +902,7 @@ test "the open kasen is written to its end by verses that are just what's wanted
       seasons = json.decode<List<Text>>(poem.json_at("wanted.seasons"))
       topics = json.decode<List<Text>>(poem.json_at("wanted.topics"))
       season = seasons[if takes_first { 0 } else { seasons.size - 1 }]
-      go_on("/sequences/1", ["{season} {topics.join(" ")}"])
+      _ = link_all(leader(), "/sequences/1", ["{season} {topics.join(" ")}"])
     }
 
     expect leader().get("/sequences/1").json_at("wanted") == "null"
@@ -902,17 +928,7 @@ fn moon_plan() -> Text {
 }
 
 fn correct(client: TestClient, id: Int, tags: Str) -> Reply {
-  client.put("/verses/{id}/tags", tags_object(tags).finish())
-}
-
-// Has `poet` write each of `verses` for the leader to link, and returns their ids.
-fn link_from(poet: TestClient, sequence: Str, verses: [Str]) -> List<Int> {
-  verses.map(tags => {
-    id = submit(poet, sequence, sized(sequence, tags))
-    position = leader().get(sequence).int_at("next_position")
-    expect choose(leader(), sequence, position, id).status() == 201
-    id
-  })
+  client.put("/verses/{id}/tags", tags_json(tags))
 }
 
 // Returns every verse, with any position that it has.
@@ -940,7 +956,7 @@ test "nobody else corrects a poet's verse, and nor do they once it's linked" {
   with_server(() => {
     (sora, kyorai) = (add_member("sora"), add_member("kyorai"))
     sequence = start_sequence(moon_plan())
-    linked = link_from(sora, sequence, [plain])[0]
+    linked = link_all(sora, sequence, [plain])[0]
     held = submit(sora, sequence, "short seasonless")
     before = verse_rows()
     for id in [linked, held] {
@@ -1032,7 +1048,7 @@ test "a retried correction doesn't undo a later one" {
 test "the leader corrects a linked verse, and held ones are judged by its new tags" {
   with_server(() => {
     (sora, sequence) = (add_member("sora"), start_sequence(moon_plan()))
-    first = link_from(sora, sequence, [plain, plain])[0]
+    first = link_all(sora, sequence, [plain, plain])[0]
     fit = "/verses/{submit(sora, sequence, "long seasonless snow")}/fit"
     expect sora.get(fit).json_at("fits_next") == "true"
 
@@ -1056,7 +1072,7 @@ test "the leader corrects a linked verse, and held ones are judged by its new ta
 test "a correction may begin a run, and outlasts the verse's link" {
   with_server(() => {
     (sora, sequence) = (add_member("sora"), start_sequence(moon_plan()))
-    second = link_from(sora, sequence, [plain, plain])[1]
+    second = link_all(sora, sequence, [plain, plain])[1]
     expect correct(leader(), second, "short seasonless love").status() == 204
     expect sora.get(sequence).json_at("wanted.topics") == `["love"]`
     expect only_breach(sora.get("/verses/{submit(sora, sequence, "long seasonless")}/fit"))
@@ -1158,7 +1174,7 @@ test "not even the leader's correction can break a rule, or leave no way to fini
   slip = each(miscorrections)
   with_server(() => {
     sequence = start_sequence(moon_plan())
-    ids = link_from(add_member("sora"), sequence, slip.linked.map(tags => tags[..]))
+    ids = link_all(add_member("sora"), sequence, slip.linked.map(tags => tags[..]))
     before = (verse_rows(), leader().get(sequence).body)
     refusal = correct(leader(), ids[slip.position - 1], slip.tags)
     expect refusal.status() == 409 and refusal.text_at("code") == "ineligible"
@@ -1171,7 +1187,7 @@ test "not even the leader's correction can break a rule, or leave no way to fini
 test "a linked verse's wrong length is mended only by taking links back" {
   with_server(() => {
     sequence = start_sequence(moon_plan())
-    (id, path) = (link_from(add_member("sora"), sequence, [plain])[0], "{sequence}/plan")
+    (id, path) = (link_all(add_member("sora"), sequence, [plain])[0], "{sequence}/plan")
     opens_short = moon_plan().replace(`[{"length":"long"}`, `[{"length":"short"}`)
     expect codes(correct(leader(), id, "short seasonless")) == ["wrong_length"]
     expect codes(leader().put(path, opens_short)) == ["wrong_length"]
@@ -1186,7 +1202,7 @@ test "a linked verse's wrong length is mended only by taking links back" {
 test "a finished sequence's verses can be corrected, or given the tags that they have" {
   with_server(() => {
     sequence = start_sequence(moon_plan())
-    ids = link_from(leader(), sequence, up_to_moon.map(tags => tags[..]) + [plain; 5])
+    ids = link_all(leader(), sequence, up_to_moon.map(tags => tags[..]) + [plain; 5])
     expect correct(leader(), ids[6], "long autumn moon").status() == 204
     expect correct(leader(), ids[11], "short winter love").status() == 204
     expect correct(leader(), ids[11], "short winter cat").text_at("code") == "unlisted_topic"
@@ -1200,34 +1216,25 @@ fn open_kasen_plan() -> Text { json.parse(open_kasen).at("plan").json() }
 
 fn refusal(reply: Reply) -> Text { "{reply.status()} {reply.text_at("code")}" }
 
-// `tags` is JSON.
-fn post_choice(sequence: Str, position: Int, verse_id: Int, tags: Str) -> Reply {
-  leader()
-    .post("{sequence}/links", "\{\"position\":{position},\"verse_id\":{verse_id},\"tags\":{tags}}")
-}
-
-fn choose_as_seen(sequence: Str, position: Int, verse_id: Int, tags: Str) -> Reply {
-  post_choice(sequence, position, verse_id, tags_object(tags).finish())
-}
-
 test "a verse isn't linked if its poet has changed the tags that the leader saw" {
   with_server(() => {
     (sora, sequence) = (add_member("sora"), start_sequence(open_kasen_plan()))
-    first = link_from(sora, sequence, ["summer rain"])[0]
-    (id, seen) = (submit(sora, sequence, "short summer"), "short summer snow")
-    expect correct(leader(), id, seen).status() == 204
-    snowy = choose_as_seen(sequence, 2, id, seen)
+    first = link_all(sora, sequence, ["summer rain"])[0]
+    (id, seen) = (submit(sora, sequence, "short summer"), tags_json("short summer snow"))
+    expect correct(leader(), id, "short summer snow").status() == 204
+    snowy = choose(leader(), sequence, 2, id, seen)
     expect refusal(snowy) == "409 ineligible" and codes(snowy) == ["too_soon"]
-    expect refusal(choose_as_seen(sequence, 2, id, "short summer")) == "409 tags_changed"
+    expect refusal(choose(leader(), sequence, 2, id, tags_json("short summer")))
+      == "409 tags_changed"
 
     expect correct(sora, id, "short summer").status() == 204
     before = verse_rows()
-    expect refusal(choose_as_seen(sequence, 2, id, seen)) == "409 tags_changed"
-    expect refusal(choose_as_seen(sequence, 3, id, seen)) == "409 not_next_position"
-    expect refusal(choose_as_seen(sequence, 2, first, seen)) == "409 already_linked"
-    expect choose_as_seen(sequence, 2, 99, seen).status() == 404
+    expect refusal(choose(leader(), sequence, 2, id, seen)) == "409 tags_changed"
+    expect refusal(choose(leader(), sequence, 3, id, seen)) == "409 not_next_position"
+    expect refusal(choose(leader(), sequence, 2, first, seen)) == "409 already_linked"
+    expect choose(leader(), sequence, 2, 99, seen).status() == 404
     for tags in bad_corrections + ["null", "\{}"] {
-      expect post_choice(sequence, 2, id, tags).status() == 400
+      expect choose(leader(), sequence, 2, id, tags).status() == 400
     }
 
     expect verse_rows() == before
@@ -1238,7 +1245,7 @@ test "a verse isn't linked if its poet has changed the tags that the leader saw"
 test "each tag that was seen counts, but not the topics' order, repeats or spelling" {
   with_server(() => {
     (sora, sequence) = (add_member("sora"), start_sequence(open_kasen_plan()))
-    _ = link_from(sora, sequence, ["summer", "summer"])
+    _ = link_all(sora, sequence, ["summer", "summer"])
     id = submit(sora, sequence, "long seasonless rain bird")
     for seen in [
       "short seasonless rain bird",
@@ -1246,17 +1253,17 @@ test "each tag that was seen counts, but not the topics' order, repeats or spell
       "long seasonless rain",
       "long seasonless rain bird cat",
     ] {
-      expect refusal(choose_as_seen(sequence, 3, id, seen)) == "409 tags_changed"
+      expect refusal(choose(leader(), sequence, 3, id, tags_json(seen))) == "409 tags_changed"
     }
 
     tags = `{"length":"long","season":"seasonless","topics":[" ＢＩＲＤ","rain","rain"]}`
-    linked = post_choice(sequence, 3, id, tags)
+    linked = choose(leader(), sequence, 3, id, tags)
     expect linked.status() == 201 and linked.body == `{"position":3,"verse_id":3}`
 
     // Repeats don't count even past the 20 topics that a verse may have.
     expect leader().delete("{sequence}/links/3").status() == 204
-    expect choose_as_seen(sequence, 3, id, "long seasonless bird{" rain".repeat(20)}").status()
-      == 201
+    repeated = tags_json("long seasonless bird{" rain".repeat(20)}")
+    expect choose(leader(), sequence, 3, id, repeated).status() == 201
   })
 }
 
@@ -1266,11 +1273,11 @@ test "a verse that's corrected as it's chosen is only linked with the tags that 
   set_time_limit(5m)
   with_server(() => {
     (sora, sequence) = (add_member("sora"), start_sequence(open_kasen_plan()))
-    _ = link_from(sora, sequence, ["summer", "summer"])
+    _ = link_all(sora, sequence, ["summer", "summer"])
     id = submit(sora, sequence, "long seasonless rain")
     replies = simulate(only: [], () => tasks.map_index(2, at => {
       if at == 0 { return correct(sora, id, "long seasonless") }
-      choose_as_seen(sequence, 3, id, "long seasonless rain")
+      choose(leader(), sequence, 3, id, tags_json("long seasonless rain"))
     }))
 
     verse = sora.get("/verses/{id}")
@@ -1290,7 +1297,7 @@ fn without_runs(plan: Str) -> Text { plan.cut_text(`,"runs":`).0 + "}" }
 test "a revision only removes the runs if it says so" {
   with_server(() => {
     (sora, sequence) = (add_member("sora"), start_sequence(open_kasen_plan()))
-    _ = link_from(sora, sequence, ["summer", "summer", plain, plain, "autumn moon"])
+    _ = link_all(sora, sequence, ["summer", "summer", plain, plain, "autumn moon"])
     (path, bare) = ("{sequence}/plan", without_runs(open_kasen_plan()))
     before = sora.get(path)
     expect refusal(leader().put(path, bare)) == "409 runs_left_out"
@@ -1309,7 +1316,7 @@ test "a revision only removes the runs if it says so" {
 test "leaving out the runs is refused after a 400 or a 404, and before any other 409" {
   with_server(() => {
     sequence = start_sequence(moon_plan())
-    go_on(sequence, [plain])
+    _ = link_all(leader(), sequence, [plain])
     _ = submit(leader(), sequence, "short winter bird")
     (path, bare) = ("{sequence}/plan", without_runs(moon_plan()))
     expect leader().put("/sequences/9/plan", bare).status() == 404
@@ -1471,7 +1478,7 @@ test "a database from before the rules on its rows keeps its poem, and goes on w
   ]
 
   test_db.run(main, database.Migrations.steps[..7], inserts: rows, () => {
-    _ = link_all("/sequences/1", ["long autumn", "long autumn rain"])
+    _ = link_all(leader(), "/sequences/1", ["long autumn", "long autumn rain"])
     expect leader().get("/sequences/1").text_at("verses.0.text") == "秋の雨"
   })
 }
@@ -1640,7 +1647,7 @@ fn Served.send(self, call: Call) -> Reply {
     :withdraw(poet, verse) => @clients[Int(poet)].delete("/verses/{verse}")
     :choose(sequence, position, verse) => choose(leader(), "/sequences/{sequence}", position, verse)
     :choose_as_seen(sequence, position, verse, seen) =>
-      choose_as_seen("/sequences/{sequence}", position, verse, in_words(seen))
+      choose(leader(), "/sequences/{sequence}", position, verse, tags_json(in_words(seen)))
     :take_back(sequence, position) => leader().delete("/sequences/{sequence}/links/{position}")
   }
 }
