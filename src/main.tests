@@ -268,10 +268,7 @@ test "text that can't be kept exactly is refused, and not altered" {
 test "the database refuses to change a verse's text" {
   with_server(() => {
     id = submit(leader(), start_sequence(), "long autumn", "as written")
-    with db.Pool = db.new_pool(), db.Db = test_db.of_scene() {
-      expect db.execute(db.unchecked("update verse set text = 'improved'")) fails error.Error { .. }
-    }
-
+    expect run_sql("update verse set text = 'improved'") fails error.Error { .. }
     expect leader().get("/verses/{id}").text_at("text") == "as written"
   })
 }
@@ -327,10 +324,14 @@ fn choose(
 
 fn next_position(sequence: Str) -> Int { leader().get(sequence).int_at("next_position") }
 
+fn length_at(position: Int) -> Str {
+  if position % 2 == 1 { "long" } else { "short" }
+}
+
 // If `tags` leaves out the length, it's long at an odd position and short at an even one.
 fn with_length(tags: Str, position: Int) -> Text {
   if tags.starts_with("long ") or tags.starts_with("short ") { return tags }
-  "{if position % 2 == 1 { "long" } else { "short" }} {tags}"
+  "{length_at(position)} {tags}"
 }
 
 // Has `poet` write each of `verses` for the leader to link, and returns their ids.
@@ -362,11 +363,11 @@ test "not even the leader can link a verse that isn't eligible" {
   with_server(() => {
     sequence = start_sequence()
     _ = link_all(leader(), sequence, ["long autumn rain"])
-    refusal = choose(leader(), sequence, 2, submit(leader(), sequence, "short autumn snow star"))
-    expect refusal.status() == 409 and refusal.text_at("code") == "ineligible"
-    expect refusal.text_at("reasons.0.code") == "too_soon"
-    expect refusal.text_at("reasons.1.code") == "blocks_reserved_position"
-    expect refusal.json_at("reasons.1.conflict")
+    reply = choose(leader(), sequence, 2, submit(leader(), sequence, "short autumn snow star"))
+    expect refusal(reply) == "409 ineligible"
+    expect reply.text_at("reasons.0.code") == "too_soon"
+    expect reply.text_at("reasons.1.code") == "blocks_reserved_position"
+    expect reply.json_at("reasons.1.conflict")
       == `{"topic":"star","other_topic":"moon","position":3,"required_gap":1,"gap":0}`
     expect leader().get(sequence).int_at("next_position") == 2
   })
@@ -507,13 +508,11 @@ fn candidate_ids(sequence: Str, query: Str) -> List<Int> {
 
 // Gives the leader `count` verses in the first sequence. Every 150th fits its first position.
 fn add_many_verses(count: Int) {
-  with db.Pool = db.new_pool(), db.Db = test_db.of_scene() {
-    _ = db.execute(db.unchecked("""
-      insert into verse (sequence_id, poet_id, text, length, season, topics)
-      select 1, 1, 'a verse', case when n % 150 = 0 then 'long' else 'short' end, 'autumn', '\{}'
-      from generate_series(1, {count}) n order by n
-      """))
-  }
+  run_sql("""
+    insert into verse (sequence_id, poet_id, text, length, season, topics)
+    select 1, 1, 'a verse', case when n % 150 = 0 then 'long' else 'short' end, 'autumn', '\{}'
+    from generate_series(1, {count}) n order by n
+    """)
 }
 
 test "pages miss no candidate, however few of them fit" {
@@ -630,21 +629,28 @@ const customs: Str = `{"season":"autumn","min":3,"max":5,"gap":5},`
   + `{"season":"spring","min":3,"max":5,"gap":5},`
   + `{"topic":"night","min":2,"max":3}`
 
-// Twelve positions, with the moon at 7 and blossoms at 11. Those in `seasonless` take no season.
-fn open_plan(seasonless: [Int] = []) -> Text {
+// Twelve positions, long and short in turn, with an autumn moon at 7. The others take any season,
+// except that those in `seasonless` take none, and any `blossom` is a place for spring blossoms.
+fn plan_of_twelve(spacing: Str, seasonless: [Int] = [], blossom: Int? = none) -> Text {
   positions = List.filled_by(12, at => {
-    place = json.object().put("length", if at % 2 == 0 { "long" } else { "short" })
+    place = json.object().put("length", length_at(at + 1))
     match at + 1 {
       7 => place.put("seasons", ["autumn"]).put("reserved_for", "moon").finish()
-      11 => place.put("seasons", ["spring"]).put("reserved_for", "blossom").finish()
+      number if number == blossom =>
+        place.put("seasons", ["spring"]).put("reserved_for", "blossom").finish()
       number if seasonless.has(number) => place.put("seasons", ["seasonless"]).finish()
       else => place.finish()
     }
   })
 
+  "\{\"positions\":[{positions.join(",")}],\"spacing\":[{spacing}]}"
+}
+
+// It has blossoms at 11 too, and no runs.
+fn open_plan(seasonless: [Int] = []) -> Text {
   spacing = `{"topics":["moon"],"gap":5},{"topics":["blossom"],"gap":7},`
     + `{"topics":["love"],"gap":3},{"topics":["moon","night"],"gap":1}`
-  "\{\"positions\":[{positions.join(",")}],\"spacing\":[{spacing}]}"
+  plan_of_twelve(spacing, seasonless, blossom: 11)
 }
 
 fn start_with_customs() -> Text { start_sequence(with_runs(open_plan(), customs)) }
@@ -739,8 +745,8 @@ test "autumn can't begin where it could neither reach the moon nor be gone in ti
     fit = fit_of(sequence, "autumn")
     expect dead_end(fit) == 7 and fit.json_at("later_positions") == "[3,5,9]"
 
-    refusal = choose(leader(), sequence, 1, fit.int_at("verse.id"))
-    expect refusal.status() == 409 and dead_end(refusal) == 7
+    reply = choose(leader(), sequence, 1, fit.int_at("verse.id"))
+    expect reply.status() == 409 and dead_end(reply) == 7
   })
 }
 
@@ -760,8 +766,8 @@ test "night can't begin where it would have to run into the moon" {
 
 test "a plan that no verses could fill is refused" {
   with_server(() => {
-    refusal = post_sequence(leader(), with_runs(open_plan([6, 9]), customs))
-    expect refusal.status() == 400 and refusal.text_at("code") == "unfillable_plan"
+    reply = post_sequence(leader(), with_runs(open_plan([6, 9]), customs))
+    expect refusal(reply) == "400 unfillable_plan"
     expect post_sequence(leader(), open_plan([6, 9])).status() == 201
     expect leader().put("/sequences/1/plan", with_runs(open_plan([6, 9]), customs)).status() == 400
   })
@@ -772,8 +778,8 @@ test "a revision has to leave a way to finish" {
     sequence = start_with_customs()
     _ = link_all(leader(), sequence, [plain, plain, plain, plain, "autumn"])
     revised = with_runs(open_plan([6]), customs)
-    refusal = leader().put("{sequence}/plan", revised)
-    expect refusal.status() == 409 and dead_end(refusal) == 6
+    reply = leader().put("{sequence}/plan", revised)
+    expect reply.status() == 409 and dead_end(reply) == 6
 
     expect leader().delete("{sequence}/links/5").status() == 204
     expect leader().put("{sequence}/plan", revised).status() == 204
@@ -911,18 +917,12 @@ test "the open kasen is written to its end by verses that are just what's wanted
 
 // ## Correcting tags
 
-// Twelve positions, with the moon at 7. Autumn and love have run rules.
+// The moon has the only reserved place. Autumn and love have run rules.
 fn moon_plan() -> Text {
-  positions = List.filled_by(12, at => {
-    place = json.object().put("length", if at % 2 == 0 { "long" } else { "short" })
-    if at + 1 != 7 { return place.finish() }
-    place.put("seasons", ["autumn"]).put("reserved_for", "moon").finish()
-  })
-
   spacing = `{"topics":["moon"],"gap":5},{"topics":["rain","snow"],"gap":2},`
     + `{"topics":["love"],"gap":3},{"topics":["bird"],"gap":2}`
   with_runs(
-    "\{\"positions\":[{positions.join(",")}],\"spacing\":[{spacing}]}",
+    plan_of_twelve(spacing),
     `{"season":"autumn","min":3,"max":5,"gap":5},{"topic":"love","min":2,"max":3}`,
   )
 }
@@ -966,8 +966,8 @@ test "nobody else corrects a poet's verse, and nor do they once it's linked" {
     }
 
     for tags in ["long winter", "long seasonless", "long winter cat"] {
-      refusal = correct(sora, linked, tags)
-      expect refusal.status() == 409 and refusal.text_at("code") == "already_linked"
+      reply = correct(sora, linked, tags)
+      expect refusal(reply) == "409 already_linked"
     }
 
     for client in [leader(), sora] { expect correct(client, 99, "long winter").status() == 404 }
@@ -992,7 +992,7 @@ test "corrected tags are read as a submission's are" {
     id = submit(sora, sequence, "long seasonless")
     (path, before) = ("/verses/{id}/tags", verse_rows())
     unlisted = correct(sora, id, "short winter rain cat")
-    expect unlisted.status() == 400 and unlisted.text_at("code") == "unlisted_topic"
+    expect refusal(unlisted) == "400 unlisted_topic"
     expect unlisted.text_at("field") == "topics[1]"
     expect correct(sora, id, "short winter{" rain".repeat(21)}").status() == 400
     for body in bad_corrections { expect sora.put(path, body).status() == 400 }
@@ -1012,8 +1012,8 @@ test "the leader corrects a held verse, so that its topic can leave the plan" {
     (sora, sequence) = (add_member("sora"), start_sequence(moon_plan()))
     id = submit(sora, sequence, "long seasonless bird")
     without_bird = moon_plan().replace(`,{"topics":["bird"],"gap":2}`, "")
-    refusal = leader().put("{sequence}/plan", without_bird)
-    expect refusal.status() == 409 and refusal.text_at("code") == "topic_in_use"
+    reply = leader().put("{sequence}/plan", without_bird)
+    expect refusal(reply) == "409 topic_in_use"
 
     expect correct(leader(), id, "long seasonless").status() == 204
     expect leader().put("{sequence}/plan", without_bird).status() == 204
@@ -1176,10 +1176,10 @@ test "not even the leader's correction can break a rule, or leave no way to fini
     sequence = start_sequence(moon_plan())
     ids = link_all(add_member("sora"), sequence, slip.linked.map(tags => tags[..]))
     before = (verse_rows(), leader().get(sequence).body)
-    refusal = correct(leader(), ids[slip.position - 1], slip.tags)
-    expect refusal.status() == 409 and refusal.text_at("code") == "ineligible"
-    expect codes(refusal) == [slip.reason]
-    expect refusal.text_at("error").contains("position {slip.refused} ")
+    reply = correct(leader(), ids[slip.position - 1], slip.tags)
+    expect refusal(reply) == "409 ineligible"
+    expect codes(reply) == [slip.reason]
+    expect reply.text_at("error").contains("position {slip.refused} ")
     expect (verse_rows(), leader().get(sequence).body) == before
   })
 }
@@ -1214,6 +1214,7 @@ test "a finished sequence's verses can be corrected, or given the tags that they
 
 fn open_kasen_plan() -> Text { json.parse(open_kasen).at("plan").json() }
 
+// Returns the status and the code, as in "409 ineligible".
 fn refusal(reply: Reply) -> Text { "{reply.status()} {reply.text_at("code")}" }
 
 test "a verse isn't linked if its poet has changed the tags that the leader saw" {
@@ -1468,6 +1469,19 @@ test "a saved topic with an invisible character goes on as it is, but only in it
 
 // ## Rows that the server didn't write
 
+// The earlier builds whose databases have to open, and how many of the migrations each had. They
+// end with create_link, the drop of verse_topics_are_listed and the drop of topics_are_spaced.
+table Build            | step_count: Size {
+  before_rules_on_rows | 7
+  before_runs          | 17
+  before_corrections   | 22
+}
+
+// Starts this build on a database in which an earlier one saved `rows`.
+fn with_upgrade_from(build: Build, rows: [Sql], scene: fn()) {
+  test_db.run(main, database.Migrations.steps[..build.step_count], inserts: rows, scene)
+}
+
 test "a database from before the rules on its rows keeps its poem, and goes on with it" {
   rows: List<Sql> = [
     "insert into sequence (title) values ('Autumn')",
@@ -1477,7 +1491,7 @@ test "a database from before the rules on its rows keeps its poem, and goes on w
     "insert into link values (1, 1, 1)",
   ]
 
-  test_db.run(main, database.Migrations.steps[..7], inserts: rows, () => {
+  with_upgrade_from(:before_rules_on_rows, rows, () => {
     _ = link_all(leader(), "/sequences/1", ["long autumn", "long autumn rain"])
     expect leader().get("/sequences/1").text_at("verses.0.text") == "秋の雨"
   })
@@ -1494,7 +1508,7 @@ test "a database from before runs keeps its poem, whose plan can then be given t
     "insert into link values (1, 1, 1)",
   ]
 
-  test_db.run(main, database.Migrations.steps[..17], inserts: rows, () => {
+  with_upgrade_from(:before_runs, rows, () => {
     plan = leader().get("/sequences/1/plan")
     id = submit(leader(), "/sequences/1", "long autumn rain")
     expect plan.json_at("runs") == "[]"
@@ -1517,7 +1531,7 @@ test "verses that were saved before tags could be corrected can be, held or link
     "insert into link values (1, 1, 1)",
   ]
 
-  test_db.run(main, database.Migrations.steps[..22], inserts: rows, () => {
+  with_upgrade_from(:before_corrections, rows, () => {
     for id in [1, 2] {
       expect correct(leader(), id, "long autumn rain").status() == 204
     }
@@ -1532,11 +1546,8 @@ test "links that got past the database's rules are never built on" {
   with_server(() => {
     sequence = start_sequence()
     id = submit(leader(), sequence, tags)
-    with db.Pool = db.new_pool(), db.Db = test_db.of_scene() {
-      _ = db.execute(db.unchecked("alter table link disable trigger user"))
-      _ = db.execute(db.unchecked("insert into link values (1, {position}, {id})"))
-    }
-
+    run_sql("alter table link disable trigger user")
+    run_sql("insert into link values (1, {position}, {id})")
     expect choose(leader(), sequence, 2, submit(leader(), sequence, "short autumn")).status() == 500
   })
 }
