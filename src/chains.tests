@@ -103,7 +103,7 @@ test "a topic with a run rule doesn't clash with itself inside its run" {
   expect not raining([long("moon")]).is_eligible(short("moon"))
 }
 
-test "once its run ends, it's spaced from each of the run's verses" {
+test "once a topic's run ends, it's spaced from each of the run's verses" {
   chain = raining([long("rain"), short("rain"), long("")])
   expect chain.objections(short("rain")) == [:too_soon(1, clash("rain", "rain", 2))]
 }

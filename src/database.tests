@@ -215,7 +215,7 @@ test "a topic may run on" {
   expect refusal_of_run(["rain", "rain rain pine", "rain"]) is none
 }
 
-test "but it's still spaced from its last run, and from similar topics" {
+test "a topic that may run on is still spaced from its last run, and from similar topics" {
   clashing: List<List<Text>> = [
     ["rain", "", "rain"],
     ["rain", "snow"],

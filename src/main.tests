@@ -1907,14 +1907,18 @@ fn listing_every_image(positions: model.Places, rules: [Rule]) -> Plan {
 type Steps = List<Step> where it.size <= 14
 type Rules = List<Rule> where it.size <= 4
 
-test "the server agrees with a plain circle" (places: model.Places, rules: Rules, steps: Steps) {
+test "the server agrees with the model on generated plans and steps" (
+  places: model.Places,
+  rules: Rules,
+  steps: Steps,
+) {
   set_time_limit(5m)
   with_twins(twins => twins.walk(listing_every_image(places, rules), steps))
 }
 
 type Customs = List<Custom> where 1 <= it.size <= 4
 
-test "and does so when the plan has runs" (
+test "the server agrees with the model on generated plans that have runs" (
   places: model.Places,
   rules: Rules,
   drawn: Customs,
@@ -1925,7 +1929,7 @@ test "and does so when the plan has runs" (
   with_twins(twins => twins.walk(plan, steps))
 }
 
-test "and does so for each image, all the way to the end" {
+test "the server agrees with the model on a held verse of each image, to the end of a sequence" {
   var actions = List<Action>()
   for image in Image.all {
     for length in model.Length.all {
@@ -1937,8 +1941,7 @@ test "and does so for each image, all the way to the end" {
     actions.push(:advance(:kyorai, extra))
   }
 
-  steps = actions.map(action => Step { is_in_newest: true, action })
-  with_twins(twins => twins.walk(model.sample_plan, steps))
+  with_twins(twins => twins.walk(model.sample_plan, in_newest(actions)))
 }
 
 fn pick<T: Copy>(edit rng: Rng, choices: [T]) -> T { choices[rng.below(choices.size)] }
@@ -1983,6 +1986,27 @@ fn some_action(edit rng: Rng) -> Action {
   }
 }
 
+fn in_newest(actions: [Action]) -> List<Step> {
+  actions.map(action => Step { is_in_newest: true, action })
+}
+
+// A plan to start a sequence with, and the steps to take from there.
+data Walk { plan: Plan, steps: List<Step> }
+
+// Takes `count` walks on one server, and expects them to meet each of `outcomes`. The seed is fixed
+// so that they do, and a change to what's drawn may need more walks.
+fn walk_and_meet(outcomes: [Text], count: Size, draw: fn(edit Rng) -> Walk) {
+  var rng = random.new(1)
+  with_twins(twins => {
+    for _ in 0..count {
+      walk = draw(edit rng)
+      twins.walk(walk.plan, walk.steps)
+    }
+
+    expect outcomes.filter(outcome => not twins.outcomes.has(outcome)) == []
+  })
+}
+
 const rare_outcomes: List<Text> = [
   "start 400 crowded_plan",
   "submit 400 unlisted_topic",
@@ -2010,22 +2034,17 @@ const rare_outcomes: List<Text> = [
 ]
 
 // Generated steps are too few to revise a plan under a long chain, as these do.
-test "and on a long walk, which meets even the rare refusals" {
+test "the server agrees with the model on a long walk, which meets even the rare refusals" {
   set_time_limit(5m)
-  var rng = random.new(1)
-  with_twins(twins => {
-    for _ in 0..20 {
-      places = List.filled_by(1 + rng.below(8), _ => some_place(edit rng))
-      rules = List.filled_by(rng.below(5), _ => some_rule(edit rng))
-      steps = List.filled_by(30, _ => Step {
-        is_in_newest: rng.below(2) == 0,
-        action: some_action(edit rng),
-      })
+  walk_and_meet(rare_outcomes, count: 20, rng => {
+    places = List.filled_by(1 + rng.below(8), _ => some_place(edit rng))
+    rules = List.filled_by(rng.below(5), _ => some_rule(edit rng))
+    steps = List.filled_by(30, _ => Step {
+      is_in_newest: rng.below(2) == 0,
+      action: some_action(edit rng),
+    })
 
-      twins.walk(listing_every_image(places, rules), steps)
-    }
-
-    expect rare_outcomes.filter(outcome => not twins.outcomes.has(outcome)) == []
+    Walk { plan: listing_every_image(places, rules), steps }
   })
 }
 
@@ -2042,6 +2061,13 @@ fn some_open_place(edit rng: Rng) -> Place {
   } else {
     Place { length: :long }
   }
+}
+
+fn some_plan_with_runs(edit rng: Rng) -> Plan {
+  places = List.filled_by(5 + rng.below(4), _ => some_open_place(edit rng))
+  rules = List.filled_by(rng.below(5), _ => some_rule(edit rng))
+  runs = List.filled_by(1 + rng.below(3), _ => some_custom(edit rng).run())
+  Plan { ..listing_every_image(places, rules), runs }
 }
 
 fn some_actions_among_runs(edit rng: Rng) -> List<Action> {
@@ -2081,20 +2107,12 @@ const outcomes_of_runs: List<Text> = [
   "revise_without_runs 409 runs_left_out",
 ]
 
-test "and on a long walk among runs, which meets each of their refusals" {
+test "the server agrees with the model on a long walk among runs, which meets each of their refusals" {
   set_time_limit(10m)
-  var rng = random.new(1)
-  with_twins(twins => {
-    for _ in 0..30 {
-      places = List.filled_by(5 + rng.below(4), _ => some_open_place(edit rng))
-      rules = List.filled_by(rng.below(5), _ => some_rule(edit rng))
-      runs = List.filled_by(1 + rng.below(3), _ => some_custom(edit rng).run())
-      actions = List.filled_by(20, _ => some_actions_among_runs(edit rng)).join([])
-      steps = actions.map(action => Step { is_in_newest: true, action })
-      twins.walk(Plan { ..listing_every_image(places, rules), runs }, steps)
-    }
-
-    expect outcomes_of_runs.filter(outcome => not twins.outcomes.has(outcome)) == []
+  walk_and_meet(outcomes_of_runs, count: 30, rng => {
+    plan = some_plan_with_runs(edit rng)
+    actions = List.filled_by(20, _ => some_actions_among_runs(edit rng)).join([])
+    Walk { plan, steps: in_newest(actions) }
   })
 }
 
@@ -2131,24 +2149,25 @@ const outcomes_of_corrections: List<Text> = [
   "correct dead_end",
 ]
 
-test "and on a long walk among corrections, which meets each of their refusals" {
+test "the server agrees with the model on a long walk among corrections, which meets each of their refusals" {
   set_time_limit(10m)
-  var rng = random.new(1)
-  with_twins(twins => {
-    for _ in 0..30 {
-      places = List.filled_by(5 + rng.below(4), _ => some_open_place(edit rng))
-      rules = List.filled_by(rng.below(5), _ => some_rule(edit rng))
-      runs = List.filled_by(1 + rng.below(3), _ => some_custom(edit rng).run())
-      steps = List.filled_by(30, _ => Step {
-        is_in_newest: true,
-        action: some_action_among_corrections(edit rng),
-      })
-
-      twins.walk(Plan { ..listing_every_image(places, rules), runs }, steps)
-    }
-
-    expect outcomes_of_corrections.filter(outcome => not twins.outcomes.has(outcome)) == []
+  walk_and_meet(outcomes_of_corrections, count: 30, rng => {
+    plan = some_plan_with_runs(edit rng)
+    actions = List.filled_by(30, _ => some_action_among_corrections(edit rng))
+    Walk { plan, steps: in_newest(actions) }
   })
+}
+
+// There are few topics to draw from, so that two lists often differ only in order or repeats.
+fn some_actions_with_seen_tags(edit rng: Rng) -> List<Action> {
+  few = [Image.rain, :star]
+  lists = List.filled_by(2, _ => List.filled_by(rng.below(4), _ => pick(edit rng, few)))
+  slip = Slip { length: pick(edit rng, model.Length.all), season: :autumn, topics: lists[0] }
+  [
+    :submit(:sora, slip),
+    :choose_as_seen(0, :set_topics(lists[1])),
+    :choose_as_seen(0, :set_all(Slip { ..some_place(edit rng).verse(), topics: lists[0] })),
+  ]
 }
 
 const outcomes_of_seen_tags: List<Text> = [
@@ -2159,32 +2178,12 @@ const outcomes_of_seen_tags: List<Text> = [
   "choose_as_seen 409 ineligible",
 ]
 
-// There are few topics to draw from, so that two lists often differ only in order or repeats.
-test "and on a walk among choices that name their tags" {
+test "the server agrees with the model on a walk among choices that name their tags" {
   set_time_limit(5m)
-  var rng = random.new(1)
-  with_twins(twins => {
-    for _ in 0..8 {
-      var actions = List<Action>()
-      for _ in 0..12 {
-        lists = List.filled_by(2, _ => List.filled_by(rng.below(4), _ => pick(edit rng, [
-          Image.rain,
-          :star,
-        ])))
-        slip = Slip { length: pick(edit rng, model.Length.all), season: :autumn, topics: lists[0] }
-        actions.push(:submit(:sora, slip))
-        actions.push(:choose_as_seen(0, :set_topics(lists[1])))
-        actions.push(:choose_as_seen(0, :set_all(Slip {
-          ..some_place(edit rng).verse(),
-          topics: lists[0],
-        })))
-      }
-
-      plan = listing_every_image(List.filled(3, Place { length: :long }), [some_rule(edit rng)])
-      twins.walk(plan, actions.map(action => Step { is_in_newest: true, action }))
-    }
-
-    expect outcomes_of_seen_tags.filter(outcome => not twins.outcomes.has(outcome)) == []
+  walk_and_meet(outcomes_of_seen_tags, count: 8, rng => {
+    actions = List.filled_by(12, _ => some_actions_with_seen_tags(edit rng)).join([])
+    plan = listing_every_image(List.filled(3, Place { length: :long }), [some_rule(edit rng)])
+    Walk { plan, steps: in_newest(actions) }
   })
 }
 
@@ -2215,21 +2214,16 @@ const outcomes_when_broken: List<Text> = [
   "revise mends",
 ]
 
-test "and on a long walk beside another program, which leaves sequences that can't be finished" {
+test "the server agrees with the model beside another program, which leaves sequences that can't be finished" {
   set_time_limit(10m)
-  var rng = random.new(1)
-  with_twins(twins => {
-    for _ in 0..30 {
-      places = List.filled_by(3 + rng.below(4), _ => some_open_place(edit rng))
-      runs = [Subject.spring(2), :autumn(2), :topic(pick(edit rng, Image.all))].map(
-        subject => Custom { subject, spans: [3, 4] }.run()
-      )
-      actions = List.filled_by(16, _ => some_actions_beside_another_program(edit rng)).join([])
-      steps = actions.map(action => Step { is_in_newest: true, action })
-      twins.walk(Plan { ..listing_every_image(places, [some_rule(edit rng)]), runs }, steps)
-    }
-
-    expect outcomes_when_broken.filter(outcome => not twins.outcomes.has(outcome)) == []
+  walk_and_meet(outcomes_when_broken, count: 30, rng => {
+    places = List.filled_by(3 + rng.below(4), _ => some_open_place(edit rng))
+    runs = [Subject.spring(2), :autumn(2), :topic(pick(edit rng, Image.all))].map(
+      subject => Custom { subject, spans: [3, 4] }.run()
+    )
+    actions = List.filled_by(16, _ => some_actions_beside_another_program(edit rng)).join([])
+    plan = Plan { ..listing_every_image(places, [some_rule(edit rng)]), runs }
+    Walk { plan, steps: in_newest(actions) }
   })
 }
 
@@ -2321,7 +2315,7 @@ test "two calls at once end as if one had come first, however they overlap" {
   })
 }
 
-test "so do any three of those calls" (seed: sim.Seed) {
+test "any three rival calls at once end as if they had come one at a time" (seed: sim.Seed) {
   set_time_limit(5m)
   var rng = random.new(u64(seed))
   choices = rivals().flat_map(((one, other)) => [one, other])

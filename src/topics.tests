@@ -33,7 +33,7 @@ test "a topic reads back from its own name" (text: Text) {
   if Topic.read(text) is some(first) { expect Topic.read(first.name) == first }
 }
 
-test "so does one that starts with any character, or has an accent after it" {
+test "a topic of any one character reads back from its own name, with or without an accent" {
   for code in 0..0x2_0000 {
     char = Char.of(u32(code)) else continue
     for text in ["{char}", "{char}\u{301}", "{char}\u{331}"] {
