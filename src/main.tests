@@ -10,14 +10,23 @@ import tasks
 import unicode
 import server/access_test { Customer }
 import server/db { Schema }
-import server/scenarios { Reply, TestClient, anonymous, as_user, kill, set_peer, start, wait }
+import server/scenarios { Reply, TestClient, anonymous, kill, set_peer, start, wait }
 import server/test_db
 import server/two_worlds
 import ./model { Answer, Call, Circle, Image, Place, Plan, Poet, Rule, Run, Slip, View }
+import ./scenes/requests {
+  add_many_verses, add_member, candidate_ids, choose, codes, correct, dead_end, fit_of, leader,
+  link_all, only_breach, plain, post_sequence, post_verse, refusal, run_sql, start_sequence,
+  start_with_customs, submit, tags_json, verse_rows, with_token,
+}
+import ./scenes/sample_plans {
+  autumn_plan, customs, kasen, moon_plan, open_kasen, open_kasen_plan, open_plan, with_runs,
+  without_runs,
+}
 
 with scenarios
 
-const leader_token: Str = "the leader's token for tests"
+pub const leader_token: Str = "the leader's token for tests"
 
 // The test database accepts any client, so its password is empty.
 with Keys, KeyChecks =
@@ -25,18 +34,7 @@ with Keys, KeyChecks =
 
 fn with_server(scene: fn()) { test_db.run(main, database.Migrations.steps, scene) }
 
-fn with_token(name: Str, token: Str) -> TestClient {
-  as_user(name).with_header("authorization", "Bearer {token}")
-}
-
-fn leader() -> TestClient { with_token("leader", leader_token) }
-
 // ## Members
-
-fn add_member(name: Str) -> TestClient {
-  id = leader().post("/members", json.object().put("name", name).finish()).int_at("id")
-  with_token(name, leader().post("/members/{id}/token", "").text_at("token"))
-}
 
 test "the leader adds a member, and a stranger can't" {
   with_server(() => {
@@ -112,30 +110,6 @@ test "the leader takes a pen name" {
 
 // ## Sequences
 
-const autumn_plan: Str = `{"positions":[`
-  + `{"length":"long","seasons":["autumn"]},`
-  + `{"length":"short","seasons":["autumn","seasonless"]},`
-  + `{"length":"long","seasons":["autumn"],"reserved_for":"moon"},`
-  + `{"length":"short","seasons":["seasonless"]},`
-  + `{"length":"long","seasons":["spring"],"reserved_for":"blossom"},`
-  + `{"length":"short","seasons":["spring","seasonless"]}],"spacing":[`
-  + `{"topics":["moon"],"gap":3},`
-  + `{"topics":["moon","star"],"gap":1},`
-  + `{"topics":["blossom"],"gap":3},`
-  + `{"topics":["rain"],"gap":2},`
-  + `{"topics":["rain","snow"],"gap":1}]}`
-
-fn with_runs(plan: Str, runs: Str) -> Text { "{plan.trim_suffix("}")},\"runs\":[{runs}]}" }
-
-fn post_sequence(client: TestClient, plan: Str, title: Str = "Autumn") -> Reply {
-  client.post("/sequences", "\{\"title\":{json.quote(title)},\"plan\":{plan}}")
-}
-
-// Returns the new sequence's path.
-fn start_sequence(plan: Str = autumn_plan) -> Text {
-  "/sequences/{post_sequence(leader(), plan).int_at("id")}"
-}
-
 test "only the leader starts a sequence, and the circle reads its plan" {
   with_server(() => {
     sora = add_member("sora")
@@ -147,8 +121,6 @@ test "only the leader starts a sequence, and the circle reads its plan" {
     expect anonymous().get("{sequence}/plan").status() == 401
   })
 }
-
-const kasen: Str = embed "../examples/kasen.json"
 
 test "the example kasen is accepted" {
   with_server(() => {
@@ -189,22 +161,6 @@ test "a plan that can't be followed is refused" {
 }
 
 // ## Verses
-
-// `tags` is the length, the season, and then the topics.
-fn tags_object(tags: Str) -> json.Writer {
-  words = tags.words().map(word => copy word)
-  json.object().put("length", words[0]).put("season", words[1]).put("topics", copy words[2..])
-}
-
-fn tags_json(tags: Str) -> Text { tags_object(tags).finish() }
-
-fn post_verse(poet: TestClient, sequence: Str, tags: Str, text: Str = "a verse") -> Reply {
-  poet.post("{sequence}/verses", tags_object(tags).put("text", text).finish())
-}
-
-fn submit(poet: TestClient, sequence: Str, tags: Str, text: Str = "a verse") -> Int {
-  post_verse(poet, sequence, tags, text).int_at("id")
-}
 
 // Each has something that trimming, normalizing or careless quoting would change.
 const awkward_texts: List<Text> = [
@@ -309,40 +265,6 @@ test "a retry doesn't submit twice, even if a reply is lost" {
 }
 
 // ## Choosing
-
-// `seen` is the JSON of the tags that the choice names.
-fn choose(
-  client: TestClient,
-  sequence: Str,
-  position: Int,
-  verse_id: Int,
-  seen: Str? = none,
-) -> Reply {
-  tags = if seen is some(sent) { ",\"tags\":{sent}" } else { "" }
-  client.post("{sequence}/links", "\{\"position\":{position},\"verse_id\":{verse_id}{tags}}")
-}
-
-fn next_position(sequence: Str) -> Int { leader().get(sequence).int_at("next_position") }
-
-fn length_at(position: Int) -> Str {
-  if position % 2 == 1 { "long" } else { "short" }
-}
-
-// If `tags` leaves out the length, it's long at an odd position and short at an even one.
-fn with_length(tags: Str, position: Int) -> Text {
-  if tags.starts_with("long ") or tags.starts_with("short ") { return tags }
-  "{length_at(position)} {tags}"
-}
-
-// Has `poet` write each of `verses` for the leader to link, and returns their ids.
-fn link_all(poet: TestClient, sequence: Str, verses: [Str]) -> List<Int> {
-  verses.map(tags => {
-    position = next_position(sequence)
-    id = submit(poet, sequence, with_length(tags, position))
-    expect choose(leader(), sequence, position, id).status() == 201
-    id
-  })
-}
 
 test "only the leader chooses, and a linked verse stays" {
   with_server(() => {
@@ -494,27 +416,6 @@ test "the circle sees which verses fit, why the others don't, and where they mig
   })
 }
 
-// Returns the ids on every page.
-fn candidate_ids(sequence: Str, query: Str) -> List<Int> {
-  var ids = List<Int>(), after = "0"
-  while after != "null" {
-    page = leader().get("{sequence}/candidates?{query}&after={after}")
-    for at in 0..page.int_at("items.size") { ids.push(page.int_at("items.{at}.verse.id")) }
-    after = page.json_at("next")
-  }
-
-  ids
-}
-
-// Gives the leader `count` verses in the first sequence. Every 150th fits its first position.
-fn add_many_verses(count: Int) {
-  run_sql("""
-    insert into verse (sequence_id, poet_id, text, length, season, topics)
-    select 1, 1, 'a verse', case when n % 150 = 0 then 'long' else 'short' end, 'autumn', '\{}'
-    from generate_series(1, {count}) n order by n
-    """)
-}
-
 test "pages miss no candidate, however few of them fit" {
   with_server(() => {
     sequence = start_sequence()
@@ -624,37 +525,6 @@ test "taking back a link as the next is chosen leaves no hole" (_seed: sim.Seed)
 
 // ## Runs
 
-const customs: Str = `{"season":"autumn","min":3,"max":5,"gap":5},`
-  + `{"topic":"love","min":2,"max":3},`
-  + `{"season":"spring","min":3,"max":5,"gap":5},`
-  + `{"topic":"night","min":2,"max":3}`
-
-// Twelve positions, long and short in turn, with an autumn moon at 7. The others take any season,
-// except that those in `seasonless` take none, and any `blossom` is a place for spring blossoms.
-fn plan_of_twelve(spacing: Str, seasonless: [Int] = [], blossom: Int? = none) -> Text {
-  positions = List.filled_by(12, at => {
-    place = json.object().put("length", length_at(at + 1))
-    match at + 1 {
-      7 => place.put("seasons", ["autumn"]).put("reserved_for", "moon").finish()
-      number if number == blossom =>
-        place.put("seasons", ["spring"]).put("reserved_for", "blossom").finish()
-      number if seasonless.has(number) => place.put("seasons", ["seasonless"]).finish()
-      else => place.finish()
-    }
-  })
-
-  "\{\"positions\":[{positions.join(",")}],\"spacing\":[{spacing}]}"
-}
-
-// It has blossoms at 11 too, and no runs.
-fn open_plan(seasonless: [Int] = []) -> Text {
-  spacing = `{"topics":["moon"],"gap":5},{"topics":["blossom"],"gap":7},`
-    + `{"topics":["love"],"gap":3},{"topics":["moon","night"],"gap":1}`
-  plan_of_twelve(spacing, seasonless, blossom: 11)
-}
-
-fn start_with_customs() -> Text { start_sequence(with_runs(open_plan(), customs)) }
-
 test "a plan shows its runs as they were sent, and a revision replaces them" {
   with_server(() => {
     (path, other) = ("{start_with_customs()}/plan", "{start_with_customs()}/plan")
@@ -710,30 +580,6 @@ test "16 topics may have run rules, beside the seasons" {
     expect post_sequence(leader(), with_runs(plan, rules[..17].join(","))).status() == 201
     expect post_sequence(leader(), with_runs(plan, rules.join(","))).status() == 400
   })
-}
-
-const plain: Str = "seasonless"
-
-// Submits a verse for the next position, and returns how it fits.
-fn fit_of(sequence: Str, tags: Str) -> Reply {
-  id = submit(leader(), sequence, with_length(tags, next_position(sequence)))
-  leader().get("/verses/{id}/fit")
-}
-
-fn codes(reply: Reply) -> List<Text> {
-  List.filled_by(reply.int_at("reasons.size"), at => reply.text_at("reasons.{at}.code"))
-}
-
-// Returns the code of the reply's only reason, and the run that it names.
-fn only_breach(reply: Reply) -> Text {
-  expect reply.int_at("reasons.size") == 1
-  "{reply.text_at("reasons.0.code")} {reply.json_at("reasons.0.run")}"
-}
-
-// Returns the position that the reply's only reason names as a dead end.
-fn dead_end(reply: Reply) -> Int? {
-  expect codes(reply) == ["dead_end"]
-  reply.text_at("reasons.0.message").trim_suffix(".").cut_text("position ").1?.to_int()
 }
 
 test "autumn can't begin where it could neither reach the moon nor be gone in time" {
@@ -897,8 +743,6 @@ test "the plan's end may cut runs short" {
   })
 }
 
-const open_kasen: Str = embed "../examples/open_kasen.json"
-
 test "the open kasen is written to its end by verses that are just what's wanted" {
   takes_first = each(true, false)
   with_server(() => {
@@ -916,25 +760,6 @@ test "the open kasen is written to its end by verses that are just what's wanted
 }
 
 // ## Correcting tags
-
-// The moon has the only reserved place. Autumn and love have run rules.
-fn moon_plan() -> Text {
-  spacing = `{"topics":["moon"],"gap":5},{"topics":["rain","snow"],"gap":2},`
-    + `{"topics":["love"],"gap":3},{"topics":["bird"],"gap":2}`
-  with_runs(
-    plan_of_twelve(spacing),
-    `{"season":"autumn","min":3,"max":5,"gap":5},{"topic":"love","min":2,"max":3}`,
-  )
-}
-
-fn correct(client: TestClient, id: Int, tags: Str) -> Reply {
-  client.put("/verses/{id}/tags", tags_json(tags))
-}
-
-// Returns every verse, with any position that it has.
-fn verse_rows() -> List<List<Text?>> {
-  test_db.rows("select * from verse left join link on link.verse_id = verse.id order by verse.id")
-}
 
 test "a poet corrects a held verse, which keeps its place among the candidates" {
   with_server(() => {
@@ -1212,11 +1037,6 @@ test "a finished sequence's verses can be corrected, or given the tags that they
 
 // ## Choosing by the tags that were seen
 
-fn open_kasen_plan() -> Text { json.parse(open_kasen).at("plan").json() }
-
-// Returns the status and the code, as in "409 ineligible".
-fn refusal(reply: Reply) -> Text { "{reply.status()} {reply.text_at("code")}" }
-
 test "a verse isn't linked if its poet has changed the tags that the leader saw" {
   with_server(() => {
     (sora, sequence) = (add_member("sora"), start_sequence(open_kasen_plan()))
@@ -1292,8 +1112,6 @@ test "a verse that's corrected as it's chosen is only linked with the tags that 
 }
 
 // ## Leaving out runs
-
-fn without_runs(plan: Str) -> Text { plan.cut_text(`,"runs":`).0 + "}" }
 
 test "a revision only removes the runs if it says so" {
   with_server(() => {
@@ -1431,13 +1249,6 @@ test "a title and a name may have invisible characters" {
     expect leader().post("/members", json.object().put("name", name).finish()).text_at("name")
       == name
   })
-}
-
-// Runs a statement as another program would, and fails if the database refuses it.
-fn run_sql(statement: Sql) {
-  with db.Pool = db.new_pool(), db.Db = test_db.of_scene() {
-    _ = db.execute(db.unchecked(statement))
-  }
 }
 
 test "a saved topic with an invisible character goes on as it is, but only in its own sequence" {
