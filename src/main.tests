@@ -1,13 +1,9 @@
 // These tests run the real server beside an empty database, on a simulated network and clock.
-import codec
-import error
 import json { Json }
-import keys { FakeKeys }
 import random { Rng }
 import sim
 import sql
 import tasks
-import unicode
 import server/access_test { Customer }
 import server/db { Schema }
 import server/scenarios { Reply, TestClient, anonymous, kill, set_peer, start, wait }
@@ -17,7 +13,7 @@ import ./model { Answer, Call, Circle, Image, Place, Plan, Poet, Rule, Run, Slip
 import ./scenes/requests {
   add_many_verses, add_member, candidate_ids, choose, codes, correct, dead_end, fit_of, leader,
   link_all, only_breach, plain, post_sequence, post_verse, refusal, run_sql, start_sequence,
-  start_with_customs, submit, tags_json, verse_rows, with_token,
+  start_with_customs, submit, tags_json, verse_rows,
 }
 import ./scenes/sample_plans {
   autumn_plan, customs, kasen, moon_plan, open_kasen, open_kasen_plan, open_plan, with_runs,
@@ -26,60 +22,16 @@ import ./scenes/sample_plans {
 
 with scenarios
 
-pub const leader_token: Str = "the leader's token for tests"
+with Keys, KeyChecks = secrets(leader_token)
 
-// The test database accepts any client, so its password is empty.
-with Keys, KeyChecks =
-  FakeKeys.with_keys([("DATABASE_URL", "".bytes), ("LEADER_TOKEN", leader_token.bytes)])
-
-fn with_server(scene: fn()) { test_db.run(main, database.Migrations.steps, scene) }
+pub fn with_server(scene: fn()) { test_db.run(main, database.Migrations.steps, scene) }
 
 // ## Members
 
-test "the leader adds a member, and a stranger can't" {
-  with_server(() => {
-    expect leader().post("/members", `{"name":"芭蕉"}`).body == `{"id":2,"name":"芭蕉"}`
-    expect leader().post("/members", `{"name":""}`).status() == 400
-    expect anonymous().post("/members", `{"name":"Sora"}`).status() == 401
-    expect with_token("stranger", "a guess").post("/members", `{"name":"Sora"}`).status() == 401
-  })
-}
-
-test "only the leader hands out tokens, and a new token ends the last one" {
-  with_server(() => {
-    sora = add_member("sora")
-    expect sora.get("/members").status() == 200 and anonymous().get("/members").status() == 401
-    expect sora.post("/members", `{"name":"Kyorai"}`).status() == 403
-    expect sora.post("/members/2/token", "").status() == 403
-    expect leader().post("/members/1/token", "").text_at("code") == "is_leader"
-    expect leader().post("/members/3/token", "").status() == 404
-    expect leader().post("/members/2/token", "").status() == 201
-    expect sora.get("/members").status() == 401
-  })
-}
-
 test "the server won't start with a leader's token that could be guessed"
-    with Keys, KeyChecks =
-      FakeKeys.with_keys([("DATABASE_URL", "".bytes), ("LEADER_TOKEN", "fifteen letters".bytes)]) {
+    with Keys, KeyChecks = secrets("fifteen letters") {
   test_db.run(main, database.Migrations.steps, autostart: false, () => {
     expect scenarios.start_command("").wait_for_exit(10s) == 2
-  })
-}
-
-test "a token is never stored, even for a retry" {
-  with_server(() => {
-    _ = add_member("sora")
-    token =
-      leader().with_header("idempotency-key", "k").post("/members/2/token", "").text_at("token")
-    expect with_token("sora", token).get("/members").status() == 200
-
-    tables = test_db.rows("""
-      select query_to_xml(format('select each::text from %I each', tablename), true, true, '')
-      from pg_tables where schemaname = 'public'
-      """)
-    stored_text = tables.filter_map(columns => columns[0]).join("")
-    expect stored_text.contains("sora")
-    expect not stored_text.contains(token) and not stored_text.contains(codec.hex(token))
   })
 }
 
@@ -95,16 +47,6 @@ test "no reply to a member depends on another's token" {
       outsiders: [sora, anonymous()],
       () => leader().post("/members/3/token", ""),
     )
-  })
-}
-
-test "the leader takes a pen name" {
-  with_server(() => {
-    sora = add_member("sora")
-    expect sora.put("/members/1", `{"name":"nobody"}`).status() == 403
-    expect leader().put("/members/1", `{"name":"芭蕉"}`).status() == 204
-    expect sora.get("/members").json_at("items")
-      == `[{"id":1,"name":"芭蕉"},{"id":2,"name":"sora"}]`
   })
 }
 
@@ -157,110 +99,6 @@ test "a plan that can't be followed is refused" {
 
     expect post_sequence(leader(), `{"positions":[],"spacing":[]}`).status() == 400
     expect leader().get("/sequences").int_at("items.size") == 0
-  })
-}
-
-// ## Verses
-
-// Each has something that trimming, normalizing or careless quoting would change.
-const awkward_texts: List<Text> = [
-  "古池や　蛙飛び込む　水の音",
-  "\u{3000} leading and trailing \t\r\n\n",
-  "か\u{3099}ん がん ｶﾞﾝ Ｍｏｏｎ 神\u{FA19} 葛\u{E0100} 𠮷 〜～ ¥\\",
-  "\u{FEFF}\u{200B}\u{202E}\u{2028}\u{1}\u{7F}\u{FFFD}\u{FFFF} 👩‍👩‍👧",
-  `'); drop table verse; -- "<b>&amp;" {a,b} $1 %s \u0041`,
-  "NULL",
-  "𠮷".repeat(1000),
-]
-
-test "a verse's text is kept character for character, through a restart" {
-  with_server(() => {
-    (sora, sequence) = (add_member("sora"), start_sequence())
-    ids = awkward_texts.map(text => submit(sora, sequence, "long autumn", text))
-    kill()
-    start([])
-    for at, id in ids {
-      expect leader().get("/verses/{id}").text_at("text") == awkward_texts[at]
-    }
-  })
-}
-
-test "any text is refused, or shown exactly as it was sent wherever it appears" (text: Text) {
-  set_time_limit(5m)
-  with_server(() => {
-    sequence = start_sequence()
-    reply = post_verse(leader(), sequence, "long autumn", text)
-    is_valid = text.char_count() <= 1000 and not text.has(0) and not unicode.trim(text).is_empty()
-    expect reply.status() == if is_valid { 201 } else { 400 }
-    if not is_valid { return }
-
-    id = reply.int_at("id")
-    expect leader().get("/verses/{id}").text_at("text") == text
-    expect leader().get("/verses/{id}/fit").text_at("verse.text") == text
-    expect leader().get("{sequence}/candidates").text_at("items.0.verse.text") == text
-    expect choose(leader(), sequence, 1, id).status() == 201
-    expect leader().get(sequence).text_at("verses.0.text") == text
-  })
-}
-
-test "text that can't be kept exactly is refused, and not altered" {
-  with_server(() => {
-    sequence = start_sequence()
-    for text in [`a\u0000b`, `a\ud800b`, "", " \u{3000}", "a".repeat(1001)] {
-      body = `{"text":"TEXT","length":"long","season":"autumn","topics":[]}`.replace("TEXT", text)
-      expect leader().post("{sequence}/verses", body).status() == 400
-    }
-
-    // This is "月" in Shift JIS.
-    shift_jis =
-      concat([`{"text":"`, [0x8C, 0x8E], `","length":"long","season":"autumn","topics":[]}`])
-    sender = leader().with_header("content-type", "application/json")
-    expect sender.call_with_bytes("POST", "{sequence}/verses", shift_jis).status() == 400
-
-    expect test_db.rows("select * from verse").is_empty()
-  })
-}
-
-test "the database refuses to change a verse's text" {
-  with_server(() => {
-    id = submit(leader(), start_sequence(), "long autumn", "as written")
-    expect run_sql("update verse set text = 'improved'") fails error.Error { .. }
-    expect leader().get("/verses/{id}").text_at("text") == "as written"
-  })
-}
-
-test "a verse has to be tagged, with the plan's topics" {
-  with_server(() => {
-    (sora, sequence) = (add_member("sora"), start_sequence())
-    misspelled = post_verse(sora, sequence, "long autumn rain mooon")
-    expect misspelled.status() == 400 and misspelled.text_at("field") == "topics[1]"
-
-    untagged = `{"text":"a verse","length":"long","season":"autumn"}`
-    expect sora.post("{sequence}/verses", untagged).status() == 400
-    expect post_verse(sora, "/sequences/9", "long autumn").status() == 404
-
-    id = submit(sora, sequence, "long autumn ＭＯＯＮ Rain")
-    expect sora.get("/verses/{id}").json_at("topics") == `["moon","rain"]`
-  })
-}
-
-test "only its poet withdraws a verse" {
-  with_server(() => {
-    (sora, kyorai) = (add_member("sora"), add_member("kyorai"))
-    verse = "/verses/{submit(sora, start_sequence(), "long autumn")}"
-    expect kyorai.get(verse).text_at("poet") == "sora"
-    expect kyorai.delete(verse).status() == 403 and leader().delete(verse).status() == 403
-    expect sora.delete(verse).status() == 204
-    expect sora.get(verse).status() == 404 and sora.delete(verse).status() == 404
-  })
-}
-
-test "a retry doesn't submit twice, even if a reply is lost" {
-  with_server(() => {
-    (sora, sequence) = (add_member("sora").with_header("idempotency-key", "k"), start_sequence())
-    _ = simulate(only: [:lost_reply], () => post_verse(sora, sequence, "long autumn"))
-    expect post_verse(sora, sequence, "long autumn").status() == 201
-    expect test_db.rows("select * from verse").size == 1
   })
 }
 
@@ -387,55 +225,6 @@ test "topics that are special in a SQL array are spaced like any other" {
     expect leader().put("/verses/{ids[0]}/tags", tags).status() == 204
     expect leader().get(sequence).json_at("verses.0.topics")
       == leader().get(sequence).json_at("verses.2.topics")
-  })
-}
-
-// ## Candidates
-
-test "the circle sees which verses fit, why the others don't, and where they might later" {
-  with_server(() => {
-    (sora, sequence) = (add_member("sora"), start_sequence())
-    first = link_all(leader(), sequence, ["long autumn rain"])[0]
-    for tags in ["short autumn", "short seasonless rain", "long autumn moon", "long winter"] {
-      _ = submit(sora, sequence, tags)
-    }
-
-    _ = submit(sora, start_sequence(), "short autumn")
-    page = sora.get("{sequence}/candidates")
-    expect page.int_at("next_position") == 2 and page.int_at("items.size") == 4
-    expect page.json_at("items.0.fits_next") == "true" and page.json_at("items.0.reasons") == "[]"
-    expect page.json_at("items.1.fits_next") == "false"
-    expect page.text_at("items.1.reasons.0.code") == "too_soon"
-    expect page.json_at("items.1.later_positions") == "[4,6]"
-    expect page.json_at("items.2.later_positions") == "[3]"
-    expect page.json_at("items.3.later_positions") == "[]"
-
-    expect sora.get("/verses/{page.int_at("items.1.verse.id")}/fit").body == page.json_at("items.1")
-    expect sora.get("/verses/{first}/fit").text_at("code") == "already_linked"
-    expect sora.get("/sequences/9/candidates").status() == 404
-  })
-}
-
-test "pages miss no candidate, however few of them fit" {
-  with_server(() => {
-    sequence = start_sequence()
-    add_many_verses(300)
-    all = List.filled_by(300, at => at + 1)
-    expect candidate_ids(sequence, "") == all
-    expect candidate_ids(sequence, "fits_next=false&limit=70") == all.filter(id => id % 150 != 0)
-    expect candidate_ids(sequence, "fits_next=true&limit=1") == [150, 300]
-    expect leader().get("{sequence}/candidates?fits_next=true").int_at("items.size") == 2
-  })
-}
-
-test "a poet's quota holds when they submit twice at once" {
-  with_server(() => {
-    sequence = start_sequence()
-    add_many_verses(499)
-    statuses = tasks.map_index(2, _ => post_verse(leader(), sequence, "long autumn").status())
-    expect statuses.sorted() == [201, 409]
-    expect post_verse(add_member("sora"), sequence, "long autumn").status() == 201
-    expect post_verse(leader(), start_sequence(), "long autumn").status() == 201
   })
 }
 
