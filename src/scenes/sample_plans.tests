@@ -70,3 +70,13 @@ pub fn moon_plan() -> Text {
 pub fn with_runs(plan: Str, runs: Str) -> Text { "{plan.trim_suffix("}")},\"runs\":[{runs}]}" }
 
 pub fn without_runs(plan: Str) -> Text { plan.cut_text(`,"runs":`).0 + "}" }
+
+// Spells "moon" as `moon` in the rule for moon, sun and star.
+pub fn with_moon_as(moon: Str) -> Text {
+  expect open_kasen_plan().contains(`"moon","sun"`)
+  open_kasen_plan().replace(`"moon","sun"`, "\"{moon}\",\"sun\"")
+}
+
+pub fn with_rule_for(plan: Str, topic: Str) -> Text {
+  plan.replace(`"spacing":[`, "\"spacing\":[\{\"topics\":[\"{topic}\"],\"gap\":3},")
+}
