@@ -48,6 +48,18 @@ fn tags_object(tags: Str) -> json.Writer {
 
 pub fn tags_json(tags: Str) -> Text { tags_object(tags).finish() }
 
+// Neither a correction nor a choice may send these.
+pub const malformed_tags: List<Text> = [
+  `{"length":"short","season":"winter"}`,
+  `{"length":"short","topics":[]}`,
+  `{"season":"winter","topics":[]}`,
+  `{"length":"short","season":"winter","topics":null}`,
+  `{"length":"short","season":"monsoon","topics":[]}`,
+  `{"length":"short","season":"winter","topics":[" "]}`,
+  `{"length":"short","season":"winter","topics":[],"text":"improved"}`,
+  `{"length":"short","season":"winter","topics":[],"poet_id":1}`,
+]
+
 // If `tags` leaves out the length, it's long at an odd position and short at an even one.
 fn with_length(tags: Str, position: Int) -> Text {
   if tags.starts_with("long ") or tags.starts_with("short ") { return tags }
