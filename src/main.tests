@@ -4,17 +4,15 @@ import random { Rng }
 import sim
 import sql
 import tasks
-import server/access_test { Customer }
 import server/db { Schema }
-import server/scenarios { Reply, TestClient, anonymous, set_peer, wait }
+import server/scenarios { Reply, TestClient, set_peer, wait }
 import server/test_db
-import server/two_worlds
 import ./model { Answer, Call, Circle, Image, Place, Plan, Poet, Rule, Run, Slip, View }
 import ./scenes/requests {
-  add_member, choose, codes, correct, dead_end, leader, link_all, malformed_tags, plain,
-  post_sequence, post_verse, refusal, run_sql, start_sequence, submit, tags_json, verse_rows,
+  add_member, choose, correct, dead_end, leader, post_sequence, post_verse, refusal, run_sql,
+  submit, tags_json,
 }
-import ./scenes/sample_plans { autumn_plan, customs, kasen, open_kasen, with_runs, without_runs }
+import ./scenes/sample_plans { without_runs }
 
 with scenarios
 
@@ -31,185 +29,19 @@ test "the server won't start with a leader's token that could be guessed"
   })
 }
 
-test "no reply to a member depends on another's token" {
-  set_time_limit(5m)
-  two_worlds.run(with_server, worlds => {
-    (sora, sequence) = (add_member("sora"), start_sequence())
-    kyorai = add_member("kyorai")
-    _ = choose(leader(), sequence, 1, submit(kyorai, sequence, "long autumn"))
-    _ = submit(kyorai, sequence, "short autumn")
-    _ = worlds.secretly(
-      owner: kyorai,
-      outsiders: [sora, anonymous()],
-      () => leader().post("/members/3/token", ""),
-    )
-  })
-}
-
 // ## Rows that the server didn't write
 
 // The earlier builds whose databases have to open, and how many of the migrations each had. They
 // end with create_link, the drop of verse_topics_are_listed and the drop of topics_are_spaced.
-table Build            | step_count: Size {
+pub table Build        | step_count: Size {
   before_rules_on_rows | 7
   before_runs          | 17
   before_corrections   | 22
 }
 
 // Starts this build on a database in which an earlier one saved `rows`.
-fn with_upgrade_from(build: Build, rows: [Sql], scene: fn()) {
+pub fn with_upgrade_from(build: Build, rows: [Sql], scene: fn()) {
   test_db.run(main, database.Migrations.steps[..build.step_count], inserts: rows, scene)
-}
-
-test "a database from before the rules on its rows keeps its poem, and goes on with it" {
-  rows: List<Sql> = [
-    "insert into sequence (title) values ('Autumn')",
-    "insert into plan_position select 1, n, 'long', array['autumn'] from generate_series(1, 3) n",
-    "insert into spacing values (1, 1, array['rain'], 1)",
-    "insert into verse values (default, 1, 1, '秋の雨', 'long', 'autumn', array['rain'])",
-    "insert into link values (1, 1, 1)",
-  ]
-
-  with_upgrade_from(:before_rules_on_rows, rows, () => {
-    _ = link_all(leader(), "/sequences/1", ["long autumn", "long autumn rain"])
-    expect leader().get("/sequences/1").text_at("verses.0.text") == "秋の雨"
-  })
-}
-
-test "a database from before runs keeps its poem, whose plan can then be given them" {
-  rows: List<Sql> = [
-    """
-      with begun as (insert into sequence (title) values ('Autumn')),
-        planned as (insert into plan_position select 1, n, 'long', array['autumn'] from generate_series(1, 2) n)
-      insert into spacing values (1, 1, array['rain'], 1)
-      """,
-    "insert into verse values (default, 1, 1, '秋の雨', 'long', 'autumn', array['rain'])",
-    "insert into link values (1, 1, 1)",
-  ]
-
-  with_upgrade_from(:before_runs, rows, () => {
-    plan = leader().get("/sequences/1/plan")
-    id = submit(leader(), "/sequences/1", "long autumn rain")
-    expect plan.json_at("runs") == "[]"
-      and codes(choose(leader(), "/sequences/1", 2, id)) == ["too_soon"]
-
-    revised = plan.body.replace(`"runs":[]`, `"runs":[{"topic":"rain","min":2,"max":2}]`)
-    expect leader().put("/sequences/1/plan", revised).status() == 204
-    expect choose(leader(), "/sequences/1", 2, id).status() == 201
-  })
-}
-
-test "verses that were saved before tags could be corrected can be, held or linked" {
-  rows: List<Sql> = [
-    """
-      with begun as (insert into sequence (title) values ('Autumn')),
-        planned as (insert into plan_position select 1, n, 'long', array['autumn'] from generate_series(1, 2) n)
-      insert into spacing values (1, 1, array['rain'], 1)
-      """,
-    "insert into verse select n, 1, 1, '秋の雨', 'long', 'autumn', array[]::text[] from generate_series(1, 2) n",
-    "insert into link values (1, 1, 1)",
-  ]
-
-  with_upgrade_from(:before_corrections, rows, () => {
-    for id in [1, 2] {
-      expect correct(leader(), id, "long autumn rain").status() == 204
-    }
-
-    expect codes(leader().get("/verses/2/fit")) == ["too_soon"]
-  })
-}
-
-test "links that got past the database's rules are never built on" {
-  sim.allow_panics(1)
-  (position, tags) = each((1, "short autumn"), (2, "long autumn"))
-  with_server(() => {
-    sequence = start_sequence()
-    id = submit(leader(), sequence, tags)
-    run_sql("alter table link disable trigger user")
-    run_sql("insert into link values (1, {position}, {id})")
-    expect choose(leader(), sequence, 2, submit(leader(), sequence, "short autumn")).status() == 500
-  })
-}
-
-// Autumn can't begin it, since that would have to run on into the winter.
-const winter_plan: Str = `{"positions":[{"length":"long"},{"length":"short","seasons":["winter"]}],`
-  + `"spacing":[],"runs":[{"season":"autumn","min":3,"max":5,"gap":5}]}`
-
-// In sequence 1, another program links verse 1, which is a dead end. Verse 2 is held.
-fn with_dead_end(scene: fn(TestClient)) {
-  with_server(() => {
-    (sora, sequence) = (add_member("sora"), start_sequence(winter_plan))
-    for tags in ["long autumn", "short winter"] { _ = submit(sora, sequence, tags) }
-    run_sql("insert into link values (1, 1, 1)")
-    scene(sora)
-  })
-}
-
-test "a dead end that another program linked is explained, and can be taken back" {
-  with_dead_end(sora => {
-    before = verse_rows()
-    for reply in [
-      sora.get("/sequences/1"),
-      sora.get("/sequences/1/candidates"),
-      sora.get("/verses/2/fit"),
-      choose(leader(), "/sequences/1", 2, 2),
-      leader().delete("/sequences/1/links/2"),
-    ] {
-      expect refusal(reply) == "409 broken_sequence"
-      expect reply.text_at("error").contains("take back each link down to position 1")
-    }
-
-    expect sora.delete("/sequences/1/links/1").status() == 403 and verse_rows() == before
-    expect leader().delete("/sequences/1/links/1").status() == 204
-    expect sora.get("/sequences/1").int_at("next_position") == 1
-    expect codes(sora.get("/verses/1/fit")) == ["dead_end"]
-  })
-}
-
-test "a correction or a revision mends a dead end too" {
-  is_corrected = each(true, false)
-  with_dead_end(sora => {
-    mending = if is_corrected {
-      correct(leader(), 1, "long winter")
-    } else {
-      leader().put("/sequences/1/plan", with_runs(without_runs(winter_plan), ""))
-    }
-
-    expect mending.status() == 204 and sora.get("/sequences/1").int_at("next_position") == 2
-  })
-}
-
-test "a saved plan that no verses could fill is explained, and a revision mends it" {
-  change = each(0..4)
-  with_server(() => {
-    (sora, sequence) = (add_member("sora"), start_sequence(winter_plan))
-    id = submit(sora, sequence, "long winter")
-    run_sql(match change {
-      0 => "update plan_position set seasons = array['autumn'] where number = 1"
-      1 => "update plan_position set seasons = array[]::text[] where number = 1"
-      2 => "update plan_position set seasons = array['monsoon'] where number = 1"
-      else => "update plan_position set length = 'medium' where number = 1"
-    })
-
-    for reply in [
-      sora.get(sequence),
-      sora.get("{sequence}/plan"),
-      sora.get("{sequence}/candidates"),
-      sora.get("/verses/{id}/fit"),
-      post_verse(sora, sequence, "long winter"),
-      correct(sora, id, "long spring"),
-      choose(leader(), sequence, 1, id),
-      leader().delete("{sequence}/links/1"),
-    ] {
-      expect refusal(reply) == "409 broken_sequence"
-      expect reply.text_at("error").contains("revise the plan")
-    }
-
-    expect refusal(leader().put("{sequence}/plan", without_runs(winter_plan)))
-      == "409 runs_left_out"
-    expect leader().put("{sequence}/plan", winter_plan).status() == 204
-    expect sora.get(sequence).status() == 200
-  })
 }
 
 // ## Against the plain model
@@ -908,45 +740,4 @@ test "any three rival calls at once end as if they had come one at a time" (seed
     orders = [[0, 1, 2], [0, 2, 1], [1, 0, 2], [1, 2, 0], [2, 0, 1], [2, 1, 0]]
     expect orders.any(order => explains(twins.circle, order.map(at => made[at]), view))
   })
-}
-
-// ## Every route together
-
-fn set_up_circle(name: Str) -> Customer {
-  (poet, other) = (add_member(name), add_member("{name}'s friend"))
-  plan = with_runs(
-    autumn_plan,
-    `{"season":"autumn","min":1,"max":5,"gap":2},{"topic":"snow","min":1,"max":2}`,
-  )
-  sequence = start_sequence(plan)
-  linked = submit(poet, sequence, "long autumn rain", "by {name}")
-  held = submit(poet, sequence, "short autumn", "also by {name}")
-  _ = choose(leader(), sequence, 1, linked)
-  _ = correct(poet, held, "short autumn snow")
-  _ = leader().put("{sequence}/plan", plan.replace(`"gap":2`, `"gap":3`))
-  _ = poet.delete("/verses/{submit(poet, sequence, "long winter", "a draft by {name}")}")
-  _ = submit(other, sequence, "short autumn", "by {name}'s friend")
-  Customer {
-    people: [leader(), poet, other],
-    never_changes: [
-      ([poet, other], "select * from link"),
-      ([poet, other], "select * from plan_position"),
-      ([poet, other], "select * from spacing"),
-      ([poet, other], "select * from run"),
-      ([poet, other], "select * from sequence"),
-      ([poet, other], "select id, name, token_hash::text from member"),
-      ([poet, other], "select verse.* from verse join link on link.verse_id = verse.id"),
-      ([other], "select * from verse where id in ({linked}, {held})"),
-      (
-        [leader()],
-        "select id, sequence_id, poet_id, text from verse where id in ({linked}, {held})",
-      ),
-    ],
-  }
-}
-
-// This finds each route by itself, including any that's added later.
-test "no route lets a member do the leader's work, or anyone touch another's verse, but for the leader its tags" {
-  set_time_limit(5m)
-  access_test.run(with_server, set_up_circle, [:shared("/*")], read_rows: test_db.rows)
 }
