@@ -1,18 +1,14 @@
 // These tests run the real server beside an empty database, on a simulated network and clock.
-import json { Json }
 import random { Rng }
 import sim
 import sql
 import tasks
 import server/db { Schema }
-import server/scenarios { Reply, TestClient, set_peer, wait }
+import server/scenarios { Reply, set_peer, wait }
 import server/test_db
-import ./model { Answer, Call, Circle, Image, Place, Plan, Poet, Rule, Run, Slip, View }
-import ./scenes/requests {
-  add_member, choose, correct, dead_end, leader, post_sequence, post_verse, refusal, run_sql,
-  submit, tags_json,
-}
-import ./scenes/sample_plans { without_runs }
+import ./model { Call, Circle, Image, Place, Plan, Poet, Rule, Slip, View }
+import ./scenes/actions { Action, Custom, Revision, Step, Subject, in_newest, revised }
+import ./scenes/twins { Twins, compare, with_twins }
 
 with scenarios
 
@@ -45,271 +41,6 @@ pub fn with_upgrade_from(build: Build, rows: [Sql], scene: fn()) {
 }
 
 // ## Against the plain model
-
-// The real server, called in the model's terms. It has a client for each Poet.
-data Served { clients: List<TestClient> }
-
-fn Served.new() -> Served {
-  Served { clients: [leader(), add_member("sora"), add_member("kyorai")] }
-}
-
-fn in_words(slip: Slip) -> Text {
-  "{slip.length.name} {slip.season.name} {slip.topics.map(image => image.name).join(" ")}"
-}
-
-fn Served.send(self, call: Call) -> Reply {
-  match call {
-    :start(plan) => post_sequence(leader(), json.encode(plan))
-    :revise(sequence, plan) => leader().put("/sequences/{sequence}/plan", json.encode(plan))
-    :revise_without_runs(sequence, plan) =>
-      leader().put("/sequences/{sequence}/plan", without_runs(json.encode(plan)))
-    :submit(poet, sequence, slip) =>
-      post_verse(@clients[Int(poet)], "/sequences/{sequence}", in_words(slip))
-    :correct(poet, verse, slip) => correct(@clients[Int(poet)], verse, in_words(slip))
-    :withdraw(poet, verse) => @clients[Int(poet)].delete("/verses/{verse}")
-    :choose(sequence, position, verse) => choose(leader(), "/sequences/{sequence}", position, verse)
-    :choose_as_seen(sequence, position, verse, seen) =>
-      choose(leader(), "/sequences/{sequence}", position, verse, tags_json(in_words(seen)))
-    :take_back(sequence, position) => leader().delete("/sequences/{sequence}/links/{position}")
-  }
-}
-
-fn Served.view(self, sequence: Int) -> View {
-  (member, path) = (@clients[Int(Poet.sora)], "/sequences/{sequence}")
-  View {
-    plan: json.decode<Plan>(member.get("{path}/plan").body),
-    poem: json.decode<model.Poem>(member.get(path).body),
-    candidates: json.decode<model.Candidates>(member.get("{path}/candidates").body),
-  }
-}
-
-data Details is Json { id: Int = 0, code: Text = "", reasons: List<model.Reason> = [] }
-
-// Makes `call` in the model too, and returns the server's answer and the model's.
-fn compare(edit circle: Circle, call: Call, reply: Reply) -> (Answer, Answer) {
-  status = reply.status()
-  details = if status is 201 | 400 | 409 { json.decode<Details>(reply.body) } else { Details {} }
-  (Answer { status, code: details.code, reasons: details.reasons }, circle.answer(call, details.id))
-}
-
-// A server and a model that have had the same calls. `outcomes` says how those have ended.
-data Twins { server: Served, circle: Circle = Circle {}, outcomes: Set<Text> = Set() }
-
-fn Twins.call(edit self, call: Call) {
-  newest = @circle.plans.size
-  was_broken = newest > 0 and not @circle.can_be_finished(newest)
-  (real, modeled) = compare(edit @circle, call, @server.send(call))
-  expect real == modeled
-  if was_broken and @circle.can_be_finished(newest) { @outcomes.add("{call.verb()} mends") }
-
-  outcome = "{call.verb()} {real.status} {real.code}"
-  @outcomes.add(outcome.trim())
-  for reason in real.reasons { @outcomes.add("{call.verb()} {reason.code}") }
-}
-
-fn Twins.expect_broken(self, sequence: Int) {
-  path = "/sequences/{sequence}"
-  held = @circle.verses.filter(verse => verse.sequence_id == sequence and verse.position is none)
-  for each_path in [path, "{path}/candidates"]
-      + held.last_items(1).map(verse => "/verses/{verse.id}/fit") {
-    expect refusal(leader().get(each_path)) == "409 broken_sequence"
-  }
-
-  plan = leader().get("{path}/plan")
-  if @circle.can_be_filled(sequence) {
-    expect json.decode<Plan>(plan.body) == @circle.plan(sequence)
-  } else {
-    expect refusal(plan) == "409 broken_sequence"
-  }
-}
-
-fn Twins.expect_same(self, sequence: Int) {
-  if not @circle.can_be_finished(sequence) { return @expect_broken(sequence) }
-
-  view = @circle.view(sequence)
-  expect @server.view(sequence) == view
-
-  fitting = leader().get("/sequences/{sequence}/candidates?fits_next=true")
-  expect json.decode<model.Candidates>(fitting.body).items
-    == view.candidates.items.filter(item => item.fits_next)
-
-  // The newest held verse is looked at by itself too, with the topics that its conflicts name.
-  newest = view.candidates.items.last() else return
-  fit = leader().get("/verses/{newest.verse.id}/fit")
-  expect json.decode<model.Candidate>(fit.body) == newest
-  for at, reason in newest.reasons {
-    if reason.code == "dead_end" {
-      expect dead_end(fit) == view.plan.dead_end(@circle.poem(sequence), newest.verse.slip())
-    }
-
-    conflict = reason.conflict else continue
-    mine = json.decode<Image>(fit.json_at("reasons.{at}.conflict.topic"))
-    other = json.decode<Image>(fit.json_at("reasons.{at}.conflict.other_topic"))
-    expect newest.verse.topics.has(mine)
-    expect view.plan.finish(@circle.poem(sequence))[conflict.position - 1].topics.has(other)
-    expect view.plan.gap([mine], [other]) == conflict.required_gap
-  }
-}
-
-type Span = Int where 1 <= it <= 5
-type Rest = Int where 0 <= it <= 7
-type Subject = spring(Rest) | autumn(Rest) | winter(Rest) | topic(Image)
-
-// A run rule of a form that's allowed. The smaller span is its `min`.
-data Custom { subject: Subject, spans: [Span; 2] }
-
-fn Custom.run(self) -> Run {
-  run = Run { min: min(@spans[0], @spans[1]), max: max(@spans[0], @spans[1]) }
-  match @subject {
-    :spring(gap) => Run { ..run, season: :spring, gap }
-    :autumn(gap) => Run { ..run, season: :autumn, gap }
-    :winter(gap) => Run { ..run, season: :winter, gap }
-    :topic(topic) => Run { ..run, topic }
-  }
-}
-
-// Most revisions are small, since a wholly new plan seldom allows what's linked.
-type Revision =
-  | set_place(u8, Place)
-  | add_place(Place)
-  | shorten
-  | add_rule(Rule)
-  | drop_rule(u8)
-  | drop_topic(Image)
-  | set_run(Custom)
-  | drop_run(u8)
-
-fn revised(take plan: Plan, revision: Revision) -> Plan {
-  var places = copy plan.positions[..], rules = plan.spacing, runs = plan.runs
-  match revision {
-    :set_place(n, place) => places[Int(n) % places.size] = place
-    :add_place(place) => if places.size < 8 { places.push(place) }
-    :shorten => if places.size > 1 { _ = places.pop() }
-    :add_rule(rule) => rules.push(rule)
-    :drop_rule(n) => if not rules.is_empty() { _ = rules.remove(Int(n) % rules.size) }
-    :drop_topic(image) => rules = rules.filter_map(rule => Rule {
-      topics: try model.Similar.of(rule.topics.filter(topic => topic != image)),
-      gap: rule.gap,
-    })
-    :set_run(custom) => {
-      new = custom.run()
-      runs =
-        runs.last_items(3).filter(run => (run.season, run.topic) != (new.season, new.topic)) + [new]
-    }
-    :drop_run(n) => if not runs.is_empty() { _ = runs.remove(Int(n) % runs.size) }
-  }
-
-  Plan { positions: places, spacing: rules, runs }
-}
-
-// Most corrections are small too.
-type Correction = set_all(Slip) | set_season(model.Season) | set_topics(model.Images)
-
-fn corrected(slip: Slip, correction: Correction) -> Slip {
-  match correction {
-    :set_all(new) => new
-    :set_season(season) => Slip { ..slip, season }
-    :set_topics(topics) => Slip { ..slip, topics }
-  }
-}
-
-// `advance` writes a verse for the next position and chooses it, so that chains get long, and
-// `follow` does so with one that the runs allow. Any other `u8` picks from all verses, even those
-// that are linked or in the other sequence. Another program does those that are `by_sql`.
-type Action =
-  | submit(Poet, Slip)
-  | advance(Poet, Image?)
-  | follow(Poet, u8)
-  | choose(u8)
-  | choose_from_old_view(u8)
-  | choose_as_seen(u8, Correction)
-  | withdraw(Poet, u8)
-  | correct(Poet, u8, Correction)
-  | take_back(u8)
-  | revise(Revision)
-  | revise_without_runs(Revision)
-  | link_by_sql(u8)
-  | fix_season_by_sql(u8, model.Season)
-
-fn Twins.act(edit self, sequence: Int, action: Action) {
-  (plan, linked) = (@circle.plan(sequence), @circle.poem(sequence).size)
-  match action {
-    :submit(poet, slip) => @call(:submit(poet, sequence, slip))
-    :advance(poet, extra) => {
-      @call(:submit(poet, sequence, plan.positions[linked % plan.positions.size].verse(extra)))
-      @call(:choose(sequence, linked + 1, @verse_id(0)))
-    }
-    :follow(poet, n) => {
-      slips = plan.eligible(@circle.poem(sequence))
-      if slips.is_empty() { return }
-      @call(:submit(poet, sequence, slips[Int(n) % slips.size]))
-      @call(:choose(sequence, linked + 1, @verse_id(0)))
-    }
-    :choose(n) => @call(:choose(sequence, linked + 1, @verse_id(n)))
-    :choose_from_old_view(n) => @call(:choose(sequence, linked, @verse_id(n)))
-    :choose_as_seen(n, change) =>
-      @call(:choose_as_seen(sequence, linked + 1, @verse_id(n), corrected(@slip(n), change)))
-    :withdraw(poet, n) => @call(:withdraw(poet, @verse_id(n)))
-    :correct(poet, n, correction) =>
-      @call(:correct(poet, @verse_id(n), corrected(@slip(n), correction)))
-    :take_back(n) => @call(:take_back(sequence, linked - Int(n) % 2))
-    :revise(revision) => @call(:revise(sequence, revised(plan, revision)))
-    :revise_without_runs(revision) => @call(:revise_without_runs(sequence, revised(plan, revision)))
-    :link_by_sql(n) => {
-      id = @verse_id(n)
-      position = @circle.link_blindly(sequence, id) else return
-      run_sql("insert into link values ({sequence}, {position}, {id})")
-    }
-    :fix_season_by_sql(n, season) => {
-      position = @circle.fix_season_blindly(sequence, n, season) else return
-      run_sql("""
-        update plan_position set seasons = array[{season.name}]
-        where sequence_id = {sequence} and number = {position}
-        """)
-    }
-  }
-}
-
-// Counts back from the newest verse.
-fn Twins.verse_id(self, n: u8) -> Int {
-  if @circle.verses.is_empty() {
-    0
-  } else {
-    @circle.verses.reversed()[Int(n) % @circle.verses.size].id
-  }
-}
-
-fn Twins.slip(self, n: u8) -> Slip {
-  id = @verse_id(n)
-  @circle.verses.first_where(verse => verse.id == id)?.slip()
-    else model.sample_plan.positions[0].verse()
-}
-
-// A step is taken in the newest sequence, or in the one before it.
-data Step { is_in_newest: Bool, action: Action }
-
-// Starts a sequence with `plan`, or if that's refused, with the sample plan.
-fn Twins.walk(edit self, plan: Plan, steps: [Step]) {
-  newest = @circle.plans.size + 1
-  @call(:start(plan))
-  if @circle.plans.size < newest { @call(:start(model.sample_plan)) }
-
-  for step in steps {
-    sequence = if step.is_in_newest { newest } else { newest - 1 }
-    @act(sequence, step.action)
-    @expect_same(sequence)
-  }
-
-  for sequence in newest - 1..=newest { @expect_same(sequence) }
-}
-
-fn with_twins(scene: fn(edit Twins)) {
-  with_server(() => {
-    var twins = Twins { server: Served() }
-    twins.call(:start(model.sample_plan))
-    scene(edit twins)
-  })
-}
 
 fn listing_every_image(positions: model.Places, rules: [Rule]) -> Plan {
   Plan { positions, spacing: rules + [Rule { topics: Image.all, gap: 0 }] }
@@ -395,10 +126,6 @@ fn some_action(edit rng: Rng) -> Action {
     20 => :revise(:drop_rule(n))
     else => :revise(:drop_topic(image))
   }
-}
-
-fn in_newest(actions: [Action]) -> List<Step> {
-  actions.map(action => Step { is_in_newest: true, action })
 }
 
 // A plan to start a sequence with, and the steps to take from there.
