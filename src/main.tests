@@ -1,13 +1,14 @@
 // These tests run the real server beside an empty database, on a simulated network and clock.
-import random { Rng }
+import random
 import sim
 import sql
 import tasks
 import server/db { Schema }
 import server/scenarios { Reply, set_peer, wait }
 import server/test_db
-import ./model { Call, Circle, Image, Place, Plan, Poet, Rule, Slip, View }
-import ./scenes/actions { Action, Custom, Revision, Step, Subject, in_newest, revised }
+import ./model { Call, Circle, Place, Rule, Slip, View }
+import ./scenes/actions { Custom, revised }
+import ./scenes/generators { pick }
 import ./scenes/twins { Twins, compare, with_twins }
 
 with scenarios
@@ -38,331 +39,6 @@ pub table Build        | step_count: Size {
 // Starts this build on a database in which an earlier one saved `rows`.
 pub fn with_upgrade_from(build: Build, rows: [Sql], scene: fn()) {
   test_db.run(main, database.Migrations.steps[..build.step_count], inserts: rows, scene)
-}
-
-// ## Against the plain model
-
-fn listing_every_image(positions: model.Places, rules: [Rule]) -> Plan {
-  Plan { positions, spacing: rules + [Rule { topics: Image.all, gap: 0 }] }
-}
-
-type Steps = List<Step> where it.size <= 14
-type Rules = List<Rule> where it.size <= 4
-
-test "the server agrees with the model on generated plans and steps" (
-  places: model.Places,
-  rules: Rules,
-  steps: Steps,
-) {
-  set_time_limit(5m)
-  with_twins(twins => twins.walk(listing_every_image(places, rules), steps))
-}
-
-type Customs = List<Custom> where 1 <= it.size <= 4
-
-test "the server agrees with the model on generated plans that have runs" (
-  places: model.Places,
-  rules: Rules,
-  drawn: Customs,
-  steps: Steps,
-) {
-  set_time_limit(5m)
-  plan = Plan { ..listing_every_image(places, rules), runs: drawn.map(custom => custom.run()) }
-  with_twins(twins => twins.walk(plan, steps))
-}
-
-test "the server agrees with the model on a held verse of each image, to the end of a sequence" {
-  var actions = List<Action>()
-  for image in Image.all {
-    for length in model.Length.all {
-      actions.push(:submit(:sora, Slip { length, season: :autumn, topics: [image] }))
-    }
-  }
-
-  for extra in [some(Image.moon), :rain, none, :snow, :star, :rain, none, :moon, none] {
-    actions.push(:advance(:kyorai, extra))
-  }
-
-  with_twins(twins => twins.walk(model.sample_plan, in_newest(actions)))
-}
-
-fn pick<T: Copy>(edit rng: Rng, choices: [T]) -> T { choices[rng.below(choices.size)] }
-
-fn some_images(edit rng: Rng, count: Size) -> List<Image> {
-  List.filled_by(count, _ => pick(edit rng, Image.all))
-}
-
-fn some_place(edit rng: Rng) -> Place {
-  seasons: List<model.Seasons> = [[:autumn], [:winter], [:winter, :autumn]]
-  Place {
-    length: pick(edit rng, model.Length.all),
-    seasons: pick(edit rng, seasons),
-    reserved_for: if rng.below(3) == 0 { pick(edit rng, Image.all) } else { none },
-  }
-}
-
-fn some_rule(edit rng: Rng) -> Rule {
-  Rule { topics: some_images(edit rng, 1 + rng.below(3)), gap: rng.below(5) }
-}
-
-fn some_action(edit rng: Rng) -> Action {
-  (poet, image, n) = (pick(edit rng, Poet.all), pick(edit rng, Image.all), u8(rng.below(8)))
-  match rng.below(22) {
-    0..=1 => :submit(poet, Slip {
-      ..some_place(edit rng).verse(),
-      topics: some_images(edit rng, rng.below(4)),
-    })
-    2..=6 => :advance(poet, image)
-    7 => :advance(poet, none)
-    8 => :choose(0)
-    9 => :choose(n)
-    10 => :choose_from_old_view(n)
-    11..=12 => :withdraw(poet, n)
-    13 => :take_back(n)
-    14 => :revise(:set_place(n, some_place(edit rng)))
-    15 => :revise(:add_place(some_place(edit rng)))
-    16 => :revise(:shorten)
-    17..=19 => :revise(:add_rule(some_rule(edit rng)))
-    20 => :revise(:drop_rule(n))
-    else => :revise(:drop_topic(image))
-  }
-}
-
-// A plan to start a sequence with, and the steps to take from there.
-data Walk { plan: Plan, steps: List<Step> }
-
-// Takes `count` walks on one server, and expects them to meet each of `outcomes`. The seed is fixed
-// so that they do, and a change to what's drawn may need more walks.
-fn walk_and_meet(outcomes: [Text], count: Size, draw: fn(edit Rng) -> Walk) {
-  var rng = random.new(1)
-  with_twins(twins => {
-    for _ in 0..count {
-      walk = draw(edit rng)
-      twins.walk(walk.plan, walk.steps)
-    }
-
-    expect outcomes.filter(outcome => not twins.outcomes.has(outcome)) == []
-  })
-}
-
-const rare_outcomes: List<Text> = [
-  "start 400 crowded_plan",
-  "submit 400 unlisted_topic",
-  "withdraw 403",
-  "withdraw 409 already_linked",
-  "choose 409 already_linked",
-  "choose 409 finished",
-  "choose 409 not_next_position",
-  "choose wrong_length",
-  "choose wrong_season",
-  "choose lacks_reserved_topic",
-  "choose too_soon",
-  "choose blocks_reserved_position",
-  "take_back 409 not_last_link",
-  "revise 204",
-  "revise 400 crowded_plan",
-  "revise 400 unlisted_topic",
-  "revise 409 topic_in_use",
-  "revise finished",
-  "revise wrong_length",
-  "revise wrong_season",
-  "revise lacks_reserved_topic",
-  "revise too_soon",
-  "revise blocks_reserved_position",
-]
-
-// Generated steps are too few to revise a plan under a long chain, as these do.
-test "the server agrees with the model on a long walk, which meets even the rare refusals" {
-  set_time_limit(5m)
-  walk_and_meet(rare_outcomes, count: 20, rng => {
-    places = List.filled_by(1 + rng.below(8), _ => some_place(edit rng))
-    rules = List.filled_by(rng.below(5), _ => some_rule(edit rng))
-    steps = List.filled_by(30, _ => Step {
-      is_in_newest: rng.below(2) == 0,
-      action: some_action(edit rng),
-    })
-
-    Walk { plan: listing_every_image(places, rules), steps }
-  })
-}
-
-fn some_custom(edit rng: Rng) -> Custom {
-  (gap, image) = (rng.below(8), pick(edit rng, Image.all))
-  subjects: List<Subject> = [:spring(gap), :autumn(gap), :winter(gap), :topic(image), :topic(image)]
-  Custom { subject: pick(edit rng, subjects), spans: [1 + rng.below(3), 1 + rng.below(4)] }
-}
-
-// Most have the same length and take any season, so that it's the runs that decide.
-fn some_open_place(edit rng: Rng) -> Place {
-  if rng.below(4) == 0 {
-    Place { ..some_place(edit rng), length: :long }
-  } else {
-    Place { length: :long }
-  }
-}
-
-fn some_plan_with_runs(edit rng: Rng) -> Plan {
-  places = List.filled_by(5 + rng.below(4), _ => some_open_place(edit rng))
-  rules = List.filled_by(rng.below(5), _ => some_rule(edit rng))
-  runs = List.filled_by(1 + rng.below(3), _ => some_custom(edit rng).run())
-  Plan { ..listing_every_image(places, rules), runs }
-}
-
-fn some_actions_among_runs(edit rng: Rng) -> List<Action> {
-  (poet, n) = (pick(edit rng, Poet.all), u8(rng.below(256)))
-  season = pick(edit rng, model.Season.all)
-  slip = Slip { length: :long, season, topics: some_images(edit rng, rng.below(3)) }
-  match rng.below(16) {
-    0..=6 => [:submit(poet, slip), :choose(0)]
-    7..=9 => [:follow(poet, n)]
-    10 => [:take_back(0)]
-    11 => [:revise(:set_run(some_custom(edit rng)))]
-    12 => [:revise(:set_run(Custom { ..some_custom(edit rng), spans: [1, 1] }))]
-    13 => [:revise(:drop_run(n))]
-    14 => {
-      revision = Revision.set_place(n, some_place(edit rng))
-      [:revise_without_runs(revision), :revise(revision)]
-    }
-    else => [some_action(edit rng)]
-  }
-}
-
-const outcomes_of_runs: List<Text> = [
-  "start 400 repeated_run",
-  "start 400 reserved_topic",
-  "choose run_too_short",
-  "choose run_too_long",
-  "choose season_too_soon",
-  "choose too_soon",
-  "choose dead_end",
-  "revise 204",
-  "revise 400 unfillable_plan",
-  "revise run_too_short",
-  "revise run_too_long",
-  "revise too_soon",
-  "revise dead_end",
-  "revise_without_runs 204",
-  "revise_without_runs 409 runs_left_out",
-]
-
-test "the server agrees with the model on a long walk among runs, which meets each of their refusals" {
-  set_time_limit(10m)
-  walk_and_meet(outcomes_of_runs, count: 30, rng => {
-    plan = some_plan_with_runs(edit rng)
-    actions = List.filled_by(20, _ => some_actions_among_runs(edit rng)).join([])
-    Walk { plan, steps: in_newest(actions) }
-  })
-}
-
-fn some_action_among_corrections(edit rng: Rng) -> Action {
-  (poet, n) = (pick(edit rng, Poet.all), u8(rng.below(256)))
-  (season, topics) = (pick(edit rng, model.Season.all), some_images(edit rng, rng.below(3)))
-  recent = n % 6
-  match rng.below(16) {
-    0..=3 => :follow(poet, n)
-    4 => :submit(poet, Slip { length: :long, season, topics })
-    5..=7 => :correct(:leader, recent, :set_season(season))
-    8..=10 => :correct(:leader, recent, :set_topics(topics))
-    11..=12 => :correct(poet, recent, :set_all(some_place(edit rng).verse()))
-    13 => :correct(poet, 0, :set_topics(topics))
-    14 => :revise(:drop_topic(pick(edit rng, Image.all)))
-    else => some_action(edit rng)
-  }
-}
-
-const outcomes_of_corrections: List<Text> = [
-  "correct 204",
-  "correct 400 unlisted_topic",
-  "correct 403",
-  "correct 404",
-  "correct 409 already_linked",
-  "correct wrong_length",
-  "correct wrong_season",
-  "correct lacks_reserved_topic",
-  "correct too_soon",
-  "correct blocks_reserved_position",
-  "correct run_too_short",
-  "correct run_too_long",
-  "correct season_too_soon",
-  "correct dead_end",
-]
-
-test "the server agrees with the model on a long walk among corrections, which meets each of their refusals" {
-  set_time_limit(10m)
-  walk_and_meet(outcomes_of_corrections, count: 30, rng => {
-    plan = some_plan_with_runs(edit rng)
-    actions = List.filled_by(30, _ => some_action_among_corrections(edit rng))
-    Walk { plan, steps: in_newest(actions) }
-  })
-}
-
-// There are few topics to draw from, so that two lists often differ only in order or repeats.
-fn some_actions_with_seen_tags(edit rng: Rng) -> List<Action> {
-  few = [Image.rain, :star]
-  lists = List.filled_by(2, _ => List.filled_by(rng.below(4), _ => pick(edit rng, few)))
-  slip = Slip { length: pick(edit rng, model.Length.all), season: :autumn, topics: lists[0] }
-  [
-    :submit(:sora, slip),
-    :choose_as_seen(0, :set_topics(lists[1])),
-    :choose_as_seen(0, :set_all(Slip { ..some_place(edit rng).verse(), topics: lists[0] })),
-  ]
-}
-
-const outcomes_of_seen_tags: List<Text> = [
-  "choose_as_seen 201",
-  "choose_as_seen 409 already_linked",
-  "choose_as_seen 409 finished",
-  "choose_as_seen 409 tags_changed",
-  "choose_as_seen 409 ineligible",
-]
-
-test "the server agrees with the model on a walk among choices that name their tags" {
-  set_time_limit(5m)
-  walk_and_meet(outcomes_of_seen_tags, count: 8, rng => {
-    actions = List.filled_by(12, _ => some_actions_with_seen_tags(edit rng)).join([])
-    plan = listing_every_image(List.filled(3, Place { length: :long }), [some_rule(edit rng)])
-    Walk { plan, steps: in_newest(actions) }
-  })
-}
-
-fn some_actions_beside_another_program(edit rng: Rng) -> List<Action> {
-  (poet, n) = (pick(edit rng, Poet.all), u8(rng.below(256)))
-  season = pick(edit rng, model.Season.all)
-  slip = Slip { length: :long, season, topics: some_images(edit rng, rng.below(2)) }
-  match rng.below(16) {
-    0..=1 => [:submit(poet, slip), :link_by_sql(0)]
-    2..=3 => [:submit(poet, slip), :link_by_sql(0), :take_back(0)]
-    4..=5 => [:submit(poet, slip), :link_by_sql(0), :correct(:leader, 0, :set_season(:seasonless))]
-    6..=8 => [:fix_season_by_sql(n, season)]
-    9..=10 => [:take_back(n)]
-    11..=12 => [:correct(:leader, n % 4, :set_season(season))]
-    13 => [:revise(:drop_run(n))]
-    14 => [:choose(0)]
-    else => [some_action(edit rng)]
-  }
-}
-
-const outcomes_when_broken: List<Text> = [
-  "choose 409 broken_sequence",
-  "submit 409 broken_sequence",
-  "correct 409 broken_sequence",
-  "take_back 409 broken_sequence",
-  "take_back mends",
-  "correct mends",
-  "revise mends",
-]
-
-test "the server agrees with the model beside another program, which leaves sequences that can't be finished" {
-  set_time_limit(10m)
-  walk_and_meet(outcomes_when_broken, count: 30, rng => {
-    places = List.filled_by(3 + rng.below(4), _ => some_open_place(edit rng))
-    runs = [Subject.spring(2), :autumn(2), :topic(pick(edit rng, Image.all))].map(
-      subject => Custom { subject, spans: [3, 4] }.run()
-    )
-    actions = List.filled_by(16, _ => some_actions_beside_another_program(edit rng)).join([])
-    plan = Plan { ..listing_every_image(places, [some_rule(edit rng)]), runs }
-    Walk { plan, steps: in_newest(actions) }
-  })
 }
 
 // ## Races against the plain model
