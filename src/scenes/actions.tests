@@ -1,10 +1,10 @@
-// What a circle may do next, in terms that suit any state of the model. Twins.act carries them out.
+// The actions that a walk is made of. Each suits any state of the model, and twins.tests turns it
+// into calls.
 import ../model { Image, Place, Plan, Poet, Rule, Run, Slip }
+import ./requests { choose, correct, submit }
 
 pub type Span = Int where 1 <= it <= 5
-
 pub type Rest = Int where 0 <= it <= 7
-
 pub type Subject = spring(Rest) | autumn(Rest) | winter(Rest) | topic(Image)
 
 // A run rule of a form that's allowed. The smaller span is its `min`.

@@ -15,7 +15,6 @@ pub const autumn_plan: Str = `{"positions":[`
   + `{"topics":["rain","snow"],"gap":1}]}`
 
 pub const kasen: Str = embed "../../examples/kasen.json"
-
 pub const open_kasen: Str = embed "../../examples/open_kasen.json"
 
 pub fn open_kasen_plan() -> Text { json.parse(open_kasen).at("plan").json() }
@@ -50,6 +49,7 @@ pub fn open_plan(seasonless: [Int] = []) -> Text {
   plan_of_twelve(spacing, seasonless, blossom: 11)
 }
 
+// Run rules for open_plan.
 pub const customs: Str = `{"season":"autumn","min":3,"max":5,"gap":5},`
   + `{"topic":"love","min":2,"max":3},`
   + `{"season":"spring","min":3,"max":5,"gap":5},`

@@ -15,7 +15,6 @@ with main
 // ## Short walks
 
 type Steps = List<Step> where it.size <= 14
-
 type Rules = List<Rule> where it.size <= 4
 
 test "the server agrees with the model on generated plans and steps" (
