@@ -3,10 +3,10 @@ import sim
 import server/scenarios { TestClient }
 import ../main { with_server }
 import ./requests {
-  add_member, choose, codes, correct, leader, post_verse, refusal, run_sql, start_sequence, submit,
-  verse_rows,
+  add_member, choose, codes, correct, leader, link_all, post_verse, refusal, run_sql,
+  start_sequence, submit, verse_rows,
 }
-import ./sample_plans { with_runs, without_runs }
+import ./sample_plans { open_kasen_plan, with_runs, without_runs }
 
 with main
 
@@ -88,6 +88,20 @@ test "a saved plan that no verses could fill is explained, and a revision mends 
       == "409 runs_left_out"
     expect leader().put("{sequence}/plan", winter_plan).status() == 204
     expect sora.get(sequence).status() == 200
+  })
+}
+
+test "under a plan that no verses could fill, the last link can go, but the plan can't be read" {
+  with_server(() => {
+    sequence = start_sequence(open_kasen_plan())
+    _ = link_all(add_member("sora"), sequence, ["summer", "summer"])
+    run_sql("update plan_position set seasons = array['summer'] where number = 4")
+    expect refusal(leader().delete("{sequence}/links/1")) == "409 broken_sequence"
+    expect leader().delete("{sequence}/links/2").status() == 204
+    expect refusal(leader().get("{sequence}/plan")) == "409 broken_sequence"
+
+    expect leader().put("{sequence}/plan", open_kasen_plan()).status() == 204
+    expect leader().get(sequence).int_at("next_position") == 2
   })
 }
 

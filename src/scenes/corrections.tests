@@ -1,11 +1,11 @@
 // Correcting a verse's tags.
-import server/scenarios { anonymous, kill, start }
+import server/scenarios { Reply, anonymous, kill, start }
 import ../main { with_server }
 import ./requests {
   add_many_verses, add_member, candidate_ids, choose, codes, correct, leader, link_all,
   malformed_tags, only_breach, plain, post_verse, refusal, start_sequence, submit, verse_rows,
 }
-import ./sample_plans { moon_plan }
+import ./sample_plans { moon_plan, open_kasen_plan }
 
 with main
 
@@ -262,6 +262,36 @@ test "a linked verse's wrong length is mended only by taking links back" {
     expect correct(leader(), id, "short seasonless").status() == 204
     expect leader().put(path, opens_short).status() == 204
     expect choose(leader(), sequence, 1, id).status() == 201
+  })
+}
+
+fn expect_run_too_short(reply: Reply, message: Str) {
+  expect refusal(reply) == "409 ineligible" and codes(reply) == ["run_too_short"]
+  expect reply.text_at("error") == message
+}
+
+test "a run that nobody tagged is tagged while a revision lowers its min" {
+  with_server(() => {
+    (plan, sequence) = (open_kasen_plan(), start_sequence(open_kasen_plan()))
+    ids = link_all(add_member("sora"), sequence, ["summer", "summer", plain])
+    (path, love) = ("{sequence}/plan", `"love","min":2`)
+    expect_run_too_short(
+      correct(leader(), ids[0], "long summer love"),
+      "With those tags, the verse that's linked at position 2 wouldn't be allowed.",
+    )
+    expect_run_too_short(
+      correct(leader(), ids[1], "short summer love"),
+      "With those tags, the verse that's linked at position 3 wouldn't be allowed.",
+    )
+
+    expect leader().put(path, plan.replace(love, `"love","min":1`)).status() == 204
+    expect correct(leader(), ids[0], "long summer love").status() == 204
+    expect correct(leader(), ids[1], "short summer love").status() == 204
+    expect leader().put(path, plan).status() == 204
+    expect_run_too_short(
+      leader().put(path, plan.replace(love, `"love","min":3`)),
+      "That plan wouldn't allow the verse that's linked at position 3.",
+    )
   })
 }
 

@@ -6,7 +6,7 @@ import server/scenarios { anonymous }
 import ../main { with_server }
 import ./requests {
   add_member, candidate_ids, choose, codes, correct, leader, link_all, malformed_tags, refusal,
-  start_sequence, submit, tags_json, verse_rows,
+  start_sequence, submit, tags_json, verse_rows, with_token,
 }
 import ./sample_plans { open_kasen_plan }
 
@@ -191,6 +191,18 @@ test "each tag that was seen counts, but not the topics' order, repeats or spell
   })
 }
 
+test "tags that were changed and then changed back count as those that were seen" {
+  with_server(() => {
+    (sora, sequence) = (add_member("sora"), start_sequence(open_kasen_plan()))
+    id = submit(sora, sequence, "long summer rain")
+    for tags in ["long summer", "long summer rain"] {
+      expect correct(sora, id, tags).status() == 204
+    }
+
+    expect choose(leader(), sequence, 1, id, tags_json("long summer rain")).status() == 201
+  })
+}
+
 test "a verse that's corrected as it's chosen is only linked with the tags that were seen" (
   _seed: sim.Seed,
 ) {
@@ -227,6 +239,32 @@ test "the leader takes back the last link, whose verse is then held again" {
     expect leader().delete("{sequence}/links/2").status() == 404
     expect candidate_ids(sequence, "fits_next=true") == [ids[1]]
     expect sora.get(other).int_at("verses.size") == 2
+  })
+}
+
+test "a choice may follow another verse than the one that it was written to answer" {
+  with_server(() => {
+    (sora, sequence) = (add_member("sora"), start_sequence(open_kasen_plan()))
+    _ = link_all(sora, sequence, ["summer rain"])
+    answer = submit(sora, sequence, "short summer")
+    expect leader().delete("{sequence}/links/1").status() == 204
+    _ = link_all(sora, sequence, ["summer"])
+    expect choose(leader(), sequence, 2, answer, tags_json("short summer")).status() == 201
+  })
+}
+
+test "a verse that's taken back can be withdrawn, with the token that its poet has now" {
+  with_server(() => {
+    (sora, sequence) = (add_member("sora"), start_sequence(open_kasen_plan()))
+    verse = "/verses/{link_all(sora, sequence, ["summer"])[0]}"
+    renewed = with_token("sora", leader().post("/members/2/token", "").text_at("token"))
+    expect sora.delete(verse).status() == 401
+    expect refusal(renewed.delete(verse)) == "409 already_linked"
+
+    expect leader().delete("{sequence}/links/1").status() == 204
+    expect leader().delete(verse).status() == 403
+    expect renewed.delete(verse).status() == 204
+    expect leader().get(verse).status() == 404
   })
 }
 

@@ -4,7 +4,8 @@ import server/scenarios { anonymous }
 import ../main { with_server }
 import ./requests { add_member, leader, post_sequence, refusal, start_sequence, start_with_customs }
 import ./sample_plans {
-  autumn_plan, customs, kasen, open_kasen_plan, open_plan, with_moon_as, with_rule_for, with_runs,
+  autumn_plan, customs, kasen, open_kasen_plan, open_plan, with_moon_as, with_position,
+  with_rule_for, with_run, with_runs,
 }
 
 with main
@@ -59,7 +60,58 @@ test "a plan that can't be followed is refused" {
   })
 }
 
+test "a plan's flaw is put in words, with the position or the run rule that has it" {
+  plan = open_kasen_plan()
+  moon = `{"length":"long","seasons":["autumn"],"reserved_for":"moon\u200B"}`
+  (flawed, code, message) = each(
+    (
+      with_position(plan, 5, moon),
+      "unlisted_topic",
+      "Position 5 is reserved for a topic that no spacing rule lists.",
+    ),
+    (
+      with_run(plan, `{"topic":"rain\u200B","min":1,"max":2}`),
+      "unlisted_topic",
+      "Run rule 9 is for a topic that no spacing rule lists.",
+    ),
+    (
+      with_run(plan, `{"topic":"moon","min":1,"max":2}`),
+      "reserved_topic",
+      "Run rule 9 is for a topic that has a reserved place.",
+    ),
+    (
+      with_run(plan, `{"topic":"love","min":1,"max":2}`),
+      "repeated_run",
+      "Run rules 6 and 9 are for the same season or topic.",
+    ),
+    (
+      with_position(plan, 4, `{"length":"short","seasons":["summer"]}`),
+      "unfillable_plan",
+      "No verses could fill this plan. Every choice of seasons would break a rule by position 4.",
+    ),
+  )
+
+  with_server(() => {
+    reply = post_sequence(leader(), flawed)
+    expect refusal(reply) == "400 {code}" and reply.text_at("error") == message
+  })
+}
+
+test "a title may be just a space" {
+  with_server(() => {
+    expect post_sequence(leader(), open_kasen_plan(), " ").status() == 201
+  })
+}
+
 // ## Run rules
+
+test "a null in a run rule is the same as a field that's left out" {
+  with_server(() => {
+    plan = open_kasen_plan().replace(`"topic":"love"`, `"season":null,"gap":null,"topic":"love"`)
+    expect plan != open_kasen_plan() and post_sequence(leader(), plan).status() == 201
+    expect leader().get("/sequences/1/plan").json_at("runs.5") == `{"topic":"love","min":2,"max":5}`
+  })
+}
 
 const bad_run_rules: List<Text> = [
   `{"topic":"moon","min":2,"max":3}`,

@@ -170,3 +170,18 @@ test "a saved topic with an invisible character goes on as it is, but only in it
     expect refusal(post_sequence(leader(), plan)) == "400 invisible_character"
   })
 }
+
+test "once a revision drops a topic with an invisible character, no later one brings it back" {
+  with_server(() => {
+    path = "{start_sequence(open_kasen_plan())}/plan"
+    run_sql("update spacing set topics[1] = topics[1] || chr(8203) where number = 3")
+    saved = leader().get(path).body
+    expect leader().put(path, saved).status() == 204
+    expect leader().put(path, open_kasen_plan()).status() == 204
+
+    reply = leader().put(path, saved)
+    expect refusal(reply) == "400 invisible_character"
+    expect reply.text_at("error")
+      == "Spacing rule 3 lists a topic with an invisible character, U+200B."
+  })
+}

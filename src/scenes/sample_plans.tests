@@ -67,6 +67,17 @@ pub fn moon_plan() -> Text {
 
 // ## Changing a plan
 
+// Replaces the position that has this number.
+pub fn with_position(plan: Str, number: Int, position: Str) -> Text {
+  var positions = json.parse(plan).at("positions").items().map(item => item.json())
+  before = positions.join(",")
+  positions[number - 1] = position
+  plan.replace(before, positions.join(","))
+}
+
+// Adds a run rule after the others.
+pub fn with_run(plan: Str, rule: Str) -> Text { "{plan.trim_suffix("]}")},{rule}]}" }
+
 pub fn with_runs(plan: Str, runs: Str) -> Text { "{plan.trim_suffix("}")},\"runs\":[{runs}]}" }
 
 pub fn without_runs(plan: Str) -> Text { plan.cut_text(`,"runs":`).0 + "}" }
