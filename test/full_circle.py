@@ -4,10 +4,7 @@
 Work that grows with the verses or with the topics takes about a second at most. Work that grows
 with their product takes ten or more.
 """
-import os
-import subprocess
-
-from serving import call, correct, server, slowest
+from serving import call, correct, run_sql, server, slowest
 
 POETS, QUOTA, POSITIONS, TOPICS_IN_VERSE = 30, 500, 200, 20
 TOPICS = [f"季語{n:04}" for n in range(2000)]
@@ -25,12 +22,11 @@ def fill_quotas():
     for n in range(POETS):
         call("POST", "/members", {"name": f"poet {n}"}, 201)
 
-    statement = f"""
+    run_sql(f"""
         insert into verse (sequence_id, poet_id, text, length, season, topics)
         select 1, member.id, 'a verse', 'long', 'autumn', array{TAGS}
         from member, generate_series(1, {QUOTA}) where member.id > 1;
-        analyze"""
-    subprocess.run(["psql", "-Xq", os.environ["DATABASE_URL"], "-c", statement], check=True)
+        analyze""")
 
 
 def count_candidates(query):

@@ -1,9 +1,6 @@
 #!/usr/bin/env python3
 """Times a whole sequence under the run rules that take the most searching."""
-import os
-import subprocess
-
-from serving import call, correct, server, slowest
+from serving import call, correct, run_sql, server, slowest
 
 POSITIONS, PAGE, MOST_SECONDS = 200, 100, 2
 SEASONS = ["new_year", "spring", "summer", "autumn", "winter"]
@@ -21,10 +18,6 @@ PLAN = {
 def submit(season, topics):
     verse = {"text": "a verse", "length": "long", "season": season, "topics": topics}
     return call("POST", "/sequences/1/verses", verse, 201)["id"]
-
-
-def run_sql(statement):
-    subprocess.run(["psql", "-Xq", os.environ["DATABASE_URL"], "-c", statement], check=True)
 
 
 def write_to_the_end():
@@ -127,5 +120,7 @@ with server():
     take_back_a_dead_end_near_the_end()
     assert max(slowest.values()) < MOST_SECONDS
 
+    # The limit is for PLAN, and README.md says that the heaviest plans can take longer. These two
+    # have 2,000 spacing rules, so only their answers are checked, and their times are just printed.
     run_among_the_most_spacing_rules()
     keep_the_most_topics_with_invisible_characters()

@@ -1,4 +1,4 @@
-"""What the scripts share: running the built server, and calling it as the leader."""
+"""What the scripts share: running the built server, calling it as the leader, and writing its rows."""
 import contextlib
 import json
 import os
@@ -30,6 +30,11 @@ def call(method, path, body=None, status=200):
 def correct(verse_id, season, topics, status=204):
     tags = {"length": "long", "season": season, "topics": topics}
     return call("PUT", f"/verses/{verse_id}/tags", tags, status)
+
+
+def run_sql(statement):
+    """Runs a statement as another program would. It needs psql."""
+    subprocess.run(["psql", "-Xq", os.environ["DATABASE_URL"], "-c", statement], check=True)
 
 
 def wait_for_server():
