@@ -19,6 +19,7 @@ import ./sequences
 import ./stored
 import ./topics
 import ./verses
+import ./written_plans
 
 // These hold for every route, including any that's added later. Each write to a sequence rests on
 // what the same transaction read of that sequence.
@@ -67,7 +68,7 @@ claim before stored.replace_plan(_, _, id, revised) inside db.change {
 claim before stored.replace_plan(_, _, id, revised) inside db.change {
   not revised.plan.runs.is_empty()
     or last stored.has_runs(_, id) returned false
-    or any http.has_read<sequences.WrittenPlan>(_, _, written) returned _ {
+    or any http.has_read<written_plans.WrittenPlan>(_, _, written) returned _ {
       written.runs is some(sent) and sent.is_empty()
     }
 }
