@@ -100,29 +100,32 @@ pub fn Chain.link(edit self, verse: Tags) -> Bool {
   true
 }
 
+// `chain` has the verses that were linked. If one wasn't eligible to follow them, that's `refused`.
+pub data Relinked { chain: Chain, refused: Tags? }
+
 // Links the verses in order, and stops at the first that isn't eligible.
-pub fn relink(take plan: Plan, verses: [Tags]) -> Chain {
-  claim result.plan == old plan
-  claim result.links.size <= verses.size and result.links == verses[..result.links.size]
-  claim if verses.get(result.links.size) is some(refused) {
-    not result.allows(refused, result.links.size)
-  }
+pub fn relink(take plan: Plan, verses: [Tags]) -> Relinked {
+  spec linked = result.chain.links.size
+  claim result.chain.plan == old plan
+  claim linked <= verses.size and result.chain.links == verses[..linked]
+  claim result.refused == verses.get(linked)
+  claim if result.refused is some(verse) { not result.chain.allows(verse, linked) }
 
   var chain = Chain(plan)
   for at, verse in verses {
     invariant chain.plan == old plan and chain.links == verses[..at]
 
-    if not chain.link(verse) { break }
+    if not chain.link(verse) { return Relinked { chain, refused: verse } }
   }
 
-  chain
+  Relinked { chain, refused: none }
 }
 
 // Any chain can be read back, even once its last links are taken back. For the same reason, a
 // revised plan is never refused for verses that keep its rules and can be finished.
 pub proof fn reads_back(chain: Chain, kept: Size) {
   require kept <= chain.links.size
-  claim relink(chain.plan, chain.links[..kept]).links == chain.links[..kept]
+  claim relink(chain.plan, chain.links[..kept]).chain.links == chain.links[..kept]
 }
 
 // Whether there's a chain that carries this one on, and in which the verse is eligible at `at`.

@@ -47,8 +47,9 @@ test "a finished sequence takes no more verses" {
 test "relinking stops at the first verse that the plan doesn't allow" {
   plan = chain_of("- - - -").plan
   verses = [long("rain"), short(""), long("rain"), short("")]
-  expect relink(plan, verses).links == verses[..2]
-  expect relink(plan, verses[..2]).links == verses[..2]
+  (stopped, whole) = (relink(plan, verses), relink(plan, verses[..2]))
+  expect stopped.chain.links == verses[..2] and stopped.refused == verses[2]
+  expect whole.chain.links == verses[..2] and whole.refused is none
 }
 
 fn clash(mine: Str, other: Str, gap: topics.Gap) -> Clash {

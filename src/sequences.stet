@@ -6,7 +6,7 @@ import server/http { Created }
 import server/owned
 import server/verbs { Verbs }
 import ./access { Leader, Poet, Sequence }
-import ./chains
+import ./chains { Relinked }
 import ./explain
 import ./outlooks { Outlook, Wanted }
 import ./stored { Verse }
@@ -68,10 +68,10 @@ fn revise_plan(leader: Leader, edit tx: Tx, id: Int, written: WrittenPlan) -> ht
   }
 
   linked = stored.linked_verses(edit tx, id).map(verse => verse.tags())
-  chain = chains.relink(plan, linked)
-  if linked.get(chain.links.size) is some(refused) {
+  Relinked { chain, refused } = chains.relink(plan, linked)
+  if refused is some(verse) {
     message = "That plan wouldn't allow the verse that's linked at position {chain.links.size + 1}."
-    return explain.refusal(message, chain, refused)
+    return explain.refusal(message, chain, verse)
   }
 
   if stored.verse_outside(edit tx, id, plan) is some(verse_id) {

@@ -6,7 +6,7 @@ import sql { Row }
 import server/db { Tx }
 import server/row
 import ./access { Leader, PoetOrLeader, Sequence }
-import ./chains { Chain, Tags, Topics }
+import ./chains { Chain, Relinked, Tags, Topics }
 import ./plans { Length, Plan, Position, Season, Seasons }
 import ./runs { RunRule }
 import ./topics { Spacing, Topic }
@@ -190,13 +190,12 @@ pub fn chain(edit tx: Tx, sequence_id: Int) -> Chain {
 
   current = plan(edit tx, sequence_id)
   linked = linked_verses(edit tx, sequence_id)
-  chain = chains.relink(current, linked.map(verse => verse.tags()))
-  if linked.get(chain.links.size) is some(refused)
-      and chain.objections(refused.tags()) is [:dead_end(_)] {
+  Relinked { chain, refused } = chains.relink(current, linked.map(verse => verse.tags()))
+  if refused is some(link) and chain.objections(link) is [:dead_end(_)] {
     fail dead_end(chain.links.size + 1)
   }
 
-  if chain.links.size < linked.size or any at, verse in linked { verse.position != at + 1 } {
+  if refused is not none or any at, verse in linked { verse.position != at + 1 } {
     panic("the stored links follow the stored plan")
   }
 

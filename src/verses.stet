@@ -10,7 +10,7 @@ import server/row
 import server/row_ids { Id }
 import server/verbs { Verbs }
 import ./access { Poet, PoetOrLeader, Verses }
-import ./chains { Tags, Topics }
+import ./chains { Relinked, Tags, Topics }
 import ./explain
 import ./plans { Length, Plan, Season }
 import ./stored { Verse }
@@ -84,12 +84,12 @@ fn correct_tags(member: PoetOrLeader, edit tx: Tx, id: Int, tags: Tags) -> http.
   if verse.position is not none {
     linked = stored.linked_verses(edit tx, verse.sequence_id)
     poem = linked.map(link => if link.id == verse.id { tags } else { link.tags() })
-    chain = chains.relink(plan, poem)
-    if poem.get(chain.links.size) is some(refused) {
+    Relinked { chain, refused } = chains.relink(plan, poem)
+    if refused is some(link) {
       position = chain.links.size + 1
       message =
         "With those tags, the verse that's linked at position {position} wouldn't be allowed."
-      return explain.refusal(message, chain, refused)
+      return explain.refusal(message, chain, link)
     }
   }
 
