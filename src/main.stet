@@ -21,50 +21,35 @@ import ./topics
 import ./verses
 import ./written_plans
 
-// These hold for every route, including any that's added later. Each write to a sequence rests on
-// what the same transaction read of that sequence.
+// The claims below hold for every route, including any that's added later. Each of the writes in
+// stored.stet has a section, with all that guards it.
+//
+// A change to an existing sequence rests on what the same transaction read. So the last claim in
+// its section says that the transaction's own writes haven't put that out of date. It lets the same
+// write be made again after a fresh read, since that's what a retry does.
 
-// A link is for a held verse, as it's stored, and follows the chain of that verse's own sequence.
-claim before stored.add_link(_, _, chain, verse) inside db.change {
-  last stored.verse returned verse
-    and verse.position is none
-    and last stored.chain(_, verse.sequence_id) returned chain
+// ## Starting a sequence: add_sequence
+
+// The plan has no topic with an invisible character.
+claim before stored.add_sequence(_, _, _, plan) inside db.change {
+  topics.are_visible(plan.rules, [])
 }
 
-// It's for the verse that was chosen, and if the choice names tags, the verse has just those.
-claim before stored.add_link(_, _, _, verse) inside db.change {
-  any http.has_read<links.Choice>(_, _, choice) returned _ {
-    last stored.verse(_, choice.verse_id) returned verse
-      and if choice.tags is some(seen) {
-        seen.length == verse.length
-          and seen.season == verse.season
-          and every topic: topics.Topic { seen.topics.has(topic) == verse.topics.has(topic) }
-      }
-  }
-}
+// ## Revising a plan: replace_plan
 
-// Only the last link is taken back.
-claim before stored.remove_link(_, _, id, position) inside db.change {
-  last stored.linked_verses(_, id) returned linked and linked.last()?.position == position
-}
-
-// A revised plan allows all of the linked verses, and was checked against every verse's topics.
+// The revised plan allows all of the linked verses, and was checked against every verse's topics.
 claim before stored.replace_plan(_, _, id, revised) inside db.change {
   last stored.linked_verses(_, id) returned linked
     and revised.links == linked.map(verse => verse.tags())
     and last stored.verse_outside(_, id, revised.plan) returned none
 }
 
-// No plan gains a topic that has an invisible character.
-claim before stored.add_sequence(_, _, _, plan) inside db.change {
-  topics.are_visible(plan.rules, [])
-}
-
+// It gains no topic that has an invisible character.
 claim before stored.replace_plan(_, _, id, revised) inside db.change {
   last stored.listed_topics(_, id) returned kept and topics.are_visible(revised.plan.rules, kept)
 }
 
-// A revision only removes every run rule if the request says `"runs": []`.
+// It only removes every run rule if the request says `"runs": []`.
 claim before stored.replace_plan(_, _, id, revised) inside db.change {
   not revised.plan.runs.is_empty()
     or last stored.has_runs(_, id) returned false
@@ -73,15 +58,72 @@ claim before stored.replace_plan(_, _, id, revised) inside db.change {
     }
 }
 
-// Tags are only changed by the leader, or by the poet of a verse that's held.
+// The transaction hasn't changed the links or the tags that it read.
+claim before stored.replace_plan inside db.change {
+  stored.add_link never called
+    and stored.remove_link never called
+    and stored.replace_tags never called
+}
+
+// ## Linking a verse: add_link
+
+// The verse is the last that was read, and the one that was chosen. If the choice names tags, the
+// verse has just those.
+claim before stored.add_link(_, _, _, verse) inside db.change {
+  last stored.verse(_, id) returned verse
+    and any http.has_read<links.Choice>(_, _, choice) returned _ {
+      choice.verse_id == id
+        and if choice.tags is some(seen) {
+          seen.length == verse.length
+            and seen.season == verse.season
+            and every topic: topics.Topic { seen.topics.has(topic) == verse.topics.has(topic) }
+        }
+    }
+}
+
+// It's held, and follows the chain of its own sequence. add_link itself requires it to be eligible.
+claim before stored.add_link(_, _, chain, verse) inside db.change {
+  verse.position is none and last stored.chain(_, verse.sequence_id) returned chain
+}
+
+claim before stored.add_link(_, _, _, verse) inside db.change {
+  // The transaction hasn't taken back a link, or changed a plan or any tags.
+  stored.remove_link never called
+    and stored.replace_plan never called
+    and stored.replace_tags never called
+    // Since any earlier link, it has read the verse and the chain again.
+    and after stored.add_link returned _ {
+      stored.verse returned _ and stored.chain(_, verse.sequence_id) returned _
+    }
+}
+
+// ## Taking back a link: remove_link
+
+// It's the sequence's last link.
+claim before stored.remove_link(_, _, id, position) inside db.change {
+  last stored.linked_verses(_, id) returned linked and linked.last()?.position == position
+}
+
+claim before stored.remove_link(_, _, id, _) inside db.change {
+  // The transaction hasn't added a link, or changed a plan or any tags.
+  stored.add_link never called
+    and stored.replace_plan never called
+    and stored.replace_tags never called
+    // Since any earlier take-back, it has read the links again.
+    and after stored.remove_link returned _ { stored.linked_verses(_, id) returned _ }
+}
+
+// ## Correcting tags: replace_tags
+
+// The verse is the last that was read. The caller is the leader, or its poet while it's held.
 claim before stored.replace_tags(_, member, verse, _) inside db.change {
   last stored.verse returned verse
     and (member.staff is not none
       or (member.caller.id == "{verse.poet_id}" and verse.position is none))
 }
 
-// New tags have only listed topics. With them, the linked verses break no rule, and the sequence
-// can still be finished.
+// The new tags have only listed topics. With them, the linked verses break no rule, and the
+// sequence can still be finished.
 claim before stored.replace_tags(_, _, verse, tags) inside db.change {
   last stored.plan(_, verse.sequence_id) returned plan
     and (every topic in tags.topics { plans.is_listed(plan.rules, topic) })
@@ -95,39 +137,19 @@ claim before stored.replace_tags(_, _, verse, tags) inside db.change {
     }
 }
 
-// The transaction's own writes haven't put what it read out of date. It makes just one kind of
-// write, and reads afresh before it links, takes back or corrects again, as a retry does.
-claim before stored.add_link(_, _, _, verse) inside db.change {
-  stored.remove_link never called
-    and stored.replace_plan never called
-    and stored.replace_tags never called
-    and after stored.add_link returned _ {
-      stored.verse returned _ and stored.chain(_, verse.sequence_id) returned _
-    }
-}
-
-claim before stored.remove_link(_, _, id, _) inside db.change {
-  stored.add_link never called
-    and stored.replace_plan never called
-    and stored.replace_tags never called
-    and after stored.remove_link returned _ { stored.linked_verses(_, id) returned _ }
-}
-
-claim before stored.replace_plan inside db.change {
-  stored.add_link never called
-    and stored.remove_link never called
-    and stored.replace_tags never called
-}
-
 claim before stored.replace_tags(_, _, verse, _) inside db.change {
+  // The transaction hasn't added or taken back a link, or changed a plan.
   stored.add_link never called
     and stored.remove_link never called
     and stored.replace_plan never called
+    // Since any earlier correction, it has read the verse again, and for a linked one the links.
     and after stored.replace_tags returned _ {
       stored.verse returned _
         and (verse.position is none or stored.linked_verses(_, verse.sequence_id) returned _)
     }
 }
+
+// ## The server
 
 fn add_routes(edit router: http.Router<Text>) {
   members.add_routes(edit router)
