@@ -12,5 +12,5 @@ limits src/main.stet
   // So that links, plans and the leader's corrections are only saved by the functions that the
   // claims in src/main.stet cover.
   only src/stored may use src/access.links_to_change, src/access.sequences_to_change
-  only src/stored may use src/access.positions_to_change, src/access.rules_to_change
+  only src/stored may use src/access.positions_to_change, src/access.spacing_to_change
   only src/stored may use src/access.runs_to_change, src/access.verses_to_correct

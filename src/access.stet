@@ -99,11 +99,11 @@ pub fn positions_to_change(_: Leader) -> sql.Writable<PlanPositions, sql.Everyon
 pub type Spacings {}
 Spacings is tables.Shared { name = "spacing" }
 
-pub fn rules(sequence_id: Int) -> sql.Rows<Spacings> {
+pub fn spacing(sequence_id: Int) -> sql.Rows<Spacings> {
   Spacings.rows().where("sequence_id = {sequence_id}").read_only()
 }
 
-pub fn rules_to_change(_: Leader) -> sql.Writable<Spacings, sql.Everyone> { Spacings.rows() }
+pub fn spacing_to_change(_: Leader) -> sql.Writable<Spacings, sql.Everyone> { Spacings.rows() }
 
 pub type Runs {}
 Runs is tables.Shared { name = "run" }

@@ -51,23 +51,23 @@ fn show_fit(_: Poet, edit tx: Tx, id: Int) -> Candidate {
 const batch_size = 100
 
 type PageSize = Int where 1 <= it <= 100
-data Wanted is http.Query { fits_next: Bool? = none, after: Int = 0, limit: PageSize = 100 }
+data PageQuery is http.Query { fits_next: Bool? = none, after: Int = 0, limit: PageSize = 100 }
 
 // `next` is the `after` for the following page, if there is one.
 data Candidates { next_position: Int?, items: List<Candidate>, next: Int? }
 Candidates is Json { writes_null = true }
 
 // The database can't tell which verses fit, so this reads batches until it has filled a page.
-fn list_candidates(_: Poet, edit tx: Tx, id: Int, wanted: Wanted) -> Candidates {
+fn list_candidates(_: Poet, edit tx: Tx, id: Int, query: PageQuery) -> Candidates {
   outlook = Outlook(stored.chain(edit tx, id))
   next_position = explain.next_position(outlook.chain)
   screen = outlook.screen()
-  var items = List<Candidate>(), after = wanted.after
+  var items = List<Candidate>(), after = query.after
   loop {
     batch = stored.held_verses(edit tx, id, after, batch_size)
     for verse in batch {
-      if wanted.fits_next is none or wanted.fits_next == screen.admits(verse.tags()) {
-        if items.size == wanted.limit { return Candidates { next_position, items, next: after } }
+      if query.fits_next is none or query.fits_next == screen.admits(verse.tags()) {
+        if items.size == query.limit { return Candidates { next_position, items, next: after } }
         items.push(judge(outlook, verse))
       }
 

@@ -53,7 +53,7 @@ pub spec fn follows(plan: Plan, poem: [Tags], verse: Tags, at: Int) -> Bool {
     every mine in verse.topics {
       every theirs in link.topics {
         earlier >= at
-          or are_apart(plan.rules, mine, theirs, at - earlier - 1)
+          or are_apart(plan.spacing, mine, theirs, at - earlier - 1)
           or (mine == theirs and runs_on(plan.runs, poem, earlier, at, mine))
       }
     }
@@ -64,7 +64,7 @@ pub spec fn follows(plan: Plan, poem: [Tags], verse: Tags, at: Int) -> Bool {
 pub spec fn leaves_open(plan: Plan, first: Int, verse: Tags, at: Int) -> Bool {
   every place, position in plan.positions {
     if place >= first and place != at and position.reserved_for is some(topic) {
-      are_spaced(plan.rules, verse.topics, [topic], max(place - at, at - place) - 1)
+      are_spaced(plan.spacing, verse.topics, [topic], max(place - at, at - place) - 1)
     }
   }
 }
@@ -171,12 +171,12 @@ pub fn Chain.is_finished(self) -> Bool { @links.size == @plan.positions.size }
 fn Chain.clashes(self, verse: Tags) -> List<Clash?> {
   claim @are_clashes_of(verse, result)
 
-  distances = Distances(@plan.rules, verse.topics)
+  distances = Distances(@plan.spacing, verse.topics)
   List.filled_by(@plan.positions.size, at => {
     link = @links.get(at) else return distances.widest_clash([try @plan.positions[at].reserved_for])
     running = @running_from(at)
     if running.is_empty() { return distances.widest_clash(link.topics) }
-    topics.widest_clash_in_run(@plan.rules, verse.topics, link.topics, running)
+    topics.widest_clash_in_run(@plan.spacing, verse.topics, link.topics, running)
   })
 }
 
@@ -189,7 +189,7 @@ pub fn Chain.running_from(self, at: Size) -> List<Topic> { running_from(@plan.ru
 
 spec fn Chain.are_clashes_of(self, verse: Tags, clashes: [Clash?]) -> Bool {
   clashes.size == @plan.positions.size and every at, clash in clashes {
-    topics.is_widest(@plan.rules, verse.topics, @topics_at(at), clash, @running_from(at))
+    topics.is_widest(@plan.spacing, verse.topics, @topics_at(at), clash, @running_from(at))
   }
 }
 
@@ -223,7 +223,7 @@ pub spec fn Chain.breaks(self, verse: Tags, demand: Demand) -> Bool {
     :reserved_topic => position.reserved_for is some(topic) and not verse.topics.has(topic)
     :distance_from(other) => if @links.get(other) is some(link) {
       not topics.are_spaced_in_run(
-        @plan.rules,
+        @plan.spacing,
         verse.topics,
         link.topics,
         next - other - 1,
@@ -232,7 +232,7 @@ pub spec fn Chain.breaks(self, verse: Tags, demand: Demand) -> Bool {
     } else {
       other > next
         and @plan.positions.get(other)?.reserved_for is some(topic)
-        and not are_spaced(@plan.rules, verse.topics, [topic], other - next - 1)
+        and not are_spaced(@plan.spacing, verse.topics, [topic], other - next - 1)
     }
     :run_of(season, topic) => any rule in @plan.runs {
       rule.season == season and rule.topic == topic and not rule.is_kept(@links + [verse])
@@ -394,7 +394,7 @@ pub spec fn Chain.is_fair(self, verse: Tags, objection: Objection) -> Bool {
     :lacks_reserved_topic(topic) => position.reserved_for == topic and not verse.topics.has(topic)
     :too_soon(after, clash) => after < next
       and topics.is_widest(
-        @plan.rules,
+        @plan.spacing,
         verse.topics,
         @links[after].topics,
         clash,
@@ -403,7 +403,7 @@ pub spec fn Chain.is_fair(self, verse: Tags, objection: Objection) -> Bool {
       and next - after - 1 < clash.gap
     :blocks_place(place, clash) => next < place < @plan.positions.size
       and @plan.positions[place].reserved_for is some(topic)
-      and topics.is_widest(@plan.rules, verse.topics, [topic], clash, [])
+      and topics.is_widest(@plan.spacing, verse.topics, [topic], clash, [])
       and place - next - 1 < clash.gap
     :breaks_run(breach) => @plan.runs.has(breach.rule) and breach.is_true(@links, verse)
     :dead_end(at) => @is_stuck_at(verse, at)

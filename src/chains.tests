@@ -1,9 +1,14 @@
 import ./outlooks { Outlook }
-import ./samples { long, positions, rule, short, topic, topic_run }
+import ./samples { long, positions, short, spacing_rule, topic, topic_run }
 
-fn chain_of(places: Str, links: [Tags] = [], rules_for_runs: runs.RunRules = []) -> Chain {
-  rules = [rule("moon", 3), rule("moon sun", 1), rule("rain", 2), rule("rain snow", 1)]
-  var chain = Chain(Plan(positions(places), rules, rules_for_runs))
+fn chain_of(places: Str, links: [Tags] = [], run_rules: runs.RunRules = []) -> Chain {
+  spacing = [
+    spacing_rule("moon", 3),
+    spacing_rule("moon sun", 1),
+    spacing_rule("rain", 2),
+    spacing_rule("rain snow", 1),
+  ]
+  var chain = Chain(Plan(positions(places), spacing, run_rules))
   for verse in links { expect chain.link(verse) }
   chain
 }

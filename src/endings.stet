@@ -53,7 +53,7 @@ pub spec fn is_stuck(plan: Plan, links: [Tags], at: Int) -> Bool {
 
 spec fn is_hemmed(plan: Plan, links: [Tags], topic: Topic) -> Bool {
   links.last() is some(last) and any other in last.topics {
-    other != topic and not are_apart(plan.rules, topic, other, 0)
+    other != topic and not are_apart(plan.spacing, topic, other, 0)
   }
 }
 
@@ -61,7 +61,7 @@ spec fn blocks(plan: Plan, topic: Topic, at: Int) -> Bool {
   any place, position in plan.positions {
     place > at
       and position.reserved_for is some(other)
-      and not are_apart(plan.rules, topic, other, place - at - 1)
+      and not are_apart(plan.spacing, topic, other, place - at - 1)
   }
 }
 
@@ -78,7 +78,7 @@ fn reach_of_topics(plan: Plan, links: [Tags]) -> Size {
     due = runs.due_at(plan.runs, links, at)
     if due.is_empty() { break }
 
-    clash = topics.widest_clash_in_run(plan.rules, due, last.topics, due)
+    clash = topics.widest_clash_in_run(plan.spacing, due, last.topics, due)
     is_too_near = clash is some(widest) and widest.gap > 0
     prove is_too_near == any topic in due { is_hemmed(plan, links, topic) }
     if is_too_near or blocks_a_place(plan, due, at) { return at }
@@ -90,7 +90,7 @@ fn reach_of_topics(plan: Plan, links: [Tags]) -> Size {
 fn blocks_a_place(plan: Plan, due: [Topic], at: Size) -> Bool {
   claim result == any topic in due { blocks(plan, topic, at) }
 
-  distances = Distances(plan.rules, due)
+  distances = Distances(plan.spacing, due)
   any place, position in plan.positions {
     place > at
       and position.reserved_for is some(topic)

@@ -57,7 +57,7 @@ spec fn Reason.is_true(self, chain: Chain, verse: Tags) -> Bool {
     (:too_soon, some(conflict), none) => chain.links.get(conflict.position - 1) is some(link)
       and conflict.gap == next - conflict.position - 1
       and conflict.is_widest(
-        chain.plan.rules,
+        chain.plan.spacing,
         verse.topics,
         link.topics,
         chain.running_from(conflict.position - 1),
@@ -65,7 +65,7 @@ spec fn Reason.is_true(self, chain: Chain, verse: Tags) -> Bool {
     (:blocks_reserved_position, some(conflict), none) => conflict.position > next
       and chain.plan.positions.get(conflict.position - 1)?.reserved_for is some(topic)
       and conflict.gap == conflict.position - next - 1
-      and conflict.is_widest(chain.plan.rules, verse.topics, [topic], [])
+      and conflict.is_widest(chain.plan.spacing, verse.topics, [topic], [])
     (:run_too_short, none, some(run)) => run.has_fault(chain, verse, :too_short)
     (:run_too_long, none, some(run)) => run.has_fault(chain, verse, :too_long)
     (:season_too_soon, none, some(run)) => run.has_fault(chain, verse, :too_soon)
@@ -85,7 +85,7 @@ spec fn Run.has_fault(self, chain: Chain, verse: Tags, fault: Fault) -> Bool {
 // no rule asks for more between the two verses. A `running` topic doesn't clash with itself.
 spec fn Conflict.is_widest(
   self,
-  rules: [Spacing],
+  spacing: [Spacing],
   mine: [Topic],
   others: [Topic],
   running: [Topic],
@@ -94,8 +94,8 @@ spec fn Conflict.is_widest(
     and others.has(@other_topic)
     and not (@topic == @other_topic and running.has(@topic))
     and @gap < @required_gap
-    and are_spaced_in_run(rules, mine, others, @required_gap, running)
-    and any rule in rules {
+    and are_spaced_in_run(spacing, mine, others, @required_gap, running)
+    and any rule in spacing {
       rule.gap == @required_gap and rule.topics.has(@topic) and rule.topics.has(@other_topic)
     }
 }

@@ -1,10 +1,14 @@
 import ./plans { Plan }
-import ./samples { long, positions, rule, season_run, short, topic_run }
+import ./samples { long, positions, season_run, short, spacing_rule, topic_run }
 
 test "each reason is put in words, with positions numbered from 1" {
   var planned = positions("- 花 - 月")
   planned[1].seasons = [:spring, :seasonless]
-  var chain = Chain(Plan(planned, [rule("月", 3), rule("rain snow", 1), rule("花", 3)]))
+  var chain = Chain(Plan(planned, [
+    spacing_rule("月", 3),
+    spacing_rule("rain snow", 1),
+    spacing_rule("花", 3),
+  ]))
   expect chain.link(long("rain"))
   expect reasons(chain, long("snow 月", :winter)).map(each => each.message) == [
     "Position 2 needs a short verse, and this one is long.",
@@ -19,7 +23,7 @@ test "each reason is put in words, with positions numbered from 1" {
 
 test "each season or topic at fault gets a reason, after the others" {
   runs = [season_run(:spring, 1, 1, 2), topic_run("love", 1, 1), season_run(:autumn, 2, 3, 0)]
-  var chain = Chain(Plan(positions("- - - -"), [rule("love", 0)], runs))
+  var chain = Chain(Plan(positions("- - - -"), [spacing_rule("love", 0)], runs))
   expect chain.link(long("", :spring)) and chain.link(short("love", :autumn))
   expect reasons(chain, short("love love", :spring)).map(each => each.message) == [
     "Position 3 needs a long verse, and this one is short.",

@@ -12,13 +12,13 @@ import ./topics { Distances, Topic, are_apart }
 pub spec fn keeps_away(chain: Chain, topic: Topic, at: Int, between: Int) -> Bool {
   every other: Topic {
     if is_sure(chain.plan, chain.links, at, other) {
-      are_apart(chain.plan.rules, topic, other, between)
+      are_apart(chain.plan.spacing, topic, other, between)
     }
   }
 }
 
 spec fn is_similar(chain: Chain, topic: Topic, other: Topic) -> Bool {
-  other != topic and not are_apart(chain.plan.rules, topic, other, 0)
+  other != topic and not are_apart(chain.plan.spacing, topic, other, 0)
 }
 
 // Whether the position `at` lets a whole run of this topic take those from `first` up to `end`.
@@ -101,10 +101,10 @@ spec fn is_in_a_run(chain: Chain, rule: RunRule, topic: Topic, at: Int) -> Bool 
 pub fn Lane.new(chain: Chain, rule: RunRule, topic: Topic) -> Lane {
   claim result.topic == topic and result.is_for(chain, rule)
 
-  var similar = topics.barred_by(chain.plan.rules, [topic], 0)
+  var similar = topics.barred_by(chain.plan.spacing, [topic], 0)
   _ = similar.swap_remove(topic)
 
-  distances = Distances(chain.plan.rules, [topic])
+  distances = Distances(chain.plan.spacing, [topic])
   spots =
     List.filled_by(chain.plan.positions.size, at => Spot(chain, topic, similar, distances, at))
   Lane {
@@ -139,7 +139,7 @@ fn Spot.new(
   distances: Distances,
   at: Size,
 ) -> Spot {
-  proved require at < chain.plan.positions.size and distances.are_for(chain.plan.rules, [topic])
+  proved require at < chain.plan.positions.size and distances.are_for(chain.plan.spacing, [topic])
   proved require every other: Topic { similar.has(other) == is_similar(chain, topic, other) }
   claim result.is_for(chain, topic, at)
 

@@ -32,7 +32,7 @@ import ./written_plans
 
 // The plan has no topic with an invisible character.
 claim before stored.add_sequence(_, _, _, plan) inside db.change {
-  topics.are_visible(plan.rules, [])
+  topics.are_visible(plan.spacing, [])
 }
 
 // ## Revising a plan: replace_plan
@@ -46,7 +46,7 @@ claim before stored.replace_plan(_, _, id, revised) inside db.change {
 
 // It gains no topic that has an invisible character.
 claim before stored.replace_plan(_, _, id, revised) inside db.change {
-  last stored.listed_topics(_, id) returned kept and topics.are_visible(revised.plan.rules, kept)
+  last stored.listed_topics(_, id) returned kept and topics.are_visible(revised.plan.spacing, kept)
 }
 
 // It only removes every run rule if the request says `"runs": []`.
@@ -126,7 +126,7 @@ claim before stored.replace_tags(_, member, verse, _) inside db.change {
 // sequence can still be finished.
 claim before stored.replace_tags(_, _, verse, tags) inside db.change {
   last stored.plan(_, verse.sequence_id) returned plan
-    and (every topic in tags.topics { plans.is_listed(plan.rules, topic) })
+    and (every topic in tags.topics { plans.is_listed(plan.spacing, topic) })
     and if verse.position is not none {
       last stored.linked_verses(_, verse.sequence_id) returned linked
         and chains.can_reach(

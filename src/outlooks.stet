@@ -95,7 +95,7 @@ fn Outlook.gaps(self, verse: Tags) -> List<Int> {
   claim are_gaps(@chain, verse, result)
 
   still = verse.topics.filter(topic => not @run_topics.has(topic))
-  distances = Distances(@chain.plan.rules, still)
+  distances = Distances(@chain.plan.spacing, still)
   List.filled_by(@sure.size, other => {
     gap = distances.gap_from(@sure[other])
     proof is_gap_for_verse(@chain, verse, still, other, @sure[other], gap)
@@ -151,7 +151,7 @@ pub fn Outlook.wanted(self) -> Wanted? {
   claim if result is some(wanted) {
     not wanted.seasons.is_empty()
       and wanted.topics.size <= 20
-      and every topic in wanted.topics { plans.is_listed(@chain.plan.rules, topic) }
+      and every topic in wanted.topics { plans.is_listed(@chain.plan.spacing, topic) }
   }
 
   if @chain.is_finished() { return none }
@@ -198,7 +198,7 @@ pub fn Outlook.screen(self) -> Screen {
     }
 
     if other == next { continue }
-    barred.add_all(topics.barred_by(@chain.plan.rules, sure, chains.between(next, other)))
+    barred.add_all(topics.barred_by(@chain.plan.spacing, sure, chains.between(next, other)))
   }
 
   barred.retain(topic => not @run_topics.has(topic))
@@ -246,7 +246,7 @@ pub proof fn is_simple_without_runs(chain: Chain, verse: Tags, at: Size) {
   claim chain.allows(verse, at)
     == (chains.suits(chain.plan.positions[at], verse)
       and (every earlier, link in chain.links {
-        topics.are_spaced(chain.plan.rules, verse.topics, link.topics, at - earlier - 1)
+        topics.are_spaced(chain.plan.spacing, verse.topics, link.topics, at - earlier - 1)
       })
       and chains.leaves_open(chain.plan, chain.links.size, verse, at))
 
@@ -254,7 +254,7 @@ pub proof fn is_simple_without_runs(chain: Chain, verse: Tags, at: Size) {
   any_season_will_do(chain, verse, at)
   prove every earlier, link in chain.links {
     is_far_from(chain, verse, at, earlier)
-      == topics.are_spaced(chain.plan.rules, verse.topics, link.topics, at - earlier - 1)
+      == topics.are_spaced(chain.plan.spacing, verse.topics, link.topics, at - earlier - 1)
   }
 
   prove chains.leaves_open(chain.plan, chain.links.size, verse, at)

@@ -28,27 +28,27 @@ pub data Position is Json, Row {
 pub type Positions = List<Position> where 1 <= it.size <= 200
 
 // The work of judging a verse grows with this total.
-pub type Rules = List<Spacing>
+pub type SpacingRules = List<Spacing>
   where it.sum(rule => rule.topics.size) <= 2000, "may name at most 2000 topics in all"
 
 pub type Plan {
   pub readonly positions: Positions,
-  pub readonly rules: Rules,
+  pub readonly spacing: SpacingRules,
   pub readonly runs: RunRules,
   pub readonly almanac: Almanac,
 }
   // A place is only reserved for a topic that a poet may submit.
-  claim every position in @positions { can_be_filled(@rules, position) }
+  claim every position in @positions { can_be_filled(@spacing, position) }
 
   // No reserved place blocks another.
   claim every later in 0..@positions.size {
-    every earlier in 0..later { are_places_spaced(@positions, @rules, earlier, later) }
+    every earlier in 0..later { are_places_spaced(@positions, @spacing, earlier, later) }
   }
 
   // A topic only runs if a poet may submit it, and it has no place of its own.
   claim every run in @runs {
     if run.topic is some(topic) {
-      is_listed(@rules, topic) and not is_reserved(@positions, topic)
+      is_listed(@spacing, topic) and not is_reserved(@positions, topic)
     }
   }
 
@@ -62,29 +62,29 @@ pub type Plan {
     every earlier in 0..later { not @runs[earlier].has_same_subject(@runs[later]) }
   }
 
-// The rules are also the circle's list of topics. Any other is refused, since a misspelled topic
-// would slip past them.
-pub spec fn is_listed(rules: [Spacing], topic: Topic) -> Bool {
-  any rule in rules { rule.topics.has(topic) }
+// The spacing rules are also the circle's list of topics. Any other is refused, since a misspelled
+// topic would slip past them.
+pub spec fn is_listed(spacing: [Spacing], topic: Topic) -> Bool {
+  any rule in spacing { rule.topics.has(topic) }
 }
 
 pub spec fn is_reserved(positions: [Position], topic: Topic) -> Bool {
   any position in positions { position.reserved_for == topic }
 }
 
-pub spec fn can_be_filled(rules: [Spacing], position: Position) -> Bool {
-  if position.reserved_for is some(topic) { is_listed(rules, topic) }
+pub spec fn can_be_filled(spacing: [Spacing], position: Position) -> Bool {
+  if position.reserved_for is some(topic) { is_listed(spacing, topic) }
 }
 
 pub spec fn are_places_spaced(
   positions: [Position],
-  rules: [Spacing],
+  spacing: [Spacing],
   earlier: Int,
   later: Int,
 ) -> Bool {
   if positions.get(earlier)?.reserved_for is some(one)
       and positions.get(later)?.reserved_for is some(other) {
-    are_spaced(rules, [other], [one], later - earlier - 1)
+    are_spaced(spacing, [other], [one], later - earlier - 1)
   }
 }
 
@@ -97,22 +97,22 @@ pub type Flaw =
   | repeated_run(earlier: Size, later: Size)
   | unfillable(at: Size)
 
-pub fn Plan.new(positions: Positions, rules: Rules, runs: RunRules = []) -> Plan {
+pub fn Plan.new(positions: Positions, spacing: SpacingRules, runs: RunRules = []) -> Plan {
   claim if succeeds {
-    result.positions == positions and result.rules == rules and result.runs == runs
+    result.positions == positions and result.spacing == spacing and result.runs == runs
   }
 
   // A plan is only refused for a flaw that it has, and that no Plan can have.
   claim if fails Flaw.unlisted_topic(at, topic) {
-    positions.get(at)?.reserved_for == topic and not is_listed(rules, topic)
+    positions.get(at)?.reserved_for == topic and not is_listed(spacing, topic)
   }
 
   claim if fails Flaw.crowded(earlier, later) {
-    earlier < later and not are_places_spaced(positions, rules, earlier, later)
+    earlier < later and not are_places_spaced(positions, spacing, earlier, later)
   }
 
   claim if fails Flaw.unlisted_run(index) {
-    runs.get(index)?.topic is some(topic) and not is_listed(rules, topic)
+    runs.get(index)?.topic is some(topic) and not is_listed(spacing, topic)
   }
 
   claim if fails Flaw.reserved_run(index) {
@@ -131,9 +131,9 @@ pub fn Plan.new(positions: Positions, rules: Rules, runs: RunRules = []) -> Plan
 
   for later, position in positions {
     topic = position.reserved_for else continue
-    if not lists(rules, topic) { fail Flaw.unlisted_topic(later, topic) }
+    if not lists(spacing, topic) { fail Flaw.unlisted_topic(later, topic) }
 
-    distances = Distances(rules, [topic])
+    distances = Distances(spacing, [topic])
     for earlier in 0..later {
       other = positions[earlier].reserved_for else continue
       if distances.widest_clash([other]) is some(clash) and later - earlier - 1 < clash.gap {
@@ -148,7 +148,7 @@ pub fn Plan.new(positions: Positions, rules: Rules, runs: RunRules = []) -> Plan
     }
 
     topic = run.topic else continue
-    if not lists(rules, topic) { fail Flaw.unlisted_run(index) }
+    if not lists(spacing, topic) { fail Flaw.unlisted_run(index) }
     if positions.any(position => position.reserved_for == topic) { fail Flaw.reserved_run(index) }
   }
 
@@ -156,15 +156,15 @@ pub fn Plan.new(positions: Positions, rules: Rules, runs: RunRules = []) -> Plan
   reach = almanac.reach([])
   if reach < positions.size { fail Flaw.unfillable(reach) }
 
-  Plan { positions, rules, runs, almanac }
+  Plan { positions, spacing, runs, almanac }
 }
 
 // Returns the index of a topic that a poet may not submit, or none if they may submit them all.
 pub fn Plan.find_unlisted(self, topics: [Topic]) -> Size? {
-  claim (result is none) == every topic in topics { is_listed(@rules, topic) }
-  claim if result is some(at) { at < topics.size and not is_listed(@rules, topics[at]) }
+  claim (result is none) == every topic in topics { is_listed(@spacing, topic) }
+  claim if result is some(at) { at < topics.size and not is_listed(@spacing, topics[at]) }
 
-  topics.find_where(topic => not lists(@rules, topic))
+  topics.find_where(topic => not lists(@spacing, topic))
 }
 
-fn lists(rules: [Spacing], topic: Topic) -> Bool { rules.any(rule => rule.topics.has(topic)) }
+fn lists(spacing: [Spacing], topic: Topic) -> Bool { spacing.any(rule => rule.topics.has(topic)) }

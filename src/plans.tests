@@ -1,7 +1,11 @@
-import ./samples { positions, rule, topic_list }
+import ./samples { positions, spacing_rule, topic_list }
 
 fn plan_with(places: Str) -> Plan {
-  Plan(positions(places), [rule("moon", 3), rule("blossom", 0), rule("moon blossom", 1)])
+  Plan(positions(places), [
+    spacing_rule("moon", 3),
+    spacing_rule("blossom", 0),
+    spacing_rule("moon blossom", 1),
+  ])
 }
 
 test "reserved places may be exactly as far apart as the rules ask" {

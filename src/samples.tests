@@ -8,7 +8,7 @@ pub fn topic(name: Str) -> Topic { Topic.read(name) else panic("not a topic's na
 
 pub fn topic_list(names: Str) -> List<Topic> { names.words().map(name => topic(name)) }
 
-pub fn rule(names: Str, gap: Gap) -> Spacing { Spacing { topics: topic_list(names), gap } }
+pub fn spacing_rule(names: Str, gap: Gap) -> Spacing { Spacing { topics: topic_list(names), gap } }
 
 pub fn season_run(season: Season, min: Span, max: Span, gap: Rest) -> RunRule {
   RunRule { season, min, max, gap }

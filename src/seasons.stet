@@ -8,7 +8,7 @@ part proofs/seasons
 
 import ./chains { Tags }
 import ./plans { Position, Positions, Season }
-import ./runs { Phase, RunRule, RunRules }
+import ./runs { Phase, RunRule, RunRules, phase_is_enough }
 
 // States are numbered. Verses that have broken a rule are all in one, which they never leave.
 type State = u32
@@ -29,16 +29,16 @@ pub type Almanac {
   claim @is_worked_out()
 
 // Whether these verses' seasons break no rule.
-pub spec fn are_allowed(positions: [Position], rules: [RunRule], poem: [Tags]) -> Bool {
+pub spec fn are_allowed(positions: [Position], runs: [RunRule], poem: [Tags]) -> Bool {
   poem.size <= positions.size
     and (every at, verse in poem { positions[at].seasons.has(verse.season) })
-    and keeps_runs(rules, poem)
+    and keeps_runs(runs, poem)
 }
 
 pub spec fn Almanac.allows(self, poem: [Tags]) -> Bool { are_allowed(@positions, @runs, poem) }
 
-pub spec fn keeps_runs(rules: [RunRule], poem: [Tags]) -> Bool {
-  every rule in rules {
+pub spec fn keeps_runs(runs: [RunRule], poem: [Tags]) -> Bool {
+  every rule in runs {
     if rule.season is not none { rule.is_kept(poem) }
   }
 }
@@ -62,10 +62,10 @@ pub spec fn Almanac.could_have(self, links: [Tags], at: Int, season: Season) -> 
 
 // ## Working it out
 
-pub fn Almanac.new(positions: Positions, rules: RunRules) -> Almanac {
-  claim result.positions == positions and result.runs == rules
+pub fn Almanac.new(positions: Positions, runs: RunRules) -> Almanac {
+  claim result.positions == positions and result.runs == runs
 
-  moves = explore(rules.filter(rule => rule.season is not none))
+  moves = explore(runs.filter(rule => rule.season is not none))
   var reaches = List.filled(positions.size + 1, List.filled(moves.size, u8(positions.size)))
   reaches[positions.size][broken] = 0
   for at, position in reverse positions {
@@ -76,25 +76,25 @@ pub fn Almanac.new(positions: Positions, rules: RunRules) -> Almanac {
     reaches[at] = row
   }
 
-  Almanac { positions, runs: rules, moves, reaches }
+  Almanac { positions, runs, moves, reaches }
 }
 
-fn explore(rules: [RunRule]) -> List<Moves> {
-  proved require every rule in rules { rule.topic is none }
+fn explore(runs: [RunRule]) -> List<Moves> {
+  proved require every rule in runs { rule.topic is none }
   claim is_closed(result)
   claim every poem: List<Tags> {
-    (walk(result, poem) != broken) == every rule in rules { rule.is_kept(poem) }
+    (walk(result, poem) != broken) == every rule in runs { rule.is_kept(poem) }
   }
 
-  var states: List<List<Phase>> = [[], List.filled(rules.size, Phase.resting(0))]
+  var states: List<List<Phase>> = [[], List.filled(runs.size, Phase.resting(0))]
   var numbers = Map.of_pairs([(states[start], start)]), found: List<Moves> = [[broken; 6]]
   while found.size < states.size {
-    invariant are_explored(rules, states, found)
+    invariant are_explored(runs, states, found)
     invariant every phases, state in numbers { 0 < state < states.size and states[state] == phases }
 
     var moves: Moves = [broken; 6]
     for done, season in Season.all {
-      invariant are_explored(rules, states, found) and found.size < states.size
+      invariant are_explored(runs, states, found) and found.size < states.size
       invariant every phases, state in numbers {
         0 < state < states.size and states[state] == phases
       }
@@ -102,13 +102,13 @@ fn explore(rules: [RunRule]) -> List<Moves> {
       invariant every each: Season {
         to = moves[Int(each)]
         if Int(each) < done {
-          is_move(rules, states, states[found.size], each, to)
+          is_move(runs, states, states[found.size], each, to)
         } else {
           to == broken
         }
       }
 
-      next = phases_after(rules, states[found.size], season) else continue
+      next = phases_after(runs, states[found.size], season) else continue
       moves[Int(season)] = numbers.get_or_insert(next, State(states.size))
       if moves[Int(season)] == states.size { states.push(next) }
     }
@@ -117,24 +117,24 @@ fn explore(rules: [RunRule]) -> List<Moves> {
   }
 
   prove every poem: List<Tags> {
-    (walk(found, poem) != broken) == every rule in rules { rule.is_kept(poem) }
+    (walk(found, poem) != broken) == every rule in runs { rule.is_kept(poem) }
   } by {
-    walk_follows_phases(rules, states, found, poem)
+    walk_follows_phases(runs, states, found, poem)
   }
 
   found
 }
 
-fn phases_after(rules: [RunRule], phases: [Phase], season: Season) -> List<Phase>? {
-  require phases.size == rules.size
-  claim (result is none) == has_fault(rules, phases, season)
-  claim if result is some(next) { are_next(rules, phases, season, next) }
+fn phases_after(runs: [RunRule], phases: [Phase], season: Season) -> List<Phase>? {
+  require phases.size == runs.size
+  claim (result is none) == has_fault(runs, phases, season)
+  claim if result is some(next) { are_next(runs, phases, season, next) }
 
-  if any at, rule in rules { rule.fault(phases[at], rule.season == season) is not none } {
+  if any at, rule in runs { rule.fault(phases[at], rule.season == season) is not none } {
     return none
   }
 
-  List.filled_by(rules.size, at => rules[at].next_phase(phases[at], rules[at].season == season))
+  List.filled_by(runs.size, at => runs[at].next_phase(phases[at], runs[at].season == season))
 }
 
 // Returns the best of the reaches that a verse at this position can lead to, or else `stuck`.

@@ -1,14 +1,14 @@
 import ./samples { long, season_run }
 
 // Each letter is a position, which takes any season, or only "a" for autumn or "-" for seasonless.
-fn almanac_of(letters: Str, rules: RunRules) -> Almanac {
+fn almanac_of(letters: Str, runs: RunRules) -> Almanac {
   positions = letters.bytes.map(letter => match letter {
     'a' => Position { length: :long, seasons: [:autumn] }
     '-' => Position { length: :long, seasons: [:seasonless] }
     else => Position { length: :long }
   })
 
-  Almanac(positions, rules)
+  Almanac(positions, runs)
 }
 
 fn reach_of(letters: Str) -> Size {
@@ -31,8 +31,8 @@ test "where a run begins decides whether it can reach a place, or be gone in tim
 
 test "seasons may have to take turns" {
   either = Position { length: :long, seasons: [:spring, :autumn] }
-  rules = [season_run(:spring, 1, 2, 3), season_run(:autumn, 1, 3, 2)]
-  almanac = Almanac(List.filled(9, either), rules)
+  runs = [season_run(:spring, 1, 2, 3), season_run(:autumn, 1, 3, 2)]
+  almanac = Almanac(List.filled(9, either), runs)
   expect almanac.reach([long("", :spring), long("", :autumn)]) == 9
   expect almanac.reach([long("", :autumn), long("", :spring), long("", :spring)]) == 9
 
@@ -41,7 +41,7 @@ test "seasons may have to take turns" {
 }
 
 test "the rules that have the most states are searched in full" {
-  rules = Season.all[..5].map(season => season_run(season, 1, 5, 7))
-  expect explore(rules).size == 13_297
-  expect almanac_of("?".repeat(200), rules).reach([]) == 200
+  runs = Season.all[..5].map(season => season_run(season, 1, 5, 7))
+  expect explore(runs).size == 13_297
+  expect almanac_of("?".repeat(200), runs).reach([]) == 200
 }

@@ -53,7 +53,7 @@ fn show_sequence(_: Poet, edit tx: Tx, id: Int) -> Poem {
 
 fn show_plan(_: Poet, edit tx: Tx, id: Int) -> WrittenPlan {
   plan = stored.plan(edit tx, id)
-  WrittenPlan { positions: plan.positions, spacing: plan.rules, runs: plan.runs }
+  WrittenPlan { positions: plan.positions, spacing: plan.spacing, runs: plan.runs }
 }
 
 // The new plan has to allow all that's been linked, and to list each topic that a verse has.

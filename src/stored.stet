@@ -18,11 +18,11 @@ pub fn plan(edit tx: Tx, sequence_id: Int) -> Plan {
   if saved.is_empty() { fail error.not_found() }
 
   positions = saved.map(position => position.checked())
-  rules = tx.all<Spacing>("select * from {access.rules(sequence_id)} order by number")
+  spacing = tx.all<Spacing>("select * from {access.spacing(sequence_id)} order by number")
   runs = tx.all<RunRule>("select * from {access.runs(sequence_id)} order by number")
 
-  // allow(slow-guard): counting the rules' topics costs less than reading them did.
-  Plan(positions, rules, runs) catch flaw {
+  // allow(slow-guard): counting the spacing rules' topics costs less than reading them did.
+  Plan(positions, spacing, runs) catch flaw {
     if flaw is not :unfillable(_) { panic("the database refuses any other flaw") }
     fail unfillable()
   }
@@ -54,13 +54,13 @@ pub fn has_runs(edit tx: Tx, sequence_id: Int) -> Bool {
 
 pub fn listed_topics(edit tx: Tx, sequence_id: Int) -> List<Topic> {
   tx.all<Topic>("""
-    select topic from {access.rules(sequence_id)}, unnest(spacing.topics) topic
+    select topic from {access.spacing(sequence_id)}, unnest(spacing.topics) topic
     where topic is not null
     """)
 }
 
 data PositionRow is Row { sequence_id: Int, number: Int, position: Position }
-data RuleRow is Row { sequence_id: Int, number: Int, rule: Spacing }
+data SpacingRow is Row { sequence_id: Int, number: Int, rule: Spacing }
 data RunRow is Row { sequence_id: Int, number: Int, run: RunRule }
 
 pub fn add_sequence(edit tx: Tx, leader: Leader, title: Str, plan: Plan) -> Sequence {
@@ -86,12 +86,12 @@ fn save_plan(edit tx: Tx, leader: Leader, sequence_id: Int, plan: Plan) {
     PositionRow { sequence_id, number: at + 1, position: plan.positions[at] }
   }))
 
-  rules = access.rules_to_change(leader)
-  tx.execute("delete from {rules} where sequence_id = {sequence_id}")
-  _ = tx.insert_all(rules, List.filled_by(plan.rules.size, at => RuleRow {
+  spacing = access.spacing_to_change(leader)
+  tx.execute("delete from {spacing} where sequence_id = {sequence_id}")
+  _ = tx.insert_all(spacing, List.filled_by(plan.spacing.size, at => SpacingRow {
     sequence_id,
     number: at + 1,
-    rule: plan.rules[at],
+    rule: plan.spacing[at],
   }))
 
   runs = access.runs_to_change(leader)
@@ -158,7 +158,7 @@ pub fn held_verses(edit tx: Tx, sequence_id: Int, after: Int, limit: Int) -> Lis
 
 // Returns a verse that has a topic which `plan` doesn't list.
 pub fn verse_outside(edit tx: Tx, sequence_id: Int, plan: Plan) -> Int? {
-  listed = plan.rules.flat_map(rule => rule.topics)
+  listed = plan.spacing.flat_map(rule => rule.topics)
 
   // Postgres hashes this subquery once, whereas `<@` would scan `listed` for each verse's topics.
   tx.one<Int>("""

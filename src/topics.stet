@@ -48,8 +48,8 @@ pub type Similar = List<Topic> where it.size >= 1
 pub data Spacing is Json, Row { topics: Similar, gap: Gap }
 
 // Whether each of the rules' topics is visible, apart from those in `kept`.
-pub spec fn are_visible(rules: [Spacing], kept: [Topic]) -> Bool {
-  every rule in rules {
+pub spec fn are_visible(spacing: [Spacing], kept: [Topic]) -> Bool {
+  every rule in spacing {
     every topic in rule.topics { topic.is_visible() or kept.has(topic) }
   }
 }
@@ -59,22 +59,22 @@ pub spec fn covers(rule: Spacing, topics: [Topic]) -> Bool {
 }
 
 // Whether every rule allows these two topics to have `between` verses between them.
-pub spec fn are_apart(rules: [Spacing], one: Topic, other: Topic, between: Int) -> Bool {
-  every rule in rules {
+pub spec fn are_apart(spacing: [Spacing], one: Topic, other: Topic, between: Int) -> Bool {
+  every rule in spacing {
     if rule.topics.has(one) and rule.topics.has(other) { between >= rule.gap }
   }
 }
 
 // The same, for two verses.
-pub spec fn are_spaced(rules: [Spacing], one: [Topic], other: [Topic], between: Int) -> Bool {
+pub spec fn are_spaced(spacing: [Spacing], one: [Topic], other: [Topic], between: Int) -> Bool {
   every mine in one {
-    every theirs in other { are_apart(rules, mine, theirs, between) }
+    every theirs in other { are_apart(spacing, mine, theirs, between) }
   }
 }
 
 // A topic that's `running` from one verse to the other doesn't clash with itself.
 pub spec fn are_spaced_in_run(
-  rules: [Spacing],
+  spacing: [Spacing],
   one: [Topic],
   other: [Topic],
   between: Int,
@@ -82,23 +82,25 @@ pub spec fn are_spaced_in_run(
 ) -> Bool {
   every mine in one {
     every theirs in other {
-      are_apart(rules, mine, theirs, between) or (mine == theirs and running.has(mine))
+      are_apart(spacing, mine, theirs, between) or (mine == theirs and running.has(mine))
     }
   }
 }
 
 // Whether a rule keeps `topic` out of a verse that has `between` verses between it and `other`.
-pub spec fn is_barred(rules: [Spacing], topic: Topic, other: [Topic], between: Int) -> Bool {
-  any rule in rules {
+pub spec fn is_barred(spacing: [Spacing], topic: Topic, other: [Topic], between: Int) -> Bool {
+  any rule in spacing {
     between < rule.gap and covers(rule, other) and rule.topics.has(topic)
   }
 }
 
-pub fn barred_by(rules: [Spacing], other: [Topic], between: Int) -> Set<Topic> {
-  claim every topic: Topic { result.has(topic) == is_barred(rules, topic, other, between) }
+pub fn barred_by(spacing: [Spacing], other: [Topic], between: Int) -> Set<Topic> {
+  claim every topic: Topic {
+    result.has(topic) == is_barred(spacing, topic, other, between)
+  }
 
   var barred = Set<Topic>()
-  for rule in rules {
+  for rule in spacing {
     if between < rule.gap and other.any(topic => rule.topics.has(topic)) {
       barred.extend(rule.topics)
     }
@@ -111,8 +113,8 @@ pub fn barred_by(rules: [Spacing], other: [Topic], between: Int) -> Set<Topic> {
 pub data Clash { topic: Topic, other_topic: Topic, gap: Gap }
 
 // Whether one of the rules really says so.
-pub spec fn is_ruled(rules: [Spacing], clash: Clash) -> Bool {
-  any rule in rules {
+pub spec fn is_ruled(spacing: [Spacing], clash: Clash) -> Bool {
+  any rule in spacing {
     rule.gap == clash.gap and rule.topics.has(clash.topic) and rule.topics.has(clash.other_topic)
   }
 }
@@ -122,15 +124,15 @@ pub spec fn is_ruled(rules: [Spacing], clash: Clash) -> Bool {
 pub type Distances { widest: Map<Topic, Clash> }
 
 // Whether these are the distances for a verse that has `topics`.
-pub spec fn Distances.are_for(self, rules: [Spacing], topics: [Topic]) -> Bool {
-  are_all_ruled(@widest, rules, topics) and every rule in rules {
+pub spec fn Distances.are_for(self, spacing: [Spacing], topics: [Topic]) -> Bool {
+  are_all_ruled(@widest, spacing, topics) and every rule in spacing {
     if covers(rule, topics) { keeps(@widest, rule.topics, rule.gap) }
   }
 }
 
-spec fn are_all_ruled(widest: Map<Topic, Clash>, rules: [Spacing], topics: [Topic]) -> Bool {
+spec fn are_all_ruled(widest: Map<Topic, Clash>, spacing: [Spacing], topics: [Topic]) -> Bool {
   every other, clash in widest {
-    clash.other_topic == other and topics.has(clash.topic) and is_ruled(rules, clash)
+    clash.other_topic == other and topics.has(clash.topic) and is_ruled(spacing, clash)
   }
 }
 
@@ -138,11 +140,11 @@ spec fn keeps(widest: Map<Topic, Clash>, others: [Topic], gap: Int) -> Bool {
   every other in others { widest.get(other) is some(clash) and clash.gap >= gap }
 }
 
-pub fn Distances.new(rules: [Spacing], topics: [Topic]) -> Distances {
-  claim result.are_for(rules, topics)
+pub fn Distances.new(spacing: [Spacing], topics: [Topic]) -> Distances {
+  claim result.are_for(spacing, topics)
 
   var widest = Map<Topic, Clash>()
-  for rule in rules {
+  for rule in spacing {
     topic = topics.first_where(each => rule.topics.has(each)) else continue
     for other_topic in rule.topics {
       if widest.get(other_topic) is some(known) and known.gap >= rule.gap { continue }
@@ -163,31 +165,31 @@ pub fn Distances.gap_from(self, others: [Topic]) -> Int { @widest_clash(others)?
 
 // Whether `found` is the clash that needs the widest gap between two verses, or none if none does.
 pub spec fn is_widest(
-  rules: [Spacing],
+  spacing: [Spacing],
   one: [Topic],
   other: [Topic],
   found: Clash?,
   running: [Topic],
 ) -> Bool {
-  clash = found else return are_spaced_in_run(rules, one, other, -1, running)
+  clash = found else return are_spaced_in_run(spacing, one, other, -1, running)
   one.has(clash.topic)
     and other.has(clash.other_topic)
     and not (clash.topic == clash.other_topic and running.has(clash.topic))
-    and is_ruled(rules, clash)
-    and are_spaced_in_run(rules, one, other, clash.gap, running)
+    and is_ruled(spacing, clash)
+    and are_spaced_in_run(spacing, one, other, clash.gap, running)
 }
 
 // Distances can't leave out a running topic's clash with itself, so this reads every rule instead.
 pub fn widest_clash_in_run(
-  rules: [Spacing],
+  spacing: [Spacing],
   one: [Topic],
   other: [Topic],
   running: [Topic],
 ) -> Clash? {
-  claim is_widest(rules, one, other, result, running)
+  claim is_widest(spacing, one, other, result, running)
 
   (mine, theirs) = (Set.of(one), Set.of(other))
-  rules.filter_map(rule => rule.clash(mine, theirs, running)).max_by(clash => clash.gap)
+  spacing.filter_map(rule => rule.clash(mine, theirs, running)).max_by(clash => clash.gap)
 }
 
 fn Spacing.clash(self, mine: Set<Topic>, theirs: Set<Topic>, running: [Topic]) -> Clash? {

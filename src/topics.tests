@@ -1,4 +1,4 @@
-import ./samples { rule, topic, topic_list }
+import ./samples { spacing_rule, topic, topic_list }
 
 test "a topic is the same however it's typed" {
   expect topic(each("Moon", " moon\n", "ＭＯＯＮ", "\u{3000}moon")) == topic("moon")
@@ -12,8 +12,13 @@ expect Topic.read("月".repeat(40)) is not none
 expect Topic.read("月".repeat(41)) is none
 
 fn gap_between(one: Str, other: Str) -> Int? {
-  rules = [rule("moon sun star", 2), rule("moon", 5), rule("sun fire", 1), rule("star", 1)]
-  Distances(rules, topic_list(one)).widest_clash(topic_list(other))?.gap
+  spacing = [
+    spacing_rule("moon sun star", 2),
+    spacing_rule("moon", 5),
+    spacing_rule("sun fire", 1),
+    spacing_rule("star", 1),
+  ]
+  Distances(spacing, topic_list(one)).widest_clash(topic_list(other))?.gap
 }
 
 test "the strictest rule that covers both verses decides" {

@@ -35,7 +35,7 @@ data NewVerse is Json { text: VerseText, length: Length, season: Season, topics:
 data Submitted is Json, Row { id: Id<Verses> }
 
 fn check_listed(plan: Plan, topics: Topics) {
-  claim succeeds == every topic in topics { plans.is_listed(plan.rules, topic) }
+  claim succeeds == every topic in topics { plans.is_listed(plan.spacing, topic) }
 
   if plan.find_unlisted(topics) is some(at) {
     fail error.with_field(

@@ -1,12 +1,12 @@
 // Reads the plan that a request sends, and puts any flaw that it has in words.
 import error { Sentence }
 import json { Json }
-import ./plans { Plan, Positions, Rules }
+import ./plans { Plan, Positions, SpacingRules }
 import ./runs { RunRules }
 import ./topics { Topic }
 
 // A plan as it's sent and shown. Its `runs` are none if they were left out.
-pub data WrittenPlan { positions: Positions, spacing: Rules, runs: RunRules? = none }
+pub data WrittenPlan { positions: Positions, spacing: SpacingRules, runs: RunRules? = none }
 WrittenPlan is Json { null_is_none = false }
 
 // Fails with 400 if no sequence could follow the plan, or if it lists a topic with an invisible
@@ -43,10 +43,10 @@ pub fn WrittenPlan.checked(self, kept: [Topic]) -> Plan {
   }
 }
 
-fn check_visible(rules: Rules, kept: [Topic]) {
-  claim succeeds == topics.are_visible(rules, kept)
+fn check_visible(spacing: SpacingRules, kept: [Topic]) {
+  claim succeeds == topics.are_visible(spacing, kept)
 
-  for index, rule in rules {
+  for index, rule in spacing {
     for topic in rule.topics {
       if topic.invisible_char() is some(char) and not kept.has(topic) {
         fail error.bad_request(

@@ -11,7 +11,7 @@ pub proof fn prefix_is_sound(plan: Plan, poem: [Tags], links: [Tags]) {
   prove every at, verse in links { leaves_open(plan, links.size, verse, at) } by {
     prove every place in links.size..poem.size {
       if plan.positions[place].reserved_for is some(topic) {
-        are_spaced(plan.rules, verse.topics, [topic], place - at - 1)
+        are_spaced(plan.spacing, verse.topics, [topic], place - at - 1)
       }
     } by {
       prove suits(plan.positions[place], poem[place]) and follows(plan, poem, poem[place], place)
@@ -127,7 +127,7 @@ proof fn reserved_topic_is_spaced(
   require plan.positions[place].reserved_for == topic,
     earlier < links.size or not is_stuck(plan, links, earlier)
   claim every theirs in poem[earlier].topics {
-    are_apart(plan.rules, theirs, topic, place - earlier - 1)
+    are_apart(plan.spacing, theirs, topic, place - earlier - 1)
   }
 }
 
@@ -145,7 +145,7 @@ proof fn due_topic_is_spaced(
   require 0 <= earlier < at < poem.size,
     is_due(plan.runs, links, at, mine),
     poem[earlier].topics.has(theirs)
-  claim are_apart(plan.rules, mine, theirs, at - earlier - 1)
+  claim are_apart(plan.spacing, mine, theirs, at - earlier - 1)
     or (mine == theirs and runs_on(plan.runs, poem, earlier, at, mine))
 
   last = links.size - 1
@@ -153,7 +153,7 @@ proof fn due_topic_is_spaced(
   prove runs_on(plan.runs, poem, last, at, mine)
   prove not is_hemmed(plan, links, mine)
   if earlier < last {
-    prove are_apart(plan.rules, mine, theirs, last - earlier - 1)
+    prove are_apart(plan.spacing, mine, theirs, last - earlier - 1)
       or (mine == theirs and runs_on(plan.runs, links, earlier, last, mine))
   } else {
     if earlier > last and plan.positions[earlier].reserved_for == theirs {
@@ -171,7 +171,7 @@ proof fn plain_verse_follows(plan: Plan, links: [Tags], poem: [Tags], at: Int) {
     prove every earlier in 0..at {
       every mine in poem[at].topics {
         every theirs in poem[earlier].topics {
-          are_apart(plan.rules, mine, theirs, at - earlier - 1)
+          are_apart(plan.spacing, mine, theirs, at - earlier - 1)
             or (mine == theirs and runs_on(plan.runs, poem, earlier, at, mine))
         }
       }
@@ -211,7 +211,7 @@ pub proof fn plain_is_sound(plan: Plan, links: [Tags], poem: [Tags]) {
   prove every at, verse in poem { leaves_open(plan, poem.size, verse, at) } by {
     prove every place in poem.size..plan.positions.size {
       if plan.positions[place].reserved_for is some(topic) {
-        are_spaced(plan.rules, verse.topics, [topic], place - at - 1)
+        are_spaced(plan.spacing, verse.topics, [topic], place - at - 1)
       }
     } by {
       if plan.positions[place].reserved_for is some(topic) {

@@ -19,7 +19,7 @@ pub proof fn run_had_room(chain: Chain, rule: RunRule, topic: Topic, poem: [Tags
 
   prove every inside in first..end {
     end - first == 1 or every other in poem[inside].topics {
-      other == topic or are_apart(plan.rules, topic, other, 0)
+      other == topic or are_apart(plan.spacing, topic, other, 0)
     }
   } by {
     if inside > first {
@@ -37,14 +37,16 @@ pub proof fn run_had_room(chain: Chain, rule: RunRule, topic: Topic, poem: [Tags
       prove other == first - 1 or not runs.runs_on(plan.runs, poem, other, first, topic)
 
       prove every theirs in poem[other].topics {
-        are_apart(plan.rules, topic, theirs, first - other - 1)
+        are_apart(plan.spacing, topic, theirs, first - other - 1)
       }
     }
 
     if other >= end {
       prove follows(plan, poem, poem[other], other) and poem[end - 1].topics.has(topic)
       prove not poem[end].topics.has(topic)
-      prove every theirs in poem[other].topics { are_apart(plan.rules, theirs, topic, other - end) }
+      prove every theirs in poem[other].topics {
+        are_apart(plan.spacing, theirs, topic, other - end)
+      }
     }
   }
 }

@@ -56,8 +56,8 @@ proof fn is_gap_for_verse(
     sure.has(topic) == is_sure(chain.plan, chain.links, other, topic)
   }
 
-  require gap >= 0, topics.are_spaced(chain.plan.rules, still, sure, gap)
-  require gap == 0 or not topics.are_spaced(chain.plan.rules, still, sure, gap - 1)
+  require gap >= 0, topics.are_spaced(chain.plan.spacing, still, sure, gap)
+  require gap == 0 or not topics.are_spaced(chain.plan.spacing, still, sure, gap - 1)
   claim is_gap(chain, verse, other, gap)
 }
 
@@ -224,7 +224,7 @@ proof fn added_topic_is_spaced(
     0 <= other < chain.plan.positions.size
   require is_sure(chain.plan, chain.links, other, theirs)
     or is_added(chain, verse, at, theirs, other)
-  claim are_apart(chain.plan.rules, mine, theirs, max(one - other, other - one) - 1)
+  claim are_apart(chain.plan.spacing, mine, theirs, max(one - other, other - one) - 1)
     or (mine == theirs
       and has_rule(chain.plan.runs, mine)
       and is_added(chain, verse, at, mine, other))
@@ -234,8 +234,8 @@ proof fn added_topic_is_spaced(
   if is_added(chain, verse, at, theirs, other) {
     prove is_span_for(chain, verse, at, theirs, span_of(chain, verse, at, theirs))
     prove mine == theirs
-      or are_apart(chain.plan.rules, mine, theirs, 0)
-      or are_apart(chain.plan.rules, theirs, mine, 0)
+      or are_apart(chain.plan.spacing, mine, theirs, 0)
+      or are_apart(chain.plan.spacing, theirs, mine, 0)
   } else {
     if has_rule(chain.plan.runs, mine) {
       prove lanes.is_clear_of(chain, mine, span.first, span.end, other)
@@ -256,7 +256,7 @@ proof fn grown_pair_is_spaced(
 ) {
   require is_grown(chain, verse, at, base, poem), 0 <= earlier < later < poem.size
   require poem[later].topics.has(mine), poem[earlier].topics.has(theirs)
-  claim are_apart(chain.plan.rules, mine, theirs, later - earlier - 1)
+  claim are_apart(chain.plan.spacing, mine, theirs, later - earlier - 1)
     or (mine == theirs and runs_on(chain.plan.runs, poem, earlier, later, mine))
 
   if is_added(chain, verse, at, mine, later) {
@@ -301,7 +301,7 @@ proof fn grown_poem_is_sound(chain: Chain, verse: Tags, at: Int, base: [Tags], p
     every earlier in 0..later {
       every mine in poem[later].topics {
         every theirs in poem[earlier].topics {
-          are_apart(chain.plan.rules, mine, theirs, later - earlier - 1)
+          are_apart(chain.plan.spacing, mine, theirs, later - earlier - 1)
             or (mine == theirs and runs_on(chain.plan.runs, poem, earlier, later, mine))
         }
       }

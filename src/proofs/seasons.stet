@@ -19,73 +19,68 @@ spec fn is_closed(moves: [Moves]) -> Bool {
 
 // Whether `to` is the state that a verse of this season leads to from these phases.
 spec fn is_move(
-  rules: [RunRule],
+  runs: [RunRule],
   states: [List<Phase>],
   from: [Phase],
   season: Season,
   to: Int,
 ) -> Bool {
-  from.size == rules.size
-    and if has_fault(rules, from, season) {
+  from.size == runs.size
+    and if has_fault(runs, from, season) {
       to == broken
     } else {
-      0 < to < states.size and are_next(rules, from, season, states[to])
+      0 < to < states.size and are_next(runs, from, season, states[to])
     }
 }
 
-spec fn has_fault(rules: [RunRule], phases: [Phase], season: Season) -> Bool {
-  any at, rule in rules {
+spec fn has_fault(runs: [RunRule], phases: [Phase], season: Season) -> Bool {
+  any at, rule in runs {
     phases.get(at) is some(phase) and rule.fault(phase, rule.season == season) is not none
   }
 }
 
-spec fn are_next(rules: [RunRule], phases: [Phase], season: Season, next: [Phase]) -> Bool {
-  next.size == rules.size and phases.size == rules.size and every at, rule in rules {
+spec fn are_next(runs: [RunRule], phases: [Phase], season: Season, next: [Phase]) -> Bool {
+  next.size == runs.size and phases.size == runs.size and every at, rule in runs {
     next[at] == rule.next_phase(phases[at], rule.season == season)
   }
 }
 
-spec fn are_explored(rules: [RunRule], states: [List<Phase>], found: [Moves]) -> Bool {
+spec fn are_explored(runs: [RunRule], states: [List<Phase>], found: [Moves]) -> Bool {
   1 <= found.size <= states.size
     and states.size >= 2
     and (every season: Season { found[broken][Int(season)] == broken })
-    and (every state in 1..states.size { states[state].size == rules.size })
+    and (every state in 1..states.size { states[state].size == runs.size })
     and (every phase in states[start] { phase == :resting(0) })
     and every state in 1..found.size {
       every season: Season {
-        is_move(rules, states, states[state], season, found[state][Int(season)])
+        is_move(runs, states, states[state], season, found[state][Int(season)])
       }
     }
 }
 
-proof fn walk_follows_phases(
-  rules: [RunRule],
-  states: [List<Phase>],
-  moves: [Moves],
-  poem: [Tags],
-) {
-  require are_explored(rules, states, moves), moves.size == states.size
-  require every rule in rules { rule.topic is none }
+proof fn walk_follows_phases(runs: [RunRule], states: [List<Phase>], moves: [Moves], poem: [Tags]) {
+  require are_explored(runs, states, moves), moves.size == states.size
+  require every rule in runs { rule.topic is none }
   decreases poem.size
   claim 0 <= walk(moves, poem) < moves.size
-  claim (walk(moves, poem) != broken) == every rule in rules { rule.is_kept(poem) }
+  claim (walk(moves, poem) != broken) == every rule in runs { rule.is_kept(poem) }
   claim if walk(moves, poem) != broken {
-    every at, rule in rules { rule.is_in_phase(poem, states[walk(moves, poem)][at]) }
+    every at, rule in runs { rule.is_in_phase(poem, states[walk(moves, poem)][at]) }
   }
 
   if poem.last() is some(last) {
     before = poem[..poem.size - 1]
-    walk_follows_phases(rules, states, moves, before)
+    walk_follows_phases(runs, states, moves, before)
     state = walk(moves, before)
     if state != broken {
-      prove is_move(rules, states, states[state], last.season, walk(moves, poem))
-      prove every at, rule in rules {
+      prove is_move(runs, states, states[state], last.season, walk(moves, poem))
+      prove every at, rule in runs {
         rule.is_kept(poem) == (rule.fault(states[state][at], rule.season == last.season) is none)
           and if rule.is_kept(poem) {
             rule.is_in_phase(poem, rule.next_phase(states[state][at], rule.season == last.season))
           }
       } by {
-        runs.phase_is_enough(rule, before, states[state][at], last)
+        phase_is_enough(rule, before, states[state][at], last)
       }
     }
   }

@@ -32,14 +32,14 @@ pub type Revision =
   | drop_run(u8)
 
 pub fn revised(take plan: Plan, revision: Revision) -> Plan {
-  var places = copy plan.positions[..], rules = plan.spacing, runs = plan.runs
+  var places = copy plan.positions[..], spacing = plan.spacing, runs = plan.runs
   match revision {
     :set_place(n, place) => places[Int(n) % places.size] = place
     :add_place(place) => if places.size < 8 { places.push(place) }
     :shorten => if places.size > 1 { _ = places.pop() }
-    :add_rule(rule) => rules.push(rule)
-    :drop_rule(n) => if not rules.is_empty() { _ = rules.remove(Int(n) % rules.size) }
-    :drop_topic(image) => rules = rules.filter_map(rule => Rule {
+    :add_rule(rule) => spacing.push(rule)
+    :drop_rule(n) => if not spacing.is_empty() { _ = spacing.remove(Int(n) % spacing.size) }
+    :drop_topic(image) => spacing = spacing.filter_map(rule => Rule {
       topics: try model.Similar.of(rule.topics.filter(topic => topic != image)),
       gap: rule.gap,
     })
@@ -51,7 +51,7 @@ pub fn revised(take plan: Plan, revision: Revision) -> Plan {
     :drop_run(n) => if not runs.is_empty() { _ = runs.remove(Int(n) % runs.size) }
   }
 
-  Plan { positions: places, spacing: rules, runs }
+  Plan { positions: places, spacing, runs }
 }
 
 // Most corrections are small too.

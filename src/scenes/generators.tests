@@ -39,15 +39,15 @@ fn some_custom(edit rng: Rng) -> Custom {
   Custom { subject: pick(edit rng, subjects), spans: [1 + rng.below(3), 1 + rng.below(4)] }
 }
 
-pub fn listing_every_image(positions: model.Places, rules: [Rule]) -> Plan {
-  Plan { positions, spacing: rules + [Rule { topics: Image.all, gap: 0 }] }
+pub fn listing_every_image(positions: model.Places, spacing: [Rule]) -> Plan {
+  Plan { positions, spacing: spacing + [Rule { topics: Image.all, gap: 0 }] }
 }
 
 pub fn some_plan_with_runs(edit rng: Rng) -> Plan {
   places = List.filled_by(5 + rng.below(4), _ => some_open_place(edit rng))
-  rules = List.filled_by(rng.below(5), _ => some_rule(edit rng))
+  spacing = List.filled_by(rng.below(5), _ => some_rule(edit rng))
   runs = List.filled_by(1 + rng.below(3), _ => some_custom(edit rng).run())
-  Plan { ..listing_every_image(places, rules), runs }
+  Plan { ..listing_every_image(places, spacing), runs }
 }
 
 // ## Mixes of actions

@@ -135,9 +135,9 @@ const bad_run_rules: List<Text> = [
 test "a run rule that isn't allowed is refused, in a new plan or a revised one" {
   with_server(() => {
     path = "{start_with_customs()}/plan"
-    for rules in bad_run_rules {
-      expect post_sequence(leader(), with_runs(open_plan(), rules)).status() == 400
-      expect leader().put(path, with_runs(open_plan(), rules)).status() == 400
+    for runs in bad_run_rules {
+      expect post_sequence(leader(), with_runs(open_plan(), runs)).status() == 400
+      expect leader().put(path, with_runs(open_plan(), runs)).status() == 400
     }
   })
 }
@@ -149,10 +149,10 @@ test "16 topics may have run rules, beside the seasons" {
       "NAMES",
       json.encode(names),
     )
-    rules = [copy `{"season":"winter","min":1,"max":3,"gap":2}`]
+    runs = [copy `{"season":"winter","min":1,"max":3,"gap":2}`]
       + names.map(name => json.object().put("topic", name).put("min", 1).put("max", 2).finish())
-    expect post_sequence(leader(), with_runs(plan, rules[..17].join(","))).status() == 201
-    expect post_sequence(leader(), with_runs(plan, rules.join(","))).status() == 400
+    expect post_sequence(leader(), with_runs(plan, runs[..17].join(","))).status() == 201
+    expect post_sequence(leader(), with_runs(plan, runs.join(","))).status() == 400
   })
 }
 

@@ -108,8 +108,8 @@ test "a reserved topic is wanted along with those that are due, in order" {
     plan = `{"positions":[{"length":"long"},`
       + `{"length":"short","seasons":["winter","spring","winter"],"reserved_for":"moon"}],`
       + `"spacing":[{"topics":["travel","moon","love","rain"],"gap":0}]}`
-    rules = `{"topic":"travel","min":2,"max":2},{"topic":"rain","min":1,"max":2},{"topic":"love","min":3,"max":3}`
-    sequence = start_sequence(with_runs(plan, rules))
+    runs = `{"topic":"travel","min":2,"max":2},{"topic":"rain","min":1,"max":2},{"topic":"love","min":3,"max":3}`
+    sequence = start_sequence(with_runs(plan, runs))
     _ = link_all(leader(), sequence, ["seasonless travel rain love love"])
     expect leader().get(sequence).json_at("wanted")
       == `{"length":"short","seasons":["spring","winter"],"topics":["love","moon","travel"]}`

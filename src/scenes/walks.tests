@@ -15,27 +15,27 @@ with main
 // ## Short walks
 
 type Steps = List<Step> where it.size <= 14
-type Rules = List<Rule> where it.size <= 4
+type SpacingRules = List<Rule> where it.size <= 4
 
 test "the server agrees with the model on generated plans and steps" (
   places: model.Places,
-  rules: Rules,
+  spacing: SpacingRules,
   steps: Steps,
 ) {
   set_time_limit(5m)
-  with_twins(twins => twins.walk(listing_every_image(places, rules), steps))
+  with_twins(twins => twins.walk(listing_every_image(places, spacing), steps))
 }
 
 type Customs = List<Custom> where 1 <= it.size <= 4
 
 test "the server agrees with the model on generated plans that have runs" (
   places: model.Places,
-  rules: Rules,
+  spacing: SpacingRules,
   drawn: Customs,
   steps: Steps,
 ) {
   set_time_limit(5m)
-  plan = Plan { ..listing_every_image(places, rules), runs: drawn.map(custom => custom.run()) }
+  plan = Plan { ..listing_every_image(places, spacing), runs: drawn.map(custom => custom.run()) }
   with_twins(twins => twins.walk(plan, steps))
 }
 
@@ -104,13 +104,13 @@ test "the server agrees with the model on a long walk, which meets even the rare
   set_time_limit(5m)
   walk_and_meet(rare_outcomes, count: 20, rng => {
     places = List.filled_by(1 + rng.below(8), _ => some_place(edit rng))
-    rules = List.filled_by(rng.below(5), _ => some_rule(edit rng))
+    spacing = List.filled_by(rng.below(5), _ => some_rule(edit rng))
     steps = List.filled_by(30, _ => Step {
       is_in_newest: rng.below(2) == 0,
       action: some_action(edit rng),
     })
 
-    Walk { plan: listing_every_image(places, rules), steps }
+    Walk { plan: listing_every_image(places, spacing), steps }
   })
 }
 
