@@ -8,6 +8,10 @@ import ./runs { RunRule, has_rule, is_due, runs_on }
 import ./seasons
 import ./topics { Distances, Topic, are_apart, are_spaced }
 
+// An open position may need the 16 topics that can have run rules, and one that it's reserved for.
+// That's within the 20 that a verse may have, so a poet can always write one that has them all.
+pub const max_sure_topics = 17
+
 pub spec fn is_sure(plan: Plan, links: [Tags], at: Int, topic: Topic) -> Bool {
   if links.get(at) is some(link) { return link.topics.has(topic) }
   plan.positions.get(at)?.reserved_for == topic or is_due(plan.runs, links, at, topic)
@@ -17,7 +21,7 @@ pub spec fn is_sure(plan: Plan, links: [Tags], at: Int, topic: Topic) -> Bool {
 pub fn sure_topics(plan: Plan, links: [Tags], at: Size) -> List<Topic> {
   proved require is_sound(plan, links) and at < plan.positions.size
   claim every topic: Topic { result.has(topic) == is_sure(plan, links, at, topic) }
-  claim if at >= links.size { result.size <= 17 }
+  claim if at >= links.size { result.size <= max_sure_topics }
 
   if links.get(at) is some(link) { return link.topics }
   var sure = runs.due_at(plan.runs, links, at)

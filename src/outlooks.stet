@@ -3,7 +3,7 @@ part proofs/outlooks
 
 import json { Json }
 import ./chains { Chain, Tags, follows, is_sound }
-import ./endings { is_sure }
+import ./endings { is_sure, max_sure_topics }
 import ./lanes { Lane }
 import ./plans { Length, Season }
 import ./runs { RunRule, has_rule, runs_on }
@@ -22,7 +22,7 @@ pub type Outlook {
   run_topics: List<Topic>,
   lanes: List<Lane?>,
 }
-  claim every at in @chain.links.size..@sure.size { @sure[at].size <= 17 }
+  claim every at in @chain.links.size..@sure.size { @sure[at].size <= max_sure_topics }
   claim @sure.size == @chain.plan.positions.size and @seasons.size == @sure.size
   claim every at, sure in @sure {
     every topic: Topic {

@@ -1,4 +1,7 @@
-// The leader's plan for a sequence. Here and in chains.stet, positions are counted from 0.
+// The leader's plan for a sequence.
+//
+// Positions are counted from 0 here, in chains.stet and runs.stet, and in the searches and their
+// proofs. The API and the database number them from 1.
 import json { Json }
 import sql { Row }
 import ./chains { Tags }
